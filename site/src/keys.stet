@@ -1,0 +1,27 @@
+// Which of its keys the piano has.
+import ./chord { Note, highest_note, lowest_note }
+
+// There's a bit for each key, so that the search for a route can copy and compare these cheaply.
+pub type Keys { bits: u32 = 0 }
+
+fn bit(note: Note) -> u32 { u32(1) << (note - lowest_note) }
+
+pub fn Keys.of(notes: [Note]) -> Keys {
+  var keys = Keys {}
+  for note in notes { keys = keys.including(note) }
+  keys
+}
+
+pub fn Keys.all() -> Keys {
+  claim every note: Note { result.has(note) }
+
+  Keys { bits: (bit(highest_note) << 1) - 1 }
+}
+
+pub fn Keys.has(self, note: Note) -> Bool { @bits & bit(note) != 0 }
+
+pub fn Keys.including(self, note: Note) -> Keys {
+  claim every other: Note { result.has(other) == (other == note or @has(other)) }
+
+  Keys { bits: @bits | bit(note) }
+}
