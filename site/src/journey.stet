@@ -1,0 +1,92 @@
+// The route that the piano has taken through a house so far.
+import ./chord { Chord }
+import ./house { House }
+import ./moves { Move, Position, Refusal, attempt, starting_position }
+
+pub data Step { move: Move, to: Position }
+
+// Other files can't write the steps, so whatever the page does, a journey follows the rules.
+pub type Journey { pub readonly house: House, pub readonly steps: List<Step> }
+  claim every i, step in @steps {
+    attempt(@house, position_after(@house, @steps, i), step.move) == :moved(step.to)
+  }
+
+fn position_after(house: House, steps: [Step], count: Int) -> Position {
+  if count == 0 { starting_position(house) } else { steps[count - 1].to }
+}
+
+pub fn Journey.new(take house: House) -> Journey { Journey { house, steps: [] } }
+
+// Where the piano was once it had taken that many steps.
+pub fn Journey.position_at(self, count: Int) -> Position { position_after(@house, @steps, count) }
+
+pub fn Journey.position(self) -> Position { @position_at(@steps.size) }
+
+pub fn Journey.is_over(self) -> Bool { @house.is_garden(@position().place) }
+
+pub fn Journey.notes_played(self) -> Size { @steps.count(step => step.move is :play(_)) }
+
+// Makes the move, or returns why it can't be made.
+pub fn Journey.make(edit self, move: Move) -> Refusal? {
+  claim match attempt(old @house, old @position(), move) {
+    :moved(to) => result is none and @steps == old @steps + [Step { move, to }]
+    :refused(why) => result == some(why) and identical(self, old self)
+  }
+
+  // Only a note that sounds is counted, so rolling and mistakes are free.
+  claim @notes_played()
+    == old @notes_played() + (if result is none and move is :play(_) { 1 } else { 0 })
+
+  match attempt(@house, @position(), move) {
+    :moved(to) => @steps.push(Step { move, to })
+    :refused(why) => return why
+  }
+
+  none
+}
+
+pub fn Journey.undo(edit self) {
+  claim @steps == (old @steps)[..max((old @steps).size - 1, 0)]
+
+  _ = @steps.pop()
+}
+
+// What brought a chord about.
+pub type Cause = opening | note | stairs_up | stairs_down
+
+// One chord of the progression. It began once the piano had taken `step_count` steps.
+pub data Bar { key step_count: Int, chord: Chord, cause: Cause }
+
+// Rolling through a door leaves the chord as it was, so it has no cause.
+pub table cause_of(move: Move) -> Cause? {
+  :play(_)     => :note
+  :roll(:up)   => :stairs_up
+  :roll(:down) => :stairs_down
+  :roll(_)     => none
+}
+
+// The route as a chord progression: the opening chord, and one for each note and flight of stairs.
+pub fn Journey.progression(self) -> List<Bar> {
+  claim result.size == 1 + @steps.count(step => cause_of(step.move) is not none)
+  claim every bar in result {
+    0 <= bar.step_count <= @steps.size and bar.chord == @position_at(bar.step_count).chord
+  }
+
+  claim every i in 1..result.size { result[i - 1].step_count < result[i].step_count }
+
+  var bars: List<Bar> = [Bar { step_count: 0, chord: @house.chord, cause: :opening }]
+  for i, step in @steps {
+    if cause_of(step.move) is some(cause) {
+      bars.push(Bar { step_count: i + 1, chord: step.to.chord, cause })
+    }
+  }
+
+  bars
+}
+
+// So the progression leaves out no change of chord.
+pub proof fn only_a_cause_changes_the_chord(house: House, from: Position, move: Move) {
+  claim if cause_of(move) is none and attempt(house, from, move) is :moved(to) {
+    to.chord == from.chord
+  }
+}
