@@ -1,0 +1,37 @@
+import ./journey { Journey }
+import ./moves { starting_position }
+import ./routes { best_route }
+
+test "every house can be left, and its par is the fewest notes that do it" {
+  level = levels[each(0..levels.size)]
+  route = best_route(level.house, starting_position(level.house)) else panic("there's no way out")
+  var journey = Journey(level.house)
+  for move in route { expect journey.make(move) is none }
+  expect journey.is_over() and journey.notes_played() == level.par
+}
+
+test "every door and staircase leads to a room, and no two rooms share a place" {
+  house = levels[each(0..levels.size)].house
+  for room in house.rooms {
+    expect house.rooms.count(other => other.place == room.place) == 1
+    expect (room.door is none) == (house.passage(room.place, :right) is none)
+    expect (room.stairs is none) == (house.passage(room.place, :up) is none)
+  }
+}
+
+test "the garden is at ground level and to the right of every room, where it's drawn" {
+  house = levels[each(0..levels.size)].house
+  [garden] = house.rooms.filter(room => room.kind == :garden) else panic("there must be one garden")
+  expect garden.place.floor == 0
+  expect house.rooms.all(room => room == garden or room.place.column < garden.place.column)
+}
+
+test "a loose key is one that the piano lacks" {
+  house = levels[each(0..levels.size)].house
+  for room in house.rooms {
+    if room.loose_key is some(note) { expect not house.keys.has(note) }
+  }
+}
+
+// Scores are saved under these.
+expect Set.of(levels.map(level => level.name)).size == levels.size
