@@ -64,6 +64,8 @@ pub fn House.is_garden(self, place: Place) -> Bool { @room_at(place)?.kind == Ro
 
 pub fn House.is_hushed(self, place: Place) -> Bool { @room_at(place)?.kind.is_hushed else false }
 
+pub fn House.has_door(self, mark: Mark) -> Bool { @rooms.any(room => room.door == mark) }
+
 // What leads out of a room in that direction. It's none for a wall, a floor or a ceiling.
 pub fn House.passage(self, from: Place, direction: Direction) -> Passage? {
   here = try @room_at(from)

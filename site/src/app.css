@@ -1,0 +1,16 @@
+.page { display: flex; flex-direction: column; min-height: 100dvh; background: var(--night); color: var(--cream); }
+
+header { display: flex; align-items: center; gap: 0.5rem 1rem; padding: 0.55rem 1.25rem; }
+h1 { margin-right: auto; font-size: 1.5rem; font-style: italic; font-weight: 500; letter-spacing: 0; }
+
+main { flex: 1; display: grid; grid-template: "stage panel" 1fr "instrument instrument" auto / minmax(0, 1fr) 21rem; }
+
+.instrument {
+  grid-area: instrument;
+  padding: 0.6rem 1.25rem 0.9rem;
+  border-top: 3px solid #4a2f35;
+  background: linear-gradient(#2a1b27, #1a111c);
+}
+
+.desk { display: flex; align-items: center; gap: 0.5rem 1rem; width: min(100%, 68rem); margin-inline: auto; }
+.desk p { flex: 1; line-height: 1.25; text-align: center; }
