@@ -2,6 +2,7 @@
 import ./game
 import ./key_layout
 import ./keyboard { HeldNotes, Keyboard }
+import ./scene { Scene }
 
 fn press(event: KeyEvent) {
   if event.ctrl or event.meta or event.alt { return }
@@ -16,6 +17,7 @@ view Page() {
   <div class="page dark" on.keydown={press(event)}>
     <header><h1>"A Piano Tries Its Keys"</h1></header>
     <main>
+      <div class="stage"><Scene key={game.level_index}/></div>
       <section class="instrument" aria-label="The piano">
         <div class="desk">
           <HeldNotes/>

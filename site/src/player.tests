@@ -1,5 +1,5 @@
 // What the page tests do to the page, and read back from it.
-import test_tabs { BrowserTab, css, role }
+import test_tabs { BrowserTab, css, role, wait }
 
 pub fn play(tab: BrowserTab, note: Str) { tab.click(role(:button, note)) }
 
@@ -10,3 +10,13 @@ pub fn held(tab: BrowserTab) -> Text { tab.texts(css(".held b")).join(" ") }
 pub fn lit(tab: BrowserTab) -> Text { tab.texts(css(".key[aria-pressed=true] .name")).join(" ") }
 
 pub fn notice(tab: BrowserTab) -> Text { tab.texts(css(".desk [role=status]")).join("") }
+
+// A room is picked by its column and floor, as in "1,0". Each roll of the way takes a moment.
+pub fn go(tab: BrowserTab, place: Str) {
+  tab.click(css(".room[data-place='{place}']"))
+  wait(3s)
+}
+
+pub fn whereabouts(tab: BrowserTab) -> Text? { tab.attribute(css(".room.here"), "data-place") }
+
+pub fn open_doors(tab: BrowserTab) -> List<Text> { tab.texts(css(".door.open text")) }

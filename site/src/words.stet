@@ -1,6 +1,6 @@
-// What the page says when a move can't be made.
-import ./house { Direction }
-import ./moves { Refusal }
+// What the page says about the piano's moves.
+import ./house { Direction, House, Place }
+import ./moves { Position, Refusal, attempt }
 import ./notes
 
 pub fn explain(refusal: Refusal) -> Text {
@@ -8,8 +8,7 @@ pub fn explain(refusal: Refusal) -> Text {
     :hushed => "Hush! Somebody is asleep in here, so no key may be played."
     :missing_key(note) => "The piano has lost its {notes.name(note)}."
     :no_passage(direction) => dead_end(direction)
-    :shut_door(mark) =>
-      "That door is shut. It wants two notes {mark.with_noun("semitone", "semitones")} apart."
+    :shut_door(mark) => "That door is shut. It wants two notes {semitones(mark)} apart."
     :off_keyboard(shift) if shift > 0 =>
       "Those stairs would lift a note off the top of the keyboard."
     :off_keyboard(_) => "Those stairs would drop a note off the bottom of the keyboard."
@@ -22,3 +21,34 @@ table dead_end(direction: Direction) -> Str {
   :up             => "No stairs go up from here."
   :down           => "No stairs go down from here."
 }
+
+// Why a room on another floor can't be reached. If it's straight above or below, the stairs may be
+// the reason.
+pub fn no_way_to(house: House, from: Position, place: Place) -> Text {
+  for direction in Direction.all {
+    if from.place.toward(direction) == place
+        and attempt(house, from, :roll(direction)) is :refused(why) {
+      return explain(why)
+    }
+  }
+
+  "This chord can't take the piano there."
+}
+
+// What's worth saying about a move that was made, which is often nothing.
+pub fn describe(house: House, before: Position, after: Position) -> Text {
+  shift = after.chord.newest - before.chord.newest
+  if house.room_at(after.place)?.loose_key is some(note) and not before.keys.has(note) {
+    "The piano found its {notes.name(note)}."
+  } else if after.place.floor > before.place.floor {
+    "The whole chord rose by {semitones(shift)}."
+  } else if after.place.floor < before.place.floor {
+    "The whole chord fell by {semitones(-shift)}."
+  } else if house.is_hushed(after.place) {
+    "Somebody is asleep in here. The piano holds its chord."
+  } else {
+    ""
+  }
+}
+
+fn semitones(count: Int) -> Text { count.with_noun("semitone", "semitones") }

@@ -1,0 +1,144 @@
+// The house, drawn with its front taken off. Each part is drawn from its room's top left corner.
+import ./chord { Mark, Note }
+import ./game
+import ./house { House, Rise, Room }
+import ./notes
+import ./piano { Piano }
+import ./plan { move_to, room_height, room_width }
+
+pub view Scene() {
+  live house = game.journey.house
+
+  <svg
+    viewBox={plan.view_box(@house)}
+    preserveAspectRatio="xMidYMax meet"
+    role="group"
+    aria-label="The house"
+  >
+    <Shell house={@house}/>
+    for room in @house.rooms key room.place { <Interior room={room}/> }
+    <g class="fittings">
+      for room in @house.rooms key room.place {
+        <g transform={move_to(room.place)}>
+          if room.stairs is some(rise) { <Stairs rise={rise}/> }
+          if room.door is some(mark) { <Door mark={mark}/> }
+          if room.loose_key is some(note) and not game.shown.keys.has(note) {
+            <LooseKey note={note}/>
+          }
+        </g>
+      }
+      <Piano/>
+    </g>
+  </svg>
+}
+
+// The ground, the roofs and the arches.
+view Shell(house: House) {
+  <rect class="earth" x="-3000" width="7000" height="1000"/>
+  <rect class="grass" x="-3000" y="-7" width="7000" height="16"/>
+  for roof in plan.roofs(house) key roof.place {
+    <g transform={move_to(roof.place)}>
+      <path class="chimney" d="M {roof.width - 74} -30 v -36 h -4 v -7 h 30 v 7 h -4 v 36 Z"/>
+      <path class="roof" d="M -18 0 L 34 -54 H {roof.width - 34} L {roof.width + 18} 0 Z"/>
+      <path class="tiles" d="M 20 -36 H {roof.width - 20} M 4 -19 H {roof.width - 4}"/>
+      <circle class="dormer" cx={roof.width / 2} cy="-27" r="11"/>
+    </g>
+  }
+  for place in plan.arches(house) key place {
+    <path
+      class="wall"
+      transform={move_to(place)}
+      d="M -6 0 H 206 V 140 H 178 V 84 A 78 62 0 0 0 22 84 V 140 H -6 Z"
+    />
+  }
+  for room in house.rooms if room.kind != :garden key room.place {
+    <rect
+      class="wall"
+      transform={move_to(room.place)}
+      x="-7"
+      y="-6"
+      width={room_width + 14}
+      height={room_height + 10}
+    />
+  }
+}
+
+view Interior(room: Room) {
+  live is_here = game.shown.place == room.place
+
+  <g
+    class="room {room.kind.name}"
+    class.here={@is_here}
+    class.hushed={room.kind.is_hushed}
+    transform={move_to(room.place)}
+    role="img"
+    aria-label="The {room.kind.label}, room {room.place.column + 1} of floor {room.place.floor}"
+    aria-current={if @is_here { "location" }}
+    data-place="{room.place.column},{room.place.floor}"
+    on.click={game.roll_to(room.place)}
+  >
+    <rect class="paper" x="4" y="2" width="192" height="132"/>
+    if room.kind != :garden {
+      <rect class="wainscot" x="4" y="102" width="192" height="32"/>
+      <rect class="boards" x="4" y="130" width="192" height="5"/>
+      <rect class="shade" x="4" y="2" width="192" height="133"/>
+      <text class="room-name" x="174" y="17">
+        {room.kind.label}
+        if room.kind.is_hushed { " · hush!" }
+      </text>
+    }
+  </g>
+}
+
+view Door(mark: Mark) {
+  live is_open = game.shown.chord.opens(mark)
+
+  <g
+    class="door"
+    class.open={@is_open}
+    style.--mark={mark}
+    transform="translate({room_width} 0)"
+    role="img"
+    aria-label="Door {mark}, {if @is_open { "open" } else { "shut" }}"
+  >
+    <path class="doorway" d="M -17 134 V 72 a 17 17 0 0 1 34 0 V 134 Z"/>
+    <g class="leaf">
+      <path d="M -17 134 V 72 a 17 17 0 0 1 34 0 V 134 Z"/>
+      <path class="panels" d="M -9 92 V 73 a 9 9 0 0 1 18 0 V 92 Z M -9 106 h 18 v 20 h -18 Z"/>
+      <circle cx="10" cy="99" r="2.5"/>
+    </g>
+    <g class="plaque">
+      <circle cy="32" r="17"/>
+      <text y="40">"{mark}"</text>
+    </g>
+  </g>
+}
+
+view Stairs(rise: Rise) {
+  <g class="stairs" role="img" aria-label="Stairs that shift the chord by {rise}">
+    <path class="rail" d="M 88 106 L 34 46 L 88 -28 V -8"/>
+    <path class="flight" d="M 88 132 {"v -11 h -10 ".repeat(6)} h -4 v 10 L 76 132 Z"/>
+    <path class="flight" d="M 30 66 {"v -12 h 10 ".repeat(6)} v 12 L 42 66 Z"/>
+    <Sign y={104} text="↑ +{rise}"/>
+    <Sign y={-26} text="↓ −{rise}"/>
+  </g>
+}
+
+view Sign(y: Int, text: Str) {
+  <g transform="translate(50 {y})">
+    <g class="sign">
+      <rect x="-25" y="-12" width="50" height="24" rx="6"/>
+      <text y="6">{text}</text>
+    </g>
+  </g>
+}
+
+view LooseKey(note: Note) {
+  <g transform="translate(116 44)" role="img" aria-label="A loose key, {notes.name(note)}">
+    <g class="loose-key">
+      <rect class="ivory" x="-32" y="-12" width="64" height="24" rx="4"/>
+      <rect class="ebony" x="-32" y="-12" width="24" height="9" rx="2"/>
+      <text x="11" y="6">{notes.name(note)}</text>
+    </g>
+  </g>
+}

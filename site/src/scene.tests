@@ -1,0 +1,32 @@
+import test_tabs { css, open_tab, wait }
+import ./player { go, notice, open_doors, play, whereabouts }
+
+with test_tabs
+
+test "every door opens and shuts with the chord" {
+  tab = open_tab("/")
+  expect tab.texts(css(".door text")) == ["4", "5"] and open_doors(tab) == ["4"]
+  play(tab, "A4")
+  expect open_doors(tab) == ["5"]
+  play(tab, "F3")
+  expect open_doors(tab) == []
+}
+
+test "a click on a room rolls the piano as far as the first shut door" {
+  tab = open_tab("/")
+  go(tab, "2,0")
+  expect whereabouts(tab) == "1,0"
+  expect notice(tab) == "That door is shut. It wants two notes 5 semitones apart."
+  play(tab, "A4")
+  expect notice(tab) == ""
+  go(tab, "2,0")
+  expect whereabouts(tab) == "2,0"
+}
+
+test "a note that's played on the way stops the piano where it is" {
+  tab = open_tab("/")
+  tab.click(css(".room.garden"))
+  play(tab, "A4")
+  wait(3s)
+  expect whereabouts(tab) == "1,0"
+}
