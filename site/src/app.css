@@ -23,3 +23,13 @@ main { flex: 1; display: grid; grid-template: "stage panel" 1fr "instrument inst
 
 .desk { display: flex; align-items: center; gap: 0.5rem 1rem; width: min(100%, 68rem); margin-inline: auto; }
 .desk p { flex: 1; line-height: 1.25; text-align: center; }
+
+@media (width < 54rem) {
+  header { flex-wrap: wrap; padding-inline: 0.75rem; }
+  h1 { font-size: 1.25rem; }
+  main { grid-template: "stage" min(68vw, 44dvh) "instrument" auto "panel" 1fr / minmax(0, 1fr); }
+  .stage { min-height: 0; }
+  .instrument { padding-inline: 0.3rem; }
+  .desk { flex-wrap: wrap; justify-content: space-between; padding-inline: 0.45rem; }
+  .desk p { order: -1; flex-basis: 100%; min-height: 2.5em; align-content: center; font-size: 0.9rem; }
+}

@@ -1,10 +1,24 @@
 // A puzzle in which a piano finds its way out of a house whose doors answer to chords.
+import widgets/shortcuts
+import ./controls { Pad, commands }
 import ./game
 import ./key_layout
 import ./keyboard { HeldNotes, Keyboard }
+import ./panel { Panel }
+import ./picker { Picker }
 import ./scene { Scene }
 
+var listener = shortcuts.Listener()
+
 fn press(event: KeyEvent) {
+  if @listener.press(event, commands) is some(command) {
+    controls.run(command)
+  } else {
+    play_key(event)
+  }
+}
+
+fn play_key(event: KeyEvent) {
   if event.ctrl or event.meta or event.alt { return }
   note = key_layout.note_for_code(event.code) else return
   event.prevent_default()
@@ -15,16 +29,21 @@ fn press(event: KeyEvent) {
 
 view Page() {
   <div class="page dark" on.keydown={press(event)}>
-    <header><h1>"A Piano Tries Its Keys"</h1></header>
+    <header>
+      <h1>"A Piano Tries Its Keys"</h1>
+      <Picker/>
+    </header>
     <main>
       <div class="stage"><Scene key={game.level_index}/></div>
       <section class="instrument" aria-label="The piano">
         <div class="desk">
           <HeldNotes/>
           <p role="status">{game.notice}</p>
+          <Pad/>
         </div>
         <Keyboard/>
       </section>
+      <Panel/>
     </main>
   </div>
 }

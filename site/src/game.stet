@@ -1,4 +1,5 @@
 // The game in progress, and everything that the player can do to it.
+import router
 import ./house { Direction, Place }
 import ./journey { Journey }
 import ./levels { levels }
@@ -9,8 +10,8 @@ import ./words
 // How the drawn piano acts out what it last did.
 pub type Gesture = rest | sing | trundle | climb | balk
 
-pub var level_index = 0
-pub var journey = Journey(levels[0].house)
+pub var level_index = first_level()
+pub var journey = Journey(levels[@level_index].house)
 pub var gesture = Gesture.rest
 pub var gesture_count = 0
 
@@ -21,6 +22,30 @@ pub live level = levels[@level_index]
 
 // The house and the keyboard are both drawn from this.
 pub live shown = @journey.position()
+
+// The address names the house, so a reload or a bookmark comes back to it.
+fn first_level() -> Int {
+  number = router.query("house")?.to_int() else return 0
+  if 1 <= number <= levels.size { number - 1 } else { 0 }
+}
+
+pub fn enter(index: Int) {
+  interrupt()
+  @level_index = index
+  @journey = Journey(levels[index].house)
+  @notice = ""
+  act_out(:rest)
+  router.replace("?house={index + 1}")
+}
+
+pub fn start_over() { enter(@level_index) }
+
+pub fn undo() {
+  interrupt()
+  @journey.undo()
+  @notice = ""
+  act_out(:rest)
+}
 
 pub fn make(move: Move) {
   interrupt()

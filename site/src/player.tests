@@ -20,3 +20,12 @@ pub fn go(tab: BrowserTab, place: Str) {
 pub fn whereabouts(tab: BrowserTab) -> Text? { tab.attribute(css(".room.here"), "data-place") }
 
 pub fn open_doors(tab: BrowserTab) -> List<Text> { tab.texts(css(".door.open text")) }
+
+pub fn tally(tab: BrowserTab) -> Text { tab.texts(css(".tally strong")).join("") }
+
+// Makes moves from a list of notes and arrow keys, such as "right A4 right".
+pub fn walk(tab: BrowserTab, moves: Str) {
+  for move in moves.words() {
+    if move is "left" | "right" | "up" | "down" { tab.press(move) } else { play(tab, move) }
+  }
+}

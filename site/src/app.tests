@@ -1,0 +1,97 @@
+import test_tabs { css, open_tab, wait }
+import ./player { go, held, lit, notice, open_doors, play, tally, walk, whereabouts }
+
+with test_tabs
+
+test "notes are counted, but rolls and refused moves aren't" {
+  tab = open_tab("/")
+  walk(tab, "left")
+  expect notice(tab) == "That's a wall."
+  walk(tab, "right right up")
+  expect notice(tab) == "No stairs go up from here." and tally(tab) == "0 notes"
+  walk(tab, "A4")
+  expect tally(tab) == "1 note"
+}
+
+test "an arrow is lit only when its way is clear" {
+  tab = open_tab("/")
+  tab.click("Roll right")
+  expect whereabouts(tab) == "1,0"
+  expect tab.count(css(".clear")) == 1 and tab.name_of(css(".clear")) == "Roll left"
+}
+
+test "undo takes back one move at a time, and starting over takes back all" {
+  tab = open_tab("/")
+  expect tab.is_disabled("Undo")
+  tab.press("backspace")
+  walk(tab, "right A4 B4")
+  tab.click("Undo")
+  expect held(tab) == "E4 G4 A4" and tally(tab) == "1 note"
+  tab.press("backspace")
+  expect held(tab) == "C4 E4 G4" and whereabouts(tab) == "1,0"
+  walk(tab, "A4")
+  tab.click("Start over")
+  expect held(tab) == "C4 E4 G4" and whereabouts(tab) == "0,0" and tally(tab) == "0 notes"
+}
+
+test "a chosen house is still there after a reload" {
+  tab = open_tab("/")
+  tab.click("House 3, Nursery Cottage")
+  tab.reload()
+  expect tab.is_visible("Nursery Cottage") and tab.is_visible("can be done in 2")
+  expect held(tab) == "B4 G3 E4"
+}
+
+test "an address that names no house opens the first" {
+  tab = open_tab("/?house={each("0", "13", "x", "-9223372036854775808")}")
+  expect tab.is_visible("The Gatehouse")
+}
+
+test "changing house stops a piano that's still rolling" {
+  tab = open_tab("/?house=2")
+  walk(tab, "A4")
+  tab.click(css(".room.garden"))
+  tab.click("House 1, The Gatehouse")
+  wait(3s)
+  expect whereabouts(tab) == "0,0"
+}
+
+test "no key plays in the nursery, or offers a door there" {
+  tab = open_tab("/?house=3")
+  walk(tab, "right C4 G4")
+  walk(tab, "right C4")
+  expect notice(tab) == "Hush! Somebody is asleep in here, so no key may be played."
+  expect held(tab) == "E4 C4 G4" and tally(tab) == "2 notes"
+  expect tab.count(css(".key .mark")) == 0
+}
+
+test "stairs shift the chord by what their signs say, onto keys that are lost too" {
+  tab = open_tab("/?house=6")
+  expect tab.texts(css(".sign")) == ["↑ +4", "↓ −4", "↑ +7", "↓ −7"]
+  go(tab, "0,1")
+  expect held(tab) == "A♭4 E4 C♯4" and lit(tab) == "C♯4 E4 A♭4"
+  expect notice(tab) == "The whole chord rose by 4 semitones."
+  walk(tab, "A4 down")
+  expect held(tab) == "C4 A3 F4" and open_doors(tab) == ["5"]
+  expect notice(tab) == "The whole chord fell by 4 semitones."
+}
+
+test "stairs that would lose a note off the keyboard say so" {
+  tab = open_tab("/?house=8")
+  go(tab, "0,1")
+  expect notice(tab) == "Those stairs would lift a note off the top of the keyboard."
+  go(tab, "3,1")
+  expect notice(tab) == "This chord can't take the piano there." and whereabouts(tab) == "0,0"
+}
+
+test "a lost key plays only once it has been picked up" {
+  tab = open_tab("/?house=7")
+  expect tab.texts(css(".key:not(.missing) .name")) == ["A3", "C4", "A4"]
+  expect tab.texts(css(".loose-key")) == ["C5"]
+  play(tab, "C5")
+  expect notice(tab) == "The piano has lost its C5." and tally(tab) == "0 notes"
+  walk(tab, "C4 A3 up A4 left")
+  expect notice(tab) == "The piano found its C5." and tab.count(css(".loose-key")) == 0
+  play(tab, "C5")
+  expect held(tab) == "D4 A4 C5"
+}

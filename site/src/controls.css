@@ -1,0 +1,17 @@
+.pad { display: flex; gap: 0.3rem; }
+
+.pad button {
+  width: 2.7rem;
+  height: 2.7rem;
+  border-color: #ffffff1f;
+  background: none;
+  color: #8d839c;
+  touch-action: manipulation;
+}
+
+.pad .clear { border-color: transparent; background: var(--cream); color: var(--ink); }
+
+@media (width < 44rem) {
+  .pad { gap: 0.2rem; }
+  .pad button { width: 2.5rem; min-width: 0; }
+}

@@ -1,0 +1,50 @@
+// The commands that have shortcuts, and the arrow buttons that roll the piano.
+import icons { Icon }
+import widgets/shortcuts
+import ./game
+import ./house { Direction }
+import ./moves { attempt }
+
+pub type Command = roll(Direction) | undo | start_over
+
+// Nearly every letter plays a note, so these keep to the other keys.
+pub const commands: List<shortcuts.Command<Command>> = [
+  shortcuts.Command { id: :roll(:left), label: "Roll left", keys: "left" },
+  shortcuts.Command { id: :roll(:right), label: "Roll right", keys: "right" },
+  shortcuts.Command { id: :roll(:up), label: "Roll upstairs", keys: "up" },
+  shortcuts.Command { id: :roll(:down), label: "Roll downstairs", keys: "down" },
+  shortcuts.Command { id: :undo, label: "Undo", keys: "backspace" },
+  shortcuts.Command { id: :start_over, label: "Start over", keys: "shift+backspace" },
+]
+
+pub fn run(command: Command) {
+  match command {
+    :roll(direction) => game.make(:roll(direction))
+    :undo => game.undo()
+    :start_over => game.start_over()
+  }
+}
+
+pub view Pad() {
+  <div class="pad" role="group" aria-label="Roll the piano">
+    <Arrow direction={:left} label="Roll left"><Icon name={icons.arrow_left}/></Arrow>
+    <Arrow direction={:up} label="Roll upstairs"><Icon name={icons.arrow_up}/></Arrow>
+    <Arrow direction={:down} label="Roll downstairs"><Icon name={icons.arrow_down}/></Arrow>
+    <Arrow direction={:right} label="Roll right"><Icon name={icons.arrow_right}/></Arrow>
+  </div>
+}
+
+// An arrow is lit when the way is clear. Otherwise it can still be pressed, to learn why not.
+view Arrow(direction: Direction, label: Str, children: view()) {
+  live is_clear =
+    attempt(game.journey.house, game.journey.position(), :roll(direction)) is :moved(_)
+
+  <button
+    class="icon"
+    class.clear={@is_clear}
+    aria-label={label}
+    on.click={game.make(:roll(direction))}
+  >
+    children()
+  </button>
+}

@@ -1,0 +1,23 @@
+aside {
+  grid-area: panel;
+  display: flex;
+  flex-direction: column;
+  gap: 0.7rem;
+  min-width: 0;
+  padding: 1rem 1.25rem;
+  background: #1d1835;
+}
+
+hgroup p { color: var(--dim); font-size: 0.72rem; letter-spacing: 0.1em; text-transform: uppercase; }
+h2 { font-size: 1.6rem; font-weight: 500; }
+.tip { color: #ddd5e8; line-height: 1.4; }
+
+.tally { display: flex; flex-wrap: wrap; align-items: baseline; gap: 0 0.6rem; margin-top: auto; color: var(--dim); }
+.tally strong { color: var(--ringing); font: 1.6rem/1.1 var(--font-heading); }
+
+.buttons { display: flex; gap: 0.4rem; }
+.buttons button { flex: auto; padding-inline: 0.5rem; white-space: nowrap; }
+
+@media (width < 54rem) {
+  .tally { margin-top: 0; }
+}

@@ -1,0 +1,36 @@
+nav { display: flex; gap: 0.25rem; }
+
+/* Each button is a little house. Its shape is a background, so that its focus ring isn't clipped. */
+button {
+  position: relative;
+  isolation: isolate;
+  display: block;
+  width: 2.1rem;
+  min-width: 0;
+  height: 2.4rem;
+  padding: 0.55rem 0 0;
+  background: none;
+  color: var(--dim);
+  font-size: 0.85rem;
+  font-weight: 600;
+  line-height: 1;
+  text-align: center;
+}
+
+button::before {
+  content: "";
+  position: absolute;
+  inset: 0;
+  z-index: -1;
+  background: #2c2650;
+  clip-path: polygon(50% 0, 100% 30%, 100% 100%, 0 100%, 0 30%);
+}
+
+button:hover::before { background: #403873; }
+button[aria-current] { color: var(--ink); }
+button[aria-current]::before { background: var(--ringing); }
+
+@media (width < 54rem) {
+  nav { order: 1; flex-basis: 100%; gap: 2px; }
+  button { flex: 1; }
+}
