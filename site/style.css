@@ -4,6 +4,7 @@
 
 :root {
   --font-heading: "Iowan Old Style", "Palatino Linotype", Palatino, Georgia, "Liberation Serif", serif;
+  --font-size: 0.95rem;
   --ink: #241a26;
   --night: #15122b;
   --cream: #f7ecd4;

@@ -6,12 +6,10 @@ h1 { margin-right: auto; font-size: 1.5rem; font-style: italic; font-weight: 500
 main { flex: 1; display: grid; grid-template: "stage panel" 1fr "instrument instrument" auto / minmax(0, 1fr) 21rem; }
 
 .stage {
-  --lawn: #2f5246;
   grid-area: stage;
   position: relative;
   min-height: 17rem;
   overflow: hidden;
-  background: linear-gradient(#15122b, #2b2758 70%, #463a6b);
 }
 
 .instrument {

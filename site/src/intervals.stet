@@ -6,6 +6,9 @@ pub data Interval { low: Note, high: Note }
 
 pub fn Interval.semitones(self) -> Int { @high - @low }
 
+// A distance has the same color on doors, keys and brackets, and is far from its neighbors' colors.
+pub fn hue_of(semitones: Int) -> Int { (semitones * 150 + 25) % 360 }
+
 // Each pair of different notes in the chord, with the outer pair last.
 pub fn intervals_of(chord: Chord) -> List<Interval> {
   // A number is shown over the keyboard exactly when it opens doors.

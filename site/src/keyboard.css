@@ -20,7 +20,7 @@
 }
 
 .brackets li.outer { height: 2.6rem; }
-.brackets li.marked { color: oklch(0.82 0.14 calc(var(--mark) * 150)); }
+.brackets li.marked { color: oklch(0.82 0.14 var(--hue)); }
 
 .mark {
   display: grid;
@@ -28,7 +28,7 @@
   width: var(--mark-size);
   height: var(--mark-size);
   border-radius: 50%;
-  background: oklch(0.82 0.14 calc(var(--mark) * 150));
+  background: oklch(0.82 0.14 var(--hue));
   color: var(--ink);
   font-size: calc(var(--mark-size) * 0.6);
   font-weight: 700;

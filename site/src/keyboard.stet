@@ -1,7 +1,7 @@
 // The keyboard, which shows the held chord and the distances in it.
 import ./chord { Chord, Note, highest_note, lowest_note }
 import ./game
-import ./intervals { intervals_of, marks_made_by }
+import ./intervals { hue_of, intervals_of, marks_made_by }
 import ./key_layout { center, computer_key, width }
 import ./notes
 
@@ -23,7 +23,7 @@ view Brackets(chord: Chord) {
       <li
         class.outer={i == 2}
         class.marked={game.journey.house.rooms.any(room => room.door == pair.semitones())}
-        style.--mark={pair.semitones()}
+        style.--hue={hue_of(pair.semitones())}
         style.left="{center(pair.low)}%"
         style.width="{center(pair.high) - center(pair.low)}%"
       >
@@ -64,7 +64,7 @@ view Key(note: Note, is_silenced: Bool) {
   >
     if not @is_missing { <kbd>"{computer_key(note)}"</kbd> }
     <span class="marks">
-      for mark in @marks { <b class="mark" style.--mark={mark}>"{mark}"</b> }
+      for mark in @marks { <b class="mark" style.--hue={hue_of(mark)}>"{mark}"</b> }
     </span>
     <span class="name">{notes.name(note)}</span>
   </button>

@@ -26,6 +26,13 @@ test "the garden is at ground level and to the right of every room, where it's d
   expect house.rooms.all(room => room == garden or room.place.column < garden.place.column)
 }
 
+test "no staircase stands on another, where their signs would overlap" {
+  house = levels[each(0..levels.size)].house
+  for room in house.rooms {
+    expect room.stairs is none or house.passage(room.place, :down) is none
+  }
+}
+
 test "a loose key is one that the piano lacks" {
   house = levels[each(0..levels.size)].house
   for room in house.rooms {

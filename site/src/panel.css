@@ -9,7 +9,7 @@ aside {
 }
 
 hgroup p { color: var(--dim); font-size: 0.72rem; letter-spacing: 0.1em; text-transform: uppercase; }
-h2 { font-size: 1.6rem; font-weight: 500; }
+h2 { font: 1.65rem/1.15 var(--font-heading); letter-spacing: 0; }
 .tip { color: #ddd5e8; line-height: 1.4; }
 
 .tally { display: flex; flex-wrap: wrap; align-items: baseline; gap: 0 0.6rem; margin-top: auto; color: var(--dim); }

@@ -5,7 +5,7 @@ pub const room_width = 200
 pub const room_height = 140
 const garden_width = 240
 const roof_height = 78
-const margin = 26
+const margin = 30
 
 // The top left corner of a room.
 pub fn left(place: Place) -> Int { place.column * room_width }

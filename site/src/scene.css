@@ -2,7 +2,8 @@ svg { position: absolute; inset: 0; width: 100%; height: 100%; overflow: visible
 text { font-weight: 700; text-anchor: middle; }
 
 .earth { fill: #231a24; }
-.grass { fill: var(--lawn); transition: fill 2.5s; }
+.grass { fill: #2f5246; transition: fill 2.5s; }
+.day .grass { fill: #6fa85e; }
 .wall { fill: #3f2a33; }
 .roof { fill: #66374a; stroke: #3f2a33; stroke-width: 4; stroke-linejoin: round; }
 .tiles { stroke: #4f2b3c; stroke-width: 3; stroke-dasharray: 17 5; }
@@ -25,7 +26,7 @@ text { font-weight: 700; text-anchor: middle; }
 .boards { fill: #7a4e38; }
 
 /* The piano's candle lights the room that it's in. */
-.shade { fill: #1b1338; opacity: 0.34; transition: opacity 0.4s; }
+.shade { fill: #1b1338; opacity: 0.3; transition: opacity 0.4s; }
 .room:hover .shade { opacity: 0.2; }
 .room.here .shade { opacity: 0; }
 .room-name { fill: #2a1a26; font: italic 13px var(--font-heading); text-anchor: end; }
@@ -34,10 +35,10 @@ text { font-weight: 700; text-anchor: middle; }
 /* A click on a door or a staircase goes to the room behind it. */
 .fittings { pointer-events: none; }
 
-.door { --color: oklch(0.82 0.14 calc(var(--mark) * 150)); }
+.door { --color: oklch(0.82 0.14 var(--hue)); }
 .doorway { fill: #fff0c2; stroke: #2c1b25; stroke-width: 4; }
 .leaf { transform-origin: -17px 0; transition: transform 0.35s; }
-.leaf path { fill: oklch(0.46 0.09 calc(var(--mark) * 150)); stroke: #2c1b25; stroke-width: 2; }
+.leaf path { fill: oklch(0.46 0.09 var(--hue)); stroke: #2c1b25; stroke-width: 2; }
 .leaf .panels { fill: #0002; stroke: #0004; }
 .leaf circle { fill: #f0c96b; }
 .open .leaf { transform: scaleX(0.2); }

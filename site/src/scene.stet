@@ -1,15 +1,20 @@
 // The house, drawn with its front taken off. Each part is drawn from its room's top left corner.
 import ./chord { Mark, Note }
+import ./furniture { Furniture }
 import ./game
 import ./house { House, Rise, Room }
+import ./intervals { hue_of }
 import ./notes
+import ./outdoors { Garden, Sky }
 import ./piano { Piano }
 import ./plan { move_to, room_height, room_width }
 
 pub view Scene() {
   live house = game.journey.house
 
+  <Sky is_day={game.journey.is_over()}/>
   <svg
+    class.day={game.journey.is_over()}
     viewBox={plan.view_box(@house)}
     preserveAspectRatio="xMidYMax meet"
     role="group"
@@ -65,6 +70,7 @@ view Shell(house: House) {
 
 view Interior(room: Room) {
   live is_here = game.shown.place == room.place
+  live is_stairhead = game.journey.house.passage(room.place, :down) is not none
 
   <g
     class="room {room.kind.name}"
@@ -78,9 +84,12 @@ view Interior(room: Room) {
     on.click={game.roll_to(room.place)}
   >
     <rect class="paper" x="4" y="2" width="192" height="132"/>
-    if room.kind != :garden {
+    if room.kind == :garden {
+      <Garden is_day={game.journey.is_over()}/>
+    } else {
       <rect class="wainscot" x="4" y="102" width="192" height="32"/>
       <rect class="boards" x="4" y="130" width="192" height="5"/>
+      <Furniture room={room} has_stairs={room.stairs is not none or @is_stairhead}/>
       <rect class="shade" x="4" y="2" width="192" height="133"/>
       <text class="room-name" x="174" y="17">
         {room.kind.label}
@@ -96,7 +105,7 @@ view Door(mark: Mark) {
   <g
     class="door"
     class.open={@is_open}
-    style.--mark={mark}
+    style.--hue={hue_of(mark)}
     transform="translate({room_width} 0)"
     role="img"
     aria-label="Door {mark}, {if @is_open { "open" } else { "shut" }}"
@@ -116,16 +125,16 @@ view Door(mark: Mark) {
 
 view Stairs(rise: Rise) {
   <g class="stairs" role="img" aria-label="Stairs that shift the chord by {rise}">
-    <path class="rail" d="M 88 106 L 34 46 L 88 -28 V -8"/>
+    <path class="rail" d="M 88 122 V 104 L 46 58 M 28 66 V 42 L 88 -28 V -8"/>
     <path class="flight" d="M 88 132 {"v -11 h -10 ".repeat(6)} h -4 v 10 L 76 132 Z"/>
     <path class="flight" d="M 30 66 {"v -12 h 10 ".repeat(6)} v 12 L 42 66 Z"/>
-    <Sign y={104} text="↑ +{rise}"/>
-    <Sign y={-26} text="↓ −{rise}"/>
+    <Sign y={117} text="↑ +{rise}"/>
+    <Sign y={-22} text="↓ −{rise}"/>
   </g>
 }
 
 view Sign(y: Int, text: Str) {
-  <g transform="translate(50 {y})">
+  <g transform="translate(46 {y})">
     <g class="sign">
       <rect x="-25" y="-12" width="50" height="24" rx="6"/>
       <text y="6">{text}</text>
