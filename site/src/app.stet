@@ -7,6 +7,10 @@ import ./keyboard { HeldNotes, Keyboard }
 import ./panel { Panel }
 import ./picker { Picker }
 import ./scene { Scene }
+import ./sound { SoundSwitch }
+import ./synth { Speaker, WebSpeaker }
+
+with Speaker = WebSpeaker {}
 
 var listener = shortcuts.Listener()
 
@@ -32,6 +36,7 @@ view Page() {
     <header>
       <h1>"A Piano Tries Its Keys"</h1>
       <Picker/>
+      <SoundSwitch/>
     </header>
     <main>
       <div class="stage"><Scene key={game.level_index}/></div>

@@ -1,7 +1,7 @@
 import test_tabs { css, open_tab, wait }
-import ./player { go, held, lit, notice, open_doors, play, tally, walk, whereabouts }
+import ./player { QuietSpeaker, go, held, lit, notice, open_doors, play, tally, walk, whereabouts }
 
-with test_tabs
+with test_tabs, Speaker = QuietSpeaker {}
 
 test "notes are counted, but rolls and refused moves aren't" {
   tab = open_tab("/")

@@ -5,6 +5,8 @@ import ./journey { Journey }
 import ./levels { levels }
 import ./moves { Move }
 import ./routes
+import ./sound
+import ./voicing { Touch }
 import ./words
 
 // How the drawn piano acts out what it last did.
@@ -35,6 +37,7 @@ pub fn enter(index: Int) {
   @journey = Journey(levels[index].house)
   @notice = ""
   act_out(:rest)
+  ring(:gentle)
   router.replace("?house={index + 1}")
 }
 
@@ -42,9 +45,11 @@ pub fn start_over() { enter(@level_index) }
 
 pub fn undo() {
   interrupt()
+  before = @shown.chord
   @journey.undo()
   @notice = ""
   act_out(:rest)
+  if @shown.chord != before { ring(:gentle) }
 }
 
 pub fn make(move: Move) {
@@ -88,8 +93,13 @@ fn step(move: Move) -> ignorable Bool {
 
   @notice = words.describe(@journey.house, before, @journey.position())
   act_out(gesture_for(move))
+  if @gesture == :sing { ring(:newest_first) }
+  if @gesture == :climb { ring(:sliding(@shown.chord.newest - before.chord.newest)) }
   true
 }
+
+// This is the only place that a chord is sounded, so it's always the one on the keyboard.
+fn ring(touch: Touch) { sound.ring(@shown.chord, touch) }
 
 fn balk(reason: Str) {
   @notice = reason

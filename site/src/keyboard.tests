@@ -1,7 +1,8 @@
 import test_tabs { BrowserTab, css, open_tab, wait }
-import ./player { held, lit, play }
+import ./player { QuietSpeaker, held, lit, play }
+import ./synth { Speaker }
 
-with test_tabs
+with test_tabs, Speaker = QuietSpeaker {}
 
 fn marks_on(tab: BrowserTab, note: Str) -> List<Text> {
   tab.texts(css(".key[data-note='{note}'] .mark"))

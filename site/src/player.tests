@@ -1,5 +1,8 @@
 // What the page tests do to the page, and read back from it.
 import test_tabs { BrowserTab, css, role, wait }
+import ./notes
+import ./synth { Speaker }
+import ./voicing { Tone }
 
 pub fn play(tab: BrowserTab, note: Str) { tab.click(role(:button, note)) }
 
@@ -28,4 +31,23 @@ pub fn walk(tab: BrowserTab, moves: Str) {
   for move in moves.words() {
     if move is "left" | "right" | "up" | "down" { tab.press(move) } else { play(tab, move) }
   }
+}
+
+pub data QuietSpeaker {}
+
+pub QuietSpeaker is Speaker {
+  fn strike(self, _tones: List<Tone>) {}
+}
+
+// Each chord that has been struck, from its lowest note to its highest. Silence is "".
+pub fn heard() -> List<Text> {
+  Speaker.strike.calls.map(call => {
+    pitches = Set.of(call.args.tones.map(tone => tone.note))
+    var names = List<Text>()
+    for note in 48..=72 {
+      if pitches.has(note) { names.push(notes.name(note)) }
+    }
+
+    names.join(" ")
+  })
 }

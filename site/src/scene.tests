@@ -1,7 +1,8 @@
 import test_tabs { css, open_tab, wait }
-import ./player { go, notice, open_doors, play, whereabouts }
+import ./player { QuietSpeaker, go, notice, open_doors, play, whereabouts }
+import ./synth { Speaker }
 
-with test_tabs
+with test_tabs, Speaker = QuietSpeaker {}
 
 test "every door opens and shuts with the chord" {
   tab = open_tab("/")

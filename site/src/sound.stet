@@ -1,0 +1,27 @@
+// Sounding a chord, and the switch that turns the sound off.
+import icons { Icon }
+import storage
+import ./chord { Chord }
+import ./synth { Speaker }
+import ./voicing { Touch, voice }
+
+live is_muted = storage.slot("piano-muted", false, on.outside_change: Speaker.strike([]))
+
+pub fn ring(chord: Chord, touch: Touch) {
+  if not @is_muted.value { Speaker.strike(voice(chord, touch)) }
+}
+
+fn toggle() {
+  @is_muted.set(not @is_muted.value)
+  Speaker.strike([])
+}
+
+pub view SoundSwitch() {
+  <button
+    class="ghost icon"
+    aria-label={if @is_muted.value { "Turn sound on" } else { "Turn sound off" }}
+    on.click={toggle()}
+  >
+    <Icon name={if @is_muted.value { icons.volume_x } else { icons.volume_2 }}/>
+  </button>
+}

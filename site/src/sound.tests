@@ -1,0 +1,49 @@
+import test_tabs { open_tab, wait }
+import ./player { QuietSpeaker, heard, held, lit, play, walk }
+
+test "a key, a staircase, an undo and a new house each sound the chord that's lit"
+    with test_tabs, Speaker = QuietSpeaker {} {
+  tab = open_tab("/?house=6")
+  expect heard().is_empty()
+  for move in ["up", "A4", "down"] {
+    walk(tab, move)
+    expect heard().last() == lit(tab)
+  }
+
+  tab.click("Undo")
+  tab.click("House 1, The Gatehouse")
+  expect heard() == ["C♯4 E4 A♭4", "C♯4 E4 A4", "A3 C4 F4", "C♯4 E4 A4", "C4 E4 G4"]
+}
+
+test "a chord slides from where it was on the stairs" with test_tabs, Speaker = QuietSpeaker {} {
+  tab = open_tab("/?house=6")
+  walk(tab, "up down")
+  expect Speaker.strike.calls.map(call => call.args.tones[0].slide) == [-4, 4]
+}
+
+test "a refused key and a door make no sound" with test_tabs, Speaker = QuietSpeaker {} {
+  tab = open_tab("/?house=5")
+  walk(tab, "D4 right right")
+  expect heard().is_empty()
+}
+
+test "turning the sound off silences what's ringing, and is remembered"
+    with test_tabs, Speaker = QuietSpeaker {} {
+  tab = open_tab("/")
+  play(tab, "A4")
+  tab.click("Turn sound off")
+  tab.reload()
+  play(tab, "B4")
+  expect heard() == ["E4 G4 A4", ""] and held(tab) == "E4 G4 B4"
+  tab.click("Turn sound on")
+  play(tab, "D4")
+  expect heard().last() == "D4 G4 B4"
+}
+
+test "the real synthesizer plays without a complaint from the browser" with test_tabs {
+  tab = open_tab("/?house=6")
+  walk(tab, "A4 up down")
+  tab.click("Turn sound off")
+  wait(1s)
+  expect held(tab) == "C4 A3 A4" and tab.browser_messages().is_empty()
+}
