@@ -4,6 +4,7 @@ import ./house { Direction, Place }
 import ./journey { Journey }
 import ./levels { levels }
 import ./moves { Move }
+import ./playback
 import ./routes
 import ./sound
 import ./voicing { Touch }
@@ -22,8 +23,13 @@ pub var notice = ""
 
 pub live level = levels[@level_index]
 
+// While the route is being played back, this is how many of its steps have been shown.
+var replayed: Int? = none
+
+pub live shown_step_count = @replayed else @journey.steps.size
+
 // The house and the keyboard are both drawn from this.
-pub live shown = @journey.position()
+pub live shown = @journey.position_at(@shown_step_count)
 
 // The address names the house, so a reload or a bookmark comes back to it.
 fn first_level() -> Int {
@@ -44,8 +50,8 @@ pub fn enter(index: Int) {
 pub fn start_over() { enter(@level_index) }
 
 pub fn undo() {
-  interrupt()
   before = @shown.chord
+  interrupt()
   @journey.undo()
   @notice = ""
   act_out(:rest)
@@ -53,11 +59,14 @@ pub fn undo() {
 }
 
 pub fn make(move: Move) {
+  // One press too many at the garden door mustn't cut the playback short.
+  if play_back.running { return }
   interrupt()
   step(move)
 }
 
 pub fn roll_to(place: Place) {
+  if play_back.running { return }
   interrupt()
   from = @journey.position()
   if routes.rolls_to(@journey.house, from, place) is some(route) {
@@ -72,7 +81,43 @@ pub fn roll_to(place: Place) {
 }
 
 // Whatever the player does next takes over from anything that's still playing out.
-fn interrupt() { follow.stop() }
+fn interrupt() {
+  follow.stop()
+  play_back.stop()
+  @replayed = none
+}
+
+pub action play_back(after: Duration = 0s) {
+  restart if running
+
+  await sleep(after)
+  @notice = "The piano plays back its way out."
+  for frame in playback.frames(@journey) {
+    @replayed = frame.step_count
+    act_out(
+      if @journey.steps.get(frame.step_count - 1) is some(taken) {
+        gesture_for(taken.move)
+      } else {
+        :rest
+      }
+    )
+    if frame.starts_bar { ring(:broken(playback.beat_ms)) }
+    await sleep(Duration.from_ms(frame.hold_ms))
+  }
+
+  end_playback()
+}
+
+pub fn stop_playback() {
+  interrupt()
+  end_playback()
+}
+
+fn end_playback() {
+  @replayed = none
+  @notice = ""
+  ring(:gentle)
+}
 
 action follow(route: List<Move>) {
   restart if running
@@ -95,6 +140,7 @@ fn step(move: Move) -> ignorable Bool {
   act_out(gesture_for(move))
   if @gesture == :sing { ring(:newest_first) }
   if @gesture == :climb { ring(:sliding(@shown.chord.newest - before.chord.newest)) }
+  if @journey.is_over() { play_back(after: 1400ms) }
   true
 }
 

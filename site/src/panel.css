@@ -12,11 +12,13 @@ hgroup p { color: var(--dim); font-size: 0.72rem; letter-spacing: 0.1em; text-tr
 h2 { font: 1.65rem/1.15 var(--font-heading); letter-spacing: 0; }
 .tip { color: #ddd5e8; line-height: 1.4; }
 
+.verdict { color: var(--ringing); }
+
 .tally { display: flex; flex-wrap: wrap; align-items: baseline; gap: 0 0.6rem; margin-top: auto; color: var(--dim); }
 .tally strong { color: var(--ringing); font: 1.6rem/1.1 var(--font-heading); }
 
 .buttons { display: flex; gap: 0.4rem; }
-.buttons button { flex: auto; padding-inline: 0.5rem; white-space: nowrap; }
+.buttons button { flex: 1; padding-inline: 0.5rem; white-space: nowrap; }
 
 @media (width < 54rem) {
   .tally { margin-top: 0; }

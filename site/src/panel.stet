@@ -1,26 +1,59 @@
-// What's beside the house: its name and tip, the count of notes, and the ways to take moves back.
+// What's beside the house: its name and tip, the route so far, and what can be done about it.
 import icons { Icon }
 import ./game
 import ./levels { levels }
+import ./paper_roll { PaperRoll }
+import ./words
 
 pub view Panel() {
+  live note_count = game.journey.notes_played()
+
   <aside aria-label="This house">
     <hgroup>
       <p>"House {game.level_index + 1} of {levels.size}"</p>
       <h2>{game.level.name}</h2>
     </hgroup>
-    <p class="tip">{game.level.tip}</p>
+    if game.journey.is_over() {
+      <p class="tip verdict">{words.verdict(@note_count, game.level.par)}</p>
+    } else {
+      <p class="tip">{game.level.tip}</p>
+    }
+    <PaperRoll/>
     <p class="tally">
-      <strong>{game.journey.notes_played().with_noun("note", "notes")}</strong>
+      <strong>{@note_count.with_noun("note", "notes")}</strong>
       <span>"can be done in {game.level.par}"</span>
     </p>
-    <div class="buttons">
-      <button disabled={game.journey.steps.is_empty()} on.click={game.undo()}>
-        <Icon name={icons.undo_2}/>"Undo"
-      </button>
-      <button disabled={game.journey.steps.is_empty()} on.click={game.start_over()}>
-        <Icon name={icons.rotate_ccw}/>"Start over"
-      </button>
-    </div>
+    if game.journey.is_over() { <GardenButtons/> } else { <IndoorButtons/> }
   </aside>
+}
+
+view IndoorButtons() {
+  <div class="buttons">
+    <button disabled={game.journey.steps.is_empty()} on.click={game.undo()}>
+      <Icon name={icons.undo_2}/>"Undo"
+    </button>
+    <button disabled={game.journey.steps.is_empty()} on.click={game.start_over()}>
+      <Icon name={icons.rotate_ccw}/>"Start over"
+    </button>
+  </div>
+}
+
+view GardenButtons() {
+  <div class="buttons">
+    <button on.click={if game.play_back.running { game.stop_playback() } else { game.play_back() }}>
+      if game.play_back.running {
+        <Icon name={icons.square}/>"Stop"
+      } else {
+        <Icon name={icons.play}/>"Play it back"
+      }
+    </button>
+  </div>
+  <div class="buttons">
+    <button on.click={game.start_over()}><Icon name={icons.rotate_ccw}/>"Start over"</button>
+    if game.level_index + 1 < levels.size {
+      <button class="primary" on.click={game.enter(game.level_index + 1)}>
+        "Next house"<Icon name={icons.arrow_right}/>
+      </button>
+    }
+  </div>
 }

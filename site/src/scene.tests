@@ -21,6 +21,7 @@ test "a click on a room rolls the piano as far as the first shut door" {
   play(tab, "A4")
   expect notice(tab) == ""
   go(tab, "2,0")
+  wait(5s)  // The route is played back first.
   expect whereabouts(tab) == "2,0"
 }
 

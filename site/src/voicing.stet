@@ -8,6 +8,7 @@ pub type Touch =
   | newest_first  // A key was played, and the two notes that stay ring on behind it.
   | gentle
   | sliding(shift: Int)
+  | broken(beat_ms: Int)  // The chord, and then its notes one by one, a beat apart.
 
 pub fn voice(chord: Chord, touch: Touch) -> List<Tone> {
   // What sounds is the chord: all of its notes, and no others.
@@ -19,6 +20,17 @@ pub fn voice(chord: Chord, touch: Touch) -> List<Tone> {
     :newest_first => [tone(oldest, 0, 0.35), tone(middle, 0, 0.45), tone(newest, 0, 1.0)]
     :gentle => [tone(oldest, 0, 0.5), tone(middle, 60, 0.5), tone(newest, 120, 0.5)]
     :sliding(shift) => chord.notes().map(note => Tone { ..tone(note, 0, 0.6), slide: -shift })
+    :broken(beat_ms) => {
+      rising = chord.notes().sorted()
+      [
+        tone(oldest, 0, 0.6),
+        tone(middle, 15, 0.6),
+        tone(newest, 30, 0.8),
+        tone(rising[1], beat_ms, 0.35),
+        tone(rising[2], beat_ms * 2, 0.5),
+        tone(rising[1], beat_ms * 3, 0.3),
+      ]
+    }
   }
 }
 

@@ -25,6 +25,7 @@ table dead_end(direction: Direction) -> Str {
 // Why a room on another floor can't be reached. If it's straight above or below, the stairs may be
 // the reason.
 pub fn no_way_to(house: House, from: Position, place: Place) -> Text {
+  if house.is_garden(from.place) { return explain(:already_out) }
   for direction in Direction.all {
     if from.place.toward(direction) == place
         and attempt(house, from, :roll(direction)) is :refused(why) {
@@ -38,7 +39,9 @@ pub fn no_way_to(house: House, from: Position, place: Place) -> Text {
 // What's worth saying about a move that was made, which is often nothing.
 pub fn describe(house: House, before: Position, after: Position) -> Text {
   shift = after.chord.newest - before.chord.newest
-  if house.room_at(after.place)?.loose_key is some(note) and not before.keys.has(note) {
+  if house.is_garden(after.place) {
+    "The piano is out!"
+  } else if house.room_at(after.place)?.loose_key is some(note) and not before.keys.has(note) {
     "The piano found its {notes.name(note)}."
   } else if after.place.floor > before.place.floor {
     "The whole chord rose by {semitones(shift)}."
@@ -49,6 +52,11 @@ pub fn describe(house: House, before: Position, after: Position) -> Text {
   } else {
     ""
   }
+}
+
+pub fn verdict(note_count: Int, par: Int) -> Text {
+  if note_count <= par { return "Out in the garden, and not a note wasted." }
+  "Out in the garden! There's a way with {(note_count - par).with_noun("note", "notes")} fewer."
 }
 
 fn semitones(count: Int) -> Text { count.with_noun("semitone", "semitones") }

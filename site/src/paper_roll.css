@@ -1,0 +1,39 @@
+ol {
+  flex: 1;
+  display: flex;
+  min-height: 6rem;
+  max-height: 15rem;
+  margin: 0;
+  padding: 0;
+  overflow-x: auto;
+  border-inline: 6px solid #a9765a;
+  border-radius: 0.4rem;
+  background: #ecdfc2;
+  color: var(--ink);
+  list-style: none;
+  scroll-behavior: smooth;
+  scrollbar-color: #a9765a #ecdfc2;
+  scrollbar-width: thin;
+}
+
+li {
+  flex: none;
+  display: grid;
+  grid-template: auto 1fr auto / 100%;
+  margin: 0;
+  padding: 0.15rem 0 0.25rem;
+  box-shadow: inset -1px 0 #00000014;
+  text-align: center;
+}
+
+li[aria-current] { background: var(--ringing); }
+small { color: #5f4a3c; font-size: 0.68rem; }
+b { font: 700 0.72rem var(--font-heading); letter-spacing: -0.02em; white-space: nowrap; }
+
+.slots { position: relative; margin: 0.5rem 0 0.2rem; }
+i { position: absolute; right: 0; left: 0; height: 5px; background: #33222b; }
+i.struck { left: 7px; border-radius: 3px 0 0 3px; }
+
+@media (width < 54rem) {
+  ol { flex: none; height: 8rem; }
+}
