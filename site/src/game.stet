@@ -5,6 +5,7 @@ import ./journey { Journey }
 import ./levels { levels }
 import ./moves { Move }
 import ./playback
+import ./progress
 import ./routes
 import ./sound
 import ./voicing { Touch }
@@ -33,8 +34,11 @@ pub live shown = @journey.position_at(@shown_step_count)
 
 // The address names the house, so a reload or a bookmark comes back to it.
 fn first_level() -> Int {
-  number = router.query("house")?.to_int() else return 0
-  if 1 <= number <= levels.size { number - 1 } else { 0 }
+  if router.query("house")?.to_int() is some(number) and 1 <= number <= levels.size {
+    return number - 1
+  }
+
+  progress.first_unfinished() else 0
 }
 
 pub fn enter(index: Int) {
@@ -140,8 +144,13 @@ fn step(move: Move) -> ignorable Bool {
   act_out(gesture_for(move))
   if @gesture == :sing { ring(:newest_first) }
   if @gesture == :climb { ring(:sliding(@shown.chord.newest - before.chord.newest)) }
-  if @journey.is_over() { play_back(after: 1400ms) }
+  if @journey.is_over() { finish() }
   true
+}
+
+fn finish() {
+  progress.record(@level, @journey.notes_played())
+  play_back(after: 1400ms)
 }
 
 // This is the only place that a chord is sounded, so it's always the one on the keyboard.

@@ -12,9 +12,11 @@ hgroup p { color: var(--dim); font-size: 0.72rem; letter-spacing: 0.1em; text-tr
 h2 { font: 1.65rem/1.15 var(--font-heading); letter-spacing: 0; }
 .tip { color: #ddd5e8; line-height: 1.4; }
 
-.verdict { color: var(--ringing); }
+.verdict { display: flex; align-items: center; gap: 0.7rem; font-size: 1.5rem; }
+.verdict .tip { font-size: var(--font-size); }
+.best { margin-left: auto; }
 
-.tally { display: flex; flex-wrap: wrap; align-items: baseline; gap: 0 0.6rem; margin-top: auto; color: var(--dim); }
+.tally { display: flex; flex-wrap: wrap; align-items: baseline; gap: 0 0.5rem; margin-top: auto; color: var(--dim); font-size: 0.85rem; }
 .tally strong { color: var(--ringing); font: 1.6rem/1.1 var(--font-heading); }
 
 .buttons { display: flex; gap: 0.4rem; }

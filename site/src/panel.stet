@@ -3,6 +3,8 @@ import icons { Icon }
 import ./game
 import ./levels { levels }
 import ./paper_roll { PaperRoll }
+import ./progress { Stars }
+import ./scores
 import ./words
 
 pub view Panel() {
@@ -14,7 +16,15 @@ pub view Panel() {
       <h2>{game.level.name}</h2>
     </hgroup>
     if game.journey.is_over() {
-      <p class="tip verdict">{words.verdict(@note_count, game.level.par)}</p>
+      <div class="verdict">
+        <Stars count={scores.stars(@note_count, game.level.par)}/>
+        <p class="tip">{words.verdict(@note_count, game.level.par)}</p>
+      </div>
+      if progress.first_unfinished() is none {
+        <p class="tip">
+          "The piano has left every house, with {levels.sum(progress.stars)} of {levels.size * scores.most_stars} stars."
+        </p>
+      }
     } else {
       <p class="tip">{game.level.tip}</p>
     }
@@ -22,6 +32,7 @@ pub view Panel() {
     <p class="tally">
       <strong>{@note_count.with_noun("note", "notes")}</strong>
       <span>"can be done in {game.level.par}"</span>
+      if progress.best(game.level) is some(best) { <span class="best">"your best {best}"</span> }
     </p>
     if game.journey.is_over() { <GardenButtons/> } else { <IndoorButtons/> }
   </aside>
@@ -39,6 +50,13 @@ view IndoorButtons() {
 }
 
 view GardenButtons() {
+  // After the last house, the next is any that was skipped.
+  live next = if game.level_index + 1 < levels.size {
+    some(game.level_index + 1)
+  } else {
+    progress.first_unfinished()
+  }
+
   <div class="buttons">
     <button on.click={if game.play_back.running { game.stop_playback() } else { game.play_back() }}>
       if game.play_back.running {
@@ -50,8 +68,8 @@ view GardenButtons() {
   </div>
   <div class="buttons">
     <button on.click={game.start_over()}><Icon name={icons.rotate_ccw}/>"Start over"</button>
-    if game.level_index + 1 < levels.size {
-      <button class="primary" on.click={game.enter(game.level_index + 1)}>
+    if @next is some(next) {
+      <button class="primary" on.click={game.enter(next)}>
         "Next house"<Icon name={icons.arrow_right}/>
       </button>
     }

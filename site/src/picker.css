@@ -8,7 +8,7 @@ button {
   width: 2.1rem;
   min-width: 0;
   height: 2.4rem;
-  padding: 0.55rem 0 0;
+  padding: 0.6rem 0 0;
   background: none;
   color: var(--dim);
   font-size: 0.85rem;
@@ -27,8 +27,9 @@ button::before {
 }
 
 button:hover::before { background: #403873; }
-button[aria-current] { color: var(--ink); }
+button[aria-current] { --earned: var(--ink); --unearned: #0003; color: var(--ink); }
 button[aria-current]::before { background: var(--ringing); }
+small { display: block; margin-top: 2px; font-size: 0.56rem; }
 
 @media (width < 54rem) {
   nav { order: 1; flex-basis: 100%; gap: 2px; }

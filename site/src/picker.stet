@@ -1,6 +1,7 @@
 // The row of houses to choose from.
 import ./game
 import ./levels { levels }
+import ./progress { Stars }
 
 pub view Picker() {
   <nav aria-label="Houses">
@@ -8,10 +9,12 @@ pub view Picker() {
       <button
         class="plain"
         aria-label="House {index + 1}, {level.name}"
+        aria-description="{progress.stars(level)} of 3 stars"
         aria-current={if index == game.level_index { "step" }}
         on.click={game.enter(index)}
       >
         "{index + 1}"
+        <small><Stars count={progress.stars(level)}/></small>
       </button>
     }
   </nav>

@@ -1,0 +1,2 @@
+.stars { color: var(--unearned, #ffffff2b); white-space: nowrap; }
+.earned { color: var(--earned, var(--ringing)); }

@@ -1,0 +1,75 @@
+import test_tabs { BrowserTab, css, open_tab }
+import ./player { QuietSpeaker, tally, walk }
+import ./synth { Speaker }
+
+with test_tabs, Speaker = QuietSpeaker {}
+
+fn earned(tab: BrowserTab) -> List<Text> { tab.texts(css("nav .earned:not(:empty)")) }
+
+test "the best score is kept, and a worse one doesn't replace it" {
+  tab = open_tab("/")
+  expect tab.count(css(".best")) == 0
+  walk(tab, "right C3 C4 F4 right")
+  expect tab.texts(css(".best")) == ["your best 3"] and earned(tab) == ["★★"]
+  tab.click("Start over")
+  walk(tab, "right A4 right")
+  tab.click("Start over")
+  walk(tab, "right C3 C3 C4 F4 right")
+  expect tab.texts(css(".verdict .earned")) == ["★"]
+  tab.reload()
+  expect tab.texts(css(".best")) == ["your best 1"] and earned(tab) == ["★★★"]
+}
+
+test "two tabs keep each other's scores, and a new visit starts at the first unfinished house" {
+  first = open_tab("/")
+  second = open_tab("/?house=2")
+  walk(first, "right A4")
+  walk(second, "A4 right right D4 right right")
+  walk(first, "right")
+  expect earned(first) == ["★★★", "★★★"] and earned(second) == ["★★★", "★★★"]
+  expect open_tab("/").is_visible("Nursery Cottage")
+}
+
+test "scores that can't be read don't stop the game" {
+  tab = open_tab("/")
+  tab.store(:local, "piano-scores", each("nonsense", `{"fewest_notes":{"The Gatehouse":-1}}`))
+  tab.reload()
+  walk(tab, "right A4 right")
+  expect tab.texts(css(".best")) == ["your best 1"]
+}
+
+// These were found by a separate solver, and not by the page's own search.
+const solutions: List<Text> = [
+  "right A4 right",
+  "A4 right right D4 right right",
+  "right C4 G4 right right",
+  "B3 D4 right G3 right right right",
+  "right A3 right C5 down B4 right",
+  "up A4 down right up A4 down A4 right",
+  "C4 A3 up A4 left right down C5 right right",
+  "G3 B3 up E4 right right A4 right down B4 right",
+  "down C5 right F3 A3 E4 right up E4 right",
+  "F3 C4 up right down left F3 C4 up right down right right",
+  "left B3 right down E4 right left G3 left C5 E4 C4 down right right G3 right",
+  "right left D4 D4 up C5 F3 D4 right G4 up right left D4 down F4 right right D4 down right",
+]
+
+test "the whole game can be played at par" {
+  set_time_limit(120s)
+  tab = open_tab("/")
+  for i, moves in solutions {
+    if i > 0 { tab.click("Next house") }
+    walk(tab, moves)
+    expect tab.is_visible("Out in the garden, and not a note wasted.")
+  }
+
+  expect tally(tab) == "9 notes" and not tab.is_visible("Next house")
+  expect tab.is_visible("The piano has left every house, with 36 of 36 stars.")
+}
+
+test "after the last house comes the first that was skipped" {
+  tab = open_tab("/?house=12")
+  walk(tab, solutions[11])
+  tab.click("Next house")
+  expect tab.is_visible("The Gatehouse")
+}
