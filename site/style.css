@@ -19,6 +19,13 @@ body { background: var(--night); color: var(--cream); }
 
 h1, h2, h3, p { margin: 0; }
 
+/* The key or the arrow that a hint points to. */
+.hinted { outline: 4px solid #19d3a2; outline-offset: -4px; animation: beckon 0.6s infinite alternate; }
+
+@keyframes beckon {
+  to { outline-color: #19d3a255; }
+}
+
 @media (prefers-reduced-motion: reduce) {
   *, ::before, ::after { animation: none !important; transition: none !important; }
 }

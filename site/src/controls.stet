@@ -3,16 +3,18 @@ import icons { Icon }
 import widgets/shortcuts
 import ./game
 import ./house { Direction }
-import ./moves { attempt }
+import ./moves { Move, attempt }
+import ./words { roll_label }
 
-pub type Command = roll(Direction) | undo | start_over
+pub type Command = roll(Direction) | hint | undo | start_over
 
 // Nearly every letter plays a note, so these keep to the other keys.
 pub const commands: List<shortcuts.Command<Command>> = [
-  shortcuts.Command { id: :roll(:left), label: "Roll left", keys: "left" },
-  shortcuts.Command { id: :roll(:right), label: "Roll right", keys: "right" },
-  shortcuts.Command { id: :roll(:up), label: "Roll upstairs", keys: "up" },
-  shortcuts.Command { id: :roll(:down), label: "Roll downstairs", keys: "down" },
+  shortcuts.Command { id: :roll(:left), label: roll_label(:left), keys: "left" },
+  shortcuts.Command { id: :roll(:right), label: roll_label(:right), keys: "right" },
+  shortcuts.Command { id: :roll(:up), label: roll_label(:up), keys: "up" },
+  shortcuts.Command { id: :roll(:down), label: roll_label(:down), keys: "down" },
+  shortcuts.Command { id: :hint, label: "Hint", keys: "." },
   shortcuts.Command { id: :undo, label: "Undo", keys: "backspace" },
   shortcuts.Command { id: :start_over, label: "Start over", keys: "shift+backspace" },
 ]
@@ -20,6 +22,7 @@ pub const commands: List<shortcuts.Command<Command>> = [
 pub fn run(command: Command) {
   match command {
     :roll(direction) => game.make(:roll(direction))
+    :hint => game.hint()
     :undo => game.undo()
     :start_over => game.start_over()
   }
@@ -27,22 +30,23 @@ pub fn run(command: Command) {
 
 pub view Pad() {
   <div class="pad" role="group" aria-label="Roll the piano">
-    <Arrow direction={:left} label="Roll left"><Icon name={icons.arrow_left}/></Arrow>
-    <Arrow direction={:up} label="Roll upstairs"><Icon name={icons.arrow_up}/></Arrow>
-    <Arrow direction={:down} label="Roll downstairs"><Icon name={icons.arrow_down}/></Arrow>
-    <Arrow direction={:right} label="Roll right"><Icon name={icons.arrow_right}/></Arrow>
+    <Arrow direction={:left}><Icon name={icons.arrow_left}/></Arrow>
+    <Arrow direction={:up}><Icon name={icons.arrow_up}/></Arrow>
+    <Arrow direction={:down}><Icon name={icons.arrow_down}/></Arrow>
+    <Arrow direction={:right}><Icon name={icons.arrow_right}/></Arrow>
   </div>
 }
 
 // An arrow is lit when the way is clear. Otherwise it can still be pressed, to learn why not.
-view Arrow(direction: Direction, label: Str, children: view()) {
+view Arrow(direction: Direction, children: view()) {
   live is_clear =
     attempt(game.journey.house, game.journey.position(), :roll(direction)) is :moved(_)
 
   <button
     class="icon"
     class.clear={@is_clear}
-    aria-label={label}
+    class.hinted={game.hinted == Move.roll(direction)}
+    aria-label={roll_label(direction)}
     on.click={game.make(:roll(direction))}
   >
     children()

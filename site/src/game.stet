@@ -22,6 +22,9 @@ pub var gesture_count = 0
 // A sentence about what just happened, or nothing.
 pub var notice = ""
 
+// The move that the last hint suggested, until the player does something.
+pub var hinted: Move? = none
+
 pub live level = levels[@level_index]
 
 // While the route is being played back, this is how many of its steps have been shown.
@@ -84,11 +87,24 @@ pub fn roll_to(place: Place) {
   }
 }
 
+pub fn hint() {
+  if @journey.is_over() { return }
+  interrupt()
+  route = routes.best_route(@journey.house, @journey.position()) else {
+    balk("There's no way out from here. Undo a few moves, or start over.")
+    return
+  }
+
+  @hinted = route[0]
+  @notice = words.advise(route, @journey.notes_played(), @level.par)
+}
+
 // Whatever the player does next takes over from anything that's still playing out.
 fn interrupt() {
   follow.stop()
   play_back.stop()
   @replayed = none
+  @hinted = none
 }
 
 pub action play_back(after: Duration = 0s) {

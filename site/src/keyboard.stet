@@ -3,6 +3,7 @@ import ./chord { Chord, Note, highest_note, lowest_note }
 import ./game
 import ./intervals { hue_of, intervals_of, marks_made_by }
 import ./key_layout { center, computer_key, width }
+import ./moves { Move }
 import ./notes
 
 pub view Keyboard() {
@@ -46,6 +47,7 @@ view Key(note: Note, is_silenced: Bool) {
   <button
     class="key"
     class.black={notes.is_black(note)}
+    class.hinted={game.hinted == Move.play(note)}
     class.missing={@is_missing}
     class.leaving={note == @chord.oldest and note != @chord.middle and note != @chord.newest}
     data-note={notes.name(note)}

@@ -40,6 +40,7 @@ pub view Panel() {
 
 view IndoorButtons() {
   <div class="buttons">
+    <button on.click={game.hint()}><Icon name={icons.lightbulb}/>"Hint"</button>
     <button disabled={game.journey.steps.is_empty()} on.click={game.undo()}>
       <Icon name={icons.undo_2}/>"Undo"
     </button>

@@ -1,6 +1,6 @@
 // What the page says about the piano's moves.
 import ./house { Direction, House, Place }
-import ./moves { Position, Refusal, attempt }
+import ./moves { Move, Position, Refusal, attempt }
 import ./notes
 
 pub fn explain(refusal: Refusal) -> Text {
@@ -52,6 +52,28 @@ pub fn describe(house: House, before: Position, after: Position) -> Text {
   } else {
     ""
   }
+}
+
+// Gives away the first move of the best route that's left, and says what that route comes to.
+pub fn advise(route: [Move], notes_played: Int, par: Int) -> Text {
+  advice = match route[0] {
+    :play(note) => "Play {notes.name(note)}."
+    :roll(direction) => "{roll_label(direction)}."
+  }
+
+  total = notes_played + route.count(move => move is :play(_))
+  if total <= par {
+    return "{advice} You can still get out in {par.with_noun("note", "notes")}."
+  }
+
+  "{advice} That gets you out in {total} notes, but for {par} you'd have to undo."
+}
+
+pub table roll_label(direction: Direction) -> Str {
+  :left  => "Roll left"
+  :right => "Roll right"
+  :up    => "Roll upstairs"
+  :down  => "Roll downstairs"
 }
 
 pub fn verdict(note_count: Int, par: Int) -> Text {

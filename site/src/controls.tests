@@ -1,0 +1,46 @@
+import test_tabs { css, open_tab }
+import ./player { QuietSpeaker, notice, tally, walk }
+import ./synth { Speaker }
+
+with test_tabs, Speaker = QuietSpeaker {}
+
+test "a hint points at the next move without making it, and goes when a move is made" {
+  tab = open_tab("/?house=5")
+  walk(tab, "right")
+  tab.click("Hint")
+  expect notice(tab) == "Play A3. You can still get out in 3 notes."
+  expect tab.name_of(css(".hinted")) == "A3" and tally(tab) == "0 notes"
+  walk(tab, "A3")
+  expect tab.count(css(".hinted")) == 0
+  tab.press(".")
+  expect tab.name_of(css(".hinted")) == "Roll right"
+}
+
+test "following the hints gets out at par" {
+  set_time_limit(120s)
+  tab = open_tab("/?house={each(1, 4, 7, 10)}")
+  for _ in 0..20 {
+    if tab.is_visible("Next house") { break }
+    tab.click("Hint")
+    tab.click(css(".hinted"))
+  }
+
+  expect tab.is_visible("Out in the garden, and not a note wasted.")
+}
+
+test "a hint says when par is out of reach" {
+  tab = open_tab("/?house=5")
+  walk(tab, "right A3 right C5 down A3 C4")
+  tab.click("Hint")
+
+  // No one key makes a 4 with A3 or C4. Two do: C5 upstairs comes down as G4, and then B4.
+  expect notice(tab) == "Roll upstairs. That gets you out in 6 notes, but for 3 you'd have to undo."
+}
+
+test "a hint says when there's no way out" {
+  // With only F3 and C4 left in the chord, nothing but a 7 can ever be made again.
+  tab = open_tab("/?house=10")
+  walk(tab, "F3 C4 F3")
+  tab.click("Hint")
+  expect notice(tab) == "There's no way out from here. Undo a few moves, or start over."
+}
