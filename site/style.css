@@ -19,6 +19,9 @@ body { background: var(--night); color: var(--cream); }
 
 h1, h2, h3, p { margin: 0; }
 
+/* At the bottom, a toast would cover the keyboard. */
+.toasts { --toasts-inset: 4rem auto auto 1rem; overflow-wrap: anywhere; }
+
 /* The key or the arrow that a hint points to. */
 .hinted { outline: 4px solid #19d3a2; outline-offset: -4px; animation: beckon 0.6s infinite alternate; }
 

@@ -20,7 +20,7 @@ main { flex: 1; display: grid; grid-template: "stage panel" 1fr "instrument inst
 }
 
 .desk { display: flex; align-items: center; gap: 0.5rem 1rem; width: min(100%, 68rem); margin-inline: auto; }
-.desk p { flex: 1; line-height: 1.25; text-align: center; }
+.desk p { flex: 1; overflow-wrap: anywhere; line-height: 1.25; text-align: center; }
 
 @media (width < 54rem) {
   header { flex-wrap: wrap; padding-inline: 0.75rem; }

@@ -1,5 +1,6 @@
 // A puzzle in which a piano finds its way out of a house whose doors answer to chords.
 import widgets/shortcuts
+import widgets/toasts
 import ./controls { Pad, commands }
 import ./game
 import ./key_layout
@@ -50,5 +51,6 @@ view Page() {
       </section>
       <Panel/>
     </main>
+    <toasts.ToastList/>
   </div>
 }

@@ -3,6 +3,7 @@ import router
 import ./house { Direction, Place }
 import ./journey { Journey }
 import ./levels { levels }
+import ./links
 import ./moves { Move }
 import ./playback
 import ./progress
@@ -15,7 +16,11 @@ import ./words
 pub type Gesture = rest | sing | trundle | climb | balk
 
 pub var level_index = first_level()
-pub var journey = Journey(levels[@level_index].house)
+pub var journey = linked_journey(@level_index) else Journey(levels[@level_index].house)
+
+// A route that came in a link is only for listening to. It can't be undone into a score.
+pub var is_from_link = @journey.is_over()
+
 pub var gesture = Gesture.rest
 pub var gesture_count = 0
 
@@ -44,10 +49,15 @@ fn first_level() -> Int {
   progress.first_unfinished() else 0
 }
 
+fn linked_journey(index: Int) -> Journey? {
+  links.read_route(levels[index].house, try router.query("route"))
+}
+
 pub fn enter(index: Int) {
   interrupt()
   @level_index = index
   @journey = Journey(levels[index].house)
+  @is_from_link = false
   @notice = ""
   act_out(:rest)
   ring(:gentle)
@@ -57,6 +67,7 @@ pub fn enter(index: Int) {
 pub fn start_over() { enter(@level_index) }
 
 pub fn undo() {
+  if @is_from_link { return }
   before = @shown.chord
   interrupt()
   @journey.undo()

@@ -1,7 +1,10 @@
 // What's beside the house: its name and tip, the route so far, and what can be done about it.
+import browser
 import icons { Icon }
+import widgets/toasts
 import ./game
 import ./levels { levels }
+import ./links
 import ./paper_roll { PaperRoll }
 import ./progress { Stars }
 import ./scores
@@ -15,7 +18,11 @@ pub view Panel() {
       <p>"House {game.level_index + 1} of {levels.size}"</p>
       <h2>{game.level.name}</h2>
     </hgroup>
-    if game.journey.is_over() {
+    if game.is_from_link {
+      <p class="tip">
+        "Somebody has sent you their way out. Hear it played, or try the house yourself."
+      </p>
+    } else if game.journey.is_over() {
       <div class="verdict">
         <Stars count={scores.stars(@note_count, game.level.par)}/>
         <p class="tip">{words.verdict(@note_count, game.level.par)}</p>
@@ -34,7 +41,13 @@ pub view Panel() {
       <span>"can be done in {game.level.par}"</span>
       if progress.best(game.level) is some(best) { <span class="best">"your best {best}"</span> }
     </p>
-    if game.journey.is_over() { <GardenButtons/> } else { <IndoorButtons/> }
+    if game.is_from_link {
+      <LinkButtons/>
+    } else if game.journey.is_over() {
+      <GardenButtons/>
+    } else {
+      <IndoorButtons/>
+    }
   </aside>
 }
 
@@ -59,13 +72,8 @@ view GardenButtons() {
   }
 
   <div class="buttons">
-    <button on.click={if game.play_back.running { game.stop_playback() } else { game.play_back() }}>
-      if game.play_back.running {
-        <Icon name={icons.square}/>"Stop"
-      } else {
-        <Icon name={icons.play}/>"Play it back"
-      }
-    </button>
+    <PlaybackButton/>
+    <button on.click={copy_link()}><Icon name={icons.link}/>"Copy link"</button>
   </div>
   <div class="buttons">
     <button on.click={game.start_over()}><Icon name={icons.rotate_ccw}/>"Start over"</button>
@@ -75,4 +83,36 @@ view GardenButtons() {
       </button>
     }
   </div>
+}
+
+action copy_link() {
+  skip if running
+
+  page = window.location.origin + window.location.pathname
+  link = "{page}?house={game.level_index + 1}&route={links.write_route(game.journey)}"
+  if await Clipboard.write(link) {
+    toasts.show("The link to this route has been copied.", kind: :success)
+  } else {
+    toasts.show("Copy this link by hand: {link}", duration: 0s)
+  }
+}
+
+view LinkButtons() {
+  <div class="buttons">
+    <PlaybackButton class="primary"/>
+    <button on.click={game.start_over()}>"Try it yourself"</button>
+  </div>
+}
+
+view PlaybackButton(...button) {
+  <button
+    ...
+    on.click={if game.play_back.running { game.stop_playback() } else { game.play_back() }}
+  >
+    if game.play_back.running {
+      <Icon name={icons.square}/>"Stop"
+    } else {
+      <Icon name={icons.play}/>"Play it back"
+    }
+  </button>
 }

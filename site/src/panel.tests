@@ -1,0 +1,39 @@
+import test_tabs { css, open_tab, wait }
+import ./player { QuietSpeaker, heard, tally, walk, whereabouts }
+import ./synth { Speaker }
+
+with test_tabs, Speaker = QuietSpeaker {}
+
+test "a copied link plays the same progression for a friend" {
+  tab = open_tab("/?house=5")
+  walk(tab, "right A3 right C5 down B4 right")
+  tab.click("Stop")
+  tab.click("Copy link")
+  expect tab.is_visible("The link to this route has been copied.")
+  (_, query) = (tab.copied() else "").cut('?')
+  expect query == "house=5&route=RjRyDxR"
+
+  friend = open_tab("/?{query else ""}", browser: "friend")
+  already_heard = heard().size
+  friend.click("Play it back")
+  wait(7s)
+  expect heard()[already_heard..][..5]
+    == ["C4 F4 A4", "A3 C4 F4", "A3 F4 C5", "E3 C4 G4", "E3 G4 B4"]
+}
+
+test "a friend's route earns no score, and the house can then be tried afresh" {
+  tab = open_tab("/?house=1&route=RvR")
+  tab.press("backspace")
+  walk(tab, "right")
+  expect tally(tab) == "1 note" and tab.count(css(".best")) == 0
+  tab.click("Try it yourself")
+  tab.reload()
+  expect whereabouts(tab) == "0,0"
+  walk(tab, "right A4 right")
+  expect tab.texts(css(".best")) == ["your best 1"]
+}
+
+test "a link whose route goes through a shut door opens the house at its start" {
+  tab = open_tab("/?house=1&route=RR")
+  expect whereabouts(tab) == "0,0" and tab.is_visible("Hint")
+}
