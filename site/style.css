@@ -23,7 +23,7 @@ h1, h2, h3, p { margin: 0; }
 .toasts { --toasts-inset: 4rem auto auto 1rem; overflow-wrap: anywhere; }
 
 /* The key or the arrow that a hint points to. */
-.hinted { outline: 4px solid #19d3a2; outline-offset: -4px; animation: beckon 0.6s infinite alternate; }
+.hinted { outline: 4px solid #19d3a2; outline-offset: -4px; animation: beckon 0.4s 6 alternate; }
 
 @keyframes beckon {
   to { outline-color: #19d3a255; }

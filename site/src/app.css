@@ -2,6 +2,7 @@
 
 header { display: flex; align-items: center; gap: 0.5rem 1rem; padding: 0.55rem 1.25rem; }
 h1 { margin-right: auto; font-size: 1.5rem; font-style: italic; font-weight: 500; letter-spacing: 0; }
+.switches { display: flex; }
 
 main { flex: 1; display: grid; grid-template: "stage panel" 1fr "instrument instrument" auto / minmax(0, 1fr) 21rem; }
 

@@ -1,8 +1,11 @@
 // A puzzle in which a piano finds its way out of a house whose doors answer to chords.
+import icons { Icon }
 import widgets/shortcuts
 import widgets/toasts
+import widgets/tooltips
 import ./controls { Pad, commands }
 import ./game
+import ./help { Help }
 import ./key_layout
 import ./keyboard { HeldNotes, Keyboard }
 import ./panel { Panel }
@@ -14,6 +17,11 @@ import ./synth { Speaker, WebSpeaker }
 with Speaker = WebSpeaker {}
 
 var listener = shortcuts.Listener()
+var is_help_open = false
+
+// Some of the computer's keys are digits, which could be taken for doors' numbers. So they're only
+// written on the keyboard once somebody has typed a note.
+var has_typed = false
 
 fn press(event: KeyEvent) {
   if @listener.press(event, commands) is some(command) {
@@ -27,6 +35,7 @@ fn play_key(event: KeyEvent) {
   if event.ctrl or event.meta or event.alt { return }
   note = key_layout.note_for_code(event.code) else return
   event.prevent_default()
+  @has_typed = true
 
   // Every note counts, so a key that's held down plays only once.
   if not event.repeat { game.make(:play(note)) }
@@ -37,7 +46,12 @@ view Page() {
     <header>
       <h1>"A Piano Tries Its Keys"</h1>
       <Picker/>
-      <SoundSwitch/>
+      <div class="switches">
+        <SoundSwitch/>
+        <button class="ghost" on.click={@is_help_open = true}>
+          <Icon name={icons.circle_question_mark}/>"Rules"
+        </button>
+      </div>
     </header>
     <main>
       <div class="stage"><Scene key={game.level_index}/></div>
@@ -47,10 +61,12 @@ view Page() {
           <p role="status">{game.notice}</p>
           <Pad/>
         </div>
-        <Keyboard/>
+        <Keyboard shows_computer_keys={@has_typed}/>
       </section>
       <Panel/>
     </main>
+    if @is_help_open { <Help on.close={@is_help_open = false}/> }
     <toasts.ToastList/>
+    <tooltips.Tooltips/>
   </div>
 }

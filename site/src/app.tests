@@ -95,3 +95,13 @@ test "a lost key plays only once it has been picked up" {
   play(tab, "C5")
   expect held(tab) == "D4 A4 C5"
 }
+
+test "keys do nothing to the game while the rules are open" {
+  tab = open_tab("/")
+  tab.click("Rules")
+  expect tab.is_visible("How to play")
+  tab.press("z")
+  tab.press("right")
+  tab.press("escape")
+  expect not tab.is_visible("How to play") and tally(tab) == "0 notes" and whereabouts(tab) == "0,0"
+}

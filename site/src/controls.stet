@@ -47,6 +47,7 @@ view Arrow(direction: Direction, children: view()) {
     class.clear={@is_clear}
     class.hinted={game.hinted == Move.roll(direction)}
     aria-label={roll_label(direction)}
+    data-tip={roll_label(direction)}
     on.click={game.make(:roll(direction))}
   >
     children()

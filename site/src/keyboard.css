@@ -111,6 +111,8 @@ kbd {
   opacity: 0.75;
 }
 
+.keyboard:not(.typed) kbd { display: none; }
+
 .held { display: flex; gap: 0.3rem; margin: 0; padding: 0; list-style: none; }
 
 .held li {
@@ -130,10 +132,6 @@ kbd {
 
 @media (hover: hover) {
   .keyboard:not(.silenced) .key:not(.missing):hover { filter: brightness(1.08); padding-bottom: 0.25rem; }
-}
-
-@media (hover: none), (width < 44rem) {
-  kbd { display: none; }
 }
 
 @media (width < 54rem) {

@@ -6,11 +6,11 @@ import ./key_layout { center, computer_key, width }
 import ./moves { Move }
 import ./notes
 
-pub view Keyboard() {
+pub view Keyboard(shows_computer_keys: Bool) {
   live house = game.journey.house
   live is_silenced = @house.is_hushed(game.shown.place) or game.journey.is_over()
 
-  <div class="keyboard" class.silenced={@is_silenced}>
+  <div class="keyboard" class.typed={shows_computer_keys} class.silenced={@is_silenced}>
     <Brackets chord={game.shown.chord}/>
     <div class="keys" role="group" aria-label="Keyboard">
       for note in lowest_note..=highest_note { <Key note={note} is_silenced={@is_silenced}/> }

@@ -38,8 +38,9 @@ test "each key shows the doors that it would open with the two notes that stay" 
 
 test "the computer's keys play the notes that they're written on, once for each press" {
   tab = open_tab("/")
-  expect tab.texts(css(".key[data-note='C♯4'] kbd")) == ["2"]
+  expect not tab.is_visible(css(".key[data-note='C♯4'] kbd"))
   tab.press("z")
+  expect tab.texts(css(".key[data-note='C♯4'] kbd")) == ["2"]
   tab.press("2")
   tab.key_down("i")
   tab.key_repeat("i")

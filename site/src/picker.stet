@@ -9,6 +9,7 @@ pub view Picker() {
       <button
         class="plain"
         aria-label="House {index + 1}, {level.name}"
+        data-tip={level.name}
         aria-description="{progress.stars(level)} of 3 stars"
         aria-current={if index == game.level_index { "step" }}
         on.click={game.enter(index)}

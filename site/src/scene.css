@@ -10,7 +10,8 @@ text { font-weight: 700; text-anchor: middle; }
 .chimney { fill: #7c4a48; }
 .dormer { fill: #f3cf85; stroke: #3f2a33; stroke-width: 5; }
 
-.room { cursor: pointer; }
+.room { cursor: pointer; outline: 0; }
+.room:focus-visible .paper { stroke: #fff; stroke-width: 5; }
 .paper { fill: var(--paper); }
 .parlor { --paper: #d99a84; }
 .hall { --paper: #d9b678; }

@@ -77,11 +77,18 @@ view Interior(room: Room) {
     class.here={@is_here}
     class.hushed={room.kind.is_hushed}
     transform={move_to(room.place)}
-    role="img"
+    role="button"
+    tabindex="0"
     aria-label="The {room.kind.label}, room {room.place.column + 1} of floor {room.place.floor}"
     aria-current={if @is_here { "location" }}
     data-place="{room.place.column},{room.place.floor}"
     on.click={game.roll_to(room.place)}
+    on.keydown={
+      if event.key is "Enter" | " " {
+        event.prevent_default()
+        game.roll_to(room.place)
+      }
+    }
   >
     <rect class="paper" x="4" y="2" width="192" height="132"/>
     if room.kind == :garden {

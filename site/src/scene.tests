@@ -32,3 +32,9 @@ test "a note that's played on the way stops the piano where it is" {
   wait(3s)
   expect whereabouts(tab) == "1,0"
 }
+
+test "a room can be chosen without a pointer" {
+  tab = open_tab("/")
+  tab.press_in(css(".room.hall"), "enter")
+  expect whereabouts(tab) == "1,0"
+}
