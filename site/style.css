@@ -15,9 +15,12 @@
   --fading: repeating-linear-gradient(135deg, #ffc552 0 6px, #ffe7b3 6px 12px);
 }
 
-body { background: var(--night); color: var(--cream); }
+html, body { background: var(--night); color: var(--cream); }
 
 h1, h2, h3, p { margin: 0; }
+
+dialog { width: min(48rem, 100vw - 1.5rem); max-width: none; }
+dialog, .toast { background: #241e42; }
 
 /* At the bottom, a toast would cover the keyboard. */
 .toasts { --toasts-inset: 4rem auto auto 1rem; overflow-wrap: anywhere; }

@@ -26,9 +26,9 @@ main { flex: 1; display: grid; grid-template: "stage panel" 1fr "instrument inst
 @media (width < 54rem) {
   header { flex-wrap: wrap; padding-inline: 0.75rem; }
   h1 { font-size: 1.25rem; }
-  main { grid-template: "stage" min(68vw, 44dvh) "instrument" auto "panel" 1fr / minmax(0, 1fr); }
-  .stage { min-height: 0; }
-  .instrument { padding-inline: 0.3rem; }
-  .desk { flex-wrap: wrap; justify-content: space-between; padding-inline: 0.45rem; }
+  main { display: flex; flex-direction: column; }
+  .stage { height: 54vw; min-height: 0; max-height: 60dvh; }
+  .instrument { padding: 0.3rem 0.3rem 0.6rem; }
+  .desk { flex-wrap: wrap; justify-content: space-between; gap: 0.3rem; padding-inline: 0.3rem; }
   .desk p { order: -1; flex-basis: 100%; min-height: 2.5em; align-content: center; font-size: 0.9rem; }
 }

@@ -38,7 +38,7 @@ test "a chosen house is still there after a reload" {
   tab = open_tab("/")
   tab.click("House 3, Nursery Cottage")
   tab.reload()
-  expect tab.is_visible("Nursery Cottage") and tab.is_visible("can be done in 2")
+  expect tab.is_visible("Nursery Cottage") and tab.is_visible("(best possible 2)")
   expect held(tab) == "B4 G3 E4"
 }
 
@@ -104,4 +104,17 @@ test "keys do nothing to the game while the rules are open" {
   tab.press("right")
   tab.press("escape")
   expect not tab.is_visible("How to play") and tally(tab) == "0 notes" and whereabouts(tab) == "0,0"
+}
+
+test "the page fits a narrow phone, with the house and the keyboard on one screen" {
+  tab = open_tab("/?house={each(1, 12)}")
+  tab.resize(360, 740)
+  keys = tab.bounding_box(css(".keys"))
+  expect not tab.overflows_horizontally(css("html")) and keys.y + keys.height <= 740.0
+}
+
+test "random play never breaks the page" {
+  set_time_limit(120s)
+  tab = open_tab("/?house={each(1, 7, 12)}")
+  tab.run_random_steps(60)
 }

@@ -13,5 +13,5 @@
 
 @media (width < 44rem) {
   .pad { gap: 0.2rem; }
-  .pad button { width: 2.5rem; min-width: 0; }
+  .pad button { width: 2.3rem; min-width: 0; }
 }

@@ -8,7 +8,7 @@ test "a hint points at the next move without making it, and goes when a move is 
   tab = open_tab("/?house=5")
   walk(tab, "right")
   tab.click("Hint")
-  expect notice(tab) == "Play A3. You can still get out in 3 notes."
+  expect notice(tab) == "Play A3. You can still get out in 3 notes in all."
   expect tab.name_of(css(".hinted")) == "A3" and tally(tab) == "0 notes"
   walk(tab, "A3")
   expect tab.count(css(".hinted")) == 0
@@ -34,7 +34,8 @@ test "a hint says when par is out of reach" {
   tab.click("Hint")
 
   // No one key makes a 4 with A3 or C4. Two do: C5 upstairs comes down as G4, and then B4.
-  expect notice(tab) == "Roll upstairs. That gets you out in 6 notes, but for 3 you'd have to undo."
+  expect notice(tab)
+    == "Roll upstairs. That gets you out in 6 notes in all, but for 3 you'd have to undo."
 }
 
 test "a hint says when there's no way out" {

@@ -9,27 +9,29 @@ pub view Help(on.close) {
     <p>
       "Get the piano to the garden in as few notes as you can. Rolling is free: click a room, or use the arrows."
     </p>
-    <ul>
-      <li>
-        <b>"The piano holds three notes."</b>
-        " Each key that you play pushes out the oldest, which is striped."
-      </li>
-      <li>
-        <b>"A door is open while two held notes are its number of semitones apart."</b>
-        " A semitone is one key, black or white. The brackets show the distances that you hold, and the numbers on a key show the doors that it would open."
-      </li>
-      <li>
-        <b>"Stairs shift the whole chord"</b>
-        " by the number on their sign, so long as it stays on the keyboard."
-      </li>
-      <li><b>"No key plays in a blue room,"</b>" where somebody is asleep."</li>
-      <li><b>"Dark keys are lost."</b>" Some are lying about the house."</li>
-    </ul>
-    <div class="wide-only">
-      <p>
-        "You can type the notes too. The Z row is the lower octave, and the Q row is the upper."
-      </p>
-      <shortcuts.Sheet commands={commands}/>
+    <div class="halves">
+      <ul>
+        <li>
+          <b>"The piano holds three notes."</b>
+          " Each key that you play pushes out the oldest, which is striped."
+        </li>
+        <li>
+          <b>"A door is open while two held notes are its number of semitones apart."</b>
+          " A semitone is one key, black or white. The brackets show the distances that you hold, and the numbers on a key show the doors that it would open."
+        </li>
+        <li>
+          <b>"Stairs shift the whole chord"</b>
+          " by the number on their sign, so long as it stays on the keyboard."
+        </li>
+        <li><b>"No key plays in a blue room,"</b>" where somebody is asleep."</li>
+        <li><b>"A key that's sunk in shadow is lost."</b>" Some are lying about the house."</li>
+      </ul>
+      <div class="wide-only">
+        <p>
+          "You can type the notes too. The Z row is the lower octave, and the Q row is the upper."
+        </p>
+        <shortcuts.Sheet commands={commands}/>
+      </div>
     </div>
     <button class="primary" on.click={on.close()}>"Back to the house"</button>
   </dialog.Dialog>

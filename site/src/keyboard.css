@@ -142,3 +142,9 @@ kbd {
   .black .name { display: none; }
   .marks { flex-direction: column; }
 }
+
+@media (width < 44rem) {
+  .held { gap: 0.2rem; }
+  .held li { width: 3.5rem; }
+  .held small { font-size: 0.62rem; }
+}

@@ -122,7 +122,7 @@ pub const levels: List<Level> = [
       Room { place: at(0, 0), kind: :parlor, door: 6 },
       Room { place: at(1, 0), kind: :snug, door: 5 },
       Room { place: at(2, 0), kind: :conservatory, door: 3 },
-      Room { place: at(0, -1), kind: :kitchen, door: 8, stairs: 5 },
+      Room { place: at(0, -1), kind: :cellar, door: 8, stairs: 5 },
       Room { place: at(1, -1), kind: :cellar, door: 4, loose_key: note_named("E4") },
       Room { place: at(2, -1), kind: :cellar, stairs: 4 },
       Room { place: at(3, 0), kind: :garden },

@@ -20,8 +20,18 @@ h2 { font: 1.65rem/1.15 var(--font-heading); letter-spacing: 0; }
 .tally strong { color: var(--ringing); font: 1.6rem/1.1 var(--font-heading); }
 
 .buttons { display: flex; gap: 0.4rem; }
-.buttons button { flex: 1; padding-inline: 0.5rem; white-space: nowrap; }
+.buttons button { flex: auto; padding-inline: 0.5rem; white-space: nowrap; }
+.buttons button:not(.primary) { background: #352d5e; }
+.buttons button:not(.primary):enabled:hover { background: #463c7a; }
 
+/* On a phone the tip goes above the house, and the rest goes under the keyboard. */
 @media (width < 54rem) {
-  .tally { margin-top: 0; }
+  aside { display: contents; }
+  hgroup, .tip, .verdict, .tally, .buttons { margin: 0 0.75rem 0.45rem; }
+  hgroup, .tip, .verdict { order: -1; }
+  hgroup p { display: none; }
+  h2 { font-size: 1.3rem; }
+  .tip, .verdict .tip { font-size: 0.88rem; }
+  .verdict .tip { order: 0; margin: 0; }
+  .tally { margin-top: 0.5rem; }
 }

@@ -38,7 +38,7 @@ pub view Panel() {
     <PaperRoll/>
     <p class="tally">
       <strong>{@note_count.with_noun("note", "notes")}</strong>
-      <span>"can be done in {game.level.par}"</span>
+      <span>"(best possible {game.level.par})"</span>
       if progress.best(game.level) is some(best) { <span class="best">"your best {best}"</span> }
     </p>
     if game.is_from_link {

@@ -28,12 +28,25 @@ li {
 
 li[aria-current] { background: var(--ringing); }
 small { color: #5f4a3c; font-size: 0.68rem; }
-b { font: 700 0.72rem var(--font-heading); letter-spacing: -0.02em; white-space: nowrap; }
+b { font: 700 0.8rem/1.2 var(--font-heading); letter-spacing: -0.02em; white-space: nowrap; }
+
+li:only-child { position: relative; }
+
+li:only-child::after {
+  content: "Your route is punched here as you play.";
+  position: absolute;
+  top: 50%;
+  left: 4.5rem;
+  width: 11rem;
+  color: #6d5847;
+  font: italic 1rem var(--font-heading);
+  translate: 0 -50%;
+}
 
 .slots { position: relative; margin: 0.5rem 0 0.2rem; }
 i { position: absolute; right: 0; left: 0; height: 5px; background: #33222b; }
 i.struck { left: 7px; border-radius: 3px 0 0 3px; }
 
 @media (width < 54rem) {
-  ol { flex: none; height: 8rem; }
+  ol { order: 1; flex: none; height: 8rem; margin: 0.2rem 0.75rem 0.75rem; }
 }

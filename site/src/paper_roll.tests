@@ -1,4 +1,4 @@
-import test_tabs { BrowserTab, css, open_tab, wait }
+import test_tabs { BrowserTab, becomes_true, css, open_tab, wait }
 import ./player { QuietSpeaker, heard, held, lit, notice, open_doors, tally, walk, whereabouts }
 import ./synth { Speaker }
 
@@ -86,4 +86,14 @@ test "a longer route is told how many notes it could save" {
   tab = open_tab("/")
   walk(tab, "right C3 C4 F4 right")
   expect tab.is_visible("Out in the garden! There's a way with 2 notes fewer.")
+}
+
+test "higher notes are punched higher, and a long roll scrolls to its newest chord" {
+  tab = open_tab("/")
+  [low, middle, high] = tab.bounding_boxes(css("#roll i")) else panic("a chord has three slots")
+  expect low.y > middle.y > high.y
+
+  walk(tab, "C3 D3 E3 F3 G3 A3 B3 C4 D4")
+  roll = tab.bounding_box(css("#roll"))
+  expect becomes_true(3s, () => tab.bounding_box(css("#roll [aria-current]")).overlaps(roll))
 }

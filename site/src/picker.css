@@ -32,6 +32,6 @@ button[aria-current]::before { background: var(--ringing); }
 small { display: block; margin-top: 2px; font-size: 0.56rem; }
 
 @media (width < 54rem) {
-  nav { order: 1; flex-basis: 100%; gap: 2px; }
-  button { flex: 1; }
+  nav { order: 1; flex-basis: 100%; min-width: 0; gap: 2px; }
+  button { flex: 1; width: 0; }
 }

@@ -28,7 +28,8 @@ text { font-weight: 700; text-anchor: middle; }
 
 /* The piano's candle lights the room that it's in. */
 .shade { fill: #1b1338; opacity: 0.3; transition: opacity 0.4s; }
-.room:hover .shade { opacity: 0.2; }
+.day .shade { opacity: 0.14; }
+.room:hover .shade { opacity: 0.1; }
 .room.here .shade { opacity: 0; }
 .room-name { fill: #2a1a26; font: italic 13px var(--font-heading); text-anchor: end; }
 .hushed .room-name { fill: #e6eaff; font-weight: 700; }
@@ -65,6 +66,7 @@ text { font-weight: 700; text-anchor: middle; }
 
 /* The picture is small on a phone, so whatever has to be read is enlarged. */
 @media (width < 44rem) {
+  .room-name { display: none; }
   .plaque { scale: 1.55; }
   .sign, .loose-key { scale: 1.45; }
 }

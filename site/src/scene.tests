@@ -38,3 +38,21 @@ test "a room can be chosen without a pointer" {
   tab.press_in(css(".room.hall"), "enter")
   expect whereabouts(tab) == "1,0"
 }
+
+test "the piano is drawn inside the room that it's in" {
+  tab = open_tab("/?house=9")
+  tab.press("down")
+  wait(1s)
+  room = tab.bounding_box(css(".room[data-place='0,-1'] .paper"))
+  above = tab.bounding_box(css(".room[data-place='0,0'] .paper"))
+  piano = tab.bounding_box(css(".piano"))
+  expect room.x < piano.x and piano.x + piano.width < room.x + room.width
+  expect piano.overlaps(room) and not piano.overlaps(above) and above.y < room.y
+}
+
+test "each door is drawn on the wall between the rooms that it joins" {
+  tab = open_tab("/")
+  door = tab.bounding_box(css(".door.open .doorway"))
+  expect door.overlaps(tab.bounding_box(css(".parlor .paper")))
+  expect door.overlaps(tab.bounding_box(css(".hall .paper")))
+}

@@ -63,10 +63,10 @@ pub fn advise(route: [Move], notes_played: Int, par: Int) -> Text {
 
   total = notes_played + route.count(move => move is :play(_))
   if total <= par {
-    return "{advice} You can still get out in {par.with_noun("note", "notes")}."
+    return "{advice} You can still get out in {par.with_noun("note", "notes")} in all."
   }
 
-  "{advice} That gets you out in {total} notes, but for {par} you'd have to undo."
+  "{advice} That gets you out in {total} notes in all, but for {par} you'd have to undo."
 }
 
 pub table roll_label(direction: Direction) -> Str {
