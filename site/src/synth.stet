@@ -102,13 +102,16 @@ fn strike_string(context: AudioContext, output: AudioNode, tone: Tone) {
   brightness.frequency.set_target_at_time(pitch * 2.2, start, 0.5)
   brightness.connect(volume)
 
-  // Two strings that are a little out of tune with each other beat slowly, as a piano's do.
+  // Two strings that are a little out of tune with each other beat slowly, as a piano's do. One is
+  // weaker, or they would cancel out at each beat.
   wave = PeriodicWave(context, imag: harmonics)
-  for cents in [-2, 2] {
+  for (cents, strength) in [(0, 1.5), (3, 0.4)] {
     string = OscillatorNode(context, frequency: pitch, periodic_wave: wave)
     string.detune.set_value_at_time(cents + tone.slide * 100, start)
     string.detune.linear_ramp_to_value_at_time(cents, start + 0.22)
-    string.connect(brightness)
+    level = GainNode(context, gain: strength)
+    string.connect(level)
+    level.connect(brightness)
     string.start(start)
     string.stop(start + ring_seconds)
   }
