@@ -42,6 +42,13 @@ test "a chosen house is still there after a reload" {
   expect held(tab) == "B4 G3 E4"
 }
 
+test "choosing the house that's already open doesn't lose the route" {
+  tab = open_tab("/")
+  walk(tab, "right A4")
+  tab.click("House 1, The Gatehouse")
+  expect tally(tab) == "1 note"
+}
+
 test "an address that names no house opens the first" {
   tab = open_tab("/?house={each("0", "13", "x", "-9223372036854775808")}")
   expect tab.is_visible("The Gatehouse")

@@ -30,7 +30,7 @@ i { position: absolute; border-radius: 50%; }
 .blossom { fill: #58807a; transition: fill 2.5s; }
 .day .blossom { fill: #ffd3e0; }
 .board { fill: #e7d9c3; stroke: #5b3c34; stroke-width: 2; }
-text { fill: var(--ink); font: italic 700 17px var(--font-heading); text-anchor: middle; }
+text { fill: var(--ink); font: italic 700 16px var(--font-heading); text-anchor: middle; }
 
 .flower { scale: 0.55; transition: scale 1s; }
 .day .flower { scale: 1.15; }

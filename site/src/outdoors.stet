@@ -29,9 +29,9 @@ pub view Garden(is_day: Bool) {
       <circle class="blossom" cx={x} cy={y} r="4.5"/>
     }
     <path class="leaves" d="M 22 134 q -6 -26 14 -28 q 8 -16 24 -6 q 22 -2 20 34 Z"/>
-    <path class="trunk" d="M 66 134 V 70 h 4 v 64 Z"/>
-    <path class="board" d="M 36 58 h 66 v 22 h -66 Z"/>
-    <text x="69" y="74">"garden"</text>
+    <path class="trunk" d="M 55 134 V 70 h 4 v 64 Z"/>
+    <path class="board" d="M 28 54 h 58 v 21 h -58 Z"/>
+    <text x="57" y="69">"garden"</text>
     for i, x in [30, 46, 60, 78, 166, 176, 206, 220] key i {
       <g transform="translate({x} 136)">
         <g class="flower" style.--hue={i * 47 + 300} style.transition-delay="{i * 150}ms">

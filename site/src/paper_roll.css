@@ -2,7 +2,7 @@ ol {
   flex: 1;
   display: flex;
   min-height: 6rem;
-  max-height: 15rem;
+  max-height: 26rem;
   margin: 0;
   padding: 0;
   overflow-x: auto;

@@ -12,7 +12,7 @@ pub view Picker() {
         data-tip={level.name}
         aria-description="{progress.stars(level)} of 3 stars"
         aria-current={if index == game.level_index { "step" }}
-        on.click={game.enter(index)}
+        on.click={if index != game.level_index { game.enter(index) }}
       >
         "{index + 1}"
         <small><Stars count={progress.stars(level)}/></small>
