@@ -68,6 +68,12 @@ pub fn House.has_door(self, mark: Mark) -> Bool { @rooms.any(room => room.door =
 
 // What leads out of a room in that direction. It's none for a wall, a floor or a ceiling.
 pub fn House.passage(self, from: Place, direction: Direction) -> Passage? {
+  // The numbers that are drawn on a room's door and stairs are the ones that the rules go by.
+  claim if @room_at(from) is some(room) and @room_at(from.toward(direction)) is not none {
+    (direction != :right or result == room.door.map(mark => Passage.door(mark)))
+      and (direction != :up or result == room.stairs.map(rise => Passage.stairs(rise)))
+  }
+
   here = try @room_at(from)
   there = try @room_at(from.toward(direction))
   match direction {

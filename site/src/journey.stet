@@ -33,6 +33,8 @@ pub fn Journey.make(edit self, move: Move) -> Refusal? {
     :refused(why) => result == some(why) and identical(self, old self)
   }
 
+  claim identical(@house, old @house)
+
   // Only a note that sounds is counted, so rolling and mistakes are free.
   claim @notes_played()
     == old @notes_played() + (if result is none and move is :play(_) { 1 } else { 0 })
