@@ -91,6 +91,12 @@ test "stairs that would lose a note off the keyboard say so" {
   expect notice(tab) == "This chord can't take the piano there." and whereabouts(tab) == "0,0"
 }
 
+test "so do stairs that would lose a note off its bottom" {
+  tab = open_tab("/?house=12")
+  walk(tab, "D4 D4 up F3 down")
+  expect notice(tab) == "Those stairs would drop a note off the bottom of the keyboard."
+}
+
 test "a lost key plays only once it has been picked up" {
   tab = open_tab("/?house=7")
   expect tab.texts(css(".key:not(.missing) .name")) == ["A3", "C4", "A4"]

@@ -11,6 +11,11 @@ fn finished_tab() -> BrowserTab {
   tab
 }
 
+// Rooms are 200 wide, and the piano stands 122 from the left of its own.
+fn is_drawn_at(tab: BrowserTab, x: Str) -> Bool {
+  (tab.attribute(css(".piano"), "style") else "").contains("--x: {x}")
+}
+
 fn current_chord(tab: BrowserTab) -> List<Text> { tab.texts(css("#roll [aria-current] b")) }
 
 test "the roll has a chord for the start, each note and each flight of stairs" {
@@ -43,6 +48,15 @@ test "the garden plays the route back, and the keyboard and the house show each 
   // The last chord is struck once more, to close.
   expect heard().size == already_heard + 6 and heard().last() == lit(tab)
   expect whereabouts(tab) == "3,0" and tab.is_visible("Play it back") and tally(tab) == "3 notes"
+}
+
+test "the brackets, the piano and the loose keys are played back too" {
+  tab = open_tab("/?house=7")
+  walk(tab, "C4 A3 up A4 left right down C5 right right")
+  expect is_drawn_at(tab, "722px") and tab.count(css(".loose-key")) == 0
+  wait(1500ms)
+  expect is_drawn_at(tab, "322px") and tab.texts(css(".loose-key")) == ["C5"]
+  expect lit(tab) == "D4 F4 A4" and tab.texts(css(".brackets li")) == ["3", "4", "7"]
 }
 
 test "the roll marks the chord that's being played back" {
@@ -93,7 +107,11 @@ test "higher notes are punched higher, and a long roll scrolls to its newest cho
   [low, middle, high] = tab.bounding_boxes(css("#roll i")) else panic("a chord has three slots")
   expect low.y > middle.y > high.y
 
-  walk(tab, "C3 D3 E3 F3 G3 A3 B3 C4 D4")
+  // E4 and G4 ring on, and only the new C3 starts a slot.
+  walk(tab, "C3")
+  expect tab.bounding_box(css("#roll [aria-current] .struck")).y > low.y
+
+  walk(tab, "D3 E3 F3 G3 A3 B3 C4 D4")
   roll = tab.bounding_box(css("#roll"))
   expect becomes_true(3s, () => tab.bounding_box(css("#roll [aria-current]")).overlaps(roll))
 }
