@@ -18,7 +18,7 @@ fn only(names: Str) -> Keys { Keys.of(notes_named(names)) }
 pub const levels: List<Level> = [
   Level {
     name: "The Gatehouse",
-    tip: "Get the piano to the garden. A door is open while two held notes are its number of semitones apart. Click the hall to roll in, then play a key marked 5.",
+    tip: "Get the piano to the garden. A door is open while two held notes are its number of semitones apart. Click the next room to roll in, then play a key marked 5.",
     par: 1,
     house: house_of("C4 E4 G4", Keys.all(), [
       Room { place: at(0, 0), kind: :parlor, door: 4 },
