@@ -16,6 +16,11 @@ import ./synth { Speaker, WebSpeaker }
 
 with Speaker = WebSpeaker {}
 
+// No handler, action or task can sound a chord of its own choosing. package.stet keeps Web Audio to
+// the synthesizer, which only the Speaker reaches, and only `game.ring` gives that any tones.
+claim never uses synth.strike_chord except [Speaker.strike]
+claim never uses Speaker.strike except [game.ring, sound.silence]
+
 var listener = shortcuts.Listener()
 var is_help_open = false
 

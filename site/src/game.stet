@@ -180,8 +180,12 @@ fn finish() {
   play_back(after: 1400ms)
 }
 
-// This is the only place that a chord is sounded, so it's always the one on the keyboard.
-fn ring(touch: Touch) { sound.ring(@shown.chord, touch) }
+// A claim in app.stet makes this the only way to sound a chord.
+fn ring(touch: Touch) {
+  claim before sound.ring(chord, _) { chord == @shown.chord }
+
+  sound.ring(@shown.chord, touch)
+}
 
 fn balk(reason: Str) {
   @notice = reason

@@ -5,15 +5,27 @@ import ./chord { Chord }
 import ./synth { Speaker }
 import ./voicing { Touch, voice }
 
-live is_muted = storage.slot("piano-muted", false, on.outside_change: Speaker.strike([]))
+live is_muted = storage.slot("piano-muted", false, on.outside_change: silence())
 
 pub fn ring(chord: Chord, touch: Touch) {
+  // What's struck is this chord: all of its notes, and no others.
+  claim before Speaker.strike(tones) {
+    tones.all(tone => chord.notes().has(tone.note))
+      and chord.notes().all(note => tones.any(tone => tone.note == note))
+  }
+
   if not @is_muted.value { Speaker.strike(voice(chord, touch)) }
+}
+
+fn silence() {
+  claim before Speaker.strike(tones) { tones.is_empty() }
+
+  Speaker.strike([])
 }
 
 fn toggle() {
   @is_muted.set(not @is_muted.value)
-  Speaker.strike([])
+  silence()
 }
 
 pub view SoundSwitch() {

@@ -1,4 +1,4 @@
-import test_tabs { open_tab, wait }
+import test_tabs { css, open_tab, wait }
 import ./player { QuietSpeaker, heard, held, lit, play, walk }
 
 test "a key, a staircase, an undo and a new house each sound the chord that's lit"
@@ -25,6 +25,25 @@ test "a refused key and a door make no sound" with test_tabs, Speaker = QuietSpe
   tab = open_tab("/?house=5")
   walk(tab, "D4 right right")
   expect heard().is_empty()
+}
+
+test "a hint makes no sound, whether it suggests a key or the stairs"
+    with test_tabs, Speaker = QuietSpeaker {} {
+  tab = open_tab("/?house=6")
+  tab.click("Hint")
+  expect tab.name_of(css(".hinted")) == "Roll upstairs" and heard().is_empty()
+  walk(tab, "up")
+  tab.click("Hint")
+  expect tab.name_of(css(".hinted")) == "A4" and heard() == ["C♯4 E4 A♭4"]
+}
+
+test "turning the sound off in one tab silences another" with test_tabs, Speaker = QuietSpeaker {} {
+  first = open_tab("/")
+  second = open_tab("/")
+  play(first, "A4")
+  second.click("Turn sound off")
+  play(first, "B4")
+  expect heard() == ["E4 G4 A4", "", ""] and first.is_visible("Turn sound on")
 }
 
 test "turning the sound off silences what's ringing, and is remembered"
