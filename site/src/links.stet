@@ -29,18 +29,47 @@ fn read_move(letter: u8) -> Move? {
 
 pub proof fn moves_read_back(move: Move) { claim read_move(write_move(move)) == some(move) }
 
+// The letters are this journey's moves, one for each and in order.
+spec fn spells(letters: [u8], journey: Journey) -> Bool {
+  letters.size == journey.steps.size
+    and every i in 0..letters.size { letters[i] == write_move(journey.steps[i].move) }
+}
+
 pub fn write_route(journey: Journey) -> Text {
+  claim spells(result.bytes, journey)
+
   journey.steps.map(step => write_move(step.move)).utf8_lossy()
+}
+
+spec fn is_link_to(journey: Journey, house: House, letters: Str) -> Bool {
+  journey.house == house and journey.is_over() and spells(letters.bytes, journey)
 }
 
 // Anyone can edit a link, so its moves are made by the rules, and have to end in the garden.
 pub fn read_route(house: House, letters: Str) -> Journey? {
-  claim if result is some(journey) { journey.is_over() }
+  claim if result is some(journey) { is_link_to(journey, house, letters) }
+
+  // No way out is ever refused.
+  claim every sent: Journey {
+    if is_link_to(sent, house, letters) { result == some(sent) }
+  }
 
   var journey = Journey(house)
-  for letter in letters.bytes {
+  for at, letter in letters.bytes {
+    invariant journey.house == house and spells(letters.bytes[..at], journey)
+    invariant every sent: Journey {
+      if is_link_to(sent, house, letters) { journey.steps == sent.steps[..at] }
+    }
+
     if journey.make(try read_move(letter)) is not none { return none }
   }
 
   if journey.is_over() { journey } else { none }
+}
+
+// Every way out makes a link that works, however long it is, and the link gives back that route.
+pub proof fn every_way_out_reads_back(journey: Journey) {
+  require journey.is_over()
+
+  claim read_route(journey.house, write_route(journey)) == some(journey)
 }

@@ -1,5 +1,6 @@
 import test_tabs { css, open_tab, wait }
 import ./player { QuietSpeaker, heard, tally, walk, whereabouts }
+import ./sample { solutions }
 import ./synth { Speaker }
 
 with test_tabs, Speaker = QuietSpeaker {}
@@ -19,6 +20,29 @@ test "a copied link plays the same progression for a friend" {
   wait(7s)
   expect heard()[already_heard..][..5]
     == ["C4 F4 A4", "A3 C4 F4", "A3 F4 C5", "E3 C4 G4", "E3 G4 B4"]
+}
+
+test "the link from every house shows a friend the same route" {
+  set_time_limit(120s)
+  index = each(0..solutions.size)
+  tab = open_tab("/?house={index + 1}")
+  walk(tab, solutions[index])
+  tab.click("Copy link")
+  (_, query) = (tab.copied() else "").cut('?')
+  friend = open_tab("/?{query else ""}", browser: "friend")
+  expect friend.is_visible("Try it yourself") and friend.is_visible(css(".garden.here"))
+  expect friend.texts(css("#roll li")) == tab.texts(css("#roll li"))
+}
+
+// A link that was sent has to go on working, so its letters are written out here.
+test "a long link that rolls in all four directions is read as it always was" {
+  tab = open_tab("/?house=12&route=RLooUyfoRtURLoDrRRoDR")
+  expect whereabouts(tab) == "4,0" and tally(tab) == "9 notes"
+}
+
+test "a link can hold a route that wandered for hundreds of moves" {
+  tab = open_tab("/?house=1&route={"RL".repeat(200)}R{"ay".repeat(50)}mrR")
+  expect whereabouts(tab) == "2,0" and tally(tab) == "102 notes"
 }
 
 test "a friend's route earns no score, and the house can then be tried afresh" {

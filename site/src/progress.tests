@@ -1,5 +1,6 @@
 import test_tabs { BrowserTab, css, open_tab }
 import ./player { QuietSpeaker, tally, walk }
+import ./sample { solutions }
 import ./synth { Speaker }
 
 with test_tabs, Speaker = QuietSpeaker {}
@@ -37,22 +38,6 @@ test "scores that can't be read don't stop the game" {
   walk(tab, "right A4 right")
   expect tab.texts(css(".best")) == ["your best 1"]
 }
-
-// These were found by a separate solver, and not by the page's own search.
-const solutions: List<Text> = [
-  "right A4 right",
-  "A4 right right D4 right right",
-  "right C4 G4 right right",
-  "B3 D4 right G3 right right right",
-  "right A3 right C5 down B4 right",
-  "up A4 down right up A4 down A4 right",
-  "C4 A3 up A4 left right down C5 right right",
-  "G3 B3 up E4 right right A4 right down B4 right",
-  "down C5 right F3 A3 E4 right up E4 right",
-  "F3 C4 up right down left F3 C4 up right down right right",
-  "left B3 right down E4 right left G3 left C5 E4 C4 down right right G3 right",
-  "right left D4 D4 up C5 F3 D4 right G4 up right left D4 down F4 right right D4 down right",
-]
 
 test "the whole game can be played at par" {
   set_time_limit(120s)

@@ -1,14 +1,15 @@
-// A small house that has one of everything, for the tests of the rules.
-//
-//     attic (F4)
-//       +2
-//     parlor     4    nursery    5    garden
+// Houses and routes that the tests share.
 import ./house { House, Place, Room }
 import ./keys { Keys }
 import ./notes { chord_named, note_named, notes_named }
 
 pub fn at(column: Int, floor: Int) -> Place { Place { column, floor } }
 
+// A small house that has one of everything, for the tests of the rules.
+//
+//     attic (F4)
+//       +2
+//     parlor     4    nursery    5    garden
 pub fn sample_house() -> House {
   House {
     rooms: [
@@ -22,3 +23,20 @@ pub fn sample_house() -> House {
     keys: Keys.of(notes_named("C4 E4 C5")),
   }
 }
+
+// A way out of each of the game's houses, at par. These were found by a separate solver, and not by
+// the page's own search.
+pub const solutions: List<Text> = [
+  "right A4 right",
+  "A4 right right D4 right right",
+  "right C4 G4 right right",
+  "B3 D4 right G3 right right right",
+  "right A3 right C5 down B4 right",
+  "up A4 down right up A4 down A4 right",
+  "C4 A3 up A4 left right down C5 right right",
+  "G3 B3 up E4 right right A4 right down B4 right",
+  "down C5 right F3 A3 E4 right up E4 right",
+  "F3 C4 up right down left F3 C4 up right down right right",
+  "left B3 right down E4 right left G3 left C5 E4 C4 down right right G3 right",
+  "right left D4 D4 up C5 F3 D4 right G4 up right left D4 down F4 right right D4 down right",
+]
