@@ -10,6 +10,10 @@ pub type Journey { pub readonly house: House, pub readonly steps: List<Step> }
   claim every i, step in @steps {
     attempt(@house, position_after(@house, @steps, i), step.move) == :moved(step.to)
   }
+  // Only a note or a flight of stairs changes the chord.
+  claim every i, step in @steps {
+    cause_of(step.move) is not none or step.to.chord == position_after(@house, @steps, i).chord
+  }
 
 fn position_after(house: House, steps: [Step], count: Int) -> Position {
   if count == 0 { starting_position(house) } else { steps[count - 1].to }
@@ -49,6 +53,7 @@ pub fn Journey.make(edit self, move: Move) -> Refusal? {
 
 pub fn Journey.undo(edit self) {
   claim @steps == (old @steps)[..max((old @steps).size - 1, 0)]
+  claim identical(@house, old @house)
 
   _ = @steps.pop()
 }
@@ -67,6 +72,10 @@ pub table cause_of(move: Move) -> Cause? {
   :roll(_)     => none
 }
 
+spec fn only_doors(steps: [Step], from: Int, to: Int) -> Bool {
+  every i in from..to { cause_of(steps[i].move) is none }
+}
+
 // The route as a chord progression: the opening chord, and one for each note and flight of stairs.
 pub fn Journey.progression(self) -> List<Bar> {
   claim result.size == 1 + @steps.count(step => cause_of(step.move) is not none)
@@ -75,6 +84,19 @@ pub fn Journey.progression(self) -> List<Bar> {
   }
 
   claim every i in 1..result.size { result[i - 1].step_count < result[i].step_count }
+
+  // It opens at the start, and each later bar names the move that brought it about.
+  claim result[0].step_count == 0 and result[0].cause == :opening
+  claim every bar in result[1..] {
+    bar.step_count > 0 and cause_of(@steps[bar.step_count - 1].move) == some(bar.cause)
+  }
+
+  // No note or flight of stairs is left out, between two bars or after the last.
+  claim every i in 1..result.size {
+    only_doors(@steps, result[i - 1].step_count, result[i].step_count - 1)
+  }
+
+  claim only_doors(@steps, result[result.size - 1].step_count, @steps.size)
 
   var bars: List<Bar> = [Bar { step_count: 0, chord: @house.chord, cause: :opening }]
   for i, step in @steps {
@@ -90,5 +112,16 @@ pub fn Journey.progression(self) -> List<Bar> {
 pub proof fn only_a_cause_changes_the_chord(house: House, from: Position, move: Move) {
   claim if cause_of(move) is none and attempt(house, from, move) is :moved(to) {
     to.chord == from.chord
+  }
+}
+
+// A bar that's called a flight up has a higher chord than the one before, and a flight down a
+// lower.
+pub proof fn a_cause_says_which_way(house: House, from: Position, move: Move) {
+  claim if attempt(house, from, move) is :moved(to) {
+    (cause_of(move) == Cause.stairs_up) == (to.place.floor > from.place.floor)
+      and (cause_of(move) == Cause.stairs_down) == (to.place.floor < from.place.floor)
+      and (cause_of(move) != Cause.stairs_up or to.chord.newest > from.chord.newest)
+      and (cause_of(move) != Cause.stairs_down or to.chord.newest < from.chord.newest)
   }
 }

@@ -26,6 +26,14 @@ test "the roll has a chord for the start, each note and each flight of stairs" {
   expect tab.is_visible("Out in the garden, and not a note wasted.")
 }
 
+test "the roll says up for a flight up and down for a flight down, over the notes that they leave" {
+  tab = open_tab("/?house=6")
+  walk(tab, "up A4 down right up")
+  expect tab.texts(css("#roll small")) == ["start", "up", "A4", "down", "up"]
+  expect [1, 2, 3, 4, 5].map(bar => tab.name_of(css("#roll li:nth-child({bar}) .slots")))
+    == ["E4 C4 A3", "A♭4 E4 C♯4", "E4 C♯4 A4", "C4 A3 F4", "G4 E4 C5"]
+}
+
 test "the garden plays the route back, and the keyboard and the house show each chord as it sounds" {
   tab = finished_tab()
   already_heard = heard().size
@@ -57,6 +65,15 @@ test "the brackets, the piano and the loose keys are played back too" {
   wait(1500ms)
   expect is_drawn_at(tab, "322px") and tab.texts(css(".loose-key")) == ["C5"]
   expect lit(tab) == "D4 F4 A4" and tab.texts(css(".brackets li")) == ["3", "4", "7"]
+}
+
+test "a door that's passed in playback moves the piano, and doesn't strike its chord again" {
+  tab = finished_tab()
+  already_heard = heard().size
+  wait(1500ms)
+  expect whereabouts(tab) == "0,1"
+  wait(600ms)
+  expect whereabouts(tab) == "1,1" and heard()[already_heard..] == ["C4 F4 A4"]
 }
 
 test "the roll marks the chord that's being played back" {
