@@ -115,8 +115,7 @@ pub proof fn only_a_cause_changes_the_chord(house: House, from: Position, move: 
   }
 }
 
-// A bar that's called a flight up has a higher chord than the one before, and a flight down a
-// lower.
+// A move is called a flight up just when it climbs, which raises the chord, and likewise down.
 pub proof fn a_cause_says_which_way(house: House, from: Position, move: Move) {
   claim if attempt(house, from, move) is :moved(to) {
     (cause_of(move) == Cause.stairs_up) == (to.place.floor > from.place.floor)

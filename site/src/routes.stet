@@ -3,8 +3,19 @@ import ./chord { highest_note, lowest_note }
 import ./house { Direction, House, Place }
 import ./moves { Move, Position, attempt }
 
+// Where these moves take the piano, in this order. It's none if any of them is refused.
+spec fn end_of(house: House, from: Position, route: [Move]) -> Position? {
+  last = route.last() else return from
+  before = try end_of(house, from, route[..route.size - 1])
+  if attempt(house, before, last) is :moved(to) { to } else { none }
+}
+
 // A way out with the fewest notes and, of those, the fewest moves. It's none if there's no way out.
 pub fn best_route(house: House, from: Position) -> List<Move>? {
+  claim if result is some(route) {
+    end_of(house, from, route) is some(end) and house.is_garden(end.place)
+  }
+
   var notes = List<Move>()
   for note in lowest_note..=highest_note { notes.push(:play(note)) }
   search(house, from, notes, place => house.is_garden(place))
@@ -12,6 +23,9 @@ pub fn best_route(house: House, from: Position) -> List<Move>? {
 
 // The shortest way to a room without playing a note.
 pub fn rolls_to(house: House, from: Position, goal: Place) -> List<Move>? {
+  claim if result is some(route) { end_of(house, from, route)?.place == goal }
+  claim if result is some(route) { route.all(move => move is :roll(_)) }
+
   search(house, from, [], place => place == goal)
 }
 
@@ -19,23 +33,56 @@ pub fn rolls_to(house: House, from: Position, goal: Place) -> List<Move>? {
 data Visit { position: Position, move_count: Int, arrival: Arrival? }
 data Arrival { parent: Int, move: Move }
 
+// The visit is the start, or is one of these notes or a roll on from an earlier visit.
+spec fn follows(
+  house: House,
+  from: Position,
+  notes: [Move],
+  earlier: [Visit],
+  visit: Visit,
+) -> Bool {
+  arrival = visit.arrival else return visit.position == from
+  earlier.get(arrival.parent) is some(parent)
+    and (arrival.move is :roll(_) or notes.has(arrival.move))
+    and attempt(house, parent.position, arrival.move) == :moved(visit.position)
+}
+
+spec fn is_tree(house: House, from: Position, notes: [Move], visits: [Visit]) -> Bool {
+  every i, visit in visits { follows(house, from, notes, visits[..i], visit) }
+}
+
 // Each round rolls everywhere that it can, and only then tries one more note. So the first visit
 // to a position is the cheapest.
 fn search(house: House, from: Position, notes: [Move], is_goal: fn(Place) -> Bool) -> List<Move>? {
+  claim if result is some(route) {
+    end_of(house, from, route) is some(end)
+      and is_goal(end.place)
+      and route.all(move => move is :roll(_) or notes.has(move))
+  }
+
   rolls = Direction.all.map(direction => Move.roll(direction))
   var visits = List<Visit>(), seen = Set<Position>(), waiting = Heap<Visit>()
   waiting.push(Visit { position: from, move_count: 0, arrival: none }, is_shorter)
   while waiting.size > 0 {
+    invariant is_tree(house, from, notes, visits)
+    invariant every next in waiting.items() { follows(house, from, notes, visits, next) }
+
     round_start = visits.size
     while waiting.pop(is_shorter) is some(visit) {
+      invariant is_tree(house, from, notes, visits)
+      invariant every next in waiting.items() { follows(house, from, notes, visits, next) }
+
       if seen.has(visit.position) { continue }
       seen.add(visit.position)
       visits.push(visit)
+      proof routes_arrive(house, from, notes, visits, visits.size - 1)
       if is_goal(visit.position.place) { return route_to_last(visits) }
       try_moves(house, visits, visits.size - 1, rolls, seen, edit waiting)
     }
 
     for index in round_start..visits.size {
+      invariant every next in waiting.items() { follows(house, from, notes, visits, next) }
+
       try_moves(house, visits, index, notes, seen, edit waiting)
     }
   }
@@ -45,6 +92,13 @@ fn search(house: House, from: Position, notes: [Move], is_goal: fn(Place) -> Boo
 
 fn is_shorter(a: Visit, b: Visit) -> Bool { a.move_count < b.move_count }
 
+spec fn is_step(house: House, visits: [Visit], parent: Int, moves: [Move], visit: Visit) -> Bool {
+  visit.arrival is some(arrival)
+    and arrival.parent == parent
+    and moves.has(arrival.move)
+    and attempt(house, visits[parent].position, arrival.move) == :moved(visit.position)
+}
+
 fn try_moves(
   house: House,
   visits: [Visit],
@@ -53,8 +107,16 @@ fn try_moves(
   seen: Set<Position>,
   edit waiting: Heap<Visit>,
 ) {
+  claim every visit in waiting.items() {
+    (old waiting).items().has(visit) or is_step(house, visits, parent, moves, visit)
+  }
+
   move_count = visits[parent].move_count + 1
   for move in moves {
+    invariant every visit in waiting.items() {
+      (old waiting).items().has(visit) or is_step(house, visits, parent, moves, visit)
+    }
+
     if attempt(house, visits[parent].position, move) is :moved(position)
         and not seen.has(position) {
       waiting.push(Visit { position, move_count, arrival: Arrival { parent, move } }, is_shorter)
@@ -62,9 +124,39 @@ fn try_moves(
   }
 }
 
+// The moves that led to a visit, from first to last.
+spec fn route_to(visits: [Visit], index: Int) -> [Move] {
+  decreases index
+
+  if visits.get(index)?.arrival is some(arrival) and 0 <= arrival.parent < index {
+    route_to(visits, arrival.parent) + [arrival.move]
+  } else {
+    []
+  }
+}
+
+proof fn routes_arrive(house: House, from: Position, notes: [Move], visits: [Visit], index: Int) {
+  require is_tree(house, from, notes, visits), 0 <= index < visits.size
+  decreases index
+  claim end_of(house, from, route_to(visits, index)) == visits[index].position
+  claim route_to(visits, index).all(move => move is :roll(_) or notes.has(move))
+
+  if visits[index].arrival is some(arrival) {
+    routes_arrive(house, from, notes, visits, arrival.parent)
+  }
+}
+
 fn route_to_last(visits: [Visit]) -> List<Move> {
+  proved require every i, visit in visits {
+    if visit.arrival is some(arrival) { 0 <= arrival.parent < i }
+  }
+
+  claim result == route_to(visits, visits.size - 1)
+
   var route = List<Move>(), index = visits.size - 1
   while visits[index].arrival is some(arrival) {
+    invariant route_to(visits, index) + route.reversed() == route_to(visits, visits.size - 1)
+
     route.push(arrival.move)
     index = arrival.parent
   }

@@ -1,5 +1,5 @@
 import test_tabs { css, open_tab, wait }
-import ./player { QuietSpeaker, go, notice, open_doors, play, whereabouts }
+import ./player { QuietSpeaker, go, held, notice, open_doors, play, tally, walk, whereabouts }
 import ./synth { Speaker }
 
 with test_tabs, Speaker = QuietSpeaker {}
@@ -23,6 +23,28 @@ test "a click on a room rolls the piano as far as the first shut door" {
   go(tab, "2,0")
   wait(5s)  // The route is played back first.
   expect whereabouts(tab) == "2,0"
+}
+
+test "a click on a far room takes a door and then stairs, or stairs and then a door, in turn" {
+  tab = open_tab("/?house=5")
+  walk(tab, "right A3")
+  tab.click(css(".room[data-place='2,0']"))
+  expect whereabouts(tab) == "2,1" and held(tab) == "C4 F4 A3"
+  wait(3s)
+  expect whereabouts(tab) == "2,0" and held(tab) == "G3 C4 E3"
+
+  tab.click(css(".room[data-place='1,1']"))
+  expect whereabouts(tab) == "2,1" and held(tab) == "C4 F4 A3"
+  wait(3s)
+  expect whereabouts(tab) == "1,1" and tally(tab) == "1 note"
+}
+
+test "a click on a room to the left rolls as far as the first shut door too" {
+  tab = open_tab("/?house=2")
+  walk(tab, "A4 right right D4 right")
+  go(tab, "0,0")
+  expect whereabouts(tab) == "2,0"
+  expect notice(tab) == "That door is shut. It wants two notes 9 semitones apart."
 }
 
 test "a note that's played on the way stops the piano where it is" {
