@@ -21,6 +21,22 @@ test "a key pushes out the oldest note, and the keyboard shows the new chord" {
   expect tab.texts(css(".brackets .marked")) == ["5"]
 }
 
+test "the held notes are labeled with what the next key will do to them" {
+  tab = open_tab("/")
+  expect tab.texts(css(".held small")) == ["goes next", "stays", "newest"]
+  expect held(tab) == "C4 E4 G4" and tab.texts(css(".held .leaving b")) == ["C4"]
+  play(tab, "B3")
+  expect held(tab) == "E4 G4 B3" and tab.texts(css(".held .leaving b")) == ["E4"]
+  expect tab.texts(css(".held .leaving small")) == ["goes next"]
+}
+
+test "a screen reader is told which doors a key opens, and which keys are lost" {
+  tab = open_tab("/?house=5")
+  expect tab.attribute(css(".key[data-note='A3']"), "aria-description") == "Opens 3"
+  expect tab.attribute(css(".key[data-note='B4']"), "aria-description") is none
+  expect tab.attribute(css(".key[data-note='D4']"), "aria-description") == "Lost"
+}
+
 test "a note that's held twice is lit once, and isn't shown as leaving while it will stay" {
   tab = open_tab("/")
   play(tab, "E4")
@@ -47,6 +63,17 @@ test "the computer's keys play the notes that they're written on, once for each 
   tab.key_up("i")
   tab.press("ctrl+r")
   expect held(tab) == "C3 C♯4 C5"
+}
+
+test "the Z row plays the lower octave and the Q row the upper, with the black keys above them" {
+  tab = open_tab("/")
+  var played = List<Text>()
+  for key in "z s x d c v g b h n j m q 2 w 3 e r 5 t 6 y 7 u i".words() {
+    tab.press(key)
+    played.push(tab.texts(css(".held b"))[2])
+  }
+
+  expect played == tab.texts(css(".key .name"))
 }
 
 test "a bracket reaches from the middle of one held key to the middle of the other" {

@@ -1,4 +1,4 @@
-import test_tabs { css, open_tab, wait }
+import test_tabs { css, open_tab, role, wait }
 import ./player { QuietSpeaker, go, held, notice, open_doors, play, tally, walk, whereabouts }
 import ./synth { Speaker }
 
@@ -11,6 +11,12 @@ test "every door opens and shuts with the chord" {
   expect open_doors(tab) == ["5"]
   play(tab, "F3")
   expect open_doors(tab) == []
+}
+
+test "a screen reader is told each door's number and whether it's open, and what stairs do" {
+  tab = open_tab("/?house=5")
+  expect tab.count(role(:img, "Door 9, open")) == 1 and tab.count(role(:img, "Door 3, shut")) == 1
+  expect tab.name_of(css(".stairs")) == "Stairs that shift the chord by 5"
 }
 
 test "a click on a room rolls the piano as far as the first shut door" {
