@@ -20,7 +20,7 @@ const ring_seconds = 7.0
 // The strength of each harmonic, after the constant term.
 const harmonics = [0.0, 1.0, 0.55, 0.3, 0.2, 0.11, 0.07, 0.03, 0.03, 0.015, 0.01]
 
-data Studio { context: AudioContext, input: AudioNode }
+data Studio { context: AudioContext, input: AudioNode, wave: PeriodicWave }
 
 // A browser allows sound only after a click or a key press, so this is made for the first chord.
 var studio: Studio? = none
@@ -33,16 +33,17 @@ fn strike_chord(tones: [Tone]) {
     @studio = build_studio()
   }
 
-  Studio { context, input } = @studio else return
+  Studio { context, input, wave } = @studio else return
   if context.state != :running { wake(context) }
-  if @damper is some(ringing) {
-    ringing.gain.set_target_at_time(0.0, context.current_time, 0.04)
-  }
+
+  // The clock runs on while the strings are set up, so it's read once to keep them in step.
+  now = context.current_time
+  if @damper is some(ringing) { ringing.gain.set_target_at_time(0.0, now, 0.04) }
 
   output = GainNode(context)
   output.connect(input)
   @damper = output
-  for tone in tones { strike_string(context, output, tone) }
+  for tone in tones { strike_string(context, wave, output, tone, now) }
 }
 
 // A phone suspends the sound when the page is put away.
@@ -65,7 +66,7 @@ fn build_studio() -> Studio {
   input.connect(hall)
   hall.connect(wetness)
   wetness.connect(limiter)
-  Studio { context, input }
+  Studio { context, input, wave: PeriodicWave(context, imag: harmonics) }
 }
 
 // The echo of an empty house, which is a burst of noise that dies away.
@@ -86,9 +87,19 @@ fn echo(context: AudioContext) -> AudioBuffer {
 }
 
 // A hammered string starts loud and bright, drops quickly, and then lingers as it darkens.
-fn strike_string(context: AudioContext, output: AudioNode, tone: Tone) {
-  start = context.current_time + 0.01 + F64(tone.delay_ms) / 1000.0
+fn strike_string(
+  context: AudioContext,
+  wave: PeriodicWave,
+  output: AudioNode,
+  tone: Tone,
+  now: F64,
+) {
   pitch = frequency(tone.note)
+
+  // The delay is a whole number of cycles. Otherwise a note that's struck twice in one chord could
+  // cancel itself out, and leave only the octave above.
+  cycles = (pitch * F64(tone.delay_ms) / 1000.0).round()
+  start = now + 0.01 + cycles / pitch
 
   volume = GainNode(context, gain: 0)
   volume.gain.set_value_at_time(0.0, start)
@@ -104,7 +115,6 @@ fn strike_string(context: AudioContext, output: AudioNode, tone: Tone) {
 
   // Two strings that are a little out of tune with each other beat slowly, as a piano's do. One is
   // weaker, or they would cancel out at each beat.
-  wave = PeriodicWave(context, imag: harmonics)
   for (cents, strength) in [(0, 1.5), (3, 0.4)] {
     string = OscillatorNode(context, frequency: pitch, periodic_wave: wave)
     string.detune.set_value_at_time(cents + tone.slide * 100, start)

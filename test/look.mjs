@@ -1,0 +1,133 @@
+#!/usr/bin/env node
+// Takes pictures of the built page, and reads the keys and the doors from their pixels. The page
+// tests stop at classes and attributes, which a style sheet could draw in any way.
+import assert from "node:assert/strict";
+import { test } from "node:test";
+import { keyNames, openPage } from "./support/page.mjs";
+
+// This runs in the page, and describes a picture of it as a player would.
+async function describe(png) {
+  const bytes = Uint8Array.from(atob(png), (letter) => letter.charCodeAt(0));
+  const picture = await createImageBitmap(new Blob([bytes]));
+  const pen = new OffscreenCanvas(picture.width, picture.height).getContext("2d");
+  pen.drawImage(picture, 0, 0);
+  const { data, width } = pen.getImageData(0, 0, picture.width, picture.height);
+
+  // Every `step`th pixel of an element's box, starting that share of the way down it.
+  function pixelsOf(element, { step = 1, from = 0 } = {}) {
+    const box = element.getBoundingClientRect();
+    const pixels = [];
+    for (let y = Math.ceil(box.top + box.height * from); y < box.bottom - 1; y += step) {
+      for (let x = Math.ceil(box.left); x < box.right - 1; x += step) {
+        const [r, g, b] = data.slice((y * width + x) * 4, (y * width + x) * 4 + 3);
+        pixels.push({ x, y, r, g, b, light: 0.3 * r + 0.6 * g + 0.1 * b });
+      }
+    }
+    return pixels;
+  }
+
+  const all = (selector) => [...document.querySelectorAll(selector)];
+  const share = (pixels, isCounted) => pixels.filter(isCounted).length / pixels.length;
+  const isGold = ({ r, g, b }) => r > 200 && g > 150 && r - g > 35 && g - b > 80;
+  const isPaleGold = ({ r, g, b }) => r > 200 && g > 180 && r - g > 12 && 35 < g - b && g - b <= 80;
+
+  // A lost key shows its light only at the bottom, and a mark on a key may be gold itself.
+  function finishOf(element) {
+    const pixels = pixelsOf(element, { step: 5, from: 0.55 }).filter(({ x, y }) => {
+      const topmost = document.elementFromPoint(x, y);
+      return element.contains(topmost) && !topmost.matches(".mark");
+    });
+    const [gold, pale] = [share(pixels, isGold), share(pixels, isPaleGold)];
+    if (gold < 0.05 && pale < 0.05) return "unlit";
+    if (gold > 0.2 && pale > 0.2) return "striped";
+    return gold > 0.5 ? "gold" : `unclear (${gold}, ${pale})`;
+  }
+
+  // An open door shows the lit doorway behind it, and its plaque lights up.
+  function stateOf(door) {
+    const doorway = share(pixelsOf(door.querySelector(".doorway")), ({ light }) => light > 220);
+    const plaque = share(pixelsOf(door.querySelector(".plaque circle")), ({ light }) => light > 130);
+    if (doorway > 0.35 && plaque > 0.5) return "open";
+    return doorway < 0.05 && plaque < 0.5 ? "shut" : `unclear (${doorway}, ${plaque})`;
+  }
+
+  // A number can be read if something in the middle of its badge stands out from the rest.
+  function numberOn(badge, text) {
+    const box = badge.getBoundingClientRect();
+    const lights = pixelsOf(badge)
+      .filter(({ x, y }) => Math.hypot(x - box.x - box.width / 2, y - box.y - box.height / 2) < box.width / 3)
+      .map(({ light }) => light);
+    return Math.max(...lights) - Math.min(...lights) > 70 ? text : "?";
+  }
+
+  const keys = all(".key").map((key) => [key.ariaLabel, finishOf(key)]);
+  return {
+    keys: Object.fromEntries(keys.filter(([, finish]) => finish != "unlit")),
+    heldNotes: all(".held li").map(finishOf),
+    doors: all(".door").map((door) =>
+      `${numberOn(door.querySelector(".plaque circle"), door.textContent)} ${stateOf(door)}`),
+    brackets: all(".brackets .mark").map((mark) => numberOn(mark, mark.textContent)),
+    marksOnKeys: all(".key .mark").map((mark) => numberOn(mark, mark.textContent)),
+  };
+}
+
+// Whatever is still sliding or fading is first taken to its end.
+async function look(page) {
+  await page.run(() => {
+    for (const animation of document.getAnimations()) {
+      if (animation instanceof CSSTransition) animation.finish();
+    }
+  });
+  const { data } = await page.send("Page.captureScreenshot", { optimizeForSpeed: true });
+  return page.run(describe, data);
+}
+
+for (const [device, size] of [["a desktop", [1280, 800]], ["a phone", [360, 740]]]) {
+  test(`on ${device}, every key is gold while it's held, and striped when it goes next`, async (test) => {
+    const page = await openPage(test, "/?house=1", { size });
+    let chord = ["C4", "E4", "G4"];
+
+    // The first two keys come round again, so that the last two get to be the oldest.
+    for (const name of [...keyNames, "C3", "C♯3"]) {
+      await page.click(name);
+      chord = [chord[1], chord[2], name];
+      assert.deepEqual((await look(page)).keys, { [chord[0]]: "striped", [chord[1]]: "gold", [name]: "gold" });
+    }
+  });
+
+  test(`on ${device}, a note shows on a lost key, in a hushed room and in the garden`, async (test) => {
+    const lost = await openPage(test, "/?house=6", { size });
+    assert.deepEqual((await look(lost)).keys, { E4: "striped", C4: "gold", A3: "gold" });
+    await lost.click("Roll upstairs");
+    assert.deepEqual((await look(lost)).keys, { "A♭4": "striped", E4: "gold", "C♯4": "gold" });
+
+    const hushed = await openPage(test, "/?house=3", { size });
+    await hushed.click("Roll right", "C4", "G4", "Roll right");
+    assert.deepEqual((await look(hushed)).keys, { E4: "striped", C4: "gold", G4: "gold" });
+
+    const garden = await openPage(test, "/?house=1&route=RvR", { size });
+    assert.deepEqual((await look(garden)).keys, { E4: "striped", G4: "gold", A4: "gold" });
+  });
+
+  test(`on ${device}, a door is drawn open just while two held notes are its number apart`, async (test) => {
+    const page = await openPage(test, "/?house=2", { size });
+    assert.deepEqual((await look(page)).doors, ["4 shut", "9 shut", "7 shut", "3 open"]);
+    await page.click("A4");
+    assert.deepEqual((await look(page)).doors, ["4 open", "9 open", "7 shut", "3 shut"]);
+    await page.click("D4");
+    assert.deepEqual((await look(page)).doors, ["4 open", "9 shut", "7 open", "3 open"]);
+
+    // The largest house is drawn the smallest. It starts with C4, A4 and F3.
+    const manor = await openPage(test, "/?house=12", { size });
+    assert.deepEqual((await look(manor)).doors, [
+      "7 open", "10 shut", "2 shut", "9 open", "8 shut", "3 shut", "6 shut",
+    ]);
+  });
+
+  test(`on ${device}, the distances can be read, and the oldest held note stands out`, async (test) => {
+    const { brackets, marksOnKeys, heldNotes } = await look(await openPage(test, "/?house=1", { size }));
+    assert.deepEqual(brackets, ["4", "3", "7"]);
+    assert.deepEqual(marksOnKeys, ["5", "4", "5", "4", "4", "5", "4", "5"]);
+    assert.deepEqual(heldNotes, ["striped", "gold", "gold"]);
+  });
+}
