@@ -57,6 +57,12 @@ pub data House { rooms: List<Room>, start: Place, chord: Chord, keys: Keys }
 pub type Passage = door(mark: Mark) | stairs(shift: i8)
 
 pub fn House.room_at(self, place: Place) -> Room? {
+  claim if result is some(room) {
+    room.place == place and @rooms.has(room)
+  } else {
+    @rooms.all(room => room.place != place)
+  }
+
   @rooms.first_where(room => room.place == place)
 }
 
@@ -72,6 +78,12 @@ pub fn House.passage(self, from: Place, direction: Direction) -> Passage? {
   claim if @room_at(from) is some(room) and @room_at(from.toward(direction)) is not none {
     (direction != :right or result == room.door.map(mark => Passage.door(mark)))
       and (direction != :up or result == room.stairs.map(rise => Passage.stairs(rise)))
+  }
+
+  // From the other side, it's the same door, or the same stairs going down.
+  claim if @room_at(from) is not none and @room_at(from.toward(direction)) is some(room) {
+    (direction != :left or result == room.door.map(mark => Passage.door(mark)))
+      and (direction != :down or result == room.stairs.map(rise => Passage.stairs(-rise)))
   }
 
   here = try @room_at(from)

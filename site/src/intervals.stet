@@ -20,6 +20,13 @@ pub fn intervals_of(chord: Chord) -> List<Interval> {
     pair.low < pair.high and chord.notes().has(pair.low) and chord.notes().has(pair.high)
   }
 
+  // Every two different notes get a bracket, even if they're too far apart for any door.
+  claim every first in chord.notes() {
+    every second in chord.notes() {
+      first >= second or result.has(Interval { low: first, high: second })
+    }
+  }
+
   low = min(chord.oldest, min(chord.middle, chord.newest))
   high = max(chord.oldest, max(chord.middle, chord.newest))
   between = chord.oldest + chord.middle + chord.newest - low - high

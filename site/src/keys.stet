@@ -7,6 +7,8 @@ pub type Keys { bits: u32 = 0 }
 fn bit(note: Note) -> u32 { u32(1) << (note - lowest_note) }
 
 pub fn Keys.of(notes: [Note]) -> Keys {
+  claim every note: Note { result.has(note) == notes.has(note) }
+
   var keys = Keys {}
   for note in notes { keys = keys.including(note) }
   keys

@@ -15,6 +15,9 @@ pub fn Scores.record(edit self, house: Str, note_count: Size) {
   // Playing again never loses a score or makes one worse, in this house or any other.
   claim every name, before in old @fewest_notes { @best(name) is some(now) and now <= before }
 
+  // Nor does it earn a score in any other house.
+  claim every name: Text { name == house or @best(name) == old @best(name) }
+
   @fewest_notes[house] = min(note_count, @best(house) else note_count)
 }
 

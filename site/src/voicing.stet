@@ -15,6 +15,11 @@ pub fn voice(chord: Chord, touch: Touch) -> List<Tone> {
   claim every tone in result { chord.notes().has(tone.note) }
   claim every note in chord.notes() { result.any(tone => tone.note == note) }
 
+  // None is left silent, or put off until the chord may have gone.
+  claim every note in chord.notes() {
+    result.any(tone => tone.note == note and tone.loudness >= 0.3 and 0 <= tone.delay_ms <= 120)
+  }
+
   Chord { oldest, middle, newest } = chord
   match touch {
     :newest_first => [tone(oldest, 0, 0.35), tone(middle, 0, 0.45), tone(newest, 0, 1.0)]
