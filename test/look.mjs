@@ -60,9 +60,16 @@ async function describe(png) {
     return Math.max(...lights) - Math.min(...lights) > 70 ? text : "?";
   }
 
+  // These are for a white key, whose front isn't hidden by any black one.
+  const isIvory = (key) => share(pixelsOf(key, { step: 3, from: 0.6 }), ({ b }) => b > 200) > 0.4;
+  const isOutlined = (key) => share(pixelsOf(key, { from: 0.6 }), ({ r, g }) => g - r > 100) > 0.05;
+  const whiteKeys = (isChosen) => all(".key:not(.black)").filter(isChosen).map((key) => key.ariaLabel);
+
   const keys = all(".key").map((key) => [key.ariaLabel, finishOf(key)]);
   return {
     keys: Object.fromEntries(keys.filter(([, finish]) => finish != "unlit")),
+    ivoryKeys: whiteKeys(isIvory),
+    outlinedKeys: whiteKeys(isOutlined),
     heldNotes: all(".held li").map(finishOf),
     doors: all(".door").map((door) =>
       `${numberOn(door.querySelector(".plaque circle"), door.textContent)} ${stateOf(door)}`),
@@ -75,7 +82,7 @@ async function describe(png) {
 async function look(page) {
   await page.run(() => {
     for (const animation of document.getAnimations()) {
-      if (animation instanceof CSSTransition) animation.finish();
+      if (animation.effect.getTiming().iterations != Infinity) animation.finish();
     }
   });
   const { data } = await page.send("Page.captureScreenshot", { optimizeForSpeed: true });
@@ -122,6 +129,16 @@ for (const [device, size] of [["a desktop", [1280, 800]], ["a phone", [360, 740]
     assert.deepEqual((await look(manor)).doors, [
       "7 open", "10 shut", "2 shut", "9 open", "8 shut", "3 shut", "6 shut",
     ]);
+  });
+
+  test(`on ${device}, a key that's lost is dark, and one that a hint suggests is outlined`, async (test) => {
+    const page = await openPage(test, "/?house=5", { size });
+
+    // The piano has C4 too, but that's held.
+    const { ivoryKeys, outlinedKeys } = await look(page);
+    assert.deepEqual([ivoryKeys, outlinedKeys], [["A3", "B4", "C5"], []]);
+    await page.click("Roll right", "Hint");
+    assert.deepEqual((await look(page)).outlinedKeys, ["A3"]);
   });
 
   test(`on ${device}, the distances can be read, and the oldest held note stands out`, async (test) => {

@@ -52,6 +52,14 @@ test "each key shows the doors that it would open with the two notes that stay" 
     == ["B3", "C4", "D4", "E♭4", "A♭4", "A4", "B4", "C5"]
 }
 
+test "a distance has the same color on its door, its bracket and the keys that make it" {
+  tab = open_tab("/")
+  hue = "--hue: {hue_of(4)};"
+  for part in [".door.open", ".brackets .marked", ".key[data-note='C4'] .mark"] {
+    expect (tab.attribute(css(part), "style") else "").contains(hue)
+  }
+}
+
 test "the computer's keys play the notes that they're written on, once for each press" {
   tab = open_tab("/")
   expect not tab.is_visible(css(".key[data-note='C♯4'] kbd"))

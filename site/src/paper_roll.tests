@@ -64,6 +64,7 @@ test "the brackets, the piano and the loose keys are played back too" {
   expect is_drawn_at(tab, "722px") and tab.count(css(".loose-key")) == 0
   wait(1500ms)
   expect is_drawn_at(tab, "322px") and tab.texts(css(".loose-key")) == ["C5"]
+  expect tab.texts(css(".key:not(.missing) .name")) == ["A3", "C4", "A4"]
   expect lit(tab) == "D4 F4 A4" and tab.texts(css(".brackets li")) == ["3", "4", "7"]
 }
 

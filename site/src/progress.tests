@@ -17,6 +17,7 @@ test "the best score is kept, and a worse one doesn't replace it" {
   tab.click("Start over")
   walk(tab, "right C3 C3 C4 F4 right")
   expect tab.texts(css(".verdict .earned")) == ["★"]
+  expect tab.name_of(css(".verdict .stars")) == "1 of 3 stars"
   tab.reload()
   expect tab.texts(css(".best")) == ["your best 1"] and earned(tab) == ["★★★"]
 }

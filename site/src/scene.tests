@@ -19,6 +19,22 @@ test "a screen reader is told each door's number and whether it's open, and what
   expect tab.name_of(css(".stairs")) == "Stairs that shift the chord by 5"
 }
 
+test "a room is marked as hushed just when no key plays in it" {
+  tab = open_tab("/?house=10")
+  expect tab.texts(css(".room-name"))
+    == ["parlor", "bedroom · hush!", "nursery · hush!", "snug · hush!", "bedroom · hush!"]
+  expect tab.count(css(".room.hushed")) == 4 and tab.count(css(".parlor.hushed")) == 0
+  walk(tab, "F3 C4")
+  for way in ["up", "right", "down"] {
+    walk(tab, "{way} C4")
+    expect notice(tab) == "Hush! Somebody is asleep in here, so no key may be played."
+  }
+}
+
+test "a loose key is named in full for a screen reader" {
+  expect open_tab("/?house=7").count(role(:img, "A loose key, C5")) == 1
+}
+
 test "a click on a room rolls the piano as far as the first shut door" {
   tab = open_tab("/")
   go(tab, "2,0")
@@ -61,6 +77,16 @@ test "a note that's played on the way stops the piano where it is" {
   expect whereabouts(tab) == "1,0"
 }
 
+test "an undo or a hint stops a piano that's still rolling" {
+  tab = open_tab("/?house=2")
+  walk(tab, "A4")
+  tab.click(css(".room.parlor"))
+  (button, place) = each(("Undo", "0,0"), ("Hint", "1,0"))
+  tab.click(button)
+  wait(3s)
+  expect whereabouts(tab) == place
+}
+
 test "a room can be chosen without a pointer" {
   tab = open_tab("/")
   tab.press_in(css(".room.hall"), "enter")
@@ -83,4 +109,12 @@ test "each door is drawn on the wall between the rooms that it joins" {
   door = tab.bounding_box(css(".door.open .doorway"))
   expect door.overlaps(tab.bounding_box(css(".parlor .paper")))
   expect door.overlaps(tab.bounding_box(css(".hall .paper")))
+}
+
+test "the sign for going up is at the foot of the stairs, and the one for going down at their head" {
+  tab = open_tab("/?house=5")
+  foot = tab.bounding_box(css(".kitchen .paper"))
+  head = tab.bounding_box(css(".parlor .paper"))
+  expect tab.bounding_box(css(".sign", text: "↑ +5")).overlaps(foot)
+  expect tab.bounding_box(css(".sign", text: "↓ −5")).overlaps(head)
 }
