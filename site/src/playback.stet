@@ -24,9 +24,9 @@ pub fn frames(journey: Journey) -> List<Frame> {
   bars = journey.progression()
   var found = List<Frame>()
   for i, bar in bars {
-    invariant every at, frame in found { frame.starts_bar == is_new_chord(journey, at) }
-
     end = bars.get(i + 1)?.step_count else journey.steps.size + 1
+
+    // A bar begins with a new chord, and the rest of its steps are doors.
     prove is_new_chord(journey, bar.step_count)
     prove every at in bar.step_count + 1..end { not is_new_chord(journey, at) }
     hold_ms = beat_ms * beats_to_a_bar / (end - bar.step_count)

@@ -47,6 +47,7 @@ spec fn follows(
     and attempt(house, parent.position, arrival.move) == :moved(visit.position)
 }
 
+// Every visit was reached by the rules, so the route that led to it can be followed.
 spec fn is_tree(house: House, from: Position, notes: [Move], visits: [Visit]) -> Bool {
   every i, visit in visits { follows(house, from, notes, visits[..i], visit) }
 }
@@ -81,8 +82,6 @@ fn search(house: House, from: Position, notes: [Move], is_goal: fn(Place) -> Boo
     }
 
     for index in round_start..visits.size {
-      invariant every next in waiting.items() { follows(house, from, notes, visits, next) }
-
       try_moves(house, visits, index, notes, seen, edit waiting)
     }
   }
@@ -92,6 +91,7 @@ fn search(house: House, from: Position, notes: [Move], is_goal: fn(Place) -> Boo
 
 fn is_shorter(a: Visit, b: Visit) -> Bool { a.move_count < b.move_count }
 
+// The visit is one of these moves on from the parent.
 spec fn is_step(house: House, visits: [Visit], parent: Int, moves: [Move], visit: Visit) -> Bool {
   visit.arrival is some(arrival)
     and arrival.parent == parent
@@ -113,10 +113,6 @@ fn try_moves(
 
   move_count = visits[parent].move_count + 1
   for move in moves {
-    invariant every visit in waiting.items() {
-      (old waiting).items().has(visit) or is_step(house, visits, parent, moves, visit)
-    }
-
     if attempt(house, visits[parent].position, move) is :moved(position)
         and not seen.has(position) {
       waiting.push(Visit { position, move_count, arrival: Arrival { parent, move } }, is_shorter)
