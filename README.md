@@ -12,10 +12,11 @@ progression. The page synthesizes its own sound.
 
 It's written in Stet, whose pages are experimental. It has only been tried in Chromium.
 
-    stet run --watch    # serves it at http://127.0.0.1:8080 (needs Node 22.15 or later)
-    stet test           # runs the tests, some of them in Chromium
-    stet prove          # proves the claims
-    stet release        # writes the site to site/dist
+    stet run --watch       # serves it at http://127.0.0.1:8080 (needs Node 22.15 or later)
+    stet test              # runs the tests, some of them in Chromium
+    stet test --scripts    # also listens to the built page and looks at it, in Chromium
+    stet prove             # proves the claims
+    stet release           # writes the site to site/dist
 
 ## The rules
 
@@ -31,6 +32,8 @@ Where the spec is silent, these were decided:
 - The piano starts with three notes. A key that's already ringing replaces the oldest like any
   other, so a note can be held twice. Distances aren't folded into an octave: 16 doesn't open a 4.
 - The keyboard runs from C3 to C5. Stairs refuse a chord that would leave it, which keeps rule 4.
+- On the stairs the keyboard shows the new chord at once, and the sound slides to it in about a
+  fifth of a second. A chord that's replaced is damped, though the house's echo lasts a moment.
 - No key plays in a room where somebody is asleep.
 - From the fifth house on, most keys are lost, and some can be picked up. With every key to hand,
   shifting a chord would hardly matter, since it changes no distances.
@@ -49,26 +52,49 @@ room at the very end of the integers.
   chord that would leave the keyboard, and never open or shut a door.
 - Every step of a route follows those rules, including a route from a link. A refused move changes
   nothing, only played notes are counted, and undo removes just the last step.
-- The progression's chords are the route's own, in order, and there are as many as the opening
-  chord, the notes and the flights of stairs.
-- The tones worked out for a chord are all of its notes and no others.
-- The distances worked out for the brackets include a door's number exactly when it's open. Those
-  for a key never name a door that it wouldn't open, or leave out a shut one that it would.
-- Recording a score never loses one or makes one worse.
+- The progression is the opening chord and then the route's own chord after each note and flight of
+  stairs, in order. A bar is recorded as a flight up or down just when it was one.
+- The frames worked out for playback have every step once and in order. They call for a chord to be
+  struck at the start and at each note and flight, so at every change of chord.
+- Only the chord that the keyboard is drawn from can be sent to the synthesizer: all three notes and
+  no others, or else silence. No other file can use Web Audio, so this covers every handler, including
+  any that's added later. It relies on Stet's experimental model of a page.
+- The distances worked out for the brackets are those between the held notes, and include a door's
+  number exactly when it's open. Those for a key never name a door that it wouldn't open, or leave
+  out a shut one that it would.
+- Every way out, of any length, is written as letters that read back as that same route. Letters
+  that aren't a way out of the house are refused.
+- A route that's found for a hint can be followed, and ends in the garden. One that's found for a
+  click can be followed, plays no note, and ends in the room that was clicked.
+- Recording a score never loses one, makes one worse, or changes another house's.
 
 ## What's only tested
 
-- Everything that's drawn, and that the chord sent to the synthesizer is the one lit on the keyboard,
-  in play and in playback. So rule 4 as a whole is tested, and not proved.
-- The search behind hints and clicks, against a slow, plain one on generated houses. It confirms each
-  house's "best possible", and a test plays all twelve through the page in that many notes.
-- Chord names, the timing of playback, saving, links, and the layout on a phone.
-- That the synthesizer runs in Chromium without an error. Its pitches were checked once with a
-  spectrum analyzer, but nobody has listened to it.
+The proofs stop at values. They don't say what a view draws or what the synthesizer makes of a
+chord, or that a handler makes the right move, or sounds anything at all. So rule 4 as a whole is
+tested, and so is the page's side of the other three.
+
+- **The rules, as the page shows them** (game.tests). After each step of all twelve ways out, of their
+  playback, and of generated play, the lit keys are the last chord struck, and each door's class and
+  label fit the held notes.
+- **What really sounds** (test/listen.mjs). It records the built page and names the pitches: all 25 keys
+  to about ten cents, damping, the slide on the stairs, a note held twice, one playback, and muting.
+  It can't tell a faint note an octave up from an overtone. Nobody has listened to the page.
+- **What's really seen** (test/look.mjs). It reads pictures of the built page, at a desktop's size and
+  a phone's: gold and striped keys, lost keys, a hint's outline, open and shut doors, and that numbers
+  stand out from their badges. It doesn't read the digits themselves.
+- **That the search finds a route if there is one, and the cheapest,** against slow, plain searches on
+  generated houses. One of those confirms each house's "best possible" too.
+- That the piano makes a click's rolls in order, and that a link gets through the address whole.
+- Which rooms are hushed, the paper roll's captions and the other labels, chord names, the timing of
+  playback, saving, and the layout on a phone.
+
+Nothing checks the furniture, the sky, the buttons' icons or the animations.
 
 ## The code
 
-It's all in site/src, and a view's styles are beside it.
+It's all in site/src, and a view's styles are beside it. The two scripts in test/ are JavaScript that
+drives Chromium, because a Stet page test can neither hear the page nor read its pixels.
 
 | | |
 |-|-|
