@@ -57,8 +57,9 @@ room at the very end of the integers.
 - The frames worked out for playback have every step once and in order. They call for a chord to be
   struck at the start and at each note and flight, so at every change of chord.
 - Only the chord that the keyboard is drawn from can be sent to the synthesizer: all three notes and
-  no others, or else silence. No other file can use Web Audio, so this covers every handler, including
-  any that's added later. It relies on Stet's experimental model of a page.
+  no others, or else silence. This covers every handler, including any that's added later, and relies
+  on Stet's experimental model of a page. Only synth.stet may use Web Audio, and what it does with
+  that is only tested.
 - The distances worked out for the brackets are those between the held notes, and include a door's
   number exactly when it's open. Those for a key never name a door that it wouldn't open, or leave
   out a shut one that it would.
