@@ -109,6 +109,12 @@ test "a lost key plays only once it has been picked up" {
   expect held(tab) == "D4 A4 C5"
 }
 
+test "the key that's lying in the eighth house can be fetched" {
+  tab = open_tab("/?house=8")
+  walk(tab, "G3 B3 up E4 right right A4 right B4 down left B4 left")
+  expect notice(tab) == "The piano found its F4."
+}
+
 test "keys do nothing to the game while the rules are open" {
   tab = open_tab("/")
   tab.click("Rules")
