@@ -1,5 +1,6 @@
 import ./journey { Journey }
-import ./moves { starting_position }
+import ./house { Direction }
+import ./moves { Move, Position, attempt, starting_position }
 import ./routes { best_route }
 
 test "every house can be left, and its par is the fewest notes that do it" {
@@ -17,6 +18,29 @@ test "every door and staircase leads to a room, and no two rooms share a place" 
     expect (room.door is none) == (house.passage(room.place, :right) is none)
     expect (room.stairs is none) == (house.passage(room.place, :up) is none)
   }
+}
+
+// Tries every move from every position that the piano can get to.
+test "the piano can get to every room, and so to every loose key" {
+  set_time_limit(120s)
+  house = levels[each(0..levels.size)].house
+  var moves = Direction.all.map(way => Move.roll(way))
+  for note in 48..=72 { moves.push(:play(note)) }
+
+  var unreached = house.rooms.map(room => room.place)
+  var seen = Set.of([starting_position(house)]), waiting = Deque<Position>()
+  waiting.push_back(starting_position(house))
+  while not unreached.is_empty() and waiting.pop_front() is some(position) {
+    unreached.retain(place => place != position.place)
+    for move in moves {
+      if attempt(house, position, move) is :moved(to) and not seen.has(to) {
+        seen.add(to)
+        waiting.push_back(to)
+      }
+    }
+  }
+
+  expect unreached == []
 }
 
 test "the garden is at ground level and to the right of every room, where it's drawn" {
