@@ -110,7 +110,7 @@ pub const levels: List<Level> = [
       Room { place: at(3, 1), kind: :attic },
       Room { place: at(3, 0), kind: :hall, door: 9, stairs: 2 },
       Room { place: at(2, 0), kind: :parlor, door: 7 },
-      Room { place: at(1, 0), kind: :conservatory, loose_key: note_named("F4") },
+      Room { place: at(1, 0), kind: :conservatory, door: 4, loose_key: note_named("F4") },
       Room { place: at(4, 0), kind: :garden },
     ]),
   },
