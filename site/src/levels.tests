@@ -1,5 +1,5 @@
 import ./journey { Journey }
-import ./house { Direction }
+import ./house { Direction, RoomKind }
 import ./moves { Move, Position, attempt, starting_position }
 import ./routes { best_route }
 
@@ -62,6 +62,12 @@ test "a loose key is one that the piano lacks" {
   for room in house.rooms {
     if room.loose_key is some(note) { expect not house.keys.has(note) }
   }
+}
+
+// A phone hides the rooms' names. Only the garden has a sign.
+test "no tip depends on a room's name" {
+  tip = levels[each(0..levels.size)].tip
+  expect RoomKind.all.filter(kind => kind != :garden and tip.contains(kind.label)) == []
 }
 
 // Scores are saved under these.
