@@ -87,7 +87,7 @@ pub const levels: List<Level> = [
   },
   Level {
     name: "Lost Property",
-    tip: "One of the lost keys is lying in the attic. Roll in to pick it up, and it's yours to play.",
+    tip: "One of the lost keys is lying upstairs. Roll in to pick it up, and it's yours to play.",
     par: 4,
     house: house_of("D4 A4 F4", only("A3 C4 A4"), [
       Room { place: at(1, 0), kind: :hall, door: 8, stairs: 5 },
@@ -130,7 +130,7 @@ pub const levels: List<Level> = [
   },
   Level {
     name: "Penrose Lodge",
-    tip: "Only the parlor is awake, and the two staircases don't match. Go round in a circle, and you come back in another key.",
+    tip: "Keys play only in the first room, and the two staircases don't match. Go round in a circle, and you come back in another key.",
     par: 4,
     house: house_of("E4 C4 A4", only("F3 C4"), [
       Room { place: at(0, 0), kind: :parlor, door: 9, stairs: 2 },
@@ -143,7 +143,7 @@ pub const levels: List<Level> = [
   },
   Level {
     name: "The Tall House",
-    tip: "It's a long way down. Work backward from the chord that you'll need for the snug.",
+    tip: "It's a long way down. Work backward from the chord that you'll need to pass the cat.",
     par: 7,
     house: house_of("D4 A4 E4", only("B3 C4 C5"), [
       Room { place: at(1, 2), kind: :library },
