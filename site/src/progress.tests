@@ -1,5 +1,5 @@
 import test_tabs { BrowserTab, css, open_tab }
-import ./player { QuietSpeaker, tally, walk }
+import ./player { QuietSpeaker, held, tally, walk, whereabouts }
 import ./sample { solutions }
 import ./synth { Speaker }
 
@@ -58,4 +58,29 @@ test "after the last house comes the first that was skipped" {
   walk(tab, solutions[11])
   tab.click("Next house")
   expect tab.is_visible("The Gatehouse")
+}
+
+test "a route outlasts a reload and a look at another house, and can still be undone" {
+  tab = open_tab("/?house=5")
+  walk(tab, "right A3 right C5 down")
+  if each(true, false) {
+    tab.reload()
+  } else {
+    tab.click("House 6, One Good Key")
+    tab.click("House 5, The Back Stairs")
+  }
+
+  expect whereabouts(tab) == "2,0" and held(tab) == "C4 E3 G4" and tally(tab) == "2 notes"
+  tab.click("Undo")
+  expect whereabouts(tab) == "2,1" and held(tab) == "F4 A3 C5"
+}
+
+test "a way out can still be played back and sent after going on to the next house" {
+  tab = open_tab("/")
+  walk(tab, "right A4 right")
+  tab.click("Next house")
+  tab.click("House 1, The Gatehouse")
+  expect tab.is_visible("Play it back")
+  tab.click("Copy link")
+  expect (tab.copied() else "").ends_with("?house=1&route=RvR")
 }
