@@ -89,17 +89,66 @@ type Act =
 
 type Acts = List<Act> where it.size <= 16
 
-// Random play seldom gets far, so it begins at some point along a way out.
 test "whatever the player does, the page keeps the rules" (house: u8, head_start: u8, acts: Acts) {
   set_time_limit(120s)
-  index = Int(house) % solutions.size
-  tab = open_tab("/?house={index + 1}")
-  way_out = solutions[index].words().list()
-  walk(tab, way_out[..way_out.size - Int(head_start) % way_out.size].join(" "))
+  tab = open_partway(house, head_start)
   for act in acts {
     take_turn(tab, act)
     check_page(tab)
   }
+}
+
+type Absence = reload | other_house | friends_link | other_tab
+type FewActs = List<Act> where it.size <= 4
+
+test "whatever the player has done, the route is as they left it when they come back" (
+  house: u8,
+  head_start: u8,
+  acts: FewActs,
+  absence: Absence,
+) {
+  set_time_limit(120s)
+  tab = open_partway(house, head_start)
+  for act in acts { take_turn(tab, act) }
+  wait(3s)
+  take_turn(tab, :stop)
+
+  left = route_shown(tab)
+  index = levels.find_where(level => tab.is_visible(level.name)) else panic("no house")
+  other = (index + 1) % levels.size
+  match absence {
+    :reload => tab.reload()
+    :other_house => {
+      tab.click("House {other + 1}, {levels[other].name}")
+      walk(tab, "C4 right")
+      tab.click("House {index + 1}, {levels[index].name}")
+    }
+    :friends_link => {
+      tab.visit("/?house=1&route=RLRvR")
+      tab.press("backspace")
+      tab.click("Try it yourself")
+      tab.visit("/?house={index + 1}")
+    }
+    :other_tab => {
+      walk(open_tab("/?house={other + 1}"), "C4 right")
+      tab.reload()
+    }
+  }
+
+  expect route_shown(tab) == left
+}
+
+fn route_shown(tab: BrowserTab) -> (Text?, Text, List<Text>) {
+  (whereabouts(tab), held(tab), tab.texts(css("#roll li")))
+}
+
+// Random play seldom gets far, so it begins at some point along a way out.
+fn open_partway(house: u8, head_start: u8) -> BrowserTab {
+  index = Int(house) % solutions.size
+  tab = open_tab("/?house={index + 1}")
+  way_out = solutions[index].words().list()
+  walk(tab, way_out[..way_out.size - Int(head_start) % way_out.size].join(" "))
+  tab
 }
 
 fn take_turn(tab: BrowserTab, act: Act) {
