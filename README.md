@@ -8,7 +8,8 @@ progression. The page synthesizes its own sound.
 - **Roll** by clicking a room, or with the arrows. Rolling, undoing and hints are free.
 - **Read the keyboard.** The held notes are gold, and the next to go is striped. Brackets give their
   distances, and the numbers on a key are doors that it would open.
-- Your best scores are kept in the browser, and a finished route can be sent as a link.
+- The browser keeps your best scores, and your latest route in each house until you start it over. A
+  finished route can be sent as a link.
 
 It's written in Stet, whose pages are experimental. It has only been tried in Chromium.
 

@@ -16,16 +16,21 @@ import ./words
 pub type Gesture = rest | sing | trundle | climb | balk
 
 pub var level_index = first_level()
-pub var journey = linked_journey(@level_index) else Journey(levels[@level_index].house)
+pub var journey = linked_journey(@level_index) else progress.kept_route(levels[@level_index])
 
-// A route that came in a link is only for listening to. It can't be undone into a score.
-pub var is_from_link = @journey.is_over()
+// A route that came in a link is only for listening to. It can't be undone into a score, and never
+// takes the place of the player's own.
+pub var is_from_link = linked_journey(@level_index) is not none
 
 pub var gesture = Gesture.rest
 pub var gesture_count = 0
 
 // A sentence about what just happened, or nothing.
-pub var notice = ""
+pub var notice = if router.query("route") is not none and not @is_from_link {
+  "That link's route can't be followed. It may have been cut short."
+} else {
+  ""
+}
 
 // The move that the last hint suggested, until the player does something.
 pub var hinted: Move? = none
@@ -53,10 +58,18 @@ fn linked_journey(index: Int) -> Journey? {
   links.read_route(levels[index].house, try router.query("route"))
 }
 
-pub fn enter(index: Int) {
+pub fn enter(index: Int) { show(index, progress.kept_route(levels[index])) }
+
+pub fn start_over() {
+  if @is_from_link { return enter(@level_index) }
+  show(@level_index, Journey(@level.house))
+  progress.keep_route(@level, @journey)
+}
+
+fn show(index: Int, take route: Journey) {
   interrupt()
   @level_index = index
-  @journey = Journey(levels[index].house)
+  @journey = route
   @is_from_link = false
   @notice = ""
   act_out(:rest)
@@ -64,13 +77,12 @@ pub fn enter(index: Int) {
   router.replace("?house={index + 1}")
 }
 
-pub fn start_over() { enter(@level_index) }
-
 pub fn undo() {
-  if @is_from_link { return }
+  if @is_from_link or @journey.steps.is_empty() { return }
   before = @shown.chord
   interrupt()
   @journey.undo()
+  progress.keep_route(@level, @journey)
   @notice = ""
   act_out(:rest)
   if @shown.chord != before { ring(:gentle) }
@@ -167,6 +179,7 @@ fn step(move: Move) -> ignorable Bool {
     return false
   }
 
+  progress.keep_route(@level, @journey)
   @notice = words.describe(@journey.house, before, @journey.position())
   act_out(gesture_for(move))
   if @gesture == :sing { ring(:newest_first) }

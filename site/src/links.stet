@@ -1,4 +1,4 @@
-// A finished route as a few letters that fit in a link.
+// A route as a few letters, which fit in a link or in the browser's storage.
 import ./chord { Note, lowest_note }
 import ./house { Direction, House }
 import ./journey { Journey }
@@ -41,11 +41,42 @@ pub fn write_route(journey: Journey) -> Text {
   journey.steps.map(step => write_move(step.move)).utf8_lossy()
 }
 
-spec fn is_link_to(journey: Journey, house: House, letters: Str) -> Bool {
-  journey.house == house and journey.is_over() and spells(letters.bytes, journey)
+spec fn is_spelling_of(journey: Journey, house: House, letters: Str) -> Bool {
+  journey.house == house and spells(letters.bytes, journey)
 }
 
-// Anyone can edit a link, so its moves are made by the rules, and have to end in the garden.
+// Anyone can edit the letters, so their moves are made by the rules. The route may end anywhere.
+pub fn read_moves(house: House, letters: Str) -> Journey? {
+  claim if result is some(journey) { is_spelling_of(journey, house, letters) }
+
+  // No route is ever refused.
+  claim every written: Journey {
+    if is_spelling_of(written, house, letters) { result == some(written) }
+  }
+
+  var journey = Journey(house)
+  for at, letter in letters.bytes {
+    invariant journey.house == house and spells(letters.bytes[..at], journey)
+    invariant every written: Journey {
+      if is_spelling_of(written, house, letters) { journey.steps == written.steps[..at] }
+    }
+
+    if journey.make(try read_move(letter)) is not none { return none }
+  }
+
+  journey
+}
+
+// A route that's kept for later comes back as it was, however far it had got.
+pub proof fn every_route_reads_back(journey: Journey) {
+  claim read_moves(journey.house, write_route(journey)) == some(journey)
+}
+
+spec fn is_link_to(journey: Journey, house: House, letters: Str) -> Bool {
+  journey.is_over() and is_spelling_of(journey, house, letters)
+}
+
+// A link's route has to end in the garden.
 pub fn read_route(house: House, letters: Str) -> Journey? {
   claim if result is some(journey) { is_link_to(journey, house, letters) }
 
@@ -54,16 +85,7 @@ pub fn read_route(house: House, letters: Str) -> Journey? {
     if is_link_to(sent, house, letters) { result == some(sent) }
   }
 
-  var journey = Journey(house)
-  for at, letter in letters.bytes {
-    invariant journey.house == house and spells(letters.bytes[..at], journey)
-    invariant every sent: Journey {
-      if is_link_to(sent, house, letters) { journey.steps == sent.steps[..at] }
-    }
-
-    if journey.make(try read_move(letter)) is not none { return none }
-  }
-
+  journey = try read_moves(house, letters)
   if journey.is_over() { journey } else { none }
 }
 

@@ -35,6 +35,9 @@ pub view Panel() {
     } else {
       <p class="tip">{game.level.tip}</p>
     }
+    if progress.is_route_unsaved {
+      <p class="tip" role="alert">"This browser isn't saving your route."</p>
+    }
     <PaperRoll/>
     <p class="tally">
       <strong>{@note_count.with_noun("note", "notes")}</strong>

@@ -1,5 +1,5 @@
 import test_tabs { css, open_tab, wait }
-import ./player { QuietSpeaker, heard, tally, walk, whereabouts }
+import ./player { QuietSpeaker, heard, notice, tally, walk, whereabouts }
 import ./sample { solutions }
 import ./synth { Speaker }
 
@@ -48,6 +48,7 @@ test "a link can hold a route that wandered for hundreds of moves" {
 test "a friend's route earns no score, and the house can then be tried afresh" {
   tab = open_tab("/?house=1&route=RvR")
   tab.press("backspace")
+  expect notice(tab) == ""
   walk(tab, "right")
   expect tally(tab) == "1 note" and tab.count(css(".best")) == 0
   tab.click("Try it yourself")
@@ -60,4 +61,5 @@ test "a friend's route earns no score, and the house can then be tried afresh" {
 test "a link whose route goes through a shut door opens the house at its start" {
   tab = open_tab("/?house=1&route=RR")
   expect whereabouts(tab) == "0,0" and tab.is_visible("Hint")
+  expect notice(tab) == "That link's route can't be followed. It may have been cut short."
 }

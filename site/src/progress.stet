@@ -1,9 +1,21 @@
-// The scores that the browser keeps between visits.
+// The scores and the routes that the browser keeps between visits.
+import json { Json }
 import storage
+import ./journey { Journey }
 import ./levels { Level, levels }
+import ./links
 import ./scores { Scores }
 
 live saved = storage.slot("piano-scores", Scores())
+
+// The letters of the latest route in each house, by the house's name.
+data Routes { letters: Map<Text, Text> = Map() }
+Routes is Json
+
+// This is saved at every move, so a failure is shown in the panel and not as a notice each time.
+live routes = storage.slot("piano-routes", Routes {}, shows_notice: false)
+
+pub live is_route_unsaved = @routes.has_failed
 
 pub fn best(level: Level) -> Size? { @saved.value.best(level.name) }
 
@@ -11,6 +23,17 @@ pub fn stars(level: Level) -> Int { scores.stars(best(level) else return 0, leve
 
 pub fn record(level: Level, note_count: Size) {
   @saved.change(it => it.record(level.name, note_count))
+}
+
+// If what was kept can't be read, or breaks the rules, the house starts afresh.
+pub fn kept_route(level: Level) -> Journey {
+  letters = @routes.value.letters.get(level.name) else ""
+  links.read_moves(level.house, letters) else Journey(level.house)
+}
+
+pub fn keep_route(level: Level, journey: Journey) {
+  letters = links.write_route(journey)
+  @routes.change(it => it.letters[level.name] = copy letters)
 }
 
 // The index of the first house that the piano has never left.

@@ -84,3 +84,51 @@ test "a way out can still be played back and sent after going on to the next hou
   tab.click("Copy link")
   expect (tab.copied() else "").ends_with("?house=1&route=RvR")
 }
+
+test "a kept route that can't be read, or goes through a shut door, starts the house afresh" {
+  tab = open_tab("/")
+  tab.store(:local, "piano-routes", each("nonsense", `{"letters":{"The Gatehouse":"RR"}}`))
+  tab.reload()
+  expect whereabouts(tab) == "0,0"
+  walk(tab, "right")
+  tab.reload()
+  expect whereabouts(tab) == "1,0"
+}
+
+test "a route that was kept by an earlier visit is read as it always was" {
+  tab = open_tab("/")
+  tab.store(:local, "piano-routes", `{"letters":{"The Gatehouse":"Rv"}}`)
+  tab.reload()
+  expect whereabouts(tab) == "1,0" and held(tab) == "E4 G4 A4"
+}
+
+test "of two tabs in one house, each keeps to its own route, and the last to move is kept" {
+  first = open_tab("/")
+  second = open_tab("/")
+  walk(first, "right")
+  walk(second, "C3")
+  walk(first, "A4")
+  expect held(first) == "E4 G4 A4" and held(second) == "E4 G4 C3"
+  expect held(open_tab("/")) == "E4 G4 A4"
+}
+
+test "an undo with nothing to undo doesn't erase another tab's route" {
+  first = open_tab("/")
+  second = open_tab("/")
+  walk(first, "right A4")
+  second.press("backspace")
+  first.reload()
+  expect tally(first) == "1 note"
+}
+
+test "when a route can't be saved, the page says so and the game goes on" {
+  tab = open_tab("/")
+  tab.set_storage_full(true)
+  walk(tab, "right A4")
+  expect tab.is_visible("This browser isn't saving your route.") and tally(tab) == "1 note"
+  tab.click("Start over")
+  expect tally(tab) == "0 notes"
+  tab.set_storage_full(false)
+  walk(tab, "right")
+  expect not tab.is_visible("This browser isn't saving your route.")
+}

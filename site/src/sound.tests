@@ -53,10 +53,10 @@ test "turning the sound off silences what's ringing, and is remembered"
   tab.click("Turn sound off")
   tab.reload()
   play(tab, "B4")
-  expect heard() == ["E4 G4 A4", ""] and held(tab) == "E4 G4 B4"
+  expect heard() == ["E4 G4 A4", ""] and held(tab) == "G4 A4 B4"
   tab.click("Turn sound on")
   play(tab, "D4")
-  expect heard().last() == "D4 G4 B4"
+  expect heard().last() == "D4 A4 B4"
 }
 
 test "the real synthesizer plays without a complaint from the browser" with test_tabs {
