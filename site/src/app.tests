@@ -132,6 +132,15 @@ test "the page fits a narrow phone, with the house and the keyboard on one scree
   expect not tab.overflows_horizontally(css("html")) and keys.y + keys.height <= 740.0
 }
 
+test "a phone on its side shows the keyboard while the route is played back" {
+  tab = open_tab("/")
+  tab.resize(740, 360)
+  for key in ["right", "y", "right"] { tab.press(key) }
+  wait(2s)
+  keys = tab.bounding_box(css(".keys"))
+  expect tab.is_visible("Stop") and keys.y + keys.height <= 360.0
+}
+
 test "random play never breaks the page" {
   set_time_limit(120s)
   tab = open_tab("/?house={each(1, 7, 12)}")
