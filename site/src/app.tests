@@ -141,6 +141,36 @@ test "a phone on its side shows the keyboard while the route is played back" {
   expect tab.is_visible("Stop") and keys.y + keys.height <= 360.0
 }
 
+// Phones both ways up, a page at twice its size, small laptops, and both sides of each breakpoint.
+const windows = [
+  (320, 480),
+  (375, 553),
+  (640, 400),
+  (740, 360),
+  (863, 600),
+  (864, 511),
+  (864, 512),
+  (932, 350),
+  (1280, 600),
+  (1366, 650),
+  (1920, 1000),
+]
+
+test "the whole keyboard is on the screen in any window, wherever the page is scrolled" {
+  set_time_limit(120s)
+  tab = open_tab(each("/?house=1", "/?house=12&route=RLooUyfoRtURLoDrRRoDR"))
+  for (width, height) in windows {
+    tab.resize(width, height)
+    for distance in [-2000.0, 150.0, 2000.0] {
+      tab.scroll_by(css(".key[data-note='C4']"), 0.0, distance)
+      keys = tab.bounding_box(css(".keys"))
+      expect 0.0 <= keys.y and keys.y + keys.height <= F64(height) + 0.5 and keys.height >= 120.0
+    }
+
+    expect not tab.overflows_horizontally(css("html"))
+  }
+}
+
 test "random play never breaks the page" {
   set_time_limit(120s)
   tab = open_tab("/?house={each(1, 7, 12)}")
