@@ -17,6 +17,9 @@
 
 html, body { background: var(--night); color: var(--cream); }
 
+/* What takes the focus is scrolled clear of the keys, which may be stuck to the bottom. */
+html { scroll-padding-bottom: 9.5rem; }
+
 h1, h2, h3, p { margin: 0; }
 
 dialog { width: min(48rem, 100vw - 1.5rem); max-width: none; }

@@ -9,7 +9,6 @@ main { flex: 1; display: grid; grid-template: "stage panel" 1fr "instrument inst
 .stage {
   grid-area: stage;
   position: relative;
-  min-height: 17rem;
   overflow: hidden;
 }
 
@@ -23,12 +22,14 @@ main { flex: 1; display: grid; grid-template: "stage panel" 1fr "instrument inst
 .desk { display: flex; align-items: center; gap: 0.5rem 1rem; width: min(100%, 68rem); margin-inline: auto; }
 .desk p { flex: 1; overflow-wrap: anywhere; line-height: 1.25; text-align: center; }
 
-@media (width < 54rem) {
+/* A narrow or short window stacks everything and scrolls, apart from the keys (keyboard.css). */
+@media (width < 54rem) or (height < 32rem) {
   header { flex-wrap: wrap; padding-inline: 0.75rem; }
   h1 { font-size: 1.25rem; }
   main { display: flex; flex-direction: column; }
-  .stage { height: 54vw; min-height: 0; max-height: 60dvh; }
-  .instrument { padding: 0.3rem 0.3rem 0.6rem; }
-  .desk { flex-wrap: wrap; justify-content: space-between; gap: 0.3rem; padding-inline: 0.3rem; }
+  .stage { height: 54vw; min-height: 9rem; max-height: min(60dvh, 100dvh - 9.5rem); }
+  .instrument { display: contents; }
+  .desk { flex-wrap: wrap; justify-content: space-between; gap: 0.3rem; }
+  .desk { width: 100%; padding: 0.3rem 0.6rem 0; border-top: 3px solid #4a2f35; background: #241823; }
   .desk p { order: -1; flex-basis: 100%; min-height: 2.5em; align-content: center; font-size: 0.9rem; }
 }

@@ -134,9 +134,11 @@ kbd {
   .keyboard:not(.silenced) .key:not(.missing):hover { filter: brightness(1.08); padding-bottom: 0.25rem; }
 }
 
-@media (width < 54rem) {
-  .keyboard { --mark-size: 1.3rem; }
-  .keys { height: 9.5rem; }
+@media (width < 54rem) or (height < 32rem) {
+  /* Every chord has to be seen as it sounds, so the keys stay on the screen as the page scrolls. */
+  .keyboard { --mark-size: 1.3rem; display: contents; }
+  .keys { position: sticky; inset-block: 0; z-index: 1; height: 9.5rem; margin-bottom: 0.6rem; }
+  .brackets { background: #241823; }
   .key { font-size: 0.68rem; }
   .key.black { --mark-size: 1rem; height: 54%; }
   .black .name { display: none; }

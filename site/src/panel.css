@@ -6,6 +6,10 @@ aside {
   min-width: 0;
   padding: 1rem 1.25rem;
   background: #1d1835;
+
+  /* It scrolls if it has to, and never pushes the keyboard off the screen. */
+  contain: size;
+  overflow-y: auto;
 }
 
 hgroup p { color: var(--dim); font-size: 0.72rem; letter-spacing: 0.1em; text-transform: uppercase; }
@@ -24,8 +28,13 @@ h2 { font: 1.65rem/1.15 var(--font-heading); letter-spacing: 0; }
 .buttons button:not(.primary) { background: #352d5e; }
 .buttons button:not(.primary):enabled:hover { background: #463c7a; }
 
+@media (height < 44rem) {
+  aside { gap: 0.35rem; padding-block: 0.5rem; }
+  hgroup p { display: none; }
+}
+
 /* On a phone the tip goes above the house, and the rest goes under the keyboard. */
-@media (width < 54rem) {
+@media (width < 54rem) or (height < 32rem) {
   aside { display: contents; }
   hgroup, .tip, .verdict, .tally, .buttons { margin: 0 0.75rem 0.45rem; }
   hgroup, .tip, .verdict { order: -1; }

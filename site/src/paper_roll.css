@@ -1,7 +1,7 @@
 ol {
   flex: 1;
   display: flex;
-  min-height: 6rem;
+  min-height: 4.5rem;
   max-height: 26rem;
   margin: 0;
   padding: 0;
@@ -47,6 +47,6 @@ li:only-child::after {
 i { position: absolute; right: 0; left: 0; height: 5px; background: #33222b; }
 i.struck { left: 7px; border-radius: 3px 0 0 3px; }
 
-@media (width < 54rem) {
+@media (width < 54rem) or (height < 32rem) {
   ol { order: 1; flex: none; height: 8rem; margin: 0.2rem 0.75rem 0.75rem; }
 }

@@ -64,8 +64,8 @@ text { font-weight: 700; text-anchor: middle; }
   to { transform: translateY(3px) rotate(3deg); }
 }
 
-/* The picture is small on a phone, so whatever has to be read is enlarged. */
-@media (width < 44rem) {
+/* The picture is small on a phone or in a short window, so whatever has to be read is enlarged. */
+@media (width < 44rem) or (height < 36rem) {
   .room-name { display: none; }
   .plaque { scale: 1.55; }
   .sign, .loose-key { scale: 1.45; }
