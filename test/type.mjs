@@ -1,0 +1,22 @@
+#!/usr/bin/env node
+// Uses the built page with nothing but a computer's keyboard. A Stet page test has only the US layout,
+// and can't see what's scrolled or selected.
+import assert from "node:assert/strict";
+import { test } from "node:test";
+import { openPage } from "./support/page.mjs";
+
+// `key` is what's written on the key, and `code` is where it is.
+async function press(page, key, code, windowsVirtualKeyCode = 0) {
+  for (const type of ["rawKeyDown", "keyUp"]) {
+    await page.send("Input.dispatchKeyEvent", { type, key, code, windowsVirtualKeyCode });
+  }
+  await page.run(() => new Promise((resolve) => requestAnimationFrame(resolve)));
+}
+
+const newestNote = (page) => page.run(() => document.querySelector(".held li:last-child b").textContent);
+
+test("E4 can be typed on a Dvorak keyboard, which has its full stop there", async (test) => {
+  const page = await openPage(test, "/?house=1");
+  await press(page, ".", "KeyE");
+  assert.equal(await newestNote(page), "E4");
+});
