@@ -3,7 +3,7 @@
 // and can't see what's scrolled or selected.
 import assert from "node:assert/strict";
 import { test } from "node:test";
-import { openPage } from "./support/page.mjs";
+import { keyNames, openPage } from "./support/page.mjs";
 
 // `key` is what's written on the key, and `code` is where it is.
 async function press(page, key, code, windowsVirtualKeyCode = 0) {
@@ -19,4 +19,16 @@ test("E4 can be typed on a Dvorak keyboard, which has its full stop there", asyn
   const page = await openPage(test, "/?house=1");
   await press(page, ".", "KeyE");
   assert.equal(await newestNote(page), "E4");
+});
+
+test("a key plays the note at its place, whatever a layout has written on it", async (test) => {
+  const page = await openPage(test, "/?house=1");
+  const places = [..."ZSXDCVGBHNJMQ2W3ER5T6Y7UI"].map((us) => (/\d/.test(us) ? `Digit${us}` : `Key${us}`));
+
+  // These are what the common layouts have on those keys, without Shift.
+  const written = [..."abcdefghijklmnopqrstuvwxyz0123456789.,;:'\"/\\-+=_<([«éèàüяς", "Dead"];
+  for (const [i, key] of written.entries()) {
+    await press(page, key, places[i % places.length]);
+    assert.equal(await newestNote(page), keyNames[i % places.length], `the key that says ${key}`);
+  }
 });
