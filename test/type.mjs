@@ -5,10 +5,12 @@ import assert from "node:assert/strict";
 import { test } from "node:test";
 import { keyNames, openPage } from "./support/page.mjs";
 
+const shift = 8;
+
 // `key` is what's written on the key, and `code` is where it is.
-async function press(page, key, code, windowsVirtualKeyCode = 0) {
+async function press(page, key, code, options = {}) {
   for (const type of ["rawKeyDown", "keyUp"]) {
-    await page.send("Input.dispatchKeyEvent", { type, key, code, windowsVirtualKeyCode });
+    await page.send("Input.dispatchKeyEvent", { type, key, code, ...options });
   }
   await page.run(() => new Promise((resolve) => requestAnimationFrame(resolve)));
 }
@@ -31,4 +33,11 @@ test("a key plays the note at its place, whatever a layout has written on it", a
     await press(page, key, places[i % places.length]);
     assert.equal(await newestNote(page), keyNames[i % places.length], `the key that says ${key}`);
   }
+});
+
+test("a question mark gives a hint, even where it's above a note, as on a French keyboard", async (test) => {
+  const page = await openPage(test, "/?house=1");
+  await press(page, "?", "KeyM", { modifiers: shift });
+  assert.equal(await page.run(() => document.querySelector(".hinted").ariaLabel), "Roll right");
+  assert.equal(await newestNote(page), "G4");
 });

@@ -8,13 +8,14 @@ import ./words { roll_label }
 
 pub type Command = roll(Direction) | hint | undo | start_over
 
-// Nearly every letter plays a note, so these keep to the other keys.
+// Notes go by a key's place, where some layout may have any letter, digit or stop. So these keep to
+// keys that type nothing, or that need Shift.
 pub const commands: List<shortcuts.Command<Command>> = [
   shortcuts.Command { id: :roll(:left), label: roll_label(:left), keys: "left" },
   shortcuts.Command { id: :roll(:right), label: roll_label(:right), keys: "right" },
   shortcuts.Command { id: :roll(:up), label: roll_label(:up), keys: "up" },
   shortcuts.Command { id: :roll(:down), label: roll_label(:down), keys: "down" },
-  shortcuts.Command { id: :hint, label: "Hint", keys: "." },
+  shortcuts.Command { id: :hint, label: "Hint", keys: "?" },
   shortcuts.Command { id: :undo, label: "Undo", keys: "backspace" },
   shortcuts.Command { id: :start_over, label: "Start over", keys: "shift+backspace" },
 ]

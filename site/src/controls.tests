@@ -12,7 +12,7 @@ test "a hint points at the next move without making it, and goes when a move is 
   expect tab.name_of(css(".hinted")) == "A3" and tally(tab) == "0 notes"
   walk(tab, "A3")
   expect tab.count(css(".hinted")) == 0
-  tab.press(".")
+  tab.press("?")
   expect tab.name_of(css(".hinted")) == "Roll right"
 }
 

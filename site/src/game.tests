@@ -163,7 +163,7 @@ fn take_turn(tab: BrowserTab, act: Act) {
       place = house.rooms[Int(choice) % house.rooms.size].place
       tab.click(css(".room[data-place='{place.column},{place.floor}']"))
     }
-    :hint => tab.press(".")
+    :hint => tab.press("?")
     :undo => tab.press("backspace")
     :start_over => tab.press("shift+backspace")
     :next_house => if tab.is_visible("Next house") { tab.click("Next house") }
