@@ -133,3 +133,15 @@ test "higher notes are punched higher, and a long roll scrolls to its newest cho
   roll = tab.bounding_box(css("#roll"))
   expect becomes_true(3s, () => tab.bounding_box(css("#roll [aria-current]")).overlaps(roll))
 }
+
+test "the arrows scroll a long roll that has the focus, and leave the piano where it is" {
+  tab = open_tab("/")
+  walk(tab, "right C3 C4 E3 F3 G3 A3 B3 C4 D4 F♯4")
+  roll = tab.bounding_box(css("#roll"))
+  expect becomes_true(3s, () => tab.bounding_box(css("#roll [aria-current]")).overlaps(roll))
+  expect not tab.bounding_box(css("#roll li:first-child")).overlaps(roll)
+
+  for _ in 0..20 { tab.press_in(css("#roll"), "left") }
+  expect becomes_true(3s, () => tab.bounding_box(css("#roll li:first-child")).overlaps(roll))
+  expect whereabouts(tab) == "1,0"
+}
