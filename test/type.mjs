@@ -41,3 +41,52 @@ test("a question mark gives a hint, even where it's above a note, as on a French
   assert.equal(await page.run(() => document.querySelector(".hinted").ariaLabel), "Roll right");
   assert.equal(await newestNote(page), "G4");
 });
+
+// These run in the page. A scroller is known by its place in this list.
+function findScrollers() {
+  window.scrollers = [document.scrollingElement, ...document.body.querySelectorAll("*")].flatMap((element) => {
+    const style = getComputedStyle(element);
+    const scrolls = (overflow) => element == document.scrollingElement || ["auto", "scroll"].includes(overflow);
+    return [
+      scrolls(style.overflowX) && { element, at: "scrollLeft", end: element.scrollWidth - element.clientWidth },
+      scrolls(style.overflowY) && { element, at: "scrollTop", end: element.scrollHeight - element.clientHeight },
+    ].filter((scroller) => scroller.end > 1);
+  });
+  return scrollers.map(({ element, at, end }) => ({ name: element.id || element.localName, at, end }));
+}
+
+function focusIn(index) {
+  const { element } = scrollers[index];
+  (element.matches("[tabindex='0']") ? element : element.querySelector("button:enabled")).focus();
+}
+
+async function scrolledBy(index) {
+  await new Promise((resolve) => setTimeout(resolve, 100));
+  const { element, at } = scrollers[index];
+  return element[at];
+}
+
+const scrollKeys = {
+  scrollLeft: [["ArrowLeft", 37], ["ArrowRight", 39]],
+  scrollTop: [["PageUp", 33], ["PageDown", 34]],
+};
+
+for (const size of [[864, 512], [740, 360]]) {
+  test(`at ${size.join(" by ")}, keys scroll whatever a wheel can, from end to end`, async (test) => {
+    const page = await openPage(test, "/?house=1", { size });
+    await page.click(...keyNames.slice(0, 14));
+    const scrollers = await page.run(findScrollers);
+    assert.ok(scrollers.some(({ name }) => name == "roll"));
+
+    for (const [index, { name, at, end }] of scrollers.entries()) {
+      await page.run(focusIn, index);
+      const [back, forward] = scrollKeys[at];
+      for (const [[key, windowsVirtualKeyCode], goal] of [[forward, end], [back, 0], [forward, end]]) {
+        for (let presses = 0; Math.abs((await page.run(scrolledBy, index)) - goal) > 1; presses++) {
+          assert.ok(presses < 40, `${key} doesn't scroll the ${name}`);
+          await press(page, key, key, { windowsVirtualKeyCode });
+        }
+      }
+    }
+  });
+}
