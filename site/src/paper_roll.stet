@@ -26,7 +26,13 @@ pub view PaperRoll() {
     Window.scroll("roll", max(@current - 3, 0) * bar_width, 0)
   }
 
-  <ol id="roll" tabindex="0" aria-label="The route as a chord progression">
+  // While this has the focus, left and right scroll it and don't roll the piano.
+  <ol
+    id="roll"
+    tabindex="0"
+    aria-label="The route as a chord progression"
+    on.keydown={if event.key is "ArrowLeft" | "ArrowRight" { event.stop_propagation() }}
+  >
     for i, bar in @bars {
       <li style.width="{bar_width}px" aria-current={if i == @current { "step" }}>
         <small>{caption(bar)}</small>
