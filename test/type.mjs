@@ -90,3 +90,16 @@ for (const size of [[864, 512], [740, 360]]) {
     }
   });
 }
+
+// A page that isn't served by HTTPS has no clipboard.
+test("a link that the page can't copy is selected, for the player to copy", async (test) => {
+  const page = await openPage(test, "/?house=1", { script: "delete Navigator.prototype.clipboard" });
+  await page.click("Roll right", "A4", "Roll right", "Copy link");
+  const selected = await page.run(async () => {
+    while (!/by hand/.test(document.body.textContent)) await new Promise((resolve) => setTimeout(resolve, 20));
+    await new Promise((resolve) => requestAnimationFrame(resolve));
+    const { value = "", selectionStart, selectionEnd } = document.activeElement;
+    return value.slice(selectionStart, selectionEnd);
+  });
+  assert.match(selected, /^http:.*\/\?house=1&route=RvR$/);
+});
