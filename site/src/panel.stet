@@ -1,6 +1,7 @@
 // What's beside the house: its name and tip, the route so far, and what can be done about it.
 import browser
 import icons { Icon }
+import widgets/dialog
 import widgets/toasts
 import ./game
 import ./levels { levels }
@@ -9,6 +10,9 @@ import ./paper_roll { PaperRoll }
 import ./progress { Stars }
 import ./scores
 import ./words
+
+// A link that the browser wouldn't put on the clipboard.
+var uncopied_link: Text? = none
 
 pub view Panel() {
   live note_count = game.journey.notes_played()
@@ -52,6 +56,7 @@ pub view Panel() {
       <IndoorButtons/>
     }
   </aside>
+  if @uncopied_link is some(link) { <CopyByHand link={link}/> }
 }
 
 view IndoorButtons() {
@@ -96,8 +101,18 @@ action copy_link() {
   if await Clipboard.write(link) {
     toasts.show("The link to this route has been copied.", kind: :success)
   } else {
-    toasts.show("Copy this link by hand: {link}", duration: 0s)
+    @uncopied_link = link
   }
+}
+
+view CopyByHand(link: Str) {
+  <dialog.Dialog aria-label="The link to this route" on.close={@uncopied_link = none}>
+    <label>
+      "Copy this link by hand"
+      <input readonly autofocus value={link} on.mount={element.select()}/>
+    </label>
+    <button class="primary" on.click={@uncopied_link = none}>"Done"</button>
+  </dialog.Dialog>
 }
 
 view LinkButtons() {
