@@ -148,3 +148,13 @@ for (const [device, size] of [["a desktop", [1280, 800]], ["a phone", [360, 740]
     assert.deepEqual(heldNotes, ["striped", "gold", "gold"]);
   });
 }
+
+// A high-contrast theme has the browser replace the page's colors and backgrounds with its own.
+const forceColors = (page) =>
+  page.send("Emulation.setEmulatedMedia", { features: [{ name: "forced-colors", value: "active" }] });
+
+test("in a high-contrast theme, a lost key is still dark", async (test) => {
+  const page = await openPage(test, "/?house=5");
+  await forceColors(page);
+  assert.deepEqual((await look(page)).ivoryKeys, ["A3", "B4", "C5"]);
+});
