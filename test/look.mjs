@@ -79,12 +79,15 @@ async function describe(png) {
 }
 
 // Whatever is still sliding or fading is first taken to its end.
-async function look(page) {
-  await page.run(() => {
+const settle = (page) =>
+  page.run(() => {
     for (const animation of document.getAnimations()) {
       if (animation.effect.getTiming().iterations != Infinity) animation.finish();
     }
   });
+
+async function look(page) {
+  await settle(page);
   const { data } = await page.send("Page.captureScreenshot", { optimizeForSpeed: true });
   return page.run(describe, data);
 }
@@ -157,4 +160,34 @@ test("in a high-contrast theme, a lost key is still dark", async (test) => {
   const page = await openPage(test, "/?house=5");
   await forceColors(page);
   assert.deepEqual((await look(page)).ivoryKeys, ["A3", "B4", "C5"]);
+});
+
+test("a high-contrast theme leaves alone every part that speaks in color", async (test) => {
+  const page = await openPage(test, "/?house=5");
+  await page.click("Roll right", "A3");
+  const finished = await openPage(test, "/?house=1");
+  await finished.click("Roll right", "C3", "C4", "F4", "Roll right", "Stop");
+
+  const changed = [];
+  for (const [shown, parts] of [[page, [".keys", ".brackets", ".desk", "#roll"]], [finished, ["nav", ".verdict"]]]) {
+    const pictures = async () => {
+      await settle(shown);
+      const taken = [];
+      for (const part of parts) {
+        // The edges and corners are left out, where what's behind shows through.
+        const clip = await shown.run((part) => {
+          const { x, y, width, height } = document.querySelector(part).getBoundingClientRect();
+          return { x: x + 4, y: y + 4, width: width - 8, height: height - 8, scale: 1 };
+        }, part);
+        taken.push((await shown.send("Page.captureScreenshot", { clip })).data);
+      }
+      return taken;
+    };
+
+    const usual = await pictures();
+    await forceColors(shown);
+    const forced = await pictures();
+    changed.push(...parts.filter((_, i) => forced[i] != usual[i]));
+  }
+  assert.deepEqual(changed, []);
 });
