@@ -162,6 +162,16 @@ test("in a high-contrast theme, a lost key is still dark", async (test) => {
   assert.deepEqual((await look(page)).ivoryKeys, ["A3", "B4", "C5"]);
 });
 
+// How everything in each part is painted. Borders are left out, since the theme may add its own.
+async function paintOf(page, parts) {
+  await settle(page);
+  return page.run((parts) => parts.map((part) =>
+    [...document.querySelectorAll(`${part} *`)].map((element) => {
+      const { color, backgroundColor, backgroundImage, boxShadow } = getComputedStyle(element);
+      return [color, backgroundColor, backgroundImage, boxShadow];
+    }).join()), parts);
+}
+
 test("a high-contrast theme leaves alone every part that speaks in color", async (test) => {
   const page = await openPage(test, "/?house=5");
   await page.click("Roll right", "A3");
@@ -170,23 +180,9 @@ test("a high-contrast theme leaves alone every part that speaks in color", async
 
   const changed = [];
   for (const [shown, parts] of [[page, [".keys", ".brackets", ".desk", "#roll"]], [finished, ["nav", ".verdict"]]]) {
-    const pictures = async () => {
-      await settle(shown);
-      const taken = [];
-      for (const part of parts) {
-        // The edges and corners are left out, where what's behind shows through.
-        const clip = await shown.run((part) => {
-          const { x, y, width, height } = document.querySelector(part).getBoundingClientRect();
-          return { x: x + 4, y: y + 4, width: width - 8, height: height - 8, scale: 1 };
-        }, part);
-        taken.push((await shown.send("Page.captureScreenshot", { clip })).data);
-      }
-      return taken;
-    };
-
-    const usual = await pictures();
+    const usual = await paintOf(shown, parts);
     await forceColors(shown);
-    const forced = await pictures();
+    const forced = await paintOf(shown, parts);
     changed.push(...parts.filter((_, i) => forced[i] != usual[i]));
   }
   assert.deepEqual(changed, []);

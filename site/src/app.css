@@ -17,6 +17,10 @@ main { flex: 1; display: grid; grid-template: "stage panel" 1fr "instrument inst
   padding: 0.6rem 1.25rem 0.9rem;
   border-top: 3px solid #4a2f35;
   background: linear-gradient(#2a1b27, #1a111c);
+  color: var(--cream);
+
+  /* A high-contrast theme would take away what's said in color, here and in the roll and the stars. */
+  forced-color-adjust: none;
 }
 
 .desk { display: flex; align-items: center; gap: 0.5rem 1rem; width: min(100%, 68rem); margin-inline: auto; }

@@ -1,11 +1,12 @@
 aside {
+  --panel: #1d1835;
   grid-area: panel;
   display: flex;
   flex-direction: column;
   gap: 0.7rem;
   min-width: 0;
   padding: 1rem 1.25rem;
-  background: #1d1835;
+  background: var(--panel);
 
   /* It scrolls if it has to, and never pushes the keyboard off the screen. */
   contain: size;
@@ -16,7 +17,7 @@ hgroup p { color: var(--dim); font-size: 0.72rem; letter-spacing: 0.1em; text-tr
 h2 { font: 1.65rem/1.15 var(--font-heading); letter-spacing: 0; }
 .tip { color: #ddd5e8; line-height: 1.4; }
 
-.verdict { display: flex; align-items: center; gap: 0.7rem; font-size: 1.5rem; }
+.verdict { display: flex; align-items: center; gap: 0.7rem; font-size: 1.5rem; background: var(--panel); forced-color-adjust: none; }
 .verdict .tip { font-size: var(--font-size); }
 .best { margin-left: auto; }
 
@@ -37,7 +38,7 @@ label { display: grid; gap: 0.4rem; margin-bottom: 1rem; }
 
 /* On a phone the tip goes above the house, and the rest goes under the keyboard. */
 @media (width < 54rem) or (height < 32rem) {
-  aside { display: contents; }
+  aside { --panel: var(--night); display: contents; }
   hgroup, .tip, .verdict, .tally, .buttons { margin: 0 0.75rem 0.45rem; }
   hgroup, .tip, .verdict { order: -1; }
   hgroup p { display: none; }

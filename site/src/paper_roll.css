@@ -10,6 +10,7 @@ ol {
   border-radius: 0.4rem;
   background: #ecdfc2;
   color: var(--ink);
+  forced-color-adjust: none;
   list-style: none;
   scroll-behavior: smooth;
   scrollbar-color: #a9765a #ecdfc2;

@@ -1,4 +1,4 @@
-nav { display: flex; gap: 0.25rem; }
+nav { display: flex; gap: 0.25rem; background: var(--night); forced-color-adjust: none; }
 
 /* Each button is a little house. Its shape is a background, so that its focus ring isn't clipped. */
 button {
