@@ -145,3 +145,10 @@ test "the arrows scroll a long roll that has the focus, and leave the piano wher
   expect becomes_true(3s, () => tab.bounding_box(css("#roll li:first-child")).overlaps(roll))
   expect whereabouts(tab) == "1,0"
 }
+
+test "a long chord name stays within its bar" {
+  tab = open_tab("/")
+  walk(tab, "F♯4 A♭4 A4")
+  expect current_chord(tab) == ["F♯m(add9)"]
+  expect not tab.overflows_horizontally(css("#roll [aria-current] b"))
+}
