@@ -187,3 +187,22 @@ test("a high-contrast theme leaves alone every part that speaks in color", async
   }
   assert.deepEqual(changed, []);
 });
+
+test("every chord's name fits its bar on the roll", async (test) => {
+  // A name depends only on the notes' letters and their order, so these chords cover them.
+  const letter = (key) => String.fromCharCode(97 + key);
+  let notes = "";
+  for (let low = 0; low < 12; low++) {
+    for (let middle = low; middle < low + 12; middle++) {
+      for (let high = middle; high < Math.min(middle + 12, keyNames.length); high++) {
+        notes += letter(low) + letter(middle) + letter(high);
+      }
+    }
+  }
+
+  const page = await openPage(test, `/?house=1&route=R${notes}mrR`);
+  const names = await page.run(() =>
+    [...document.querySelectorAll("#roll b")].map((name) => [name.textContent, name.scrollWidth > name.clientWidth]));
+  assert.equal(names.length, notes.length + 3);
+  assert.deepEqual([...new Set(names.filter(([, isTooWide]) => isTooWide).map(([name]) => name))], []);
+});
