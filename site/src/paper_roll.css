@@ -37,7 +37,7 @@ li:only-child::after {
   content: "Your route is punched here as you play.";
   position: absolute;
   top: 50%;
-  left: 4.5rem;
+  left: 5rem;
   width: 11rem;
   color: #6d5847;
   font: italic 1rem var(--font-heading);

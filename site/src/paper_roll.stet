@@ -4,7 +4,7 @@ import ./game
 import ./journey { Bar }
 import ./notes
 
-const bar_width = 48
+const bar_width = 64
 
 fn caption(bar: Bar) -> Text {
   match bar.cause {
