@@ -231,3 +231,18 @@ test("a key wakes the sound after a phone has put it to sleep", async (test) => 
   await piano.click("B4");
   assert.equal(await piano.run(() => tape.isAsleep), false);
 });
+
+const refusals = {
+  "has no Web Audio": "delete window.AudioContext",
+  "won't start the sound": `window.AudioContext = function () { throw new DOMException("", "NotSupportedError"); }`,
+  "won't wake the sound": `AudioContext.prototype.resume = async () => { throw new DOMException("", "InvalidStateError"); }`,
+};
+
+for (const [refusal, script] of Object.entries(refusals)) {
+  test(`a browser that ${refusal} can still play the game`, async (test) => {
+    const page = await openPage(test, "/?house=5", { script });
+    await page.click("Roll right", "A3", "Roll right", "C5", "Roll downstairs", "B4", "Roll right");
+    const text = await page.run(() => document.body.innerText);
+    assert.deepEqual([text.includes("not a note wasted"), text.includes("went wrong")], [true, false]);
+  });
+}
