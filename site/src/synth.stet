@@ -54,8 +54,9 @@ action wake(context: AudioContext) {
   await context.resume() catch _ {}
 }
 
-fn build_studio() -> Studio {
-  context = AudioContext()
+// If the browser refuses, the game goes on in silence and the next chord asks again.
+fn build_studio() -> Studio? {
+  context = AudioContext() catch _ { return none }
   limiter = DynamicsCompressorNode(context, threshold: -10, ratio: 8)
   limiter.connect(context.destination)
 
