@@ -5,5 +5,7 @@ limits site
   may connect to self
   // Only the synthesizer makes sound, and the claims in app.stet say what may reach it.
   only site/src/synth may use Media
+  // The Speaker is its only way in, even if it gains other public functions.
+  only site/src/synth may use site/src/synth.stet except site/src/synth.Speaker, site/src/synth.WebSpeaker
 
 ui site/

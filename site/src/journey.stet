@@ -19,7 +19,13 @@ fn position_after(house: House, steps: [Step], count: Int) -> Position {
   if count == 0 { starting_position(house) } else { steps[count - 1].to }
 }
 
-pub fn Journey.new(take house: House) -> Journey { Journey { house, steps: [] } }
+pub fn Journey.new(take house: House) -> Journey {
+  // The piano starts where the house says, with its chord and with no other keys.
+  claim result.house == house and result.steps.is_empty()
+  claim result.position() == Position { place: house.start, chord: house.chord, keys: house.keys }
+
+  Journey { house, steps: [] }
+}
 
 // Where the piano was once it had taken that many steps.
 pub fn Journey.position_at(self, count: Int) -> Position { position_after(@house, @steps, count) }

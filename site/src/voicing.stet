@@ -20,6 +20,11 @@ pub fn voice(chord: Chord, touch: Touch) -> List<Tone> {
     result.any(tone => tone.note == note and tone.loudness >= 0.3 and 0 <= tone.delay_ms <= 120)
   }
 
+  // Each is at its own pitch from the start, or on the stairs slides from where it was.
+  claim every tone in result {
+    tone.slide == if touch is :sliding(shift) { -shift } else { 0 }
+  }
+
   Chord { oldest, middle, newest } = chord
   match touch {
     :newest_first => [tone(oldest, 0, 0.35), tone(middle, 0, 0.45), tone(newest, 0, 1.0)]
