@@ -16,6 +16,13 @@ pub fn best_route(house: House, from: Position) -> List<Move>? {
     end_of(house, from, route) is some(end) and house.is_garden(end.place)
   }
 
+  // The player is never told that there's no way out when there is one.
+  claim if result is none {
+    every route: List<Move> {
+      if end_of(house, from, route) is some(end) { not house.is_garden(end.place) }
+    }
+  }
+
   var notes = List<Move>()
   for note in lowest_note..=highest_note { notes.push(:play(note)) }
   search(house, from, notes, place => house.is_garden(place))
@@ -25,6 +32,13 @@ pub fn best_route(house: House, from: Position) -> List<Move>? {
 pub fn rolls_to(house: House, from: Position, goal: Place) -> List<Move>? {
   claim if result is some(route) { end_of(house, from, route)?.place == goal }
   claim if result is some(route) { route.all(move => move is :roll(_)) }
+
+  // A room that can be rolled to is never refused.
+  claim if result is none {
+    every route: List<Move> {
+      if route.all(move => move is :roll(_)) { end_of(house, from, route)?.place != goal }
+    }
+  }
 
   search(house, from, [], place => place == goal)
 }
@@ -52,6 +66,43 @@ spec fn is_tree(house: House, from: Position, notes: [Move], visits: [Visit]) ->
   every i, visit in visits { follows(house, from, notes, visits[..i], visit) }
 }
 
+// The position has been visited, or is waiting its turn.
+spec fn is_found(seen: Set<Position>, waiting: [Visit], position: Position) -> Bool {
+  seen.has(position) or waiting.any(visit => visit.position == position)
+}
+
+// Wherever one of these moves leads from the position has been found.
+spec fn is_tried(
+  house: House,
+  position: Position,
+  moves: [Move],
+  seen: Set<Position>,
+  waiting: [Visit],
+) -> Bool {
+  every move in moves {
+    if attempt(house, position, move) is :moved(to) { is_found(seen, waiting, to) }
+  }
+}
+
+// If no move leads out of a set of positions, no route does.
+proof fn routes_stay_within(
+  house: House,
+  from: Position,
+  moves: [Move],
+  seen: Set<Position>,
+  route: [Move],
+) {
+  require seen.has(from), every position in seen { is_tried(house, position, moves, seen, []) }
+  decreases route.size
+  claim if route.all(move => moves.has(move)) and end_of(house, from, route) is some(end) {
+    seen.has(end)
+  }
+
+  if route.size > 0 {
+    routes_stay_within(house, from, moves, seen, route[..route.size - 1])
+  }
+}
+
 // Each round rolls everywhere that it can, and only then tries one more note. So the first visit
 // to a position is the cheapest.
 fn search(house: House, from: Position, notes: [Move], is_goal: fn(Place) -> Bool) -> List<Move>? {
@@ -61,17 +112,52 @@ fn search(house: House, from: Position, notes: [Move], is_goal: fn(Place) -> Boo
       and route.all(move => move is :roll(_) or notes.has(move))
   }
 
+  claim if result is none {
+    every route: List<Move> {
+      if route.all(move => move is :roll(_) or notes.has(move))
+          and end_of(house, from, route) is some(end) {
+        not is_goal(end.place)
+      }
+    }
+  }
+
   rolls = Direction.all.map(direction => Move.roll(direction))
+  prove every way: Direction { rolls.has(Move.roll(way)) }
   var visits = List<Visit>(), seen = Set<Position>(), waiting = Heap<Visit>()
   waiting.push(Visit { position: from, move_count: 0, arrival: none }, is_shorter)
   while waiting.size > 0 {
     invariant is_tree(house, from, notes, visits)
     invariant every next in waiting.items() { follows(house, from, notes, visits, next) }
+    invariant is_found(seen, waiting.items(), from)
+    invariant every position in seen {
+      not is_goal(position.place) and visits.any(visit => visit.position == position)
+    }
+
+    invariant every visit in visits {
+      is_tried(house, visit.position, rolls, seen, waiting.items())
+    }
+
+    invariant every i in 0..visits.size {
+      is_tried(house, visits[i].position, notes, seen, waiting.items())
+    }
 
     round_start = visits.size
     while waiting.pop(is_shorter) is some(visit) {
       invariant is_tree(house, from, notes, visits)
       invariant every next in waiting.items() { follows(house, from, notes, visits, next) }
+      invariant round_start <= visits.size
+      invariant is_found(seen, waiting.items(), from)
+      invariant every position in seen {
+        not is_goal(position.place) and visits.any(visit => visit.position == position)
+      }
+
+      invariant every visit in visits {
+        is_tried(house, visit.position, rolls, seen, waiting.items())
+      }
+
+      invariant every i in 0..round_start {
+        is_tried(house, visits[i].position, notes, seen, waiting.items())
+      }
 
       if seen.has(visit.position) { continue }
       seen.add(visit.position)
@@ -82,8 +168,26 @@ fn search(house: House, from: Position, notes: [Move], is_goal: fn(Place) -> Boo
     }
 
     for index in round_start..visits.size {
+      invariant is_found(seen, waiting.items(), from)
+      invariant every visit in visits {
+        is_tried(house, visit.position, rolls, seen, waiting.items())
+      }
+
+      invariant every i in 0..index {
+        is_tried(house, visits[i].position, notes, seen, waiting.items())
+      }
+
       try_moves(house, visits, index, notes, seen, edit waiting)
     }
+  }
+
+  prove every position in seen { is_tried(house, position, rolls + notes, seen, []) }
+  prove every route: List<Move> {
+    if route.all(move => (rolls + notes).has(move)) and end_of(house, from, route) is some(end) {
+      seen.has(end)
+    }
+  } by {
+    routes_stay_within(house, from, rolls + notes, seen, route)
   }
 
   none
@@ -111,8 +215,14 @@ fn try_moves(
     (old waiting).items().has(visit) or is_step(house, visits, parent, moves, visit)
   }
 
+  claim every visit in (old waiting).items() { waiting.items().has(visit) }
+  claim is_tried(house, visits[parent].position, moves, seen, waiting.items())
+
   move_count = visits[parent].move_count + 1
-  for move in moves {
+  for at, move in moves {
+    invariant every visit in (old waiting).items() { waiting.items().has(visit) }
+    invariant is_tried(house, visits[parent].position, moves[..at], seen, waiting.items())
+
     if attempt(house, visits[parent].position, move) is :moved(position)
         and not seen.has(position) {
       waiting.push(Visit { position, move_count, arrival: Arrival { parent, move } }, is_shorter)
