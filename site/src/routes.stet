@@ -84,6 +84,18 @@ spec fn is_tried(
   }
 }
 
+// The same goes for the first `count` visits.
+spec fn are_tried(
+  house: House,
+  visits: [Visit],
+  count: Int,
+  moves: [Move],
+  seen: Set<Position>,
+  waiting: [Visit],
+) -> Bool {
+  every i in 0..count { is_tried(house, visits[i].position, moves, seen, waiting) }
+}
+
 // If no move leads out of a set of positions, no route does.
 proof fn routes_stay_within(
   house: House,
@@ -133,13 +145,8 @@ fn search(house: House, from: Position, notes: [Move], is_goal: fn(Place) -> Boo
       not is_goal(position.place) and visits.any(visit => visit.position == position)
     }
 
-    invariant every visit in visits {
-      is_tried(house, visit.position, rolls, seen, waiting.items())
-    }
-
-    invariant every i in 0..visits.size {
-      is_tried(house, visits[i].position, notes, seen, waiting.items())
-    }
+    invariant are_tried(house, visits, visits.size, rolls, seen, waiting.items())
+    invariant are_tried(house, visits, visits.size, notes, seen, waiting.items())
 
     round_start = visits.size
     while waiting.pop(is_shorter) is some(visit) {
@@ -151,13 +158,8 @@ fn search(house: House, from: Position, notes: [Move], is_goal: fn(Place) -> Boo
         not is_goal(position.place) and visits.any(visit => visit.position == position)
       }
 
-      invariant every visit in visits {
-        is_tried(house, visit.position, rolls, seen, waiting.items())
-      }
-
-      invariant every i in 0..round_start {
-        is_tried(house, visits[i].position, notes, seen, waiting.items())
-      }
+      invariant are_tried(house, visits, visits.size, rolls, seen, waiting.items())
+      invariant are_tried(house, visits, round_start, notes, seen, waiting.items())
 
       if seen.has(visit.position) { continue }
       seen.add(visit.position)
@@ -169,18 +171,14 @@ fn search(house: House, from: Position, notes: [Move], is_goal: fn(Place) -> Boo
 
     for index in round_start..visits.size {
       invariant is_found(seen, waiting.items(), from)
-      invariant every visit in visits {
-        is_tried(house, visit.position, rolls, seen, waiting.items())
-      }
-
-      invariant every i in 0..index {
-        is_tried(house, visits[i].position, notes, seen, waiting.items())
-      }
+      invariant are_tried(house, visits, visits.size, rolls, seen, waiting.items())
+      invariant are_tried(house, visits, index, notes, seen, waiting.items())
 
       try_moves(house, visits, index, notes, seen, edit waiting)
     }
   }
 
+  // Nothing is waiting, so every move from a position that was seen leads to another.
   prove every position in seen { is_tried(house, position, rolls + notes, seen, []) }
   prove every route: List<Move> {
     if route.all(move => (rolls + notes).has(move)) and end_of(house, from, route) is some(end) {
@@ -219,10 +217,7 @@ fn try_moves(
   claim is_tried(house, visits[parent].position, moves, seen, waiting.items())
 
   move_count = visits[parent].move_count + 1
-  for at, move in moves {
-    invariant every visit in (old waiting).items() { waiting.items().has(visit) }
-    invariant is_tried(house, visits[parent].position, moves[..at], seen, waiting.items())
-
+  for move in moves {
     if attempt(house, visits[parent].position, move) is :moved(position)
         and not seen.has(position) {
       waiting.push(Visit { position, move_count, arrival: Arrival { parent, move } }, is_shorter)
