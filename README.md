@@ -5,7 +5,7 @@ them. Get it to the garden in as few notes as you can, and it plays your route b
 progression. The page synthesizes its own sound.
 
 - **Play a note** by clicking a key, or by typing: the Z row is the lower octave, and the Q row the upper.
-- **Roll** by clicking a room, or with the arrows. Rolling, undoing and hints are free.
+- **Roll** by clicking a room, or with the arrows. Rolling, undoing (Backspace) and hints (?) are free.
 - **Read the keyboard.** The held notes are gold, and the next to go is striped. Brackets give their
   distances, and the numbers on a key are doors that it would open.
 - The browser keeps your best scores, and your latest route in each house until you start it over. A
@@ -15,9 +15,23 @@ It's written in Stet, whose pages are experimental. It has only been tried in Ch
 
     stet run --watch       # serves it at http://127.0.0.1:8080 (needs Node 22.15 or later)
     stet test              # runs the tests, some of them in Chromium
-    stet test --scripts    # also listens to the built page and looks at it, in Chromium
+    stet test --scripts    # also listens to the built page, looks at it and types in it
     stet prove             # proves the claims
     stet release           # writes the site to site/dist
+
+## Questions for the owner
+
+- **Should the letters on the keys follow the player's layout?** Notes go by a key's place, and are
+  labeled as on a US keyboard. On a German one, C3 says Z but is played by Y. Only some browsers tell
+  a page the layout.
+- **Should "Start over" be undoable?** It clears the house's route at once, even a finished one. The
+  best score stays.
+- **Should a way out that used hints earn stars?** It does, so hints alone can earn all 36.
+- **Should a dialog pause the playback?** It goes on, though on a phone the rules cover the keyboard.
+- **Should stairs ever refuse a chord?** The spec just says that they shift it. They refuse one that
+  would leave C3 to C5. The alternative is a longer keyboard, with smaller keys.
+- **Will houses be added between these, or changed?** A link names its house by number, so adding one
+  would break the links to those after it. Scores and kept routes go by name.
 
 ## The rules
 
@@ -39,11 +53,16 @@ Where the spec is silent, these were decided:
 - From the fifth house on, most keys are lost, and some can be picked up. With every key to hand,
   shifting a chord would hardly matter, since it changes no distances.
 - The fewest possible notes earn three stars, up to two more earn two, and any way out earns one.
+- A house opens where it was left, even in the garden. A friend's link never replaces that route. If
+  two tabs play the same house, the route of the last to move is kept.
+- The keys stay on the screen in any window, and keep their colors in a high-contrast theme.
+- While the paper roll has the focus, left and right scroll it and don't roll the piano.
+- If the browser refuses sound, the game goes on in silence.
 
 ## What's proved
 
-These hold for every house and chord. They say nothing about a call that panics, as one would for a
-room at the very end of the integers.
+These hold for every house and chord. They say nothing about a call that never ends, or that panics,
+as one would for a room at the very end of the integers. No link or saved route can make such a room.
 
 - Indoors, the piano passes a door exactly when two held notes are its mark apart. It never passes a
   wall, and can always roll straight back with the chord that it had, except from the garden.
@@ -51,23 +70,26 @@ room at the very end of the integers.
   replaces the oldest note and changes nothing else. Rolling gains a key only where one lies.
 - Stairs shift all three notes alike, up on the way up and down on the way down. They refuse only a
   chord that would leave the keyboard, and never open or shut a door.
-- Every step of a route follows those rules, including a route from a link. A refused move changes
-  nothing, only played notes are counted, and undo removes just the last step.
+- A route starts with its house's own room, chord and keys, and every step follows those rules, even
+  if it came from a link or from storage. A refused move changes nothing, only played notes are
+  counted, and undo removes just the last step.
 - The progression is the opening chord and then the route's own chord after each note and flight of
   stairs, in order. A bar is recorded as a flight up or down just when it was one.
 - The frames worked out for playback have every step once and in order. They call for a chord to be
   struck at the start and at each note and flight, so at every change of chord.
 - Only the chord that the keyboard is drawn from can be sent to the synthesizer: all three notes and
   no others, or else silence. This covers every handler, including any that's added later, and relies
-  on Stet's experimental model of a page. Only synth.stet may use Web Audio, and what it does with
-  that is only tested.
+  on Stet's experimental model of a page. A note is sent with a slide only when one is asked for, and
+  asking for the right one is only tested. Only synth.stet may use Web Audio, other files have only
+  that one way into it, and what it does inside is only tested.
 - The distances worked out for the brackets are those between the held notes, and include a door's
   number exactly when it's open. Those for a key never name a door that it wouldn't open, or leave
   out a shut one that it would.
-- Every way out, of any length, is written as letters that read back as that same route. Letters
-  that aren't a way out of the house are refused.
+- Every route, finished or not and of any length, is written as letters that read back as that same
+  route. A link whose letters aren't a way out of the house is refused.
 - A route that's found for a hint can be followed, and ends in the garden. One that's found for a
-  click can be followed, plays no note, and ends in the room that was clicked.
+  click can be followed, plays no note, and ends in the room that was clicked. Neither search gives
+  up unless there's no such route.
 - Recording a score never loses one, makes one worse, or changes another house's.
 
 ## What's only tested
@@ -84,19 +106,24 @@ tested, and so is the page's side of the other three.
   It can't tell a faint note an octave up from an overtone. Nobody has listened to the page.
 - **What's really seen** (test/look.mjs). It reads pictures of the built page, at a desktop's size and
   a phone's: gold and striped keys, lost keys, a hint's outline, open and shut doors, and that numbers
-  stand out from their badges. It doesn't read the digits themselves.
-- **That the search finds a route if there is one, and the cheapest,** against slow, plain searches on
-  generated houses. One of those confirms each house's "best possible" too.
+  stand out from their badges. It doesn't read the digits themselves. It also checks a high-contrast
+  theme, and that every chord's name fits its bar in this browser's font.
+- **Playing without a mouse** (test/type.mjs): other layouts, scrolling, and copying a link by hand.
+- **That a route is saved at each move and comes back,** after generated play and then a reload,
+  another house, a friend's link or another tab.
+- **That the search finds the cheapest route,** against slow, plain searches on generated houses. One
+  of those confirms each house's "best possible" too, and another that every room can be reached.
 - That the piano makes a click's rolls in order, and that a link gets through the address whole.
 - Which rooms are hushed, the paper roll's captions and the other labels, chord names, the timing of
-  playback, saving, and the layout on a phone.
+  playback, saving scores, the stars, and that the keys are on the screen in eleven sizes of window.
 
 Nothing checks the furniture, the sky, the buttons' icons or the animations.
 
 ## The code
 
-It's all in site/src, and a view's styles are beside it. The two scripts in test/ are JavaScript that
-drives Chromium, because a Stet page test can neither hear the page nor read its pixels.
+It's all in site/src, and a view's styles are beside it. The scripts in test/ are JavaScript that
+drives Chromium, because a Stet page test can't hear the page, read its pixels or type in another
+layout.
 
 | | |
 |-|-|

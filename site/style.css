@@ -26,7 +26,7 @@ dialog { width: min(48rem, 100vw - 1.5rem); max-width: none; }
 dialog, .toast { background: #241e42; }
 
 /* At the bottom, a toast would cover the keyboard. */
-.toasts { --toasts-inset: 4rem auto auto 1rem; overflow-wrap: anywhere; }
+.toasts { --toasts-inset: 4rem auto auto 1rem; }
 
 /* The key or the arrow that a hint points to. */
 .hinted { outline: 4px solid #19d3a2; outline-offset: -4px; animation: beckon 0.4s 6 alternate; }

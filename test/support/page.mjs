@@ -1,5 +1,5 @@
-// Opens the built site in Chromium. The scripts need this because a Stet page test can neither
-// hear the page nor read its pixels.
+// Opens the built site in Chromium. The scripts need this because a Stet page test can't hear
+// the page, read its pixels or type in another layout.
 import { spawn } from "node:child_process";
 import { once } from "node:events";
 import { existsSync, mkdtempSync, readFileSync, rmSync } from "node:fs";
