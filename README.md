@@ -19,20 +19,6 @@ It's written in Stet, whose pages are experimental. It has only been tried in Ch
     stet prove             # proves the claims
     stet release           # writes the site to site/dist
 
-## Questions for the owner
-
-- **Should the letters on the keys follow the player's layout?** Notes go by a key's place, and are
-  labeled as on a US keyboard. On a German one, C3 says Z but is played by Y. Only some browsers tell
-  a page the layout.
-- **Should "Start over" be undoable?** It clears the house's route at once, even a finished one. The
-  best score stays.
-- **Should a way out that used hints earn stars?** It does, so hints alone can earn all 36.
-- **Should a dialog pause the playback?** It goes on, though on a phone the rules cover the keyboard.
-- **Should stairs ever refuse a chord?** The spec just says that they shift it. They refuse one that
-  would leave C3 to C5. The alternative is a longer keyboard, with smaller keys.
-- **Will houses be added between these, or changed?** A link names its house by number, so adding one
-  would break the links to those after it. Scores and kept routes go by name.
-
 ## The rules
 
 From [SPEC.md](SPEC.md):
@@ -42,17 +28,31 @@ From [SPEC.md](SPEC.md):
 3. Stairs shift the whole chord.
 4. Every chord is shown on the keyboard as it sounds.
 
+These must always hold too:
+
+- No chord is struck while a dialog is open.
+- "Start over" and then Undo leaves the player's route and scores exactly as they were.
+- A friend's route never becomes the player's own, or earns them a score.
+
 Where the spec is silent, these were decided:
 
 - The piano starts with three notes. A key that's already ringing replaces the oldest like any
   other, so a note can be held twice. Distances aren't folded into an octave: 16 doesn't open a 4.
 - The keyboard runs from C3 to C5. Stairs refuse a chord that would leave it, which keeps rule 4.
+- Typed notes go by a key's place, and are labeled as on a US keyboard.
 - On the stairs the keyboard shows the new chord at once, and the sound slides to it in about a
   fifth of a second. A chord that's replaced is damped, though the house's echo lasts a moment.
 - No key plays in a room where somebody is asleep.
 - From the fifth house on, most keys are lost, and some can be picked up. With every key to hand,
   shifting a chord would hardly matter, since it changes no distances.
 - The fewest possible notes earn three stars, up to two more earn two, and any way out earns one.
+  Hints are free, and cost no stars.
+- The twelve houses keep their numbers, and a link that works today goes on working. Any new house
+  comes after them.
+- After "Start over", Undo brings the whole route back and saves it again. A finished one comes back
+  in the garden, with no playback. The chance lasts until a move is made, the house is changed or the
+  page is reloaded, so a hint, a refused move or starting over again doesn't end it. "Try it yourself"
+  isn't starting over.
 - A house opens where it was left, even in the garden. A friend's link never replaces that route. If
   two tabs play the same house, the route of the last to move is kept.
 - The keys stay on the screen in any window, and keep their colors in a high-contrast theme.
