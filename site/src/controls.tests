@@ -16,7 +16,7 @@ test "a hint points at the next move without making it, and goes when a move is 
   expect tab.name_of(css(".hinted")) == "Roll right"
 }
 
-test "following the hints gets out at par" {
+test "following the hints gets out at par, and costs no stars" {
   set_time_limit(120s)
   tab = open_tab("/?house={each(1, 4, 7, 10)}")
   for _ in 0..20 {
@@ -26,6 +26,7 @@ test "following the hints gets out at par" {
   }
 
   expect tab.is_visible("Out in the garden, and not a note wasted.")
+  expect tab.texts(css("nav [aria-current] .earned")) == ["★★★"]
 }
 
 test "a hint says when par is out of reach" {

@@ -40,6 +40,27 @@ test "a long link that rolls in all four directions is read as it always was" {
   expect whereabouts(tab) == "4,0" and tally(tab) == "9 notes"
 }
 
+const sent_links = [
+  ("house=1&route=RvR", "The Gatehouse"),
+  ("house=2&route=vRRoRR", "The Long Gallery"),
+  ("house=3&route=RmtRR", "Nursery Cottage"),
+  ("house=4&route=loRhRRR", "Two Sleepers"),
+  ("house=5&route=RjRyDxR", "The Back Stairs"),
+  ("house=6&route=UvDRUvDvR", "One Good Key"),
+  ("house=7&route=mjUvLRDyRR", "Lost Property"),
+  ("house=8&route=hlUqRRvRDxR", "Over the Top"),
+  ("house=9&route=DyRfjqRUqR", "The Cellar Steps"),
+  ("house=10&route=fmURDLfmURDRR", "Penrose Lodge"),
+  ("house=11&route=LlRDqRLhLyqmDRRhR", "The Tall House"),
+  ("house=12&route=RLooUyfoRtURLoDrRRoDR", "Cadence Manor"),
+]
+
+test "each of the twelve houses keeps its number, so a link to it goes on working" {
+  (query, name) = sent_links[each(0..sent_links.size)]
+  tab = open_tab("/?{query}")
+  expect tab.is_visible(name) and tab.is_visible(css(".garden.here"))
+}
+
 test "a link can hold a route that wandered for hundreds of moves" {
   tab = open_tab("/?house=1&route={"RL".repeat(200)}R{"ay".repeat(50)}mrR")
   expect whereabouts(tab) == "2,0" and tally(tab) == "102 notes"

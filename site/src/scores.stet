@@ -1,7 +1,7 @@
 // The fewest notes in which the player has left each house.
 import json { Json }
 
-// The houses are named and not numbered, so that more can be added between them.
+// These go by the house's name.
 pub type Scores { fewest_notes: Map<Text, Size> = Map() }
 pub Scores is Json
 
