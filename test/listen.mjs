@@ -61,8 +61,8 @@ function installTape(sampleRate, tapeSeconds) {
   };
 }
 
-async function startRecording(test, address) {
-  const page = await openPage(test, address, { script: `(${installTape})(${sampleRate}, ${tapeSeconds})` });
+async function startRecording(test, address, script = "") {
+  const page = await openPage(test, address, { script: `(${installTape})(${sampleRate}, ${tapeSeconds}); ${script}` });
   const clips = [];
   const wait = (ms) => page.run((ms) => tape.advance(ms), ms);
   return {
@@ -223,6 +223,27 @@ test("turning the sound off silences what's ringing, and what's played next", as
   const [before, after] = (await piano.finish()).map(peak);
   assert.ok(before > 0.1 && after < 0.001, `it went from ${before} to ${after}`);
 });
+
+// With no clipboard, "Copy link" opens a dialog. The playback begins after 1.4 seconds.
+for (const [opener, closer] of [["Rules", "Back to the house"], ["Copy link", "Done"]]) {
+  for (const [moment, delay] of [["before", 200], ["during", 1600]]) {
+    test(`the dialog for ${opener}, opened ${moment} the playback, leaves silence`, async (test) => {
+      const piano = await startRecording(test, "/?house=1", "delete Navigator.prototype.clipboard");
+      await piano.click("Roll right", "A4", "Roll right");
+      await piano.record(delay);
+      await piano.click(opener);
+      await piano.wait(1000);
+      await piano.record(9000);
+      await piano.click(closer);
+      await piano.record(3000);
+      const [before, ...after] = (await piano.finish()).map(peak);
+      assert.ok(before > 0.1 && Math.max(...after) < 0.001, `it went from ${before} to ${after}`);
+
+      const shown = await piano.run(() => [...document.querySelectorAll(".garden.here text, .held b")].map((part) => part.textContent));
+      assert.deepEqual(shown, ["garden", "E4", "G4", "A4"]);
+    });
+  }
+}
 
 test("a key wakes the sound after a phone has put it to sleep", async (test) => {
   const piano = await startRecording(test, "/?house=1");

@@ -1,5 +1,5 @@
 import test_tabs { css, open_tab, wait }
-import ./player { QuietSpeaker, heard, held, lit, play, walk }
+import ./player { QuietSpeaker, heard, held, lit, notice, play, walk, whereabouts }
 
 test "a key, a staircase, an undo and a new house each sound the chord that's lit"
     with test_tabs, Speaker = QuietSpeaker {} {
@@ -57,6 +57,37 @@ test "turning the sound off silences what's ringing, and is remembered"
   tab.click("Turn sound on")
   play(tab, "D4")
   expect heard().last() == "D4 A4 B4"
+}
+
+test "a dialog stops the playback for good, even one that's about to begin"
+    with test_tabs, Speaker = QuietSpeaker {} {
+  tab = open_tab("/?house=1")
+  walk(tab, "right A4 right")
+  (delay, sentence) = each((0s, "The piano is out!"), (2s, ""))
+  wait(delay)
+  already_heard = heard().size
+  tab.click("Rules")
+  wait(10s)
+  tab.press("escape")
+  wait(10s)
+  expect heard()[already_heard..] == [""]
+  expect whereabouts(tab) == "2,0" and held(tab) == "E4 G4 A4" and notice(tab) == sentence
+
+  tab.click("Play it back")
+  wait(100ms)
+  expect whereabouts(tab) == "0,0" and heard().last() == "C4 E4 G4"
+}
+
+test "a dialog stops a rolling piano where it is, short of the stairs"
+    with test_tabs, Speaker = QuietSpeaker {} {
+  tab = open_tab("/?house=5")
+  walk(tab, "right A3")
+  tab.click(css(".room[data-place='2,0']"))
+  tab.click("Rules")
+  wait(10s)
+  tab.click("Back to the house")
+  wait(10s)
+  expect whereabouts(tab) == "2,1" and heard() == ["A3 C4 F4", ""]
 }
 
 test "the real synthesizer plays without a complaint from the browser" with test_tabs {
