@@ -138,6 +138,30 @@ test "whatever the player has done, the route is as they left it when they come 
   expect route_shown(tab) == left
 }
 
+test "whatever is under way, a dialog damps the sound and nothing follows, even once it's closed" (
+  house: u8,
+  head_start: u8,
+  acts: FewActs,
+  key: u8,
+) {
+  set_time_limit(120s)
+  tab = open_partway(house, head_start)
+  for act in acts { take_turn(tab, act) }
+  roll = tab.texts(css("#roll li"))
+  already_heard = heard().size
+
+  tab.click("Rules")
+  left = route_shown(tab)
+  keys = ["q", "left", "right", "up", "down", "backspace", "shift+backspace"]
+  tab.press(keys[Int(key) % keys.size])
+  wait(10s)
+  tab.press("escape")
+  wait(10s)
+  expect heard()[already_heard..] == [""]
+  expect route_shown(tab) == left and tab.texts(css("#roll li")) == roll
+  expect not tab.is_visible("Stop")
+}
+
 fn route_shown(tab: BrowserTab) -> (Text?, Text, List<Text>) {
   (whereabouts(tab), held(tab), tab.texts(css("#roll li")))
 }
