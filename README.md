@@ -42,6 +42,8 @@ Where the spec is silent, these were decided:
 - Typed notes go by a key's place, and are labeled as on a US keyboard.
 - On the stairs the keyboard shows the new chord at once, and the sound slides to it in about a
   fifth of a second. A chord that's replaced is damped, though the house's echo lasts a moment.
+- Opening a dialog stops the playback, even one that's about to begin, and stops a rolling piano where
+  it is. Whatever is ringing is damped. Closing it resumes nothing.
 - No key plays in a room where somebody is asleep.
 - From the fifth house on, most keys are lost, and some can be picked up. With every key to hand,
   shifting a chord would hardly matter, since it changes no distances.
@@ -130,7 +132,7 @@ layout.
 | The rules | chord, keys, house, moves, journey |
 | Other plain functions | levels, routes, intervals, notes, voicing, playback, scores, links, words, plan, key_layout |
 | State | game, progress, sound, synth |
-| Views | app, scene, piano, furniture, outdoors, keyboard, controls, panel, paper_roll, picker, help |
+| Views | app, scene, piano, furniture, outdoors, keyboard, controls, panel, paper_roll, picker, help, modal |
 
 The page uses Stet's look, icons, dialog, shortcuts, toasts and tooltips. It leaves extra/undo,
 because the route is already its own history and has to be kept for playback, and extra/zoomable,

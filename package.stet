@@ -7,5 +7,7 @@ limits site
   only site/src/synth may use Media
   // The Speaker is its only way in, even if it gains other public functions.
   only site/src/synth may use site/src/synth.stet except site/src/synth.Speaker, site/src/synth.WebSpeaker
+  // Every dialog is a Modal, which silences the piano.
+  only site/src/modal may use dialog.Dialog, dialog.AlertDialog, dialog.Sheet, dialog.ConfirmDialog
 
 ui site/

@@ -91,6 +91,20 @@ for (const size of [[864, 512], [740, 360]]) {
   });
 }
 
+// A toast can take the focus while a dialog is open, and the focus can be nowhere.
+test("keys do nothing to the game while the rules are open, wherever the focus is", async (test) => {
+  const page = await openPage(test, "/?house=1", { script: "navigator.clipboard.writeText = async () => {}" });
+  await page.click("Roll right", "A4", "Roll right", "Copy link", "Rules");
+  await page.run(() => document.querySelector(".toast button").focus());
+  await press(page, "Backspace", "Backspace");
+  await press(page, "z", "KeyZ");
+  assert.equal(await newestNote(page), "A4");
+  await page.run(() => document.activeElement.blur());
+  await press(page, "Backspace", "Backspace");
+  await press(page, "z", "KeyZ");
+  assert.equal(await newestNote(page), "A4");
+});
+
 // A page that isn't served by HTTPS has no clipboard.
 test("a link that the page can't copy is selected, for the player to copy", async (test) => {
   const page = await openPage(test, "/?house=1", { script: "delete Navigator.prototype.clipboard" });

@@ -16,6 +16,13 @@ test "a hint points at the next move without making it, and goes when a move is 
   expect tab.name_of(css(".hinted")) == "Roll right"
 }
 
+test "a hint is still there after a look at the rules" {
+  tab = open_tab("/")
+  for button in ["Hint", "Rules", "Back to the house"] { tab.click(button) }
+  expect notice(tab) == "Roll right. You can still get out in 1 note in all."
+  expect tab.name_of(css(".hinted")) == "Roll right"
+}
+
 test "following the hints gets out at par, and costs no stars" {
   set_time_limit(120s)
   tab = open_tab("/?house={each(1, 4, 7, 10)}")

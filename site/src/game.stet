@@ -45,6 +45,9 @@ pub live shown_step_count = @replayed else @journey.steps.size
 // The house and the keyboard are both drawn from this.
 pub live shown = @journey.position_at(@shown_step_count)
 
+// There can be two, since the clipboard may refuse a link after the rules have been opened.
+var open_dialogs = 0
+
 // The address names the house, so a reload or a bookmark comes back to it.
 fn first_level() -> Int {
   if router.query("house")?.to_int() is some(number) and 1 <= number <= levels.size {
@@ -130,6 +133,20 @@ fn interrupt() {
   @hinted = none
 }
 
+// Whatever is playing out stops for good. A hint stays, since the player hasn't moved.
+pub fn dialog_opened() {
+  claim sound.silence called
+
+  @open_dialogs += 1
+  follow.stop()
+  play_back.stop()
+  if @replayed is not none { @notice = "" }
+  @replayed = none
+  sound.silence()
+}
+
+pub fn dialog_closed() { @open_dialogs -= 1 }
+
 pub action play_back(after: Duration = 0s) {
   restart if running
 
@@ -195,9 +212,9 @@ fn finish() {
 
 // A claim in app.stet makes this the only way to sound a chord.
 fn ring(touch: Touch) {
-  claim before sound.ring(chord, _) { chord == @shown.chord }
+  claim before sound.ring(chord, _) { chord == @shown.chord and @open_dialogs == 0 }
 
-  sound.ring(@shown.chord, touch)
+  if @open_dialogs == 0 { sound.ring(@shown.chord, touch) }
 }
 
 fn balk(reason: Str) {

@@ -1,10 +1,10 @@
 // The rules and the shortcuts, in a dialog.
-import widgets/dialog
 import widgets/shortcuts
 import ./controls { commands }
+import ./modal { Modal }
 
 pub view Help(on.close) {
-  <dialog.Dialog aria-label="How to play" on.close={on.close()}>
+  <Modal aria-label="How to play" on.close={on.close()}>
     <h2 tabindex="-1" autofocus>"How to play"</h2>
     <p>
       "Get the piano to the garden in as few notes as you can. Rolling is free: click a room, or use the arrows."
@@ -34,5 +34,5 @@ pub view Help(on.close) {
       </div>
     </div>
     <button class="primary" on.click={on.close()}>"Back to the house"</button>
-  </dialog.Dialog>
+  </Modal>
 }

@@ -1,5 +1,5 @@
-// The houses of the game, in the order in which they're played. A link names its house by number, so
-// a new house goes at the end.
+// The houses of the game, in the order in which they're played. A link names its house by number,
+// so a new house goes at the end.
 import ./house { House, Place, Room }
 import ./keys { Keys }
 import ./notes { chord_named, note_named, notes_named }

@@ -1,11 +1,11 @@
 // What's beside the house: its name and tip, the route so far, and what can be done about it.
 import browser
 import icons { Icon }
-import widgets/dialog
 import widgets/toasts
 import ./game
 import ./levels { levels }
 import ./links
+import ./modal { Modal }
 import ./paper_roll { PaperRoll }
 import ./progress { Stars }
 import ./scores
@@ -106,13 +106,13 @@ action copy_link() {
 }
 
 view CopyByHand(link: Str) {
-  <dialog.Dialog aria-label="The link to this route" on.close={@uncopied_link = none}>
+  <Modal aria-label="The link to this route" on.close={@uncopied_link = none}>
     <label>
       "Copy this link by hand"
       <input readonly autofocus value={link} on.mount={element.select()}/>
     </label>
     <button class="primary" on.click={@uncopied_link = none}>"Done"</button>
-  </dialog.Dialog>
+  </Modal>
 }
 
 view LinkButtons() {

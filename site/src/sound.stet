@@ -17,7 +17,7 @@ pub fn ring(chord: Chord, touch: Touch) {
   if not @is_muted.value { Speaker.strike(voice(chord, touch)) }
 }
 
-fn silence() {
+pub fn silence() {
   claim before Speaker.strike(tones) { tones.is_empty() }
 
   Speaker.strike([])
