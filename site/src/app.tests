@@ -141,6 +141,24 @@ test "a phone on its side shows the keyboard while the route is played back" {
   expect tab.is_visible("Stop") and keys.y + keys.height <= 360.0
 }
 
+test "on a phone on its side, the next house opens with its piano and doors above the keys" {
+  tab = open_tab("/")
+  tab.resize(844, 390)
+  walk(tab, "right A4 right")
+  tab.click("Next house")
+  wait(1s)
+  keys = tab.bounding_box(css(".keys"))
+  parts = tab.bounding_boxes(css(".piano, .door"))
+  expect parts.size == 5 and parts.all(part => 0.0 <= part.y and part.y + part.height <= keys.y)
+}
+
+test "an upright phone shows the first house's Hint and Undo" {
+  tab = open_tab("/")
+  tab.resize(360, 740)
+  button = tab.bounding_box(each("Hint", "Undo"))
+  expect button.y + button.height <= 740.0
+}
+
 // Phones both ways up, a page at twice its size, small laptops, and both sides of each breakpoint.
 const windows = [
   (320, 480),
