@@ -58,6 +58,10 @@ Where the spec is silent, these were decided:
 - A house opens where it was left, even in the garden. A friend's link never replaces that route. If
   two tabs play the same house, the route of the last to move is kept.
 - The keys stay on the screen in any window, and keep their colors in a high-contrast theme.
+- On a phone (844×390, 740×360 or 360×740), these are in view together: every room and door, the keys
+  and their brackets, the sentence about the last move, the count of notes, and Hint and Undo, or in
+  the garden the playback button and "Next house". A door's badge is at least 15 pixels across. The
+  rest may take a scroll, and each house opens at the top of the page.
 - While the paper roll has the focus, left and right scroll it and don't roll the piano.
 - If the browser refuses sound, the game goes on in silence.
 

@@ -18,7 +18,9 @@
 html, body { background: var(--night); color: var(--cream); }
 
 /* What takes the focus is scrolled clear of the keys, which may be stuck to the bottom. */
-html { scroll-padding-bottom: 9.5rem; }
+@media (height < 46rem) and (width < 54rem) and ((height >= 32rem) or (width < 40rem)) {
+  html { scroll-padding-bottom: 9.5rem; }
+}
 
 h1, h2, h3, p { margin: 0; }
 
@@ -27,6 +29,12 @@ dialog, .toast { background: #241e42; }
 
 /* At the bottom, a toast would cover the keyboard. */
 .toasts { --toasts-inset: 4rem auto auto 1rem; }
+
+/* A phone has no room to spare, so a toast or one of Stet's notices goes over the row of houses. */
+@media (width < 44rem) or (height < 32rem) {
+  .toasts { --toasts-inset: 2.5rem 0.5rem auto auto; width: 19rem; }
+  #notices { inset: 2.5rem 0.5rem auto auto; width: 19rem; }
+}
 
 /* The key or the arrow that a hint points to. */
 .hinted { outline: 4px solid #19d3a2; outline-offset: -4px; animation: beckon 0.4s 6 alternate; }

@@ -66,13 +66,20 @@ const labelOf = (page, selector) => page.run((selector) => document.querySelecto
 
 const fullStorage = `Storage.prototype.setItem = () => { throw new DOMException("", "QuotaExceededError"); }`;
 
-for (const size of [[844, 390], [740, 360], [360, 740]]) {
-  const phone = size.join(" by ");
+// Stet's look makes text and buttons larger on a touch screen.
+const phones = [[844, 390], [740, 360], [360, 740]].flatMap((size) => [{ size, hasTouch: true }, { size, hasTouch: false }]);
+
+for (const device of phones) {
+  const phone = `${device.size.join(" by ")} with ${device.hasTouch ? "a finger" : "a mouse"}`;
 
   test(`at ${phone}, all that's needed is in view at every step of every house`, async (test) => {
-    const page = await openPage(test, "/?house=1", { size });
+    const page = await openPage(test, "/?house=1", device);
+    assert.equal(await page.run(() => matchMedia("(pointer: coarse)").matches), device.hasTouch);
     for (let house = 1; house <= 12; house++) {
-      if (house > 1) await page.click("Next house");
+      if (house > 1) {
+        await page.run(() => document.querySelector("#roll").scrollIntoView());
+        await page.click("Next house");
+      }
       while (!(await labelOf(page, ".verdict .stars"))) {
         await checkInView(page, indoors, `in house ${house}`);
         await page.click("Hint");
@@ -87,15 +94,28 @@ for (const size of [[844, 390], [740, 360], [360, 740]]) {
       await page.click(await labelOf(page, `nav button:nth-child(${house})`));
       await checkInView(page, inGarden(house), `back in the garden of house ${house}`);
     }
+
+    await page.click("House 1, The Gatehouse", "Start over", "Roll right", "C3", "C4", "F4", "Roll right");
+    await checkInView(page, inGarden(1), "with the longest verdict");
   });
 
   test(`at ${phone}, it's still in view with the longest tip, the longest hint and a warning`, async (test) => {
-    const page = await openPage(test, "/?house=1", { size, script: fullStorage });
+    const page = await openPage(test, "/?house=1", { ...device, script: fullStorage });
     await page.click("Roll right", "C3", "C3", "C3", "Hint");
     assert.match(await page.run(() => document.body.innerText), /isn't saving/);
     assert.match(await page.run(() => document.body.innerText), /you'd have to undo/);
     await checkInView(page, indoors, "indoors");
     await page.click("F3", "Roll right");
     await checkInView(page, inGarden(1), "in the garden");
+  });
+
+  test(`at ${phone}, it's still in view once a link is copied, and for the friend who opens it`, async (test) => {
+    const page = await openPage(test, "/?house=1", { ...device, script: "navigator.clipboard.writeText = async () => {}" });
+    await page.click("Roll right", "A4", "Roll right", "Copy link");
+    assert.match(await page.run(() => document.body.innerText), /has been copied/);
+    await checkInView(page, inGarden(1), "with a toast");
+
+    const friend = await openPage(test, "/?house=12&route=RLooUyfoRtURLoDrRRoDR", device);
+    await checkInView(friend, ["Play it back", "Try it yourself"], "from a link");
   });
 }

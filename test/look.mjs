@@ -92,7 +92,7 @@ async function look(page) {
   return page.run(describe, data);
 }
 
-for (const [device, size] of [["a desktop", [1280, 800]], ["a phone", [360, 740]]]) {
+for (const [device, size] of [["a desktop", [1280, 800]], ["a phone", [360, 740]], ["a phone on its side", [740, 360]]]) {
   test(`on ${device}, every key is gold while it's held, and striped when it goes next`, async (test) => {
     const page = await openPage(test, "/?house=1", { size });
     let chord = ["C4", "E4", "G4"];

@@ -37,3 +37,18 @@ main { flex: 1; display: grid; grid-template: "stage panel" 1fr "instrument inst
   .desk { width: 100%; padding: 0.3rem 0.6rem 0; border-top: 3px solid #4a2f35; background: #241823; }
   .desk p { order: -1; flex-basis: 100%; min-height: 2.5em; align-content: center; font-size: 0.9rem; }
 }
+
+/* On an upright phone, the house gets what's left once the buttons under the keys are on the screen. */
+@media (width < 44rem) {
+  header { row-gap: 0; padding-block: 0.2rem; }
+  .stage { max-height: max(10rem, 100dvh - 36.25rem); }
+}
+
+/* On a phone on its side, the house and the keys stay put, and the rest is a column beside them. */
+@media (height < 32rem) and (width >= 40rem) {
+  .page { --column: 20rem; --keyboard-height: 11.25rem; padding-left: calc(100% - var(--column)); }
+  header { gap: 0; padding-block: 0.2rem; }
+  h1 { flex: 1; font-size: 1.05rem; line-height: 1; }
+  .stage { position: fixed; inset: 0 var(--column) var(--keyboard-height) 0; height: auto; min-height: 0; max-height: none; }
+  .desk { padding-bottom: 0.3rem; }
+}

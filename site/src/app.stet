@@ -47,6 +47,13 @@ fn play_key(event: KeyEvent) {
 }
 
 view Page() {
+  // On a phone, the player may have scrolled down to the paper roll.
+  task open_house_in_view {
+    restart on game.level_index
+
+    Window.scroll("html", 0, 0)
+  }
+
   <div class="page dark" on.keydown={press(event)}>
     <header>
       <h1>"A Piano Tries Its Keys"</h1>

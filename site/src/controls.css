@@ -15,3 +15,8 @@
   .pad { gap: 0.2rem; }
   .pad button { width: 2.3rem; min-width: 0; }
 }
+
+@media (height < 32rem) and (width >= 40rem) {
+  .pad { gap: 0.15rem; }
+  .pad button { width: 2rem; min-width: 0; }
+}

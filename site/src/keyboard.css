@@ -137,8 +137,10 @@ kbd {
 @media (width < 54rem) or (height < 32rem) {
   /* Every chord has to be seen as it sounds, so the keys stay on the screen as the page scrolls. */
   .keyboard { --mark-size: 1.3rem; display: contents; }
-  .keys { position: sticky; inset-block: 0; z-index: 1; height: 9.5rem; margin-bottom: 0.6rem; }
-  .brackets { background: #241823; }
+  .keys { position: sticky; inset-block: 0; z-index: 1; height: 9.5rem; }
+  .brackets { height: 3rem; background: #241823; }
+  .brackets li { height: 0.85rem; }
+  .brackets li.outer { height: 2.25rem; }
   .key { font-size: 0.68rem; }
   .key.black { --mark-size: 1rem; height: 54%; }
   .black .name { display: none; }
@@ -149,4 +151,12 @@ kbd {
   .held { gap: 0.2rem; }
   .held li { width: 3.5rem; }
   .held small { font-size: 0.62rem; }
+}
+
+@media (height < 32rem) and (width >= 40rem) {
+  .keyboard { --mark-size: 1.15rem; position: fixed; inset: auto var(--column) 0 0; display: block; width: auto; }
+  .keys { height: calc(var(--keyboard-height) - 3rem); }
+  .held { gap: 0.2rem; }
+  .held li { width: 3.1rem; }
+  .held small { font-size: 0.6rem; }
 }

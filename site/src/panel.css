@@ -24,6 +24,7 @@ h2 { font: 1.65rem/1.15 var(--font-heading); letter-spacing: 0; }
 .tally { display: flex; flex-wrap: wrap; align-items: baseline; gap: 0 0.5rem; margin-top: auto; color: var(--dim); font-size: 0.85rem; }
 .tally strong { color: var(--ringing); font: 1.6rem/1.1 var(--font-heading); }
 
+.two-rows { display: contents; }
 .buttons { display: flex; gap: 0.4rem; }
 .buttons button { flex: auto; padding-inline: 0.5rem; white-space: nowrap; }
 .buttons button:not(.primary) { background: #352d5e; }
@@ -39,11 +40,21 @@ label { display: grid; gap: 0.4rem; margin-bottom: 1rem; }
 /* On a phone the tip goes above the house, and the rest goes under the keyboard. */
 @media (width < 54rem) or (height < 32rem) {
   aside { --panel: var(--night); display: contents; }
-  hgroup, .tip, .verdict, .tally, .buttons { margin: 0 0.75rem 0.45rem; }
+  hgroup, .tip, .verdict, .tally, .buttons, .two-rows { margin: 0 0.75rem 0.3rem; }
   hgroup, .tip, .verdict { order: -1; }
   hgroup p { display: none; }
-  h2 { font-size: 1.3rem; }
+  h2 { font-size: 1.2rem; }
   .tip, .verdict .tip { font-size: 0.88rem; }
   .verdict .tip { order: 0; margin: 0; }
-  .tally { margin-top: 0.5rem; }
+  .tally { margin-top: 0.3rem; }
+
+  /* The second row may be below the screen, so "Next house" moves up to the first. */
+  .two-rows { display: grid; grid-template-columns: 1fr 1fr; gap: 0.4rem; }
+  .two-rows .buttons { display: contents; }
+  .two-rows .primary { grid-area: 1 / 2; }
+}
+
+/* On its side, the buttons come before the tip. */
+@media (height < 32rem) and (width >= 40rem) {
+  .tip:not([role="alert"]), .verdict { order: 1; }
 }

@@ -79,17 +79,19 @@ view GardenButtons() {
     progress.first_unfinished()
   }
 
-  <div class="buttons">
-    <PlaybackButton/>
-    <button on.click={copy_link()}><Icon name={icons.link}/>"Copy link"</button>
-  </div>
-  <div class="buttons">
-    <button on.click={game.start_over()}><Icon name={icons.rotate_ccw}/>"Start over"</button>
-    if @next is some(next) {
-      <button class="primary" on.click={game.enter(next)}>
-        "Next house"<Icon name={icons.arrow_right}/>
-      </button>
-    }
+  <div class="two-rows">
+    <div class="buttons">
+      <PlaybackButton/>
+      <button on.click={copy_link()}><Icon name={icons.link}/>"Copy link"</button>
+    </div>
+    <div class="buttons">
+      <button on.click={game.start_over()}><Icon name={icons.rotate_ccw}/>"Start over"</button>
+      if @next is some(next) {
+        <button class="primary" on.click={game.enter(next)}>
+          "Next house"<Icon name={icons.arrow_right}/>
+        </button>
+      }
+    </div>
   </div>
 }
 

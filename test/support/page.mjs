@@ -61,7 +61,7 @@ after(async () => {
 });
 
 // Each page has its own storage, and closes when its test ends. `script` runs in it first.
-export async function openPage(test, address, { size = [1280, 800], script = "" } = {}) {
+export async function openPage(test, address, { size = [1280, 800], hasTouch = false, script = "" } = {}) {
   const { browserContextId } = await send("Target.createBrowserContext");
   test.after(() => send("Target.disposeBrowserContext", { browserContextId }));
   const { targetId } = await send("Target.createTarget", { url: "about:blank", browserContextId });
@@ -96,6 +96,7 @@ export async function openPage(test, address, { size = [1280, 800], script = "" 
   const [width, height] = size;
   await page.send("Page.enable");
   await page.send("Emulation.setDeviceMetricsOverride", { width, height, deviceScaleFactor: 1, mobile: false });
+  await page.send("Emulation.setTouchEmulationEnabled", { enabled: hasTouch });
   await page.send("Page.addScriptToEvaluateOnNewDocument", { source: script });
   await page.send("Page.navigate", { url: `http://127.0.0.1:${server.address().port}${address}` });
   await page.run(async () => {
