@@ -8,8 +8,8 @@ progression. The page synthesizes its own sound.
 - **Roll** by clicking a room, or with the arrows. Rolling, undoing (Backspace) and hints (?) are free.
 - **Read the keyboard.** The held notes are gold, and the next to go is striped. Brackets give their
   distances, and the numbers on a key are doors that it would open.
-- The browser keeps your best scores, and your latest route in each house until you start it over. A
-  finished route can be sent as a link.
+- The browser keeps your best scores, and your latest route in each house until you start it over,
+  which Undo can take back. A finished route can be sent as a link.
 
 It's written in Stet, whose pages are experimental. It has only been tried in Chromium.
 
@@ -133,7 +133,7 @@ layout.
 
 | | |
 |-|-|
-| The rules | chord, keys, house, moves, journey |
+| The rules | chord, keys, house, moves, journey, visit |
 | Other plain functions | levels, routes, intervals, notes, voicing, playback, scores, links, words, plan, key_layout |
 | State | game, progress, sound, synth |
 | Views | app, scene, piano, furniture, outdoors, keyboard, controls, panel, paper_roll, picker, help, modal |

@@ -10,6 +10,7 @@ import ./key_layout
 import ./keyboard { HeldNotes, Keyboard }
 import ./panel { Panel }
 import ./picker { Picker }
+import ./progress
 import ./scene { Scene }
 import ./sound { SoundSwitch }
 import ./synth { Speaker, WebSpeaker }
@@ -20,6 +21,9 @@ with Speaker = WebSpeaker {}
 // the synthesizer, which only the Speaker reaches, and only `game.ring` gives that any tones.
 claim never uses synth.strike_chord except [Speaker.strike]
 claim never uses Speaker.strike except [game.ring, sound.silence]
+
+// Only a move can earn a score.
+claim never uses progress.record except [game.step]
 
 var listener = shortcuts.Listener()
 var is_help_open = false

@@ -9,6 +9,7 @@ import ./playback
 import ./progress
 import ./routes
 import ./sound
+import ./visit { Visit }
 import ./voicing { Touch }
 import ./words
 
@@ -16,11 +17,10 @@ import ./words
 pub type Gesture = rest | sing | trundle | climb | balk
 
 pub var level_index = first_level()
-pub var journey = linked_journey(@level_index) else progress.kept_route(levels[@level_index])
-
-// A route that came in a link is only for listening to. It can't be undone into a score, and never
-// takes the place of the player's own.
-pub var is_from_link = linked_journey(@level_index) is not none
+var visit = linked_visit(@level_index) else own_visit(@level_index)
+pub live journey = @visit.journey
+pub live is_from_link = @visit.is_from_link
+pub live can_undo = @visit.can_undo()
 
 pub var gesture = Gesture.rest
 pub var gesture_count = 0
@@ -57,35 +57,45 @@ fn first_level() -> Int {
   progress.first_unfinished() else 0
 }
 
-fn linked_journey(index: Int) -> Journey? {
-  links.read_route(levels[index].house, try router.query("route"))
+fn linked_visit(index: Int) -> Visit? {
+  Visit.linked(try links.read_route(levels[index].house, try router.query("route")))
 }
 
-pub fn enter(index: Int) { show(index, progress.kept_route(levels[index])) }
+fn own_visit(index: Int) -> Visit { Visit.own(progress.kept_route(levels[index])) }
+
+pub fn enter(index: Int) {
+  @level_index = index
+  @visit = own_visit(index)
+  show_afresh()
+}
 
 pub fn start_over() {
   if @is_from_link { return enter(@level_index) }
-  show(@level_index, Journey(@level.house))
-  progress.keep_route(@level, @journey)
+
+  // With nothing to clear, saving could only erase another tab's route, which Undo couldn't
+  // restore.
+  if @visit.can_start_over() {
+    @visit.start_over()
+    progress.keep_route(@level, @visit)
+  }
+
+  show_afresh()
 }
 
-fn show(index: Int, take route: Journey) {
+fn show_afresh() {
   interrupt()
-  @level_index = index
-  @journey = route
-  @is_from_link = false
   @notice = ""
   act_out(:rest)
   ring(:gentle)
-  router.replace("?house={index + 1}")
+  router.replace("?house={@level_index + 1}")
 }
 
 pub fn undo() {
-  if @is_from_link or @journey.steps.is_empty() { return }
+  if not @visit.can_undo() { return }
   before = @shown.chord
+  @visit.undo()
+  progress.keep_route(@level, @visit)
   interrupt()
-  @journey.undo()
-  progress.keep_route(@level, @journey)
   @notice = ""
   act_out(:rest)
   if @shown.chord != before { ring(:gentle) }
@@ -191,23 +201,23 @@ action follow(route: List<Move>) {
 // Returns false if the move was refused.
 fn step(move: Move) -> ignorable Bool {
   before = @journey.position()
-  if @journey.make(move) is some(refusal) {
+  if @visit.make(move) is some(refusal) {
     balk(words.explain(refusal))
     return false
   }
 
-  progress.keep_route(@level, @journey)
+  moved = @visit
+  progress.keep_route(@level, moved)
   @notice = words.describe(@journey.house, before, @journey.position())
   act_out(gesture_for(move))
   if @gesture == :sing { ring(:newest_first) }
   if @gesture == :climb { ring(:sliding(@shown.chord.newest - before.chord.newest)) }
-  if @journey.is_over() { finish() }
-  true
-}
+  if @journey.is_over() {
+    progress.record(@level, moved)
+    play_back(after: 1400ms)
+  }
 
-fn finish() {
-  progress.record(@level, @journey.notes_played())
-  play_back(after: 1400ms)
+  true
 }
 
 // A claim in app.stet makes this the only way to sound a chord.

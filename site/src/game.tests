@@ -162,6 +162,31 @@ test "whatever is under way, a dialog damps the sound and nothing follows, even 
   expect not tab.is_visible("Stop")
 }
 
+test "whatever the route, starting over and then undoing leaves it and the scores as they were" (
+  house: u8,
+  head_start: u8,
+  acts: FewActs,
+) {
+  set_time_limit(120s)
+  tab = open_partway(house, head_start)
+  for act in acts { take_turn(tab, act) }
+  wait(3s)
+  take_turn(tab, :stop)
+
+  // With no route to clear, the undo would be for an earlier start over.
+  if tab.is_visible("Undo") and tab.is_disabled("Start over") { tab.press("backspace") }
+  before = (route_shown(tab), all_saved(tab))
+  tab.press("shift+backspace")
+  tab.press("backspace")
+  wait(2s)
+  check_page(tab)
+  expect (route_shown(tab), all_saved(tab)) == before and not tab.is_visible("Stop")
+}
+
+fn all_saved(tab: BrowserTab) -> List<Text?> {
+  tab.stored_keys(:local).map(key => tab.stored(:local, key))
+}
+
 fn route_shown(tab: BrowserTab) -> (Text?, Text, List<Text>) {
   (whereabouts(tab), held(tab), tab.texts(css("#roll li")))
 }

@@ -62,7 +62,7 @@ pub view Panel() {
 view IndoorButtons() {
   <div class="buttons">
     <button on.click={game.hint()}><Icon name={icons.lightbulb}/>"Hint"</button>
-    <button disabled={game.journey.steps.is_empty()} on.click={game.undo()}>
+    <button disabled={not game.can_undo} on.click={game.undo()}>
       <Icon name={icons.undo_2}/>"Undo"
     </button>
     <button disabled={game.journey.steps.is_empty()} on.click={game.start_over()}>

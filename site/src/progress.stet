@@ -5,6 +5,7 @@ import ./journey { Journey }
 import ./levels { Level, levels }
 import ./links
 import ./scores { Scores }
+import ./visit { Visit }
 
 live saved = storage.slot("piano-scores", Scores())
 
@@ -21,7 +22,11 @@ pub fn best(level: Level) -> Size? { @saved.value.best(level.name) }
 
 pub fn stars(level: Level) -> Int { scores.stars(best(level) else return 0, level.par) }
 
-pub fn record(level: Level, note_count: Size) {
+pub fn record(level: Level, visit: Visit) {
+  // A friend's route never earns a score.
+  proved require not visit.is_from_link
+
+  note_count = visit.journey.notes_played()
   @saved.change(it => it.record(level.name, note_count))
 }
 
@@ -31,8 +36,11 @@ pub fn kept_route(level: Level) -> Journey {
   links.read_moves(level.house, letters) else Journey(level.house)
 }
 
-pub fn keep_route(level: Level, journey: Journey) {
-  letters = links.write_route(journey)
+pub fn keep_route(level: Level, visit: Visit) {
+  // A friend's route never takes the place of the player's own.
+  proved require not visit.is_from_link
+
+  letters = links.write_route(visit.journey)
   @routes.change(it => it.letters[level.name] = copy letters)
 }
 

@@ -1,0 +1,89 @@
+// A stay in one house: the route that's shown, whose it is, and what Undo would bring back.
+import ./journey { Journey, Step }
+import ./moves { Move, Refusal, attempt }
+
+pub type Visit {
+  pub readonly journey: Journey,
+
+  // A route that came in a link is only for listening to.
+  pub readonly is_from_link: Bool = false,
+
+  // The route that starting over put aside, until the next move.
+  cleared: Journey? = none,
+}
+  claim if @is_from_link { @journey.is_over() and @cleared is none }
+  claim if @cleared is some(route) { route.house == @journey.house and @journey.steps.is_empty() }
+
+pub fn Visit.own(take journey: Journey) -> Visit {
+  claim result.journey == journey and not result.is_from_link and result.cleared is none
+
+  Visit { journey }
+}
+
+pub fn Visit.linked(take journey: Journey) -> Visit {
+  require journey.is_over()
+  claim result.journey == journey and result.is_from_link
+
+  Visit { journey, is_from_link: true }
+}
+
+// Makes the move, or returns why it can't be made.
+pub fn Visit.make(edit self, move: Move) -> Refusal? {
+  claim match attempt(old @journey.house, old @journey.position(), move) {
+    :moved(to) => result is none and @journey.steps == old @journey.steps + [Step { move, to }]
+    :refused(why) => result == some(why) and identical(self, old self)
+  }
+
+  // A move ends the chance to undo starting over, and none can be added to a friend's route.
+  claim @is_from_link == old @is_from_link
+  claim if result is none { @cleared is none and not @is_from_link }
+
+  refusal = @journey.make(move)
+  if refusal is none { @cleared = none }
+  refusal
+}
+
+pub fn Visit.can_start_over(self) -> Bool { not @is_from_link and not @journey.steps.is_empty() }
+
+pub fn Visit.start_over(edit self) {
+  claim if old @is_from_link or (old @journey).steps.is_empty() {
+    identical(self, old self)
+  } else {
+    @journey.steps.is_empty() and @journey.house == (old @journey).house and not @is_from_link
+  }
+
+  if @can_start_over() { @cleared = replace(edit @journey, Journey(@journey.house)) }
+}
+
+pub fn Visit.can_undo(self) -> Bool { @cleared is not none or @can_start_over() }
+
+pub fn Visit.undo(edit self) {
+  claim @is_from_link == old @is_from_link and @cleared is none
+  claim if old @cleared is some(route) {
+    @journey == route
+  } else if @is_from_link {
+    @journey == old @journey
+  } else {
+    @journey.steps == (old @journey).steps[..max((old @journey).steps.size - 1, 0)]
+  }
+
+  if @cleared.take() is some(route) {
+    @journey = route
+  } else if not @is_from_link {
+    @journey.undo()
+  }
+}
+
+// However often the player starts over, one undo leaves the route exactly as it was.
+pub proof fn starting_over_loses_nothing(before: Visit, is_repeated: Bool) {
+  require not before.journey.steps.is_empty()
+  claim after_starting_over_and_undo(before, is_repeated) == before
+}
+
+spec fn after_starting_over_and_undo(before: Visit, is_repeated: Bool) -> Visit {
+  var visit = before
+  visit.start_over()
+  if is_repeated { visit.start_over() }
+  visit.undo()
+  visit
+}
