@@ -86,10 +86,32 @@ const settle = (page) =>
     }
   });
 
-async function look(page) {
-  await settle(page);
+async function glance(page) {
   const { data } = await page.send("Page.captureScreenshot", { optimizeForSpeed: true });
   return page.run(describe, data);
+}
+
+async function look(page) {
+  await settle(page);
+  return glance(page);
+}
+
+// This runs in the page. Nothing is hurried, and it's all frozen so that the picture can't be late.
+async function freezeAfter(ms) {
+  await Promise.allSettled(document.getAnimations().map((animation) => animation.ready));
+  await new Promise((resolve) => setTimeout(resolve, ms));
+  for (const animation of document.getAnimations()) animation.pause();
+}
+
+// This runs in the page, and lists whatever will take longer than that to show a chord. Only a hint's
+// outline may go on.
+function slowerThan(ms) {
+  const parts = [...document.querySelectorAll(".keyboard, .held, .door")];
+  return document.getAnimations()
+    .filter(({ effect: { target } }) => parts.some((part) => part.contains(target) || target.contains(part)))
+    .filter(({ effect, animationName }) => effect.getComputedTiming().endTime > ms && animationName != "beckon")
+    .map(({ effect, transitionProperty, animationName }) =>
+      `${transitionProperty ?? animationName} of ${effect.target.localName}.${effect.target.classList}`);
 }
 
 for (const [device, size] of [["a desktop", [1280, 800]], ["a phone", [360, 740]], ["a phone on its side", [740, 360]]]) {
@@ -132,6 +154,30 @@ for (const [device, size] of [["a desktop", [1280, 800]], ["a phone", [360, 740]
     assert.deepEqual((await look(manor)).doors, [
       "7 open", "10 shut", "2 shut", "9 open", "8 shut", "3 shut", "6 shut",
     ]);
+  });
+
+  test(`on ${device}, the keys and the doors look right half a second after a note`, async (test) => {
+    const page = await openPage(test, "/?house=2", { size });
+    await page.click("A4");
+    await page.run(freezeAfter, 500);
+    const { keys, doors } = await glance(page);
+    assert.deepEqual(keys, { C4: "striped", F4: "gold", A4: "gold" });
+    assert.deepEqual(doors, ["4 open", "9 open", "7 shut", "3 shut"]);
+  });
+
+  test(`on ${device}, no key, bracket or door takes over half a second to follow any kind of move`, async (test) => {
+    const page = await openPage(test, "/?house=1", { size });
+    const acts = [
+      "C♯4", "F♯3", "B♭3", "E4", "Undo", "Start over", "Undo", // Black keys and white
+      "House 3, Nursery Cottage", "Roll right", "C4", "G4", "Roll right", "C4", // A hushed room
+      "House 7, Lost Property", "C4", "A3", "Hint", "Roll upstairs", "A4", "Roll left", // A loose key
+      "Roll right", "Roll downstairs", "C5", "Roll right", "Roll right", "Stop", "Play it back", "Next house",
+    ];
+    for (const label of acts) {
+      await page.click(label);
+      assert.deepEqual([label, await page.run(slowerThan, 500)], [label, []]);
+      await settle(page);
+    }
   });
 
   test(`on ${device}, a key that's lost is dark, and one that a hint suggests is outlined`, async (test) => {
