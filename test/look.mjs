@@ -60,6 +60,12 @@ async function describe(png) {
     return Math.max(...lights) - Math.min(...lights) > 70 ? text : "?";
   }
 
+  // Every room has a little blue in it, if only a window or a door's badge.
+  function colorOf(room) {
+    const blue = share(pixelsOf(room.querySelector(".paper"), { step: 3 }), ({ r, g, b }) => b - r > 40 && b - g > 35);
+    return blue > 0.3 ? "blue" : blue < 0.2 ? "not blue" : `unclear (${blue})`;
+  }
+
   // These are for a white key, whose front isn't hidden by any black one.
   const isIvory = (key) => share(pixelsOf(key, { step: 3, from: 0.6 }), ({ b }) => b > 200) > 0.4;
   const isOutlined = (key) => share(pixelsOf(key, { from: 0.6 }), ({ r, g }) => g - r > 100) > 0.05;
@@ -73,6 +79,7 @@ async function describe(png) {
     heldNotes: all(".held li").map(finishOf),
     doors: all(".door").map((door) =>
       `${numberOn(door.querySelector(".plaque circle"), door.textContent)} ${stateOf(door)}`),
+    rooms: all(".room:not(.garden)").map((room) => [room.ariaLabel.match(/The (\w+)/)[1], colorOf(room)]),
     brackets: all(".brackets .mark").map((mark) => numberOn(mark, mark.textContent)),
     marksOnKeys: all(".key .mark").map((mark) => numberOn(mark, mark.textContent)),
   };
@@ -188,6 +195,37 @@ for (const [device, size] of [["a desktop", [1280, 800]], ["a phone", [360, 740]
     assert.deepEqual([ivoryKeys, outlinedKeys], [["A3", "B4", "C5"], []]);
     await page.click("Roll right", "Hint");
     assert.deepEqual((await look(page)).outlinedKeys, ["A3"]);
+  });
+
+  test(`on ${device}, the nursery looks blue, and the keys dim once the piano is in it`, async (test) => {
+    const page = await openPage(test, "/?house=3", { size });
+    const rooms = [["kitchen", "not blue"], ["parlor", "not blue"], ["nursery", "blue"]];
+    const outside = await look(page);
+    await page.click("Roll right", "C4", "G4", "Roll right");
+    const inside = await look(page);
+    assert.deepEqual([outside.rooms, inside.rooms], [rooms, rooms]);
+    assert.deepEqual([outside.ivoryKeys.includes("C3"), inside.ivoryKeys], [true, []]);
+  });
+
+  test(`on ${device}, a room looks blue just when somebody is asleep in it, by night and by day`, async (test) => {
+    async function checkRooms(page) {
+      const { rooms } = await look(page);
+      assert.deepEqual(rooms, rooms.map(([kind]) => [kind, /nursery|bedroom|snug/.test(kind) ? "blue" : "not blue"]));
+    }
+
+    const page = await openPage(test, "/?house=1", { size });
+    for (const house of await page.run(() => [...document.querySelectorAll("nav button")].map((button) => button.ariaLabel))) {
+      await page.click(house);
+      await checkRooms(page);
+    }
+
+    // The piano lights each kind of hushed room in turn, and then the sun comes up.
+    await page.click("House 10, Penrose Lodge", "F3", "C4");
+    for (const label of ["Roll upstairs", "Roll right", "Roll downstairs"]) {
+      await page.click(label);
+      await checkRooms(page);
+    }
+    await checkRooms(await openPage(test, "/?house=12&route=RLooUyfoRtURLoDrRRoDR", { size }));
   });
 
   test(`on ${device}, the distances can be read, and the oldest held note stands out`, async (test) => {
