@@ -88,6 +88,9 @@ as one would for a room at the very end of the integers. No link or saved route 
   on Stet's experimental model of a page. A note is sent with a slide only when one is asked for, and
   asking for the right one is only tested. Only synth.stet may use Web Audio, other files have only
   that one way into it, and what it does inside is only tested.
+- No chord is sent to the synthesizer while a dialog is counted as open, which is checked on every
+  call. Only modal.stet may draw one of Stet's dialogs. That it counts them rightly, and that the
+  playback and a rolling piano stop, are only tested.
 - The distances worked out for the brackets are those between the held notes, and include a door's
   number exactly when it's open. Those for a key never name a door that it wouldn't open, or leave
   out a shut one that it would.
@@ -96,7 +99,12 @@ as one would for a room at the very end of the integers. No link or saved route 
 - A route that's found for a hint can be followed, and ends in the garden. One that's found for a
   click can be followed, plays no note, and ends in the room that was clicked. Neither search gives
   up unless there's no such route.
-- Recording a score never loses one, makes one worse, or changes another house's.
+- Recording a score never loses one, makes one worse, or changes another house's. Only the code that
+  makes a move can record one.
+- Starting over, once or twice, and then undoing gives back exactly the route that there was. A refused
+  move keeps that chance, and a move that's made ends it. Saving the route again is only tested.
+- A route that's marked as a friend's is never changed, saved or scored, or put aside for Undo. Marking
+  it as the page opens, and loading the player's own in its place, are only tested.
 
 ## What's only tested
 
@@ -108,28 +116,33 @@ tested, and so is the page's side of the other three.
   playback, and of generated play, the lit keys are the last chord struck, and each door's class and
   label fit the held notes.
 - **What really sounds** (test/listen.mjs). It records the built page and names the pitches: all 25 keys
-  to about ten cents, damping, the slide on the stairs, a note held twice, one playback, and muting.
-  It can't tell a faint note an octave up from an overtone. Nobody has listened to the page.
+  to about ten cents, damping, the slide on the stairs, a note held twice, one playback, muting, and
+  silence behind each dialog. It can't tell a faint note an octave up from an overtone. Nobody has listened
+  to the page.
 - **What's really seen** (test/look.mjs). It reads pictures of the built page, at a desktop's size and
-  a phone's: gold and striped keys, lost keys, a hint's outline, open and shut doors, and that numbers
-  stand out from their badges. It doesn't read the digits themselves. It also checks a high-contrast
-  theme, and that every chord's name fits its bar in this browser's font.
+  a phone's both ways up: gold and striped keys, lost and dimmed keys, a hint's outline, open and shut
+  doors, blue rooms, and that numbers stand out from their badges. It doesn't read the digits
+  themselves. It also checks that keys, brackets and doors follow a move within half a second, a
+  high-contrast theme, and that every chord's name fits its bar in this browser's font.
+- **What fits on a phone** (test/fit.mjs), at each step of every house, at all three sizes, with a
+  touch screen and without. That's in this browser's fonts, and no real phone has been tried.
 - **Playing without a mouse** (test/type.mjs): other layouts, scrolling, and copying a link by hand.
 - **That a route is saved at each move and comes back,** after generated play and then a reload,
-  another house, a friend's link or another tab.
+  another house, a friend's link or another tab. After generated play too, starting over and undoing
+  leaves all that's saved as it was, and nothing follows the opening of a dialog.
 - **That the search finds the cheapest route,** against slow, plain searches on generated houses. One
   of those confirms each house's "best possible" too, and another that every room can be reached.
 - That the piano makes a click's rolls in order, and that a link gets through the address whole.
 - Which rooms are hushed, the paper roll's captions and the other labels, chord names, the timing of
   playback, saving scores, the stars, and that the keys are on the screen in eleven sizes of window.
 
-Nothing checks the furniture, the sky, the buttons' icons or the animations.
+Nothing checks the furniture, the sky, the buttons' icons or the other animations.
 
 ## The code
 
 It's all in site/src, and a view's styles are beside it. The scripts in test/ are JavaScript that
-drives Chromium, because a Stet page test can't hear the page, read its pixels or type in another
-layout.
+drives Chromium, because a Stet page test can't hear the page, read its pixels, tell what covers
+what, or type in another layout.
 
 | | |
 |-|-|

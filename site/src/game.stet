@@ -72,8 +72,7 @@ pub fn enter(index: Int) {
 pub fn start_over() {
   if @is_from_link { return enter(@level_index) }
 
-  // With nothing to clear, saving could only erase another tab's route, which Undo couldn't
-  // restore.
+  // With nothing to clear, a save could only erase another tab's route for good.
   if @visit.can_start_over() {
     @visit.start_over()
     progress.keep_route(@level, @visit)
@@ -206,6 +205,7 @@ fn step(move: Move) -> ignorable Bool {
     return false
   }
 
+  // The prover knows that this isn't a friend's route, but would lose track of the var at a save.
   moved = @visit
   progress.keep_route(@level, moved)
   @notice = words.describe(@journey.house, before, @journey.position())
