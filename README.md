@@ -33,6 +33,9 @@ These must always hold too:
 - No chord is struck while a dialog is open.
 - "Start over" and then Undo leaves the player's route and scores exactly as they were.
 - A friend's route never becomes the player's own, or earns them a score.
+- Every house that can be played or sent has a way out, in exactly its "best possible" notes and no fewer.
+- A link opens exactly the house that was sent.
+- Building, opening or keeping one house never changes another house, its score or its route.
 
 Where the spec is silent, these were decided:
 
@@ -64,6 +67,29 @@ Where the spec is silent, these were decided:
   rest may take a scroll, and each house opens at the top of the page.
 - While the paper roll has the focus, left and right scroll it and don't roll the piano.
 - If the browser refuses sound, the game goes on in silence.
+
+### Built houses
+
+- A house is at most four rooms across and three floors high. Its lowest floor is the ground or one
+  cellar, and it has a room on the ground. The garden is on the ground, right of the last column.
+- A door, marked 1 to 12, joins two neighbors or leads to the garden. Stairs, rising 1 to 12, join a
+  room to the one above. A change that leaves either leading nowhere removes it.
+- The starting room can't be removed. Up to three different lost keys lie about, one to a room, and
+  none in the starting room. A name has 1 to 30 characters.
+- A change that breaks these limits is refused, with a sentence. Undo takes back changes one at a
+  time, until the house is left. Typing in the workshop makes no move in the game.
+- After each change the workshop gives the fewest notes that get out, or says that there's no way out
+  and marks the rooms that can never be reached. Until it knows, it says so, and offers no older
+  answer, no Play and no link. Neither that nor a hint freezes the page.
+- A built house plays under all the rules of the twelve. In its garden, "My houses" replaces "Next house".
+- Every house is saved at each change, even with no way out, and the page says if it can't be. Deleting
+  one asks first. Two tabs that work on different houses lose neither.
+- A score and a route belong to a house's rooms, doors, stairs, start, chord and keys, and not its name.
+  A built house shares nothing with the twelve, and doesn't count toward their stars.
+- A link holds the whole house and its name, and a finished route's link does too. The house joins a
+  friend's list only by "Keep this house", which never replaces another or adds the same one twice.
+- A link that's cut short within the house, breaks the limits, has no way out or names a missing house
+  number says so, and opens the usual first screen.
 
 ## What's proved
 
