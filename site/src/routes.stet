@@ -1,13 +1,60 @@
-// Finding a route through a house, for hints and for rolling to a room that was clicked.
-import ./chord { highest_note, lowest_note }
+// Finding a route through a house: for hints, for a click on a room, and for a built house's par.
+import ./chord { Chord, highest_note, lowest_note }
 import ./house { Direction, House, Place }
-import ./moves { Move, Position, attempt }
+import ./moves { Move, Position, attempt, starting_position }
 
 // Where these moves take the piano, in this order. It's none if any of them is refused.
 spec fn end_of(house: House, from: Position, route: [Move]) -> Position? {
   last = route.last() else return from
   before = try end_of(house, from, route[..route.size - 1])
   if attempt(house, before, last) is :moved(to) { to } else { none }
+}
+
+spec fn notes_in(route: [Move]) -> Int { route.count(move => move is :play(_)) }
+
+spec fn leads_out(house: House, route: [Move]) -> Bool {
+  end_of(house, starting_position(house), route) is some(end) and house.is_garden(end.place)
+}
+
+// There's a way out in exactly this many notes, and none in fewer.
+pub spec fn is_par(house: House, note_count: Int) -> Bool {
+  (any route: List<Move> { leads_out(house, route) and notes_in(route) == note_count })
+    and every route: List<Move> { not leads_out(house, route) or notes_in(route) >= note_count }
+}
+
+spec fn can_reach(house: House, place: Place) -> Bool {
+  any route: List<Move> {
+    end_of(house, starting_position(house), route)?.place == place
+  }
+}
+
+pub type Survey = way_out(par: Size) | no_way_out(unreached: List<Place>)
+
+pub spec fn is_survey_of(house: House, found: Survey) -> Bool {
+  match found {
+    :way_out(par) => is_par(house, par)
+    :no_way_out(unreached) => (every route: List<Move> { not leads_out(house, route) })
+      and every room in house.rooms { unreached.has(room.place) != can_reach(house, room.place) }
+  }
+}
+
+// This can take seconds in a large house that has most of its keys.
+pub fn survey(house: House) -> Survey {
+  claim is_survey_of(house, result)
+
+  match search(house, starting_position(house), every_note(), place => house.is_garden(place)) {
+    :found(route) => :way_out(route.count(move => move is :play(_)))
+    :exhausted(reached) =>
+      :no_way_out(house.rooms.map(room => room.place).filter(place => not reached.has(place)))
+  }
+}
+
+fn every_note() -> List<Move> {
+  claim every move: Move { result.has(move) == (move is :play(_)) }
+
+  var notes = List<Move>()
+  for note in lowest_note..=highest_note { notes.push(:play(note)) }
+  notes
 }
 
 // A way out with the fewest notes and, of those, the fewest moves. It's none if there's no way out.
@@ -23,9 +70,7 @@ pub fn best_route(house: House, from: Position) -> List<Move>? {
     }
   }
 
-  var notes = List<Move>()
-  for note in lowest_note..=highest_note { notes.push(:play(note)) }
-  search(house, from, notes, place => house.is_garden(place))
+  search(house, from, every_note(), place => house.is_garden(place)).route()
 }
 
 // The shortest way to a room without playing a note.
@@ -40,7 +85,14 @@ pub fn rolls_to(house: House, from: Position, goal: Place) -> List<Move>? {
     }
   }
 
-  search(house, from, [], place => place == goal)
+  search(house, from, [], place => place == goal).route()
+}
+
+// A search that doesn't find its goal has been everywhere that the piano can go.
+type Search = found(route: List<Move>) | exhausted(reached: Set<Place>)
+
+fn Search.route(self) -> List<Move>? {
+  if self is :found(route) { route } else { none }
 }
 
 // A position that the search has reached, and how. `parent` is an index among the visits.
@@ -117,14 +169,14 @@ proof fn routes_stay_within(
 
 // Each round rolls everywhere that it can, and only then tries one more note. So the first visit
 // to a position is the cheapest.
-fn search(house: House, from: Position, notes: [Move], is_goal: fn(Place) -> Bool) -> List<Move>? {
-  claim if result is some(route) {
+fn search(house: House, from: Position, notes: [Move], is_goal: fn(Place) -> Bool) -> Search {
+  claim if result is :found(route) {
     end_of(house, from, route) is some(end)
       and is_goal(end.place)
       and route.all(move => move is :roll(_) or notes.has(move))
   }
 
-  claim if result is none {
+  claim if result is :exhausted(_) {
     every route: List<Move> {
       if route.all(move => move is :roll(_) or notes.has(move))
           and end_of(house, from, route) is some(end) {
@@ -136,6 +188,7 @@ fn search(house: House, from: Position, notes: [Move], is_goal: fn(Place) -> Boo
   rolls = Direction.all.map(direction => Move.roll(direction))
   prove every way: Direction { rolls.has(Move.roll(way)) }
   var visits = List<Visit>(), seen = Set<Position>(), waiting = Heap<Visit>()
+  var played = Set<Position>()
   waiting.push(Visit { position: from, move_count: 0, arrival: none }, is_shorter)
   while waiting.size > 0 {
     invariant is_tree(house, from, notes, visits)
@@ -165,7 +218,7 @@ fn search(house: House, from: Position, notes: [Move], is_goal: fn(Place) -> Boo
       seen.add(visit.position)
       visits.push(visit)
       proof routes_arrive(house, from, notes, visits, visits.size - 1)
-      if is_goal(visit.position.place) { return route_to_last(visits) }
+      if is_goal(visit.position.place) { return :found(route_to_last(visits)) }
       try_moves(house, visits, visits.size - 1, rolls, seen, edit waiting)
     }
 
@@ -174,7 +227,9 @@ fn search(house: House, from: Position, notes: [Move], is_goal: fn(Place) -> Boo
       invariant are_tried(house, visits, visits.size, rolls, seen, waiting.items())
       invariant are_tried(house, visits, index, notes, seen, waiting.items())
 
-      try_moves(house, visits, index, notes, seen, edit waiting)
+      if played.add(without_oldest(visits[index].position)) {
+        try_moves(house, visits, index, notes, seen, edit waiting)
+      }
     }
   }
 
@@ -188,7 +243,12 @@ fn search(house: House, from: Position, notes: [Move], is_goal: fn(Place) -> Boo
     routes_stay_within(house, from, rolls + notes, seen, route)
   }
 
-  none
+  :exhausted(Set.of(visits.map(visit => visit.position.place)))
+}
+
+// A note pushes out the oldest, so of the positions that differ only in that, one has to be tried.
+fn without_oldest(position: Position) -> Position {
+  Position { ..position, chord: Chord { ..position.chord, oldest: lowest_note } }
 }
 
 fn is_shorter(a: Visit, b: Visit) -> Bool { a.move_count < b.move_count }

@@ -31,6 +31,14 @@ fn fewest_notes(house: House) -> Int? {
   }
 }
 
+fn never_reached(house: House) -> List<Place> {
+  var moves = Direction.all.map(way => Move.roll(way))
+  for note in 48..=72 { moves.push(:play(note)) }
+  var reached = Set.of([starting_position(house)])
+  while spread(house, edit reached, moves) {}
+  house.rooms.map(room => room.place).filter(place => reached.all(at => at.place != place))
+}
+
 fn spread(house: House, edit reached: Set<Position>, moves: [Move]) -> Bool {
   before = copy reached
   for position in before {
@@ -64,18 +72,21 @@ test "the best route gets out in as few notes as a flood does" (
 
   route = best_route(house, starting_position(house)) else {
     expect fewest_notes(house) is none
+    expect survey(house) == :no_way_out(never_reached(house))
     return
   }
 
   var journey = Journey(house)
   for move in route { expect journey.make(move) is none }
   expect journey.is_over() and fewest_notes(house) == journey.notes_played()
+  expect survey(house) == :way_out(journey.notes_played())
 }
 
 test "a flood finds no way out of any of the game's houses in fewer notes than its par" {
   set_time_limit(120s)
   level = levels[each(0..levels.size)]
   expect fewest_notes(level.house) == level.par
+  expect survey(level.house) is :way_out(par) and par == level.par
 }
 
 // The fewest notes, and then the fewest moves, to each position. It tries every move from every
