@@ -1,4 +1,7 @@
 // Houses and routes that the tests share.
+import ./changes { Change, changed, new_design }
+import ./chord { Mark }
+import ./design { Design }
 import ./house { House, Place, Room }
 import ./keys { Keys }
 import ./notes { chord_named, note_named, notes_named }
@@ -22,6 +25,26 @@ pub fn sample_house() -> House {
     chord: chord_named("C4 E4 G4"),
     keys: Keys.of(notes_named("C4 E4 C5")),
   }
+}
+
+pub fn after(design: Design, changes: [Change]) -> Design {
+  var now = design
+  for change in changes {
+    now = changed(now, change) catch _ { panic("a change was refused") }
+  }
+
+  now
+}
+
+// Four rooms across on each of three floors, with every key, and two sleepers before the garden.
+pub fn largest_design(garden_door: Mark) -> Design {
+  var changes: List<Change> = [:kind(at(0, 0), :hall)]
+  for i in 1..12 { changes.push(:add_room(at(i % 4, i / 4))) }
+  for i in 0..9 { changes.push(:door(at(i % 3, i / 3), 5)) }
+  for i in [0, 1, 4, 5, 6, 7] { changes.push(:stairs(at(i % 4, i / 4), 2)) }
+  changes += [:door(at(1, 0), 3), :door(at(2, 0), 4), :door(at(3, 0), garden_door)]
+  changes += [:kind(at(2, 0), :nursery), :kind(at(3, 0), :snug), :name("W".repeat(30))]
+  after(new_design(), changes)
 }
 
 // A way out of each of the game's houses, at par. These were found by a separate solver, and not by

@@ -1,0 +1,83 @@
+import ./levels { levels }
+import ./notes { note_named, notes_named }
+import ./routes { Survey, survey }
+import ./sample { after, at, largest_design }
+
+fn copy_of_house(number: Int) -> Design { copy_of("Copy", levels[number - 1].house) }
+
+fn doors(design: Design) -> List<Mark?> { design.house.rooms.map(room => room.door) }
+
+test "each of the twelve can be copied, with the same rooms and the same best possible" {
+  level = levels[each(0..levels.size)]
+  house = copy_of(level.name, level.house).house
+  expect House { ..house, rooms: level.house.rooms } == level.house
+  expect Set.of(house.rooms) == Set.of(level.house.rooms)
+  expect survey(house) is :way_out(par) and par == level.par
+}
+
+test "a room takes its door, its key and the stairs that led to it" {
+  no_attic = changed(copy_of_house(7), :remove_room(at(0, 1)))
+  expect no_attic.house.rooms.all(room => room.loose_key is none)
+  expect doors(no_attic) == [9, 8, none, 7, none] and survey(no_attic.house) == :way_out(5)
+
+  no_gallery = changed(copy_of_house(7), :remove_room(at(1, 1)))
+  expect doors(no_gallery) == [9, none, 8, 7, none]
+  expect no_gallery.house.rooms.all(room => room.stairs is none)
+}
+
+test "the garden follows the last column, and a door stays only while it leads somewhere" {
+  wider = changed(new_design(), :add_room(at(1, 0)))
+  expect wider.house.is_garden(at(2, 0)) and doors(wider) == [5, none, none]
+  expect changed(wider, :remove_room(at(1, 0))) == new_design()
+
+  overhung = changed(new_design(), :add_room(at(1, 1)))
+  expect overhung.house.is_garden(at(2, 0)) and doors(overhung) == [none, none, none]
+}
+
+test "a room on the left moves the rest along, start and all, and removing it moves them back" {
+  wider = changed(new_design(), :add_room(at(-1, 0)))
+  expect wider.house.start == at(1, 0) and doors(wider) == [none, 5, none]
+  expect changed(wider, :remove_room(at(0, 0))) == new_design()
+}
+
+test "the order in which rooms were added makes no difference" {
+  (up, down) = (Change.add_room(at(0, 1)), Change.add_room(at(0, -1)))
+  expect after(new_design(), [up, down]) == after(new_design(), [down, up])
+}
+
+test "a house is at most four across and three high, with one cellar and a room on the ground" {
+  expect changed(largest_design(6), :add_room(at(each(-1, 4), 1))) fails Flaw.too_wide
+  expect changed(largest_design(6), :add_room(at(0, each(-1, 3)))) fails Flaw.too_high
+  expect changed(copy_of_house(9), :add_room(at(0, -2))) fails Flaw.too_deep
+  upstairs = after(new_design(), [:add_room(at(0, 1)), :start(at(0, 1))])
+  expect changed(upstairs, :remove_room(at(0, 0))) fails Flaw.nothing_on_the_ground
+  expect changed(upstairs, :remove_room(at(0, 1))) fails Flaw.no_starting_room
+  expect changed(upstairs, :door(at(0, 1), 4)) fails Flaw.leads_nowhere
+  expect changed(upstairs, :stairs(at(0, 1), 4)) fails Flaw.leads_nowhere
+  expect changed(upstairs, :kind(at(0, 1), :garden)) fails Flaw.misdrawn
+}
+
+test "up to three different lost keys lie about, and none where the piano starts" {
+  design = copy_of_house(7)
+  expect changed(design, :loose_key(at(0, 0), note_named("A4"))) fails Flaw.key_is_not_lost
+  expect changed(design, :keys(Keys.of(notes_named("C5")))) fails Flaw.key_is_not_lost
+  expect changed(design, :loose_key(at(0, 0), note_named("C5"))) fails Flaw.key_lies_twice
+  expect changed(design, :loose_key(at(1, 0), note_named("D4"))) fails Flaw.key_at_the_start
+  expect changed(design, :start(at(0, 1))) fails Flaw.key_at_the_start
+
+  three = after(design, [:loose_key(at(0, 0), 48), :loose_key(at(1, 1), 49)])
+  expect changed(three, :loose_key(at(2, 0), 50)) fails Flaw.too_many_loose_keys
+  expect changed(three, :loose_key(at(1, 1), 50)).house.room_at(at(1, 1))?.loose_key == 50
+}
+
+test "a name has 1 to 30 characters, as a reader of its language would count them" {
+  letter = each("W", "家", "e\u{308}", "कि", "👩‍👩‍👧")
+  expect changed(new_design(), :name(letter.repeat(each(1, 30)))).house == new_design().house
+  expect changed(new_design(), :name(letter.repeat(31))) fails Flaw.bad_name
+  expect changed(new_design(), :name(each("", " ", "\u{3000}"))) fails Flaw.bad_name
+}
+
+test "the largest house has no way out past a 6, and one of 3 notes past a 1" {
+  expect survey(largest_design(6).house) == :no_way_out([at(4, 0)])
+  expect survey(largest_design(1).house) == :way_out(3)
+}
