@@ -23,7 +23,8 @@ pub fn Place.toward(self, direction: Direction) -> Place {
   Place { column: @column + direction.across, floor: @floor + direction.upward }
 }
 
-// No key may be played in a hushed room, because somebody is asleep there.
+// No key may be played in a hushed room, because somebody is asleep there. A link names a kind by
+// its row, so a new one goes at the end.
 pub table RoomKind | label: Str     | is_hushed: Bool {
   parlor           | "parlor"       | false
   hall             | "hall"         | false

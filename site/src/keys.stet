@@ -2,7 +2,10 @@
 import ./chord { Note, highest_note, lowest_note }
 
 // There's a bit for each key, so that the search for a route can copy and compare these cheaply.
-pub type Keys { bits: u32 = 0 }
+pub type Keys { pub readonly bits: KeyBits = 0 }
+pub type KeyBits = u32 where it < 1 << 25
+
+pub fn Keys.from_bits(bits: KeyBits) -> Keys { Keys { bits } }
 
 fn bit(note: Note) -> u32 { u32(1) << (note - lowest_note) }
 

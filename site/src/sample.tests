@@ -36,6 +36,19 @@ pub fn after(design: Design, changes: [Change]) -> Design {
   now
 }
 
+pub const odd_name = "Zoë's <b> & 家 #1?"
+
+// A parlor, a nursery and a snug in a row.
+pub fn sleepers_design(garden_door: Mark) -> Design {
+  var changes: List<Change> = [:add_room(at(1, 0)), :add_room(at(2, 0)), :name(odd_name)]
+  changes += [:kind(at(1, 0), :nursery), :kind(at(2, 0), :snug)]
+  changes += [:door(at(0, 0), 3), :door(at(1, 0), 4), :door(at(2, 0), garden_door)]
+  after(new_design(), changes)
+}
+
+// That house, with a 1 on its garden door.
+pub const sleepers_code = "00013c404301ffffff0400010003000001010804000002010a01000003010b0000005a6fc3ab2773203c623e202620e5aeb62023313fz"
+
 // Four rooms across on each of three floors, with every key, and two sleepers before the garden.
 pub fn largest_design(garden_door: Mark) -> Design {
   var changes: List<Change> = [:kind(at(0, 0), :hall)]

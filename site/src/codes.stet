@@ -1,0 +1,82 @@
+// A design as letters and digits, which fit in a link or in the browser's storage. Links that have
+// been sent and scores that have been saved both depend on this, so it must never change.
+import codec
+import ./chord { Chord, Mark, Note }
+import ./design { Design }
+import ./house { House, Place, Rise, Room, RoomKind }
+import ./keys { KeyBits, Keys }
+
+// The start, the chord, the keys and the number of rooms come first, and then the rooms.
+const head_size = 10
+const room_size = 6
+
+// This is no hex digit, so a code that's cut short can be told from one with a shorter name.
+const ending = "z"
+
+pub fn write_design(design: Design) -> Text {
+  codec.hex(house_bytes(design) + design.name.bytes) + ending
+}
+
+// What a score and a route are saved under. It leaves out the name.
+pub fn house_key(design: Design) -> Text { "built " + codec.hex(house_bytes(design)) }
+
+// Anyone can edit a code, so it's none unless it's whole and keeps to the limits.
+pub fn read_design(code: Str) -> Design? {
+  bytes = try codec.from_hex(try code.strip_suffix(ending))
+  name_at = head_size + room_size * Int(try bytes.get(head_size - 1))
+  if name_at > bytes.size { return none }
+  Design.of(try bytes[name_at..].utf8(), try read_house(bytes[..name_at])) catch _ { none }
+}
+
+fn house_bytes(design: Design) -> List<u8> {
+  house = design.house
+  var bytes: List<u8> = [u8(house.start.column), u8(house.start.floor + 1)]
+  for note in house.chord.notes() { bytes.push(u8(note)) }
+  bytes.put_be32(house.keys.bits)
+  bytes.push(u8(house.rooms.size))
+  for room in house.rooms { bytes.extend(room_bytes(room)) }
+  bytes
+}
+
+fn read_house(bytes: [u8]) -> House? {
+  var rooms = List<Room>()
+  for at in head_size..bytes.size by room_size {
+    rooms.push(try read_room(bytes[at..at + room_size]))
+  }
+
+  House {
+    rooms,
+    start: read_place(bytes[0], bytes[1]),
+    chord: Chord {
+      oldest: try Note.of(bytes[2]),
+      middle: try Note.of(bytes[3]),
+      newest: try Note.of(bytes[4]),
+    },
+    keys: Keys.from_bits(try KeyBits.of(try bytes.be32(5))),
+  }
+}
+
+// A door, stairs or a key that isn't there is a 0.
+fn room_bytes(room: Room) -> [u8; room_size] {
+  [
+    u8(room.place.column),
+    u8(room.place.floor + 1),
+    u8(Int(room.kind)),
+    u8(room.door else 0),
+    u8(room.stairs else 0),
+    u8(room.loose_key else 0),
+  ]
+}
+
+fn read_room(bytes: [u8]) -> Room? {
+  [column, floor, kind, door, stairs, loose_key] = bytes else return none
+  Room {
+    place: read_place(column, floor),
+    kind: try RoomKind.all.get(kind),
+    door: if door == 0 { none } else { some(try Mark.of(door)) },
+    stairs: if stairs == 0 { none } else { some(try Rise.of(stairs)) },
+    loose_key: if loose_key == 0 { none } else { some(try Note.of(loose_key)) },
+  }
+}
+
+fn read_place(column: u8, floor: u8) -> Place { Place { column, floor: Int(floor) - 1 } }
