@@ -26,6 +26,9 @@ main { flex: 1; display: grid; grid-template: "stage panel" 1fr "instrument inst
 .desk { display: flex; align-items: center; gap: 0.5rem 1rem; width: min(100%, 68rem); margin-inline: auto; }
 .desk p { flex: 1; overflow-wrap: anywhere; line-height: 1.25; text-align: center; }
 
+.opening { position: relative; display: grid; grid-template: none; place-items: center; overflow: hidden; }
+.opening p { position: relative; display: flex; align-items: center; gap: 0.6rem; padding: 1rem; font: italic 1.2rem var(--font-heading); }
+
 /* A narrow or short window stacks everything and scrolls, apart from the keys (keyboard.css). */
 @media (width < 54rem) or (height < 32rem) {
   header { flex-wrap: wrap; padding-inline: 0.75rem; }
@@ -46,7 +49,8 @@ main { flex: 1; display: grid; grid-template: "stage panel" 1fr "instrument inst
 
 /* On a phone on its side, the house and the keys stay put, and the rest is a column beside them. */
 @media (height < 32rem) and (width >= 40rem) {
-  .page { --column: 20rem; --keyboard-height: 11.25rem; padding-left: calc(100% - var(--column)); }
+  .page { --column: 20rem; --keyboard-height: 11.25rem; }
+  .page:has(.stage) { padding-left: calc(100% - var(--column)); }
   header { gap: 0; padding-block: 0.2rem; }
   h1 { flex: 1; font-size: 1.05rem; line-height: 1; }
   .stage { position: fixed; inset: 0 var(--column) var(--keyboard-height) 0; height: auto; min-height: 0; max-height: none; }

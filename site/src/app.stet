@@ -8,6 +8,7 @@ import ./game
 import ./help { Help }
 import ./key_layout
 import ./keyboard { HeldNotes, Keyboard }
+import ./outdoors { Sky }
 import ./panel { Panel }
 import ./picker { Picker }
 import ./progress
@@ -33,6 +34,7 @@ var is_help_open = false
 var has_typed = false
 
 fn press(event: KeyEvent) {
+  if not game.is_in_view { return }
   if @listener.press(event, commands) is some(command) {
     controls.run(command)
   } else {
@@ -53,7 +55,7 @@ fn play_key(event: KeyEvent) {
 view Page() {
   // On a phone, the player may have scrolled down to the paper roll.
   task open_house_in_view {
-    restart on game.level_index
+    restart on game.level.saved_as()
 
     Window.scroll("html", 0, 0)
   }
@@ -69,20 +71,31 @@ view Page() {
         </button>
       </div>
     </header>
-    <main>
-      <div class="stage"><Scene key={game.level_index}/></div>
-      <section class="instrument" aria-label="The piano">
-        <div class="desk">
-          <HeldNotes/>
-          <p role="status">{game.notice}</p>
-          <Pad/>
-        </div>
-        <Keyboard shows_computer_keys={@has_typed}/>
-      </section>
-      <Panel/>
-    </main>
+    if game.is_in_view { <Game/> } else { <Opening/> }
     if @is_help_open { <Help on.close={@is_help_open = false}/> }
     <toasts.ToastList/>
     <tooltips.Tooltips/>
   </div>
+}
+
+view Game() {
+  <main>
+    <div class="stage"><Scene key={game.level.saved_as()}/></div>
+    <section class="instrument" aria-label="The piano">
+      <div class="desk">
+        <HeldNotes/>
+        <p role="status">{game.notice}</p>
+        <Pad/>
+      </div>
+      <Keyboard shows_computer_keys={@has_typed}/>
+    </section>
+    <Panel/>
+  </main>
+}
+
+view Opening() {
+  <main class="opening">
+    <Sky is_day={false}/>
+    <p role="status"><span class="spinner"></span>"Working out this house's best possible…"</p>
+  </main>
 }

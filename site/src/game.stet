@@ -1,14 +1,16 @@
 // The game in progress, and everything that the player can do to it.
 import router
+import ./codes
 import ./house { Direction, Place }
 import ./journey { Journey }
-import ./levels { levels }
+import ./levels { Level, levels }
 import ./links
 import ./moves { Move }
 import ./playback
 import ./progress
 import ./routes
 import ./sound
+import ./surveyor
 import ./visit { Visit }
 import ./voicing { Touch }
 import ./words
@@ -16,8 +18,15 @@ import ./words
 // How the drawn piano acts out what it last did.
 pub type Gesture = rest | sing | trundle | climb | balk
 
-pub var level_index = first_level()
-var visit = linked_visit(@level_index) else own_visit(@level_index)
+pub var level = numbered_level() else progress.first_unfinished() else levels[0]
+
+// A built house that's in the address, until its best possible has been worked out.
+var opening = codes.read_design(router.query("plan") else "")
+
+// Whether the house and the keyboard are on the screen.
+pub live is_in_view = @opening is none
+
+var visit = if names_another_house() { own_visit(@level) } else { first_visit(@level) }
 pub live journey = @visit.journey
 pub live is_from_link = @visit.is_from_link
 pub live can_undo = @visit.can_undo()
@@ -26,16 +35,20 @@ pub var gesture = Gesture.rest
 pub var gesture_count = 0
 
 // A sentence about what just happened, or nothing.
-pub var notice = if router.query("route") is not none and not @is_from_link {
-  "That link's route can't be followed. It may have been cut short."
+pub var notice: Text = if router.query("plan") is not none {
+  if @opening is none {
+    "That link's house can't be read. It may have been cut short."
+  } else {
+    ""
+  }
+} else if names_another_house() {
+  "There's no such house. They're numbered from 1 to {levels.size}."
 } else {
-  ""
+  route_notice(@visit)
 }
 
 // The move that the last hint suggested, until the player does something.
 pub var hinted: Move? = none
-
-pub live level = levels[@level_index]
 
 // While the route is being played back, this is how many of its steps have been shown.
 var replayed: Int? = none
@@ -49,28 +62,56 @@ pub live shown = @journey.position_at(@shown_step_count)
 var open_dialogs = 0
 
 // The address names the house, so a reload or a bookmark comes back to it.
-fn first_level() -> Int {
-  if router.query("house")?.to_int() is some(number) and 1 <= number <= levels.size {
-    return number - 1
+fn numbered_level() -> Level? {
+  if router.query("plan") is not none { return none }
+  number = try router.query("house")?.to_int()
+  if 1 <= number <= levels.size { levels[number - 1] } else { none }
+}
+
+// The usual first house then stands in, and the address's route isn't meant for it.
+fn names_another_house() -> Bool {
+  numbered_level() is none and (router.query("house") else router.query("plan")) is not none
+}
+
+fn first_visit(level: Level) -> Visit { linked_visit(level) else own_visit(level) }
+
+fn linked_visit(level: Level) -> Visit? {
+  Visit.linked(try links.read_route(level.house, try router.query("route")))
+}
+
+fn own_visit(level: Level) -> Visit { Visit.own(progress.kept_route(level)) }
+
+fn route_notice(visit: Visit) -> Text {
+  if router.query("route") is none or visit.is_from_link { return "" }
+  "That link's route can't be followed. It may have been cut short."
+}
+
+task open_built_house {
+  run while @opening is not none
+
+  design = @opening else return
+  await surveyor.work_out(design.house)
+  @opening = none
+  if surveyor.level_of(design) is some(built) {
+    @level = built
+    @visit = first_visit(built)
+    @notice = route_notice(@visit)
+  } else if surveyor.survey_of(design) is none {
+    @notice = "That link's house couldn't be worked out. Reload to try again."
+  } else {
+    @notice = "That link's house has no way out."
   }
-
-  progress.first_unfinished() else 0
 }
 
-fn linked_visit(index: Int) -> Visit? {
-  Visit.linked(try links.read_route(levels[index].house, try router.query("route")))
-}
-
-fn own_visit(index: Int) -> Visit { Visit.own(progress.kept_route(levels[index])) }
-
-pub fn enter(index: Int) {
-  @level_index = index
-  @visit = own_visit(index)
+pub fn enter(level: Level) {
+  @opening = none
+  @level = level
+  @visit = own_visit(level)
   show_afresh()
 }
 
 pub fn start_over() {
-  if @is_from_link { return enter(@level_index) }
+  if @is_from_link { return enter(@level) }
 
   // With nothing to clear, a save could only erase another tab's route for good.
   if @visit.can_start_over() {
@@ -86,7 +127,7 @@ fn show_afresh() {
   @notice = ""
   act_out(:rest)
   ring(:gentle)
-  router.replace("?house={@level_index + 1}")
+  router.replace(@level.query())
 }
 
 pub fn undo() {
@@ -222,9 +263,9 @@ fn step(move: Move) -> ignorable Bool {
 
 // A claim in app.stet makes this the only way to sound a chord.
 fn ring(touch: Touch) {
-  claim before sound.ring(chord, _) { chord == @shown.chord and @open_dialogs == 0 }
+  claim before sound.ring(chord, _) { chord == @shown.chord and @open_dialogs == 0 and @is_in_view }
 
-  if @open_dialogs == 0 { sound.ring(@shown.chord, touch) }
+  if @open_dialogs == 0 and @is_in_view { sound.ring(@shown.chord, touch) }
 }
 
 fn balk(reason: Str) {

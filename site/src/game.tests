@@ -1,6 +1,6 @@
 // The spec's four rules, judged from the page alone. None of this calls the code of the rules.
 import test_tabs { BrowserTab, css, open_tab, wait }
-import ./player { QuietSpeaker, heard, held, lit, walk, whereabouts }
+import ./player { QuietSpeaker, all_saved, heard, held, lit, walk, whereabouts }
 import ./sample { solutions }
 import ./synth { Speaker }
 
@@ -181,10 +181,6 @@ test "whatever the route, starting over and then undoing leaves it and the score
   wait(2s)
   check_page(tab)
   expect (route_shown(tab), all_saved(tab)) == before and not tab.is_visible("Stop")
-}
-
-fn all_saved(tab: BrowserTab) -> List<Text?> {
-  tab.stored_keys(:local).map(key => tab.stored(:local, key))
 }
 
 fn route_shown(tab: BrowserTab) -> (Text?, Text, List<Text>) {

@@ -1,11 +1,46 @@
 // The houses of the game, in the order in which they're played. A link names its house by number,
 // so a new house goes at the end.
+import ./codes
+import ./design { Design }
 import ./house { House, Place, Room }
 import ./keys { Keys }
 import ./notes { chord_named, note_named, notes_named }
+import ./routes { is_par }
 
-// `par` is the fewest notes that reach the garden, which a test confirms by searching.
-pub data Level { key name: Text, tip: Text, par: Int, house: House }
+// `par` is the fewest notes that reach the garden, which for the twelve a test confirms by
+// searching. Only a built house has a design.
+pub type Level {
+  pub readonly key name: Text,
+  pub readonly tip: Text,
+  pub readonly par: Int,
+  pub readonly house: House,
+  pub readonly design: Design? = none,
+}
+  claim if @design is some(design) {
+    @name == design.name and @house == design.house and is_par(@house, @par)
+  }
+
+pub fn Level.built(design: Design, par: Int) -> Level {
+  proved require is_par(design.house, par)
+
+  tip = "This house was built in the workshop. Get the piano to the garden."
+  Level { name: design.name, tip, par, house: design.house, design }
+}
+
+// What its score and its route are saved under.
+pub fn Level.saved_as(self) -> Text { @design.map(codes.house_key) else @name }
+
+// It counts from 1, and a built house has none, even if it's a copy with the same name.
+pub fn Level.number(self) -> Int? {
+  if @design is not none { return none }
+  levels.find_where(level => level.name == @name).map(index => index + 1)
+}
+
+// The part of an address that names this house.
+pub fn Level.query(self) -> Href {
+  if @design is some(design) { return "?plan={codes.write_design(design)}" }
+  "?house={@number() else panic("a house that wasn't built is one of the twelve")}"
+}
 
 fn at(column: Int, floor: Int) -> Place { Place { column, floor } }
 

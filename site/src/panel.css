@@ -14,7 +14,7 @@ aside {
 }
 
 hgroup p { color: var(--dim); font-size: 0.72rem; letter-spacing: 0.1em; text-transform: uppercase; }
-h2 { font: 1.65rem/1.15 var(--font-heading); letter-spacing: 0; }
+h2 { font: 1.65rem/1.15 var(--font-heading); letter-spacing: 0; overflow-wrap: anywhere; }
 .tip { color: #ddd5e8; line-height: 1.4; }
 
 .verdict { display: flex; align-items: center; gap: 0.7rem; font-size: 1.5rem; background: var(--panel); forced-color-adjust: none; }

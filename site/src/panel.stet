@@ -19,8 +19,14 @@ pub view Panel() {
 
   <aside aria-label="This house">
     <hgroup>
-      <p>"House {game.level_index + 1} of {levels.size}"</p>
-      <h2>{game.level.name}</h2>
+      <p>
+        if game.level.number() is some(number) {
+          "House {number} of {levels.size}"
+        } else {
+          "A built house"
+        }
+      </p>
+      <h2 dir="auto">{game.level.name}</h2>
     </hgroup>
     if game.is_from_link {
       <p class="tip">
@@ -31,7 +37,7 @@ pub view Panel() {
         <Stars count={scores.stars(@note_count, game.level.par)}/>
         <p class="tip">{words.verdict(@note_count, game.level.par)}</p>
       </div>
-      if progress.first_unfinished() is none {
+      if game.level.design is none and progress.first_unfinished() is none {
         <p class="tip">
           "The piano has left every house, with {levels.sum(progress.stars)} of {levels.size * scores.most_stars} stars."
         </p>
@@ -73,10 +79,10 @@ view IndoorButtons() {
 
 view GardenButtons() {
   // After the last house, the next is any that was skipped.
-  live next = if game.level_index + 1 < levels.size {
-    some(game.level_index + 1)
+  live next = if game.level.number() is some(number) {
+    levels.get(number) else progress.first_unfinished()
   } else {
-    progress.first_unfinished()
+    none
   }
 
   <div class="two-rows">
@@ -99,7 +105,7 @@ action copy_link() {
   skip if running
 
   page = window.location.origin + window.location.pathname
-  link = "{page}?house={game.level_index + 1}&route={links.write_route(game.journey)}"
+  link = "{page}{game.level.query()}&route={links.write_route(game.journey)}"
   if await Clipboard.write(link) {
     toasts.show("The link to this route has been copied.", kind: :success)
   } else {

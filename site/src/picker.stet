@@ -6,13 +6,14 @@ import ./progress { Stars }
 pub view Picker() {
   <nav aria-label="Houses">
     for index, level in levels {
+      is_current = game.is_in_view and game.level.number() == index + 1
       <button
         class="plain"
         aria-label="House {index + 1}, {level.name}"
         data-tip={level.name}
         aria-description="{progress.stars(level)} of 3 stars"
-        aria-current={if index == game.level_index { "step" }}
-        on.click={if index != game.level_index { game.enter(index) }}
+        aria-current={if is_current { "step" }}
+        on.click={if not is_current { game.enter(level) }}
       >
         "{index + 1}"
         <small><Stars count={progress.stars(level)}/></small>

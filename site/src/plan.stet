@@ -35,12 +35,13 @@ pub fn view_box(house: House) -> Text {
 // A roof starts over the room at `place`, and covers `width` of the picture.
 pub data Roof { place: Place, width: Int }
 
-// Neighboring columns of the same height share a roof.
+// Neighboring columns of the same height share a roof. A cellar by itself has only the lawn.
 pub fn roofs(house: House) -> List<Roof> {
   var found = List<Roof>()
   for column in 0..column_count(house) {
     floor = floors_in(house, column).max() else continue
-    if found.last()?.place.floor == floor {
+    if floor < 0 { continue }
+    if found.last()?.place.floor == floor and floors_in(house, column - 1).max() == floor {
       found[found.size - 1].width += room_width
     } else {
       found.push(Roof { place: Place { column, floor }, width: room_width })
@@ -54,8 +55,10 @@ pub fn roofs(house: House) -> List<Roof> {
 pub fn arches(house: House) -> List<Place> {
   var found = List<Place>()
   for column in 0..column_count(house) {
-    lowest = floors_in(house, column).min() else continue
-    for floor in 0..lowest { found.push(Place { column, floor }) }
+    floors = floors_in(house, column)
+    for floor in 0..(floors.max() else 0) {
+      if not floors.has(floor) { found.push(Place { column, floor }) }
+    }
   }
 
   found

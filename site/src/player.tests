@@ -1,8 +1,21 @@
 // What the page tests do to the page, and read back from it.
-import test_tabs { BrowserTab, css, role, wait }
+import test_tabs { BrowserTab, css, open_tab, role, wait }
+import ./codes
+import ./design { Design }
 import ./notes
 import ./synth { Speaker }
 import ./voicing { Tone }
+
+// Follows a link to a built house, and waits for it to open.
+pub fn open_plan(design: Design) -> BrowserTab {
+  tab = open_tab("/?plan={codes.write_design(design)}")
+  wait(1s)
+  tab
+}
+
+pub fn all_saved(tab: BrowserTab) -> List<Text?> {
+  tab.stored_keys(:local).map(key => tab.stored(:local, key))
+}
 
 pub fn play(tab: BrowserTab, note: Str) { tab.click(role(:button, note)) }
 

@@ -9,7 +9,7 @@ import ./visit { Visit }
 
 live saved = storage.slot("piano-scores", Scores())
 
-// The letters of the latest route in each house, by the house's name.
+// The letters of the latest route in each house, by `Level.saved_as`.
 data Routes { letters: Map<Text, Text> = Map() }
 Routes is Json
 
@@ -18,7 +18,7 @@ live routes = storage.slot("piano-routes", Routes {}, shows_notice: false)
 
 pub live is_route_unsaved = @routes.has_failed
 
-pub fn best(level: Level) -> Size? { @saved.value.best(level.name) }
+pub fn best(level: Level) -> Size? { @saved.value.best(level.saved_as()) }
 
 pub fn stars(level: Level) -> Int { scores.stars(best(level) else return 0, level.par) }
 
@@ -27,12 +27,12 @@ pub fn record(level: Level, visit: Visit) {
   proved require not visit.is_from_link
 
   note_count = visit.journey.notes_played()
-  @saved.change(it => it.record(level.name, note_count))
+  @saved.change(it => it.record(level.saved_as(), note_count))
 }
 
 // If what was kept can't be read, or breaks the rules, the house starts afresh.
 pub fn kept_route(level: Level) -> Journey {
-  letters = @routes.value.letters.get(level.name) else ""
+  letters = @routes.value.letters.get(level.saved_as()) else ""
   links.read_moves(level.house, letters) else Journey(level.house)
 }
 
@@ -41,11 +41,11 @@ pub fn keep_route(level: Level, visit: Visit) {
   proved require not visit.is_from_link
 
   letters = links.write_route(visit.journey)
-  @routes.change(it => it.letters[level.name] = copy letters)
+  @routes.change(it => it.letters[level.saved_as()] = copy letters)
 }
 
-// The index of the first house that the piano has never left.
-pub fn first_unfinished() -> Int? { levels.find_where(level => best(level) is none) }
+// The first of the twelve houses that the piano has never left.
+pub fn first_unfinished() -> Level? { levels.first_where(level => best(level) is none) }
 
 pub view Stars(count: Int) {
   <span class="stars" role="img" aria-label="{count} of {scores.most_stars} stars">

@@ -25,7 +25,9 @@ pub view Scene() {
     <g class="fittings">
       for room in @house.rooms key room.place {
         <g transform={move_to(room.place)}>
-          if room.stairs is some(rise) { <Stairs rise={rise}/> }
+          if room.stairs is some(rise) {
+            <Stairs rise={rise} is_stacked={@house.passage(room.place, :down) is not none}/>
+          }
           if room.door is some(mark) { <Door mark={mark}/> }
           if room.loose_key is some(note) and not game.shown.keys.has(note) {
             <LooseKey note={note}/>
@@ -130,12 +132,13 @@ view Door(mark: Mark) {
   </g>
 }
 
-view Stairs(rise: Rise) {
+// Where one staircase stands on another, its sign makes room for the other's.
+view Stairs(rise: Rise, is_stacked: Bool) {
   <g class="stairs" role="img" aria-label="Stairs that shift the chord by {rise}">
     <path class="rail" d="M 88 122 V 104 L 46 58 M 28 66 V 42 L 88 -28 V -8"/>
     <path class="flight" d="M 88 132 {"v -11 h -10 ".repeat(6)} h -4 v 10 L 76 132 Z"/>
     <path class="flight" d="M 30 66 {"v -12 h 10 ".repeat(6)} v 12 L 42 66 Z"/>
-    <Sign y={117} text="↑ +{rise}"/>
+    <Sign y={if is_stacked { 80 } else { 117 }} text="↑ +{rise}"/>
     <Sign y={-22} text="↓ −{rise}"/>
   </g>
 }

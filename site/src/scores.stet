@@ -1,7 +1,7 @@
 // The fewest notes in which the player has left each house.
 import json { Json }
 
-// These go by the house's name.
+// These go by `Level.saved_as`.
 pub type Scores { fewest_notes: Map<Text, Size> = Map() }
 pub Scores is Json
 

@@ -66,7 +66,7 @@ pub fn advise(route: [Move], notes_played: Int, par: Int) -> Text {
     return "{advice} You can still get out in {par.with_noun("note", "notes")} in all."
   }
 
-  "{advice} That gets you out in {total} notes in all, but for {par} you'd have to undo."
+  "{advice} That gets you out in {total.with_noun("note", "notes")} in all, but for {par} you'd have to undo."
 }
 
 pub table roll_label(direction: Direction) -> Str {
