@@ -1,5 +1,6 @@
-import test_tabs { css, open_tab }
-import ./player { QuietSpeaker, notice, tally, walk }
+import test_tabs { css, open_tab, wait }
+import ./player { QuietSpeaker, notice, open_plan, tally, walk }
+import ./sample { largest_design, sleepers_design }
 import ./synth { Speaker }
 
 with test_tabs, Speaker = QuietSpeaker {}
@@ -52,4 +53,39 @@ test "a hint says when there's no way out" {
   walk(tab, "F3 C4 F3")
   tab.click("Hint")
   expect notice(tab) == "There's no way out from here. Undo a few moves, or start over."
+}
+
+test "in a built house a hint takes a moment, and following the hints gets out at par" {
+  set_time_limit(120s)
+  tab = open_plan(largest_design(1))
+  for _ in 0..20 {
+    if tab.is_visible("Stop") { break }
+    tab.click("Hint")
+    expect notice(tab) == "Working out a hint…" and tab.count(css(".hinted")) == 0
+    wait(1s)
+    tab.click(css(".hinted"))
+  }
+
+  expect tally(tab) == "3 notes" and tab.texts(css(".verdict .earned")) == ["★★★"]
+}
+
+test "a hint that's still being worked out is dropped when the player does something else" {
+  tab = open_plan(sleepers_design(1))
+  walk(tab, "right")
+  tab.click("Hint")
+  tab.click(each("Roll left", "Undo", "Start over", "House 1, The Gatehouse", css(".room.here")))
+  wait(1s)
+  expect notice(tab) == "" and tab.count(css(".hinted")) == 0
+}
+
+test "a hint can be for a house that takes no notes" {
+  tab = open_plan(sleepers_design(7))
+  tab.click("Hint")
+  wait(1s)
+  expect notice(tab) == "Roll right. You can still get out in 0 notes in all."
+  walk(tab, "C4")
+  tab.click("Hint")
+  wait(1s)
+  expect notice(tab)
+    == "Roll right. That gets you out in 1 note in all, but for 0 you'd have to undo."
 }

@@ -1,5 +1,6 @@
 // The game in progress, and everything that the player can do to it.
 import router
+import worker
 import ./codes
 import ./house { Direction, Place }
 import ./journey { Journey }
@@ -164,9 +165,26 @@ pub fn roll_to(place: Place) {
 }
 
 pub fn hint() {
-  if @journey.is_over() { return }
+  if @journey.is_over() or think.running { return }
   interrupt()
-  route = routes.best_route(@journey.house, @journey.position()) else {
+  if @level.design is none { advise(routes.best_route(@journey.house, @journey.position())) } else { think() }
+}
+
+// The twelve are searched in a moment, but a built house can take seconds.
+action think() {
+  skip if running
+
+  (house, from) = (@journey.house, @journey.position())
+  @notice = "Working out a hint…"
+  if await worker.run(() => routes.best_route(house, from)) is some(found) {
+    advise(found)
+  } else {
+    @notice = "The hint couldn't be worked out. Check the connection, and try again."
+  }
+}
+
+fn advise(found: List<Move>?) {
+  route = found else {
     balk("There's no way out from here. Undo a few moves, or start over.")
     return
   }
@@ -177,6 +195,8 @@ pub fn hint() {
 
 // Whatever the player does next takes over from anything that's still playing out.
 fn interrupt() {
+  if think.running { @notice = "" }
+  think.stop()
   follow.stop()
   play_back.stop()
   @replayed = none
