@@ -13,6 +13,7 @@ import ./panel { Panel }
 import ./picker { Picker }
 import ./progress
 import ./scene { Scene }
+import ./sharing { CopyByHand }
 import ./sound { SoundSwitch }
 import ./synth { Speaker, WebSpeaker }
 
@@ -73,6 +74,7 @@ view Page() {
     </header>
     if game.is_in_view { <Game/> } else { <Opening/> }
     if @is_help_open { <Help on.close={@is_help_open = false}/> }
+    <CopyByHand/>
     <toasts.ToastList/>
     <tooltips.Tooltips/>
   </div>

@@ -30,8 +30,6 @@ h2 { font: 1.65rem/1.15 var(--font-heading); letter-spacing: 0; overflow-wrap: a
 .buttons button:not(.primary) { background: #352d5e; }
 .buttons button:not(.primary):enabled:hover { background: #463c7a; }
 
-label { display: grid; gap: 0.4rem; margin-bottom: 1rem; }
-
 @media (height < 44rem) {
   aside { gap: 0.35rem; padding-block: 0.5rem; }
   hgroup p { display: none; }

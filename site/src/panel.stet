@@ -1,18 +1,12 @@
 // What's beside the house: its name and tip, the route so far, and what can be done about it.
-import browser
 import icons { Icon }
-import widgets/toasts
 import ./game
 import ./levels { levels }
-import ./links
-import ./modal { Modal }
 import ./paper_roll { PaperRoll }
 import ./progress { Stars }
 import ./scores
+import ./sharing
 import ./words
-
-// A link that the browser wouldn't put on the clipboard.
-var uncopied_link: Text? = none
 
 pub view Panel() {
   live note_count = game.journey.notes_played()
@@ -62,7 +56,6 @@ pub view Panel() {
       <IndoorButtons/>
     }
   </aside>
-  if @uncopied_link is some(link) { <CopyByHand link={link}/> }
 }
 
 view IndoorButtons() {
@@ -88,7 +81,9 @@ view GardenButtons() {
   <div class="two-rows">
     <div class="buttons">
       <PlaybackButton/>
-      <button on.click={copy_link()}><Icon name={icons.link}/>"Copy link"</button>
+      <button on.click={sharing.copy_link(game.level, route: game.journey)}>
+        <Icon name={icons.link}/>"Copy link"
+      </button>
     </div>
     <div class="buttons">
       <button on.click={game.start_over()}><Icon name={icons.rotate_ccw}/>"Start over"</button>
@@ -99,28 +94,6 @@ view GardenButtons() {
       }
     </div>
   </div>
-}
-
-action copy_link() {
-  skip if running
-
-  page = window.location.origin + window.location.pathname
-  link = "{page}{game.level.query()}&route={links.write_route(game.journey)}"
-  if await Clipboard.write(link) {
-    toasts.show("The link to this route has been copied.", kind: :success)
-  } else {
-    @uncopied_link = link
-  }
-}
-
-view CopyByHand(link: Str) {
-  <Modal aria-label="The link to this route" on.close={@uncopied_link = none}>
-    <label>
-      "Copy this link by hand"
-      <input readonly autofocus value={link} on.mount={element.select()}/>
-    </label>
-    <button class="primary" on.click={@uncopied_link = none}>"Done"</button>
-  </Modal>
 }
 
 view LinkButtons() {

@@ -1,19 +1,18 @@
 // The piano as it appears in the house. It's drawn with its casters at the origin.
-import ./game
+import ./game { Gesture }
+import ./house { Place }
 import ./plan
 
-pub view Piano() {
-  live place = game.shown.place
-
+pub view Piano(place: Place, gesture: Gesture = :rest, gesture_count: Int = 0) {
   <g
     class="piano"
-    style.--x="{plan.left(@place) + 122}px"
-    style.--y="{plan.top(@place) + 132}px"
+    style.--x="{plan.left(place) + 122}px"
+    style.--y="{plan.top(place) + 132}px"
     role="img"
     aria-label="The piano"
   >
     // A new key starts the gesture's animation again.
-    <g key={game.gesture_count} class="body {game.gesture.name}">
+    <g key={gesture_count} class="body {gesture.name}">
       <ellipse class="shadow" rx="40" ry="3"/>
       <path class="case" d="M -33 -6 V -62 h 66 V -6 Z"/>
       <path
@@ -39,7 +38,7 @@ pub view Piano() {
       <circle class="brass" cx="31" cy="-3.5" r="3.8"/>
       <rect class="ivories" x="-26" y="-82" width="4" height="11"/>
       <path class="flame" d="M -24 -93 q 6 8 0 11 q -6 -3 0 -11"/>
-      if game.gesture == :sing {
+      if gesture == :sing {
         <path class="quaver" d="M 18 -76 a 5 4 0 1 1 -2 -3 V -96 q 3 6 9 8 q -4 0 -7 -2 Z"/>
       }
     </g>

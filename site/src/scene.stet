@@ -2,8 +2,9 @@
 import ./chord { Mark, Note }
 import ./furniture { Furniture }
 import ./game
-import ./house { House, Rise, Room }
+import ./house { House, Place, Rise, Room }
 import ./intervals { hue_of }
+import ./moves { Position }
 import ./notes
 import ./outdoors { Garden, Sky }
 import ./piano { Piano }
@@ -13,28 +14,56 @@ pub view Scene() {
   live house = game.journey.house
 
   <Sky is_day={game.journey.is_over()}/>
-  <svg
-    class.day={game.journey.is_over()}
+  <Picture
+    house={@house}
+    shown={game.shown}
+    lit={game.shown.place}
+    is_day={game.journey.is_over()}
     viewBox={plan.view_box(@house)}
+    on.choose={game.roll_to(value)}
+  >
+    <Piano place={game.shown.place} gesture={game.gesture} gesture_count={game.gesture_count}/>
+  </Picture>
+}
+
+// The doors answer to the chord that's shown. The children are drawn over everything else.
+pub view Picture(
+  house: House,
+  shown: Position,
+  lit: Place,
+  is_day: Bool = false,
+  on.choose: Place,
+  children: view(),
+  ...svg,
+) {
+  <svg
+    ...
+    class.day={is_day}
     preserveAspectRatio="xMidYMax meet"
     role="group"
     aria-label="The house"
   >
-    <Shell house={@house}/>
-    for room in @house.rooms key room.place { <Interior room={room}/> }
+    <Shell house={house}/>
+    for room in house.rooms key room.place {
+      <Interior
+        room={room}
+        is_lit={room.place == lit}
+        is_stairhead={house.passage(room.place, :down) is not none}
+        is_day={is_day}
+        on.choose={on.choose(room.place)}
+      />
+    }
     <g class="fittings">
-      for room in @house.rooms key room.place {
+      for room in house.rooms key room.place {
         <g transform={move_to(room.place)}>
           if room.stairs is some(rise) {
-            <Stairs rise={rise} is_stacked={@house.passage(room.place, :down) is not none}/>
+            <Stairs rise={rise} is_stacked={house.passage(room.place, :down) is not none}/>
           }
-          if room.door is some(mark) { <Door mark={mark}/> }
-          if room.loose_key is some(note) and not game.shown.keys.has(note) {
-            <LooseKey note={note}/>
-          }
+          if room.door is some(mark) { <Door mark={mark} is_open={shown.chord.opens(mark)}/> }
+          if room.loose_key is some(note) and not shown.keys.has(note) { <LooseKey note={note}/> }
         </g>
       }
-      <Piano/>
+      children()
     </g>
   </svg>
 }
@@ -70,35 +99,32 @@ view Shell(house: House) {
   }
 }
 
-view Interior(room: Room) {
-  live is_here = game.shown.place == room.place
-  live is_stairhead = game.journey.house.passage(room.place, :down) is not none
-
+view Interior(room: Room, is_lit: Bool, is_stairhead: Bool, is_day: Bool, on.choose) {
   <g
     class="room {room.kind.name}"
-    class.here={@is_here}
+    class.here={is_lit}
     class.hushed={room.kind.is_hushed}
     transform={move_to(room.place)}
     role="button"
     tabindex="0"
     aria-label="The {room.kind.label}, room {room.place.column + 1} of floor {room.place.floor}"
-    aria-current={if @is_here { "location" }}
+    aria-current={if is_lit { "location" }}
     data-place="{room.place.column},{room.place.floor}"
-    on.click={game.roll_to(room.place)}
+    on.click={on.choose()}
     on.keydown={
       if event.key is "Enter" | " " {
         event.prevent_default()
-        game.roll_to(room.place)
+        on.choose()
       }
     }
   >
     <rect class="paper" x="4" y="2" width="192" height="132"/>
     if room.kind == :garden {
-      <Garden is_day={game.journey.is_over()}/>
+      <Garden is_day={is_day}/>
     } else {
       <rect class="wainscot" x="4" y="102" width="192" height="32"/>
       <rect class="boards" x="4" y="130" width="192" height="5"/>
-      <Furniture room={room} has_stairs={room.stairs is not none or @is_stairhead}/>
+      <Furniture room={room} has_stairs={room.stairs is not none or is_stairhead}/>
       <rect class="shade" x="4" y="2" width="192" height="133"/>
       <text class="room-name" x="174" y="17">
         {room.kind.label}
@@ -108,16 +134,14 @@ view Interior(room: Room) {
   </g>
 }
 
-view Door(mark: Mark) {
-  live is_open = game.shown.chord.opens(mark)
-
+view Door(mark: Mark, is_open: Bool) {
   <g
     class="door"
-    class.open={@is_open}
+    class.open={is_open}
     style.--hue={hue_of(mark)}
     transform="translate({room_width} 0)"
     role="img"
-    aria-label="Door {mark}, {if @is_open { "open" } else { "shut" }}"
+    aria-label="Door {mark}, {if is_open { "open" } else { "shut" }}"
   >
     <path class="doorway" d="M -17 134 V 72 a 17 17 0 0 1 34 0 V 134 Z"/>
     <g class="leaf">
