@@ -4,7 +4,7 @@ header { display: flex; align-items: center; gap: 0.5rem 1rem; padding: 0.55rem 
 h1 { margin-right: auto; font-size: 1.5rem; font-style: italic; font-weight: 500; letter-spacing: 0; }
 .switches { display: flex; }
 
-main { flex: 1; display: grid; grid-template: "stage panel" 1fr "instrument instrument" auto / minmax(0, 1fr) 21rem; }
+.game { flex: 1; display: grid; grid-template: "stage panel" 1fr "instrument instrument" auto / minmax(0, 1fr) 21rem; }
 
 .stage {
   grid-area: stage;
@@ -26,19 +26,27 @@ main { flex: 1; display: grid; grid-template: "stage panel" 1fr "instrument inst
 .desk { display: flex; align-items: center; gap: 0.5rem 1rem; width: min(100%, 68rem); margin-inline: auto; }
 .desk p { flex: 1; overflow-wrap: anywhere; line-height: 1.25; text-align: center; }
 
-.opening { position: relative; display: grid; grid-template: none; place-items: center; overflow: hidden; }
+.opening { flex: 1; position: relative; display: grid; place-items: center; overflow: hidden; }
 .opening p { position: relative; display: flex; align-items: center; gap: 0.6rem; padding: 1rem; font: italic 1.2rem var(--font-heading); }
 
 /* A narrow or short window stacks everything and scrolls, apart from the keys (keyboard.css). */
 @media (width < 54rem) or (height < 32rem) {
   header { flex-wrap: wrap; padding-inline: 0.75rem; }
   h1 { font-size: 1.25rem; }
-  main { display: flex; flex-direction: column; }
+  .game { display: flex; flex-direction: column; }
   .stage { height: 54vw; min-height: 9rem; max-height: min(60dvh, 100dvh - 9.5rem); }
   .instrument { display: contents; }
   .desk { flex-wrap: wrap; justify-content: space-between; gap: 0.3rem; }
   .desk { width: 100%; padding: 0.3rem 0.6rem 0; border-top: 3px solid #4a2f35; background: #241823; }
   .desk p { order: -1; flex-basis: 100%; min-height: 2.5em; align-content: center; font-size: 0.9rem; }
+}
+
+/* Three buttons and the title have to share a line. */
+@media (width < 44rem) or (height < 32rem) {
+  header { column-gap: 0; }
+  h1 { flex: 1; line-height: 1; }
+  .switches > button { padding-inline: 0.45rem; }
+  .switches > button > :global(svg) { display: none; }
 }
 
 /* On an upright phone, the house gets what's left once the buttons under the keys are on the screen. */
@@ -52,7 +60,7 @@ main { flex: 1; display: grid; grid-template: "stage panel" 1fr "instrument inst
   .page { --column: 20rem; --keyboard-height: 11.25rem; }
   .page:has(.stage) { padding-left: calc(100% - var(--column)); }
   header { gap: 0; padding-block: 0.2rem; }
-  h1 { flex: 1; font-size: 1.05rem; line-height: 1; }
+  h1 { font-size: 1.05rem; }
   .stage { position: fixed; inset: 0 var(--column) var(--keyboard-height) 0; height: auto; min-height: 0; max-height: none; }
   .desk { padding-bottom: 0.3rem; }
 }

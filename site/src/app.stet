@@ -8,6 +8,7 @@ import ./game
 import ./help { Help }
 import ./key_layout
 import ./keyboard { HeldNotes, Keyboard }
+import ./my_houses { MyHouses }
 import ./outdoors { Sky }
 import ./panel { Panel }
 import ./picker { Picker }
@@ -56,7 +57,7 @@ fn play_key(event: KeyEvent) {
 view Page() {
   // On a phone, the player may have scrolled down to the paper roll.
   task open_house_in_view {
-    restart on game.level.saved_as()
+    restart on game.level.saved_as(), game.screen
 
     Window.scroll("html", 0, 0)
   }
@@ -67,12 +68,16 @@ view Page() {
       <Picker/>
       <div class="switches">
         <SoundSwitch/>
+        <button class="ghost" on.click={game.show(:my_houses)}><Icon name={icons.hammer}/>"Build"</button>
         <button class="ghost" on.click={@is_help_open = true}>
           <Icon name={icons.circle_question_mark}/>"Rules"
         </button>
       </div>
     </header>
-    if game.is_in_view { <Game/> } else { <Opening/> }
+    match game.screen {
+      :house => if game.is_opening { <Opening/> } else { <Game/> }
+      :my_houses => <MyHouses/>
+    }
     if @is_help_open { <Help on.close={@is_help_open = false}/> }
     <CopyByHand/>
     <toasts.ToastList/>
@@ -81,7 +86,7 @@ view Page() {
 }
 
 view Game() {
-  <main>
+  <main class="game">
     <div class="stage"><Scene key={game.level.saved_as()}/></div>
     <section class="instrument" aria-label="The piano">
       <div class="desk">

@@ -19,13 +19,20 @@ import ./words
 // How the drawn piano acts out what it last did.
 pub type Gesture = rest | sing | trundle | climb | balk
 
+// The game waits behind the other two screens.
+pub type Screen = house | my_houses
+
+pub var screen: Screen = if (router.query("workshop") else "") == "" { :house } else { :my_houses }
+
 pub var level = numbered_level() else progress.first_unfinished() else levels[0]
 
 // A built house that's in the address, until its best possible has been worked out.
 var opening = codes.read_design(router.query("plan") else "")
 
+pub live is_opening = @opening is not none
+
 // Whether the house and the keyboard are on the screen.
-pub live is_in_view = @opening is none
+pub live is_in_view = @screen == :house and not @is_opening
 
 var visit = if names_another_house() { own_visit(@level) } else { first_visit(@level) }
 pub live journey = @visit.journey
@@ -88,7 +95,7 @@ fn route_notice(visit: Visit) -> Text {
 }
 
 task open_built_house {
-  run while @opening is not none
+  run while @is_opening
 
   design = @opening else return
   await surveyor.work_out(design.house)
@@ -104,7 +111,21 @@ task open_built_house {
   }
 }
 
+pub fn show(screen: Screen) {
+  fall_silent()
+  @screen = screen
+
+  // The address goes on naming the house that was being played, and any route that came with it.
+  is_as_sent = @is_from_link or @is_opening
+  if not is_as_sent { router.replace(@level.query()) }
+  match screen {
+    :house => if is_as_sent { router.replace(router.with_current_query("?workshop=")) }
+    :my_houses => router.replace(router.with_current_query("?workshop=list"))
+  }
+}
+
 pub fn enter(level: Level) {
+  @screen = :house
   @opening = none
   @level = level
   @visit = own_visit(level)
@@ -203,11 +224,15 @@ fn interrupt() {
   @hinted = none
 }
 
-// Whatever is playing out stops for good. A hint stays, since the player hasn't moved.
 pub fn dialog_opened() {
   claim sound.silence called
 
   @open_dialogs += 1
+  fall_silent()
+}
+
+// Whatever is playing out stops for good. A hint stays, since the player hasn't moved.
+fn fall_silent() {
   follow.stop()
   play_back.stop()
   if @replayed is not none { @notice = "" }

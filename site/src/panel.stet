@@ -1,11 +1,14 @@
 // What's beside the house: its name and tip, the route so far, and what can be done about it.
 import icons { Icon }
+import widgets/toasts
+import ./design { Design }
 import ./game
 import ./levels { levels }
 import ./paper_roll { PaperRoll }
 import ./progress { Stars }
 import ./scores
 import ./sharing
+import ./shelf { SaveWarning }
 import ./words
 
 pub view Panel() {
@@ -55,7 +58,23 @@ pub view Panel() {
     } else {
       <IndoorButtons/>
     }
+    if game.level.design is some(design) { <KeepButton design={design}/> }
   </aside>
+}
+
+view KeepButton(design: Design) {
+  fn keep() {
+    shelf.keep(design)
+    toasts.show("It's now in “My houses”.", kind: :success)
+  }
+
+  <div class="buttons keeping">
+    if shelf.has(design) {
+      <SaveWarning/>
+    } else if not shelf.is_loading {
+      <button on.click={keep()}><Icon name={icons.house_plus}/>"Keep this house"</button>
+    }
+  </div>
 }
 
 view IndoorButtons() {
@@ -72,11 +91,7 @@ view IndoorButtons() {
 
 view GardenButtons() {
   // After the last house, the next is any that was skipped.
-  live next = if game.level.number() is some(number) {
-    levels.get(number) else progress.first_unfinished()
-  } else {
-    none
-  }
+  live next = levels.get(game.level.number() else levels.size) else progress.first_unfinished()
 
   <div class="two-rows">
     <div class="buttons">
@@ -87,7 +102,11 @@ view GardenButtons() {
     </div>
     <div class="buttons">
       <button on.click={game.start_over()}><Icon name={icons.rotate_ccw}/>"Start over"</button>
-      if @next is some(next) {
+      if game.level.design is not none {
+        <button class="primary" on.click={game.show(:my_houses)}>
+          "My houses"<Icon name={icons.arrow_right}/>
+        </button>
+      } else if @next is some(next) {
         <button class="primary" on.click={game.enter(next)}>
           "Next house"<Icon name={icons.arrow_right}/>
         </button>

@@ -13,6 +13,23 @@ pub fn open_plan(design: Design) -> BrowserTab {
   tab
 }
 
+pub fn keep(tab: BrowserTab, design: Design) {
+  tab.visit("/?plan={codes.write_design(design)}")
+  wait(1s)
+  tab.click("Keep this house")
+  wait(1s)
+}
+
+// Goes to "My houses", and reads the names there.
+pub fn listed(tab: BrowserTab) -> List<Text> {
+  tab.click("Build")
+  wait(1s)
+  tab.texts(css("li h3"))
+}
+
+// The address in the link that was last copied.
+pub fn sent(tab: BrowserTab) -> Text { "/?{(tab.copied() else "").cut('?').1 else ""}" }
+
 pub fn all_saved(tab: BrowserTab) -> List<Text?> {
   tab.stored_keys(:local).map(key => tab.stored(:local, key))
 }

@@ -1,0 +1,30 @@
+main { display: grid; align-content: start; gap: 1rem; width: min(100%, 70rem); margin-inline: auto; padding: 1rem 1.25rem 2rem; outline: 0; }
+h2 { font: 1.65rem/1.15 var(--font-heading); letter-spacing: 0; outline: 0; overflow-wrap: anywhere; }
+.heading { display: flex; flex-wrap: wrap; align-items: center; justify-content: space-between; }
+.nothing { padding: 2rem 0; color: var(--dim); font: italic 1.15rem var(--font-heading); text-align: center; }
+
+ul { display: grid; grid-template-columns: repeat(auto-fill, minmax(min(100%, 18rem), 1fr)); gap: 1rem; margin: 0; padding: 0; list-style: none; }
+li { display: flex; flex-direction: column; gap: 0.4rem; margin: 0; padding: 0 0.9rem 0.9rem; overflow: hidden; border-radius: 0.7rem; background: #1d1835; }
+h3 { margin-top: 0.3rem; overflow: hidden; font: 1.3rem/1.25 var(--font-heading); letter-spacing: 0; overflow-wrap: anywhere; }
+
+.portrait {
+  position: relative;
+  height: 10rem;
+  margin-inline: -0.9rem;
+  overflow: hidden;
+  background: linear-gradient(#221e48, #2b2758 50%, #4b3d72);
+}
+
+.portrait :global(*) { animation: none; }
+
+.actions { display: grid; grid-template-columns: 1fr 1fr; gap: 0.4rem; margin-top: auto; }
+.actions :global(button) { background: #352d5e; }
+.actions :global(button:enabled:hover) { background: #463c7a; }
+
+.question { width: min(26rem, 100vw - 1.5rem); }
+.question p { margin-block: 0.75rem 1rem; }
+.answers { display: flex; justify-content: flex-end; gap: 0.5rem; }
+
+@media (width < 54rem) {
+  main { padding-inline: 0.75rem; }
+}

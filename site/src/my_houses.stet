@@ -1,0 +1,81 @@
+// The list of the houses that the player has built or kept.
+import icons { Icon }
+import ./game
+import ./modal { Modal }
+import ./moves { starting_position }
+import ./piano { Piano }
+import ./plan
+import ./scene { Picture }
+import ./shelf { Entry, SaveWarning }
+import ./standing { PlayButton, SendButton, Standing }
+import ./surveyor
+
+pub view MyHouses() {
+  var doomed: Entry? = none
+
+  // They go one at a time, since a large house takes a lot of memory.
+  task survey_each_house {
+    restart on shelf.entries
+
+    for house in shelf.entries.map(entry => entry.design.house) { await surveyor.work_out(house) }
+  }
+
+  <main tabindex="-1">
+    <div class="heading">
+      <h2 tabindex="-1" autofocus>"My houses"</h2>
+      <button class="ghost" on.click={game.show(:house)}>
+        <Icon name={icons.arrow_left}/>"Back to the game"
+      </button>
+    </div>
+    <SaveWarning/>
+    if shelf.entries.is_empty() and not shelf.is_loading {
+      <p class="nothing">"There's nothing here yet. Build a house, and send it to a friend."</p>
+    }
+    <ul aria-label="My houses">
+      for entry in shelf.entries { <Card entry={entry} on.delete={@doomed = entry}/> }
+    </ul>
+  </main>
+  if @doomed is some(entry) {
+    <Modal class="question" aria-label="Delete this house?" on.close={@doomed = none}>
+      <h2>"Delete “" <bdi>{entry.design.name}</bdi> "”?"</h2>
+      <p>"That can't be undone. Any link that you've sent will go on working."</p>
+      <div class="answers">
+        <button autofocus on.click={@doomed = none}>"Cancel"</button>
+        <button
+          class="danger"
+          on.click={
+            shelf.remove(entry.id)
+            @doomed = none
+          }
+        >
+          "Delete it"
+        </button>
+      </div>
+    </Modal>
+  }
+}
+
+view Card(entry: Entry, on.delete) {
+  live design = entry.design
+  live house = entry.design.house
+
+  <li>
+    <div class="portrait" aria-hidden="true" inert>
+      <Picture
+        house={@house}
+        shown={starting_position(@house)}
+        lit={@house.start}
+        viewBox={plan.view_box(@house)}
+      >
+        <Piano place={@house.start}/>
+      </Picture>
+    </div>
+    <h3 dir="auto">{@design.name}</h3>
+    <Standing design={@design}/>
+    <div class="actions" role="group" aria-label={@design.name}>
+      <PlayButton design={@design}/>
+      <SendButton design={@design}/>
+      <button on.click={on.delete()}><Icon name={icons.trash}/>"Delete"</button>
+    </div>
+  </li>
+}

@@ -1,0 +1,101 @@
+import test_tabs { becomes_true, css, in_row, open_tab, wait }
+import ./player { QuietSpeaker, heard, keep, listed, open_plan, sent, tally, walk, whereabouts }
+import ./sample { after, odd_name, sleepers_code, sleepers_design }
+import ./synth { Speaker }
+
+with test_tabs, Speaker = QuietSpeaker {}
+
+test "a friend's house joins the list only when it's kept, and only once" {
+  first = open_plan(sleepers_design(1))
+  second = open_plan(sleepers_design(1))
+  walk(first, "E♭4 right right right")
+  first.click("My houses")
+  expect listed(first) == [] and first.has_text(css("main"), "There's nothing here yet.")
+
+  second.click("Keep this house")
+  wait(1s)
+  first.click("Back to the game")
+  expect not first.is_visible("Keep this house") and not second.is_visible("Keep this house")
+  expect listed(first) == [odd_name] and first.texts(css("li .earned")) == ["★★★"]
+}
+
+test "keeping a house doesn't replace another that has its name, or its rooms" {
+  tab = open_tab("/")
+  for design in [
+    sleepers_design(1),
+    sleepers_design(7),
+    after(sleepers_design(1), [:name("Twin")]),
+  ] {
+    keep(tab, design)
+  }
+
+  expect listed(tab) == ["Twin", odd_name, odd_name]
+  expect tab.texts(css(".answer b")) == ["1 note", "0 notes", "1 note"]
+}
+
+test "a listed house is played or sent once its best possible is known, even after a reload" {
+  tab = open_tab("/")
+  keep(tab, sleepers_design(1))
+  tab.click("House 2, The Long Gallery")
+  tab.click("Build")
+  tab.reload()
+  expect becomes_true(1s, () => tab.is_visible("Working out the best possible…"))
+  expect tab.is_disabled("Play") and tab.is_disabled("Copy link")
+  wait(1s)
+  tab.click("Copy link")
+  expect sent(tab) == "/?plan={sleepers_code}"
+    and tab.is_visible("The link to this house has been copied.")
+  tab.click("Play")
+  expect tab.texts(css("h2")) == [odd_name] and heard().last() == "C4 E4 G4"
+  expect not tab.is_visible("Keep this house")
+}
+
+test "deleting a house asks first, and leaves the others and its link" {
+  tab = open_tab("/")
+  keep(tab, sleepers_design(1))
+  keep(tab, after(sleepers_design(1), [:name("Twin")]))
+  walk(tab, "E♭4 right right right")
+  tab.click("My houses")
+  tab.click(in_row(odd_name, "Delete"))
+  tab.click("Cancel")
+  expect listed(tab) == ["Twin", odd_name]
+  tab.click(in_row(odd_name, "Delete"))
+  expect tab.texts(css("dialog h2")) == ["Delete “{odd_name}”?"]
+  tab.click("Delete it")
+  wait(1s)
+  tab.reload()
+  expect listed(tab) == ["Twin"] and tab.texts(css(".best")) == ["your best 1"]
+  expect open_plan(sleepers_design(1)).texts(css("h2")) == [odd_name]
+}
+
+test "a house that can't be saved is still listed, and the page says so" {
+  tab = open_plan(sleepers_design(1))
+  tab.set_storage_full(true)
+  tab.click("Keep this house")
+  wait(1s)
+  expect tab.is_visible("This browser isn't saving your houses.")
+  expect listed(tab) == [odd_name] and tab.is_visible("This browser isn't saving your houses.")
+}
+
+test "the game stops behind the list, takes no keys, and is as it was on coming back" {
+  tab = open_tab("/")
+  walk(tab, "right A4 right")
+  tab.click("Build")
+  for key in ["backspace", "shift+backspace", "left", "q"] { tab.press(key) }
+  wait(10s)
+  expect heard() == ["E4 G4 A4", ""]
+  if each(true, false) { tab.reload() }
+  tab.click("Back to the game")
+  expect tab.address() == "/?house=1" and whereabouts(tab) == "2,0" and tally(tab) == "1 note"
+}
+
+test "a friend's route is still there after a look at the list" {
+  tab = open_tab("/?plan={sleepers_code}&route=pRRR")
+  if each(true, false) { wait(1s) }
+  tab.click("Build")
+  tab.reload()
+  tab.click("Back to the game")
+  tab.reload()
+  wait(1s)
+  expect tab.is_visible("Try it yourself") and whereabouts(tab) == "3,0"
+}
