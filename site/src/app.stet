@@ -15,8 +15,10 @@ import ./picker { Picker }
 import ./progress
 import ./scene { Scene }
 import ./sharing { CopyByHand }
+import ./shelf
 import ./sound { SoundSwitch }
 import ./synth { Speaker, WebSpeaker }
+import ./workshop { Workshop }
 
 with Speaker = WebSpeaker {}
 
@@ -68,7 +70,9 @@ view Page() {
       <Picker/>
       <div class="switches">
         <SoundSwitch/>
-        <button class="ghost" on.click={game.show(:my_houses)}><Icon name={icons.hammer}/>"Build"</button>
+        <button class="ghost" on.click={game.show(:my_houses)}>
+          <Icon name={icons.hammer}/>"Build"
+        </button>
         <button class="ghost" on.click={@is_help_open = true}>
           <Icon name={icons.circle_question_mark}/>"Rules"
         </button>
@@ -77,6 +81,12 @@ view Page() {
     match game.screen {
       :house => if game.is_opening { <Opening/> } else { <Game/> }
       :my_houses => <MyHouses/>
+      // Another tab may have deleted it.
+      :workshop(id) => if shelf.entry(id) is some(entry) {
+        <Workshop key={id} entry={entry}/>
+      } else if not shelf.is_loading {
+        <MyHouses/>
+      }
     }
     if @is_help_open { <Help on.close={@is_help_open = false}/> }
     <CopyByHand/>

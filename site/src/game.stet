@@ -20,9 +20,13 @@ import ./words
 pub type Gesture = rest | sing | trundle | climb | balk
 
 // The game waits behind the other two screens.
-pub type Screen = house | my_houses
+pub type Screen = house | my_houses | workshop(id: Text)
 
-pub var screen: Screen = if (router.query("workshop") else "") == "" { :house } else { :my_houses }
+pub var screen: Screen = match router.query("workshop") {
+  none | some("") => :house
+  some("list") => :my_houses
+  some(id) => :workshop(id)
+}
 
 pub var level = numbered_level() else progress.first_unfinished() else levels[0]
 
@@ -121,6 +125,7 @@ pub fn show(screen: Screen) {
   match screen {
     :house => if is_as_sent { router.replace(router.with_current_query("?workshop=")) }
     :my_houses => router.replace(router.with_current_query("?workshop=list"))
+    :workshop(id) => router.replace(router.with_current_query("?workshop={id}"))
   }
 }
 
@@ -188,7 +193,11 @@ pub fn roll_to(place: Place) {
 pub fn hint() {
   if @journey.is_over() or think.running { return }
   interrupt()
-  if @level.design is none { advise(routes.best_route(@journey.house, @journey.position())) } else { think() }
+  if @level.design is none {
+    advise(routes.best_route(@journey.house, @journey.position()))
+  } else {
+    think()
+  }
 }
 
 // The twelve are searched in a moment, but a built house can take seconds.

@@ -1,6 +1,10 @@
 main { display: grid; align-content: start; gap: 1rem; width: min(100%, 70rem); margin-inline: auto; padding: 1rem 1.25rem 2rem; outline: 0; }
 h2 { font: 1.65rem/1.15 var(--font-heading); letter-spacing: 0; outline: 0; overflow-wrap: anywhere; }
 .heading { display: flex; flex-wrap: wrap; align-items: center; justify-content: space-between; }
+.beginnings { display: flex; flex-wrap: wrap; gap: 0.5rem; min-width: 0; }
+.copy { max-width: 100%; background: #352d5e; }
+.copy:hover { background: #463c7a; }
+.copy span { overflow: hidden; text-overflow: ellipsis; white-space: nowrap; }
 .nothing { padding: 2rem 0; color: var(--dim); font: italic 1.15rem var(--font-heading); text-align: center; }
 
 ul { display: grid; grid-template-columns: repeat(auto-fill, minmax(min(100%, 18rem), 1fr)); gap: 1rem; margin: 0; padding: 0; list-style: none; }

@@ -1,5 +1,7 @@
 // The list of the houses that the player has built or kept.
 import icons { Icon }
+import ./changes { copy_of, new_design }
+import ./design { Design }
 import ./game
 import ./modal { Modal }
 import ./moves { starting_position }
@@ -9,6 +11,8 @@ import ./scene { Picture }
 import ./shelf { Entry, SaveWarning }
 import ./standing { PlayButton, SendButton, Standing }
 import ./surveyor
+
+fn begin(design: Design) { game.show(:workshop(shelf.add(design))) }
 
 pub view MyHouses() {
   var doomed: Entry? = none
@@ -26,6 +30,16 @@ pub view MyHouses() {
       <button class="ghost" on.click={game.show(:house)}>
         <Icon name={icons.arrow_left}/>"Back to the game"
       </button>
+    </div>
+    <div class="beginnings">
+      <button class="primary" on.click={begin(new_design())}>
+        <Icon name={icons.plus}/>"New house"
+      </button>
+      if not game.is_opening {
+        <button class="copy" on.click={begin(copy_of(game.level.name, game.level.house))}>
+          <Icon name={icons.copy_plus}/><span>"Copy “" <bdi>{game.level.name}</bdi> "”"</span>
+        </button>
+      }
     </div>
     <SaveWarning/>
     if shelf.entries.is_empty() and not shelf.is_loading {
@@ -74,6 +88,7 @@ view Card(entry: Entry, on.delete) {
     <Standing design={@design}/>
     <div class="actions" role="group" aria-label={@design.name}>
       <PlayButton design={@design}/>
+      <button on.click={game.show(:workshop(entry.id))}><Icon name={icons.pencil}/>"Change"</button>
       <SendButton design={@design}/>
       <button on.click={on.delete()}><Icon name={icons.trash}/>"Delete"</button>
     </div>

@@ -14,7 +14,9 @@ pub live is_loading = @records.is_loading
 // The newest comes first.
 pub live entries = @records.all.keys().sorted().reversed().filter_map(id => entry(id))
 
-pub fn entry(id: Str) -> Entry? { Entry { id, design: try codes.read_design(try @records.all.get(id)) } }
+pub fn entry(id: Str) -> Entry? {
+  Entry { id, design: try codes.read_design(try @records.all.get(id)) }
+}
 
 pub fn has(design: Design) -> Bool { @entries.any(other => other.design == design) }
 

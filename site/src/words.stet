@@ -1,4 +1,5 @@
-// What the page says about the piano's moves.
+// What the page says about the piano's moves, and about a builder's changes.
+import ./design { Flaw }
 import ./house { Direction, House, Place }
 import ./moves { Move, Position, Refusal, attempt }
 import ./notes
@@ -79,6 +80,21 @@ pub table roll_label(direction: Direction) -> Str {
 pub fn verdict(note_count: Int, par: Int) -> Text {
   if note_count <= par { return "Out in the garden, and not a note wasted." }
   "Out in the garden! There's a way with {(note_count - par).with_noun("note", "notes")} fewer."
+}
+
+pub table explain_flaw(flaw: Flaw) -> Str {
+  :bad_name              => "A name has 1 to 30 characters."
+  :too_wide              => "A house is at most four rooms across."
+  :too_high              => "A house is at most three floors high, counting its cellar."
+  :too_deep              => "A house can go only one cellar deep."
+  :nothing_on_the_ground => "A house needs a room on the ground."
+  :no_starting_room      => "The piano starts in that room, so it can't be removed."
+  :leads_nowhere         => "A door or a staircase has to lead somewhere."
+  :too_many_loose_keys   => "At most three lost keys can lie about."
+  :key_is_not_lost       => "A key can't both be on the piano and lie in a room."
+  :key_lies_twice        => "That key is already lying in another room."
+  :key_at_the_start      => "No key can lie in the room where the piano starts."
+  :misdrawn              => "A house can't be laid out that way."
 }
 
 fn semitones(count: Int) -> Text { count.with_noun("semitone", "semitones") }

@@ -1,0 +1,53 @@
+// What the page tests do in the workshop, and read back from it.
+import test_tabs { BrowserTab, css, open_tab, wait }
+
+// Opens the workshop on a new house.
+pub fn open_workshop() -> BrowserTab {
+  tab = open_tab("/")
+  tab.click("Build")
+  tab.click("New house")
+  tab
+}
+
+pub fn copy_this_house(tab: BrowserTab) {
+  tab.click("Build")
+  tab.click(css("button.copy"))
+}
+
+pub fn choose(tab: BrowserTab, place: Str) { tab.click(css(".room[data-place='{place}']")) }
+
+// The new room is then the chosen one.
+pub fn add_room(tab: BrowserTab, place: Str) { tab.click(css(".plot[data-place='{place}']")) }
+
+// A parlor, a nursery and a snug in a row, with doors 3, 4 and 6. The snug is left chosen.
+pub fn build_sleepers(tab: BrowserTab) {
+  for (place, kind, door) in [("1,0", "nursery", "3"), ("2,0", "snug", "4")] {
+    add_room(tab, place)
+    tab.type("Room", "{kind} (asleep)")
+    tab.type("Door on the left", door)
+  }
+
+  tab.type("Door to the garden", "6")
+}
+
+// What the workshop says about the way out, once it has had time to work it out.
+pub fn answer(tab: BrowserTab) -> Text {
+  wait(1s)
+  tab.texts(css(".standing .answer")).join("")
+}
+
+pub fn sentence(tab: BrowserTab) -> Text { tab.texts(css(".sentence")).join("") }
+
+// Which of these kinds of room are marked as out of reach.
+pub fn marked(tab: BrowserTab) -> Text {
+  kinds =
+    "parlor hall library kitchen gallery conservatory attic cellar nursery bedroom snug garden"
+  kinds.words()
+    .list()
+    .filter(kind => tab.count(css(".unreached[aria-label='The {kind} can never be reached']")) > 0)
+    .join(" ")
+}
+
+pub fn offers_nothing(tab: BrowserTab) -> Bool {
+  tab.is_disabled("Play") and tab.is_disabled("Copy link") and tab.count(css(".standing b")) == 0
+}

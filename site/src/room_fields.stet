@@ -1,0 +1,86 @@
+// The fields for the room that's chosen in the workshop.
+import icons { Icon }
+import ./bench { bench }
+import ./blueprint { focus_room }
+import ./chord { Mark, Note, highest_note, lowest_note }
+import ./house { Direction, Rise, RoomKind }
+import ./notes
+
+pub view RoomFields(work: bench) {
+  live room = work.room
+  live house = work.design.house
+
+  <section aria-label="This room" on.keydown.escape={focus_room(@room.place)}>
+    <div class="fields">
+      <label>
+        "Room"
+        <select id="kind" value={@room.kind} on.change={work.make(:kind(@room.place, value))}>
+          for kind in RoomKind.all if kind != :garden {
+            <option value={kind.name}>
+              {kind.label} if kind.is_hushed { " (asleep)" }
+            </option>
+          }
+        </select>
+      </label>
+      <label>
+        "Lost key"
+        <select value={@room.loose_key} on.change={work.make(:loose_key(@room.place, value))}>
+          <option value="">"none"</option>
+          for note in lowest_note..=highest_note {
+            <option value="{note}">{notes.name(note)}</option>
+          }
+        </select>
+      </label>
+      for direction in Direction.all {
+        if @house.room_at(@room.place.toward(direction)) is not none {
+          <Way work={work} direction={direction}/>
+        }
+      }
+    </div>
+    <div class="buttons">
+      <button disabled={@room.place == @house.start} on.click={work.make(:start(@room.place))}>
+        <Icon name={icons.piano}/>"Start here"
+      </button>
+      <button on.click={work.make(:remove_room(@room.place))}>
+        <Icon name={icons.x}/>"Remove room"
+      </button>
+    </div>
+  </section>
+}
+
+table way_label(direction: Direction, is_to_garden: Bool) -> Str {
+  :left  | _     => "Door on the left"
+  :right | false => "Door on the right"
+  :right | true  => "Door to the garden"
+  :up    | _     => "Stairs up"
+  :down  | _     => "Stairs down"
+}
+
+// The door or the stairs between the chosen room and a neighbor.
+view Way(work: bench, direction: Direction) {
+  live neighbor = work.room.place.toward(direction)
+  live owner = if direction is :right | :up { work.room.place } else { @neighbor }
+  live is_door = direction is :left | :right
+  live number: Mark? = match work.design.house.passage(
+    @owner,
+    if @is_door { :right } else { :up },
+  ) {
+    some(:door(mark)) => mark
+    some(:stairs(rise)) => Mark.of(rise)
+    none => none
+  }
+
+  fn set(chosen: Mark?) {
+    work.make(
+      if @is_door { :door(@owner, chosen) } else { :stairs(@owner, chosen.map(n => Rise(n))) }
+    )
+  }
+
+  <label>
+    {way_label(direction, work.design.house.is_garden(@neighbor))}
+    <select id="way-{direction.name}" value={@number} on.change={set(value)}>
+      <option value="">"none"</option>
+      for choice in 1..=12 { <option value="{choice}">"{choice}"</option> }
+    </select>
+  </label>
+}

@@ -1,0 +1,23 @@
+main {
+  flex: 1;
+  display: grid;
+  grid-template: "board heading" auto "board fields" 1fr "board buttons" auto "piano piano" auto / minmax(0, 1fr) 21rem;
+  background: #1d1835;
+  outline: 0;
+}
+
+.heading { grid-area: heading; display: grid; justify-items: start; gap: 0.2rem; padding: 0.4rem 1.25rem 0.7rem; }
+.heading button { margin-left: -0.5rem; padding-inline: 0.5rem; color: var(--dim); }
+aside { grid-area: fields; padding-inline: 1.25rem; }
+
+.drawing-board { grid-area: board; display: flex; flex-direction: column; background: #231a24; }
+.picture { flex: 1; position: relative; min-height: 18rem; overflow: hidden; }
+.bar { display: flex; flex-wrap: wrap; align-items: center; gap: 0 1.5rem; padding: 0.3rem 1.25rem 0.5rem; }
+.sentence { flex: 1 1 16rem; color: var(--dim); font-size: 0.9rem; line-height: 1.25; text-align: right; }
+.refused { color: var(--ringing); font-weight: 600; }
+.bar :global(.alert) { flex-basis: 100%; padding-block: 0.2rem; }
+
+.buttons { grid-area: buttons; display: flex; gap: 0.4rem; padding: 0.7rem 1.25rem; }
+.buttons :global(button) { flex: auto; padding-inline: 0.5rem; white-space: nowrap; }
+.buttons :global(button:not(.primary)) { background: #352d5e; }
+.buttons :global(button:not(.primary):enabled:hover) { background: #463c7a; }

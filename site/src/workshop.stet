@@ -1,0 +1,52 @@
+// The screen on which a house is built.
+import icons { Icon }
+import ./bench { bench }
+import ./blueprint { Blueprint }
+import ./game
+import ./outdoors { Sky }
+import ./room_fields { RoomFields }
+import ./shelf { Entry, SaveWarning }
+import ./standing { PlayButton, SendButton, Standing }
+import ./surveyor
+
+pub view Workshop(entry: Entry) {
+  live work = bench(entry)
+
+  task survey_the_house {
+    restart on @work.design.house
+
+    await surveyor.work_out(@work.design.house)
+  }
+
+  <main aria-label="The workshop" tabindex="-1" autofocus>
+    <div class="heading">
+      <button class="ghost" on.click={game.show(:my_houses)}>
+        <Icon name={icons.arrow_left}/>"My houses"
+      </button>
+    </div>
+    <div class="drawing-board">
+      <div class="picture"><Sky is_day={false}/><Blueprint work={@work}/></div>
+      <div class="bar">
+        <div class="answer" role="status"><Standing design={@work.design}/></div>
+        <p class="sentence" class.refused={@work.refusal != ""} aria-live="polite">
+          if @work.refusal != "" {
+            {@work.refusal}
+          } else if surveyor.survey_of(@work.design) is some(:no_way_out(_)) {
+            "The piano can never reach what's crossed out."
+          } else {
+            "Choose a room to change it, or a + to add one."
+          }
+        </p>
+        <SaveWarning/>
+      </div>
+    </div>
+    <aside><RoomFields work={@work}/></aside>
+    <div class="buttons">
+      <button disabled={not @work.can_undo} on.click={@work.take_back()}>
+        <Icon name={icons.undo_2}/>"Undo"
+      </button>
+      <SendButton design={@work.design}/>
+      <PlayButton class="primary" design={@work.design}/>
+    </div>
+  </main>
+}

@@ -1,0 +1,221 @@
+import test_tabs { BrowserTab, css, open_tab, wait }
+import ./builder {
+  add_room, answer, build_sleepers, choose, copy_this_house, marked, offers_nothing, open_workshop,
+  sentence,
+}
+import ./levels { levels }
+import ./player { QuietSpeaker, heard, keep, listed, sent, tally, walk, whereabouts }
+import ./sample { largest_design }
+import ./synth { Speaker }
+
+with test_tabs, Speaker = QuietSpeaker {}
+
+test "a house has no way out until its last door is changed, and is then played for three stars" {
+  tab = open_workshop()
+  build_sleepers(tab)
+  for _ in 0..2 {
+    expect answer(tab) == "There's no way out." and marked(tab) == "garden" and offers_nothing(tab)
+    tab.reload()
+  }
+
+  expect listed(tab) == ["My house"]
+    and answer(tab) == "There's no way out."
+    and offers_nothing(tab)
+  tab.click("Change")
+  choose(tab, "2,0")
+  tab.type("Door to the garden", "7")
+  expect answer(tab) == "Best possible: 0 notes" and marked(tab) == ""
+  tab.type("Door to the garden", "1")
+  expect answer(tab) == "Best possible: 1 note"
+
+  tab.click("Play")
+  walk(tab, "E♭4 right right right")
+  already_heard = heard().size
+  wait(10s)
+  expect tab.texts(css(".verdict .earned")) == ["★★★"] and tab.count(css("#roll li")) == 2
+  expect heard()[already_heard..][..2] == ["C4 E4 G4", "E♭4 E4 G4"]
+  expect tab.is_visible("My houses") and not tab.is_visible("Next house")
+}
+
+// Finishes house 6, copies it, and finishes the copy with stairs of 7.
+fn finish_changed_copy() -> BrowserTab {
+  tab = open_tab("/?house=6")
+  walk(tab, "up A4 down right up A4 down A4 right")
+  copy_this_house(tab)
+  expect answer(tab) == "Best possible: 3 notes" and tab.count(css(".best")) == 0
+  tab.type("Stairs up", "3")
+  expect answer(tab) == "There's no way out." and marked(tab) == "hall library garden"
+  tab.type("Stairs up", "9")
+  expect answer(tab) == "There's no way out." and marked(tab) == "hall library attic garden"
+  tab.type("Stairs up", "7")
+  expect answer(tab) == "Best possible: 2 notes"
+  tab.click("Play")
+  walk(tab, "up A4 down right A4 right")
+  tab
+}
+
+test "a copy can be changed and played, and its house keeps its stairs, its score and its route" {
+  tab = finish_changed_copy()
+  expect tab.texts(css("h2")) == ["One Good Key"] and tab.texts(css(".best")) == ["your best 2"]
+  tab.click("House 6, One Good Key")
+  expect tab.texts(css(".sign"))[0] == "↑ +4" and tab.texts(css(".best")) == ["your best 3"]
+  expect whereabouts(tab) == "2,0" and tally(tab) == "3 notes"
+}
+
+test "a finished route's link carries its house, which a friend can then try" {
+  tab = finish_changed_copy()
+  tab.click("Copy link")
+  friend = open_tab(sent(tab), browser: "friend")
+  tab.close()
+  wait(1s)
+  expect friend.texts(css(".sign")) == ["↑ +7", "↓ −7", "↑ +7", "↓ −7"]
+  already_heard = heard().size
+  friend.click("Play it back")
+  wait(10s)
+
+  // These are from the lowest note up.
+  expect heard()[already_heard..][..5]
+    == ["A3 C4 E4", "E4 G4 B4", "E4 G4 A4", "A3 C4 D4", "A3 D4 A4"]
+  friend.click("Try it yourself")
+  for _ in 0..2 {
+    expect friend.is_visible("(best possible 2)") and tally(friend) == "0 notes"
+    expect friend.count(css(".best")) == 0 and friend.is_visible("Hint")
+    friend.reload()
+    wait(1s)
+  }
+}
+
+test "a room goes with its door and its key, and one undo brings back all three" {
+  tab = open_tab("/?house=7")
+  copy_this_house(tab)
+  expect answer(tab) == "Best possible: 4 notes" and tab.is_disabled("Undo")
+  choose(tab, "0,1")
+  tab.click("Remove room")
+  expect answer(tab) == "Best possible: 5 notes" and tab.count(css(".attic, .loose-key")) == 0
+  expect tab.texts(css(".door text")) == ["9", "8", "7"]
+  tab.click("Undo")
+  expect answer(tab) == "Best possible: 4 notes" and tab.texts(css(".loose-key")) == ["C5"]
+  expect tab.texts(css(".door text")) == ["9", "4", "8", "7"] and tab.count(css(".attic")) == 1
+}
+
+test "a change that breaks a limit is refused with a sentence, and leaves nothing to undo" {
+  tab = open_tab("/?house=7")
+  copy_this_house(tab)
+  tab.click("Remove room")
+  expect sentence(tab) == "The piano starts in that room, so it can't be removed."
+  choose(tab, "0,0")
+  tab.type("Lost key", "A4")
+  expect sentence(tab) == "A key can't both be on the piano and lie in a room."
+  expect tab.value("Lost key") == "" and tab.texts(css(".loose-key")) == ["C5"]
+  choose(tab, "0,1")
+  tab.click("Start here")
+  expect sentence(tab) == "No key can lie in the room where the piano starts."
+  expect answer(tab) == "Best possible: 4 notes" and tab.is_disabled("Undo")
+}
+
+test "each of the twelve has the same best possible as its copy" {
+  set_time_limit(120s)
+  index = each(0..levels.size)
+  tab = open_tab("/?house={index + 1}")
+  copy_this_house(tab)
+  expect answer(tab) == "Best possible: {levels[index].par.with_noun("note", "notes")}"
+}
+
+test "no older answer is offered while the largest house is worked out, and it can't grow" {
+  set_time_limit(120s)
+  tab = open_tab("/")
+  keep(tab, largest_design(1))
+  tab.click("Build")
+  tab.click("Change")
+  choose(tab, "3,0")
+  expect answer(tab) == "Best possible: 3 notes"
+  tab.type("Door to the garden", "6")
+  expect tab.is_visible("Working out the best possible…") and offers_nothing(tab)
+  tab.type("Door to the garden", "1")
+  expect answer(tab) == "Best possible: 3 notes"
+
+  for (place, why) in [
+    ("4,0", "A house is at most four rooms across."),
+    ("-1,2", "A house is at most four rooms across."),
+    ("0,3", "A house is at most three floors high, counting its cellar."),
+    ("0,-1", "A house is at most three floors high, counting its cellar."),
+  ] {
+    add_room(tab, place)
+    expect sentence(tab) == why and tab.count(css(".room")) == 13
+  }
+
+  tab.click("Undo")
+  expect answer(tab) == "There's no way out." and marked(tab) == "garden"
+}
+
+test "a click on the picture adds a door or stairs to the chosen room, or goes to their field" {
+  tab = open_workshop()
+  add_room(tab, "-1,0")
+  tab.click(css("[data-sites='0,0'] .for-door"))
+  expect tab.texts(css(".door text")) == ["4", "5"] and tab.is_focused("Door on the right")
+  add_room(tab, "0,-1")
+  tab.click(css("[data-sites='0,-1'] .for-stairs"))
+  expect tab.texts(css(".sign")) == ["↑ +2", "↓ −2"] and tab.is_focused("Stairs up")
+  tab.click(css("[data-sites='1,0'] .for-door"))
+  expect tab.is_focused("Door to the garden") and tab.value("Door to the garden") == "5"
+  choose(tab, "0,0")
+  tab.type("Stairs down", "none")
+  tab.type("Door on the right", "none")
+  expect tab.count(css(".stairs")) == 0 and tab.texts(css(".door text")) == ["5"]
+}
+
+test "rooms can be added and chosen without a pointer" {
+  tab = open_workshop()
+  tab.press_in(css(".plot[data-place='0,1']"), "enter")
+  expect whereabouts(tab) == "0,1" and tab.is_focused("Room")
+  tab.press("escape")
+  tab.press("down")
+  tab.press("right")
+  expect whereabouts(tab) == "0,0" and tab.is_focused(css(".room.parlor"))
+  tab.press("space")
+  expect tab.is_focused("Room") and tab.value("Room") == "parlor"
+}
+
+test "undo goes back a change at a time, until the house is left" {
+  tab = open_workshop()
+  add_room(tab, "0,1")
+  tab.click("Start here")
+  tab.type("Room", "attic")
+  tab.click("Undo")
+  expect tab.value("Room") == "hall" and tab.is_disabled("Start here")
+  tab.click("Undo")
+  expect tab.is_enabled("Start here") and tab.is_enabled("Undo")
+  tab.click("My houses")
+  tab.click("Change")
+  expect tab.count(css(".room")) == 3 and tab.is_disabled("Undo")
+}
+
+test "of two tabs on one house, neither undoes the other's change, or brings it back once deleted" {
+  first = open_workshop()
+  add_room(first, "0,1")
+  wait(1s)
+  second = open_tab(first.address())
+  wait(1s)
+  add_room(second, "0,2")
+  wait(1s)
+  expect first.count(css(".room")) == 4 and first.is_disabled("Undo")
+  first.type("Room", "attic")
+  first.click("Undo")
+  expect first.count(css(".room")) == 4 and first.is_disabled("Undo")
+
+  for button in ["My houses", "Delete", "Delete it"] { second.click(button) }
+  wait(1s)
+  expect first.texts(css("h2")) == ["My houses"] and listed(first) == []
+}
+
+test "when a change can't be saved, the workshop says so and goes on" {
+  tab = open_workshop()
+  tab.set_storage_full(true)
+  tab.type("Door to the garden", "4")
+  expect answer(tab) == "Best possible: 0 notes"
+    and tab.is_visible("This browser isn't saving your houses.")
+  tab.set_storage_full(false)
+  add_room(tab, "0,1")
+  wait(1s)
+  expect not tab.is_visible("This browser isn't saving your houses.")
+}
