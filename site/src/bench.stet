@@ -1,5 +1,6 @@
 // The house that's being worked on. Each change goes straight to the shelf, and is shown from
 // there.
+import unicode
 import extra/undo
 import ./changes { Change, changed }
 import ./design { Design }
@@ -19,6 +20,12 @@ pub helper bench(entry: Entry) {
   // The history leads up to this. If another tab has changed the house since, Undo would erase
   // that.
   var left_as = entry.design
+
+  // What's in the name's field while it's being typed, which may not yet be a name.
+  pub var typed: Text? = none
+
+  // Whether the latest step is that typing, all of which is one change.
+  var is_renaming = false
 
   pub live can_undo = @history.can_undo() and @design == @left_as
 
@@ -46,7 +53,8 @@ pub helper bench(entry: Entry) {
     @refusal = ""
     if next == before { return }
     if before != @left_as { @history.clear() }
-    @history.record(before)
+    if not (change is :name(_) and @is_renaming and @history.can_undo()) { @history.record(before) }
+    @is_renaming = change is :name(_)
     save(next)
 
     // A room that's added on the left becomes column 0.
@@ -54,10 +62,25 @@ pub helper bench(entry: Entry) {
     if change is :remove_room(_) { @chosen = next.house.start }
   }
 
+  pub fn type_name(text: Str) {
+    name = unicode.trim(text)
+
+    // Rubbing out the whole name leaves the old one, and not its first letter.
+    if name.is_empty() and @is_renaming { take_back() }
+    @typed = text
+    make(:name(name))
+  }
+
+  pub fn finish_name() {
+    @typed = none
+    @is_renaming = false
+  }
+
   pub fn take_back() {
     if not @can_undo { return }
     var earlier = copy @design
     @history.undo(edit earlier)
+    @is_renaming = false
     @refusal = ""
     save(earlier)
   }

@@ -73,6 +73,8 @@ pub fn House.is_hushed(self, place: Place) -> Bool { @room_at(place)?.kind.is_hu
 
 pub fn House.has_door(self, mark: Mark) -> Bool { @rooms.any(room => room.door == mark) }
 
+pub fn House.has_loose_key(self, note: Note) -> Bool { @rooms.any(room => room.loose_key == note) }
+
 // What leads out of a room in that direction. It's none for a wall, a floor or a ceiling.
 pub fn House.passage(self, from: Place, direction: Direction) -> Passage? {
   // The numbers that are drawn on a room's door and stairs are the ones that the rules go by.

@@ -17,6 +17,15 @@ pub fn Keys.of(notes: [Note]) -> Keys {
   keys
 }
 
+pub fn Keys.those(is_wanted: fn(Note) -> Bool) -> Keys {
+  var keys = Keys {}
+  for note in lowest_note..=highest_note {
+    if is_wanted(note) { keys = keys.including(note) }
+  }
+
+  keys
+}
+
 pub fn Keys.all() -> Keys {
   claim every note: Note { result.has(note) }
 

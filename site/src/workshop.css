@@ -8,6 +8,7 @@ main {
 
 .heading { grid-area: heading; display: grid; justify-items: start; gap: 0.2rem; padding: 0.4rem 1.25rem 0.7rem; }
 .heading button { margin-left: -0.5rem; padding-inline: 0.5rem; color: var(--dim); }
+input { width: 100%; min-width: 0; height: 2.6rem; border-color: #6f659e; background: var(--night); color: var(--cream); font: 1.4rem var(--font-heading); }
 aside { grid-area: fields; padding-inline: 1.25rem; }
 
 .drawing-board { grid-area: board; display: flex; flex-direction: column; background: #231a24; }

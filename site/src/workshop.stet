@@ -4,6 +4,7 @@ import ./bench { bench }
 import ./blueprint { Blueprint }
 import ./game
 import ./outdoors { Sky }
+import ./piano_fields { PianoFields }
 import ./room_fields { RoomFields }
 import ./shelf { Entry, SaveWarning }
 import ./standing { PlayButton, SendButton, Standing }
@@ -23,6 +24,15 @@ pub view Workshop(entry: Entry) {
       <button class="ghost" on.click={game.show(:my_houses)}>
         <Icon name={icons.arrow_left}/>"My houses"
       </button>
+      <input
+        aria-label="Name"
+        dir="auto"
+        autocomplete="off"
+        value={@work.typed else @work.design.name}
+        on.input={@work.type_name(value)}
+        on.blur={@work.finish_name()}
+        on.keydown.enter={@work.finish_name()}
+      />
     </div>
     <div class="drawing-board">
       <div class="picture"><Sky is_day={false}/><Blueprint work={@work}/></div>
@@ -41,6 +51,7 @@ pub view Workshop(entry: Entry) {
       </div>
     </div>
     <aside><RoomFields work={@work}/></aside>
+    <PianoFields work={@work}/>
     <div class="buttons">
       <button disabled={not @work.can_undo} on.click={@work.take_back()}>
         <Icon name={icons.undo_2}/>"Undo"
