@@ -3,7 +3,7 @@
 // Stet page test can measure a box, but can't tell what's covering it or cutting it off.
 import assert from "node:assert/strict";
 import { test } from "node:test";
-import { openPage } from "./support/page.mjs";
+import { largestHouse, openPage } from "./support/page.mjs";
 
 // This runs in the page, and lists whatever a player needs but can't see. `labels` picks the buttons.
 function findHidden(labels) {
@@ -107,6 +107,21 @@ for (const device of phones) {
     await checkInView(page, indoors, "indoors");
     await page.click("F3", "Roll right");
     await checkInView(page, inGarden(1), "in the garden");
+  });
+
+  test(`at ${phone}, it's in view all through the largest built house, with the longest names`, async (test) => {
+    const page = await openPage(test, largestHouse("W".repeat(30)), { ...device, script: fullStorage });
+    while (!(await labelOf(page, ".verdict .stars"))) {
+      await checkInView(page, indoors, "indoors");
+      await page.click("Hint");
+      await page.waitFor(".hinted");
+      await checkInView(page, indoors, "after a hint");
+      await page.click(await labelOf(page, ".hinted"));
+    }
+    await checkInView(page, ["Stop|Play it back", "My houses"], "in the garden");
+    assert.ok(await page.run(() => [...document.querySelectorAll("h2")].every((name) => name.scrollHeight <= name.clientHeight + 1)));
+
+    await checkInView(await openPage(test, largestHouse("﷽".repeat(30)), device), indoors, "with the widest character");
   });
 
   test(`at ${phone}, it's still in view once a link is copied, and for the friend who opens it`, async (test) => {

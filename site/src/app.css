@@ -32,7 +32,6 @@ h1 { margin-right: auto; font-size: 1.5rem; font-style: italic; font-weight: 500
 /* A narrow or short window stacks everything and scrolls, apart from the keys (keyboard.css). */
 @media (width < 54rem) or (height < 32rem) {
   header { flex-wrap: wrap; padding-inline: 0.75rem; }
-  h1 { font-size: 1.25rem; }
   .game { display: flex; flex-direction: column; }
   .stage { height: 54vw; min-height: 9rem; max-height: min(60dvh, 100dvh - 9.5rem); }
   .instrument { display: contents; }
@@ -42,11 +41,16 @@ h1 { margin-right: auto; font-size: 1.5rem; font-style: italic; font-weight: 500
 }
 
 /* Three buttons and the title have to share a line. */
+@media (width < 62rem) or (height < 32rem) {
+  h1 { font-size: 1.25rem; }
+  .switches > button { padding-inline: 0.45rem; }
+  .switches > button > :global(svg) { display: none; }
+}
+
 @media (width < 44rem) or (height < 32rem) {
   header { column-gap: 0; }
   h1 { flex: 1; line-height: 1; }
-  .switches > button { padding-inline: 0.45rem; }
-  .switches > button > :global(svg) { display: none; }
+  .page:has(:global(.drawing-board)) :global(nav) { display: none; }
 }
 
 /* On an upright phone, the house gets what's left once the buttons under the keys are on the screen. */
@@ -58,7 +62,7 @@ h1 { margin-right: auto; font-size: 1.5rem; font-style: italic; font-weight: 500
 /* On a phone on its side, the house and the keys stay put, and the rest is a column beside them. */
 @media (height < 32rem) and (width >= 40rem) {
   .page { --column: 20rem; --keyboard-height: 11.25rem; }
-  .page:has(.stage) { padding-left: calc(100% - var(--column)); }
+  .page:has(.stage, :global(.drawing-board)) { padding-left: calc(100% - var(--column)); }
   header { gap: 0; padding-block: 0.2rem; }
   h1 { font-size: 1.05rem; }
   .stage { position: fixed; inset: 0 var(--column) var(--keyboard-height) 0; height: auto; min-height: 0; max-height: none; }

@@ -52,7 +52,7 @@ test "a score and a route outlast a new name, go with a new door, and come back 
 test "a new kind of room, start, chord or set of keys has no score either" {
   tab = renamed_sleepers()
   match each("kind", "start", "chord", "keys") {
-    "kind" => tab.type("Room", "bedroom (asleep)")
+    "kind" => tab.type("Room", "bedroom")
     "start" => {
       add_room(tab, "0,1")
       tab.type("Stairs down", "1")

@@ -23,7 +23,7 @@ pub fn add_room(tab: BrowserTab, place: Str) { tab.click(css(".plot[data-place='
 pub fn build_sleepers(tab: BrowserTab) {
   for (place, kind, door) in [("1,0", "nursery", "3"), ("2,0", "snug", "4")] {
     add_room(tab, place)
-    tab.type("Room", "{kind} (asleep)")
+    tab.type("Room", kind)
     tab.type("Door on the left", door)
   }
 

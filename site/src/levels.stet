@@ -23,7 +23,7 @@ pub type Level {
 pub fn Level.built(design: Design, par: Int) -> Level {
   proved require is_par(design.house, par)
 
-  tip = "This house was built in the workshop. Get the piano to the garden."
+  tip = "Get the piano to the garden."
   Level { name: design.name, tip, par, house: design.house, design }
 }
 

@@ -43,6 +43,9 @@ h2 { font: 1.65rem/1.15 var(--font-heading); letter-spacing: 0; overflow-wrap: a
   hgroup, .tip, .verdict { order: -1; }
   hgroup p { display: none; }
   h2 { font-size: 1.2rem; }
+
+  /* Some characters are far wider or taller than a W. */
+  .built { display: -webkit-box; -webkit-box-orient: vertical; -webkit-line-clamp: 2; max-height: 2.3em; overflow: hidden; }
   .tip, .verdict .tip { font-size: 0.88rem; }
   .verdict .tip { order: 0; margin: 0; }
   .tally { margin-top: 0.3rem; }

@@ -23,7 +23,7 @@ pub view Panel() {
           "A built house"
         }
       </p>
-      <h2 dir="auto">{game.level.name}</h2>
+      <h2 dir="auto" class.built={game.level.design is not none}>{game.level.name}</h2>
     </hgroup>
     if game.is_from_link {
       <p class="tip">

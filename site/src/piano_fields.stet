@@ -14,13 +14,27 @@ pub view PianoFields(work: bench) {
   <section aria-label="The piano">
     <div class="desk">
       <div class="opening" role="group" aria-label="Opening notes">
-        <Opening label="First note" note={@chord.oldest} on.pick={work.make(:chord(Chord { ..@chord, oldest: value }))}/>
-        <Opening label="Second note" note={@chord.middle} on.pick={work.make(:chord(Chord { ..@chord, middle: value }))}/>
-        <Opening label="Third note" note={@chord.newest} on.pick={work.make(:chord(Chord { ..@chord, newest: value }))}/>
+        <Opening
+          label="First note"
+          note={@chord.oldest}
+          on.pick={work.make(:chord(Chord { ..@chord, oldest: value }))}
+        />
+        <Opening
+          label="Second note"
+          note={@chord.middle}
+          on.pick={work.make(:chord(Chord { ..@chord, middle: value }))}
+        />
+        <Opening
+          label="Third note"
+          note={@chord.newest}
+          on.pick={work.make(:chord(Chord { ..@chord, newest: value }))}
+        />
       </div>
       <p>"The piano opens on these notes. Press a key to take it away, or to give it back."</p>
       <div class="all">
-        <button on.click={work.make(:keys(Keys.those(note => not @house.has_loose_key(note))))}>"All keys"</button>
+        <button on.click={work.make(:keys(Keys.those(note => not @house.has_loose_key(note))))}>
+          "All keys"
+        </button>
         <button on.click={work.make(:keys(Keys.of([])))}>"No keys"</button>
       </div>
     </div>
@@ -35,7 +49,9 @@ view Opening(label: Str, note: Note, on.pick: Note) {
   <label>
     {label}
     <select value={note} on.change={on.pick(value)}>
-      for choice in lowest_note..=highest_note { <option value="{choice}">{notes.name(choice)}</option> }
+      for choice in lowest_note..=highest_note {
+        <option value="{choice}">{notes.name(choice)}</option>
+      }
     </select>
   </label>
 }

@@ -15,11 +15,8 @@ pub view RoomFields(work: bench) {
       <label>
         "Room"
         <select id="kind" value={@room.kind} on.change={work.make(:kind(@room.place, value))}>
-          for kind in RoomKind.all if kind != :garden {
-            <option value={kind.name}>
-              {kind.label} if kind.is_hushed { " (asleep)" }
-            </option>
-          }
+          <Kinds is_hushed={false}/>
+          <optgroup label="Somebody is asleep"><Kinds is_hushed={true}/></optgroup>
         </select>
       </label>
       <label>
@@ -46,6 +43,12 @@ pub view RoomFields(work: bench) {
       </button>
     </div>
   </section>
+}
+
+view Kinds(is_hushed: Bool) {
+  for kind in RoomKind.all if kind != :garden and kind.is_hushed == is_hushed {
+    <option value={kind.name}>{kind.label}</option>
+  }
 }
 
 table way_label(direction: Direction, is_to_garden: Bool) -> Str {

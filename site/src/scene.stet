@@ -56,11 +56,15 @@ pub view Picture(
     <g class="fittings">
       for room in house.rooms key room.place {
         <g transform={move_to(room.place)}>
-          if room.stairs is some(rise) {
-            <Stairs rise={rise} is_stacked={house.passage(room.place, :down) is not none}/>
-          }
           if room.door is some(mark) { <Door mark={mark} is_open={shown.chord.opens(mark)}/> }
           if room.loose_key is some(note) and not shown.keys.has(note) { <LooseKey note={note}/> }
+        </g>
+      }
+      // These go from the top down, so that no flight covers the sign of the one below it.
+      for room in house.rooms.sorted_by(other => -other.place.floor) key room.place {
+        rise = room.stairs else continue
+        <g transform={move_to(room.place)}>
+          <Stairs rise={rise} is_stacked={house.passage(room.place, :down) is not none}/>
         </g>
       }
       children()

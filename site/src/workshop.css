@@ -22,3 +22,27 @@ aside { grid-area: fields; padding-inline: 1.25rem; }
 .buttons :global(button) { flex: auto; padding-inline: 0.5rem; white-space: nowrap; }
 .buttons :global(button:not(.primary)) { background: #352d5e; }
 .buttons :global(button:not(.primary):enabled:hover) { background: #463c7a; }
+
+/* A narrow window stacks everything, and the picture stays in view while the fields scroll under it. */
+@media (width < 54rem) or (height < 32rem) {
+  main { display: flex; flex-direction: column; }
+  .heading { display: flex; align-items: center; gap: 0.4rem; padding: 0.4rem 0.75rem; }
+  .heading button { flex: none; }
+  input { font-size: 1.15rem; }
+  .picture { flex: none; height: min(60vw, 36dvh); min-height: 9rem; }
+  .bar { display: block; padding: 0.1rem 0.75rem 0.3rem; }
+  .sentence { min-height: 2.5em; align-content: center; text-align: left; }
+  .buttons, aside { padding: 0.6rem 0.75rem; }
+  aside { order: 1; padding-top: 0; }
+}
+
+@media (width < 54rem) and (height >= 32rem) {
+  .drawing-board { position: sticky; top: 0; z-index: 2; }
+  main :global(:is(select, button)) { scroll-margin-top: calc(min(60vw, 36dvh) + 5.5rem); }
+}
+
+/* On a phone on its side, the picture stays put, and the rest is a column beside it. */
+@media (height < 32rem) and (width >= 40rem) {
+  .drawing-board { position: fixed; inset: 0 var(--column) 0 0; }
+  .picture { flex: 1; height: auto; }
+}

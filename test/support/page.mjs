@@ -81,6 +81,17 @@ export async function openPage(test, address, { size = [1280, 800], hasTouch = f
       return result.value;
     },
 
+    // Waits until the page has an element that matches.
+    async waitFor(selector) {
+      await page.run(async (selector) => {
+        const deadline = performance.now() + 60_000;
+        while (!document.querySelector(selector)) {
+          if (performance.now() > deadline) throw new Error(`There's no ${selector}`);
+          await new Promise((resolve) => requestAnimationFrame(resolve));
+        }
+      }, selector);
+    },
+
     // Clicks each of the buttons that have these labels, in turn.
     async click(...labels) {
       for (const label of labels) {
@@ -99,12 +110,16 @@ export async function openPage(test, address, { size = [1280, 800], hasTouch = f
   await page.send("Emulation.setTouchEmulationEnabled", { enabled: hasTouch });
   await page.send("Page.addScriptToEvaluateOnNewDocument", { source: script });
   await page.send("Page.navigate", { url: `http://127.0.0.1:${server.address().port}${address}` });
-  await page.run(async () => {
-    while (!document.querySelector(".key")) await new Promise((resolve) => requestAnimationFrame(resolve));
-  });
+  await page.waitFor(".key");
   return page;
 }
 
 // The keyboard from left to right.
 export const keyNames =
   "C3 C♯3 D3 E♭3 E3 F3 F♯3 G3 A♭3 A3 B♭3 B3 C4 C♯4 D4 E♭4 E4 F4 F♯4 G4 A♭4 A4 B♭4 B4 C5".split(" ");
+
+// The link to a house of twelve rooms, whose best possible is 3.
+export const largestHouse = (name) =>
+  "/?plan=00013c404301ffffff0d000101050200000201050200000301050000010101030200010201050200010301050000" +
+  "02010804000002020105020002030105000003010a01000003020100020003030100000004010b000000" +
+  `${Buffer.from(name).toString("hex")}z`;
