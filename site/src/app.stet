@@ -30,6 +30,9 @@ claim never uses Speaker.strike except [game.ring, sound.silence]
 // Only a move can earn a score.
 claim never uses progress.record except [game.step]
 
+// Only playing saves a route, so building, opening and keeping a house leave them all alone.
+claim never uses progress.keep_route except [game.step, game.undo, game.start_over]
+
 var listener = shortcuts.Listener()
 var is_help_open = false
 

@@ -28,7 +28,54 @@ pub fn read_design(code: Str) -> Design? {
   Design.of(try bytes[name_at..].utf8(), try read_house(bytes[..name_at])) catch _ { none }
 }
 
+// A link opens exactly the house that was sent, under that very name.
+pub proof fn every_design_reads_back(design: Design) {
+  claim read_design(write_design(design)) == some(design)
+
+  spec bytes = house_bytes(design) + design.name.bytes
+  codec.hex_round_trip(bytes)
+  prove bytes[..house_bytes(design).size] == house_bytes(design)
+  prove bytes[house_bytes(design).size..] == design.name.bytes
+}
+
+// However little is lost from the end of a code, it opens no house at all.
+pub proof fn no_cut_code_is_read(design: Design, cut: Str) {
+  require write_design(design).starts_with(cut) and cut != write_design(design)
+  claim read_design(cut) is none
+}
+
+// Two houses share a score and a route just when they differ in nothing but their names.
+pub proof fn keys_tell_houses_apart(a: Design, b: Design) {
+  claim (house_key(a) == house_key(b)) == (a.house == b.house)
+
+  codec.hex_round_trip(house_bytes(a))
+  codec.hex_round_trip(house_bytes(b))
+}
+
+spec fn spells_room(bytes: [u8], at: Int, room: Room) -> Bool {
+  bytes[at] == room.place.column
+    and bytes[at + 1] == room.place.floor + 1
+    and bytes[at + 2] == Int(room.kind)
+    and bytes[at + 3] == (room.door else 0)
+    and bytes[at + 4] == (room.stairs else 0)
+    and bytes[at + 5] == (room.loose_key else 0)
+}
+
+spec fn spells(bytes: [u8], house: House) -> Bool {
+  bytes.size == head_size + room_size * house.rooms.size
+    and bytes[0] == house.start.column
+    and bytes[1] == house.start.floor + 1
+    and bytes[2] == house.chord.oldest
+    and bytes[3] == house.chord.middle
+    and bytes[4] == house.chord.newest
+    and bytes.be32(5) == house.keys.bits
+    and bytes[9] == house.rooms.size
+    and every i, room in house.rooms { spells_room(bytes, head_size + room_size * i, room) }
+}
+
 fn house_bytes(design: Design) -> List<u8> {
+  claim spells(result, design.house)
+
   house = design.house
   var bytes: List<u8> = [u8(house.start.column), u8(house.start.floor + 1)]
   for note in house.chord.notes() { bytes.push(u8(note)) }
@@ -39,8 +86,17 @@ fn house_bytes(design: Design) -> List<u8> {
 }
 
 fn read_house(bytes: [u8]) -> House? {
+  claim every house: House {
+    if spells(bytes, house) { result == some(house) }
+  }
+
   var rooms = List<Room>()
-  for at in head_size..bytes.size by room_size {
+  for i in 0..(bytes.size - head_size) / room_size {
+    invariant every house: House {
+      if spells(bytes, house) { rooms == house.rooms[..i] }
+    }
+
+    at = head_size + room_size * i
     rooms.push(try read_room(bytes[at..at + room_size]))
   }
 

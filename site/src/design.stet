@@ -112,11 +112,11 @@ fn check_fittings(house: House) fails Flaw {
   }
 
   for room in house.rooms {
-    if room.door is not none and house.passage(room.place, :right) is none {
+    if room.door is not none and house.room_at(room.place.toward(:right)) is none {
       fail Flaw.leads_nowhere
     }
 
-    if room.stairs is not none and house.passage(room.place, :up) is none {
+    if room.stairs is not none and house.room_at(room.place.toward(:up)) is none {
       fail Flaw.leads_nowhere
     }
 

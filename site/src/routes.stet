@@ -22,10 +22,8 @@ pub spec fn is_par(house: House, note_count: Int) -> Bool {
     and every route: List<Move> { not leads_out(house, route) or notes_in(route) >= note_count }
 }
 
-spec fn can_reach(house: House, place: Place) -> Bool {
-  any route: List<Move> {
-    end_of(house, starting_position(house), route)?.place == place
-  }
+spec fn can_reach(house: House, from: Position, place: Place) -> Bool {
+  any route: List<Move> { end_of(house, from, route)?.place == place }
 }
 
 pub type Survey = way_out(par: Size) | no_way_out(unreached: List<Place>)
@@ -34,7 +32,9 @@ pub spec fn is_survey_of(house: House, found: Survey) -> Bool {
   match found {
     :way_out(par) => is_par(house, par)
     :no_way_out(unreached) => (every route: List<Move> { not leads_out(house, route) })
-      and every room in house.rooms { unreached.has(room.place) != can_reach(house, room.place) }
+      and every room in house.rooms {
+        unreached.has(room.place) != can_reach(house, starting_position(house), room.place)
+      }
   }
 }
 
@@ -42,11 +42,25 @@ pub spec fn is_survey_of(house: House, found: Survey) -> Bool {
 pub fn survey(house: House) -> Survey {
   claim is_survey_of(house, result)
 
-  match search(house, starting_position(house), every_note(), place => house.is_garden(place)) {
+  (start, notes) = (starting_position(house), every_note())
+  match search(house, start, notes, place => house.is_garden(place)) {
     :found(route) => :way_out(route.count(move => move is :play(_)))
-    :exhausted(reached) =>
-      :no_way_out(house.rooms.map(room => room.place).filter(place => not reached.has(place)))
+    :exhausted(visits) => {
+      prove every room in house.rooms {
+        not is_visited(visits, room.place) or can_reach(house, start, room.place)
+      } by {
+        visited_places_can_be_reached(house, start, notes, visits, room.place)
+      }
+
+      :no_way_out(
+        house.rooms.map(room => room.place).filter(place => not is_visited(visits, place))
+      )
+    }
   }
+}
+
+fn is_visited(visits: [Visit], place: Place) -> Bool {
+  visits.any(visit => visit.position.place == place)
 }
 
 fn every_note() -> List<Move> {
@@ -61,6 +75,14 @@ fn every_note() -> List<Move> {
 pub fn best_route(house: House, from: Position) -> List<Move>? {
   claim if result is some(route) {
     end_of(house, from, route) is some(end) and house.is_garden(end.place)
+  }
+
+  claim if result is some(best) {
+    every route: List<Move> {
+      if end_of(house, from, route) is some(end) and house.is_garden(end.place) {
+        notes_in(route) >= notes_in(best)
+      }
+    }
   }
 
   // The player is never told that there's no way out when there is one.
@@ -89,15 +111,19 @@ pub fn rolls_to(house: House, from: Position, goal: Place) -> List<Move>? {
 }
 
 // A search that doesn't find its goal has been everywhere that the piano can go.
-type Search = found(route: List<Move>) | exhausted(reached: Set<Place>)
+type Search = found(route: List<Move>) | exhausted(visits: List<Visit>)
 
 fn Search.route(self) -> List<Move>? {
   if self is :found(route) { route } else { none }
 }
 
 // A position that the search has reached, and how. `parent` is an index among the visits.
-data Visit { position: Position, move_count: Int, arrival: Arrival? }
+data Visit { position: Position, note_count: Int, move_count: Int, arrival: Arrival? }
 data Arrival { parent: Int, move: Move }
+
+fn notes_for(move: Move) -> Int {
+  if move is :play(_) { 1 } else { 0 }
+}
 
 // The visit is the start, or is one of these notes or a roll on from an earlier visit.
 spec fn follows(
@@ -107,10 +133,11 @@ spec fn follows(
   earlier: [Visit],
   visit: Visit,
 ) -> Bool {
-  arrival = visit.arrival else return visit.position == from
+  arrival = visit.arrival else return visit.position == from and visit.note_count == 0
   earlier.get(arrival.parent) is some(parent)
     and (arrival.move is :roll(_) or notes.has(arrival.move))
     and attempt(house, parent.position, arrival.move) == :moved(visit.position)
+    and visit.note_count == parent.note_count + notes_for(arrival.move)
 }
 
 // Every visit was reached by the rules, so the route that led to it can be followed.
@@ -167,29 +194,87 @@ proof fn routes_stay_within(
   }
 }
 
+spec fn keeps_to(route: [Move], notes: [Move]) -> Bool {
+  route.all(move => move is :roll(_) or notes.has(move))
+}
+
+// Every route of fewer than `note_count` notes ends at one of these positions.
+spec fn covers(
+  house: House,
+  from: Position,
+  notes: [Move],
+  seen: Set<Position>,
+  note_count: Int,
+) -> Bool {
+  every route: List<Move> {
+    if keeps_to(route, notes)
+        and notes_in(route) < note_count
+        and end_of(house, from, route) is some(end) {
+      seen.has(end)
+    }
+  }
+}
+
+// A round tries each note from what was seen before it, and then every roll, so it covers one note
+// more.
+proof fn a_round_covers_a_note(
+  house: House,
+  from: Position,
+  notes: [Move],
+  rolls: [Move],
+  before: Set<Position>,
+  seen: Set<Position>,
+  round: Int,
+  route: [Move],
+) {
+  require covers(house, from, notes, before, round), seen.has(from)
+  require every way: Direction { rolls.has(Move.roll(way)) }
+  require every position in before { is_tried(house, position, notes, seen, []) }
+  require every position in seen { is_tried(house, position, rolls, seen, []) }
+  decreases route.size
+  claim if keeps_to(route, notes)
+      and notes_in(route) <= round
+      and end_of(house, from, route) is some(end) {
+    seen.has(end)
+  }
+
+  if route.size > 0 {
+    a_round_covers_a_note(house, from, notes, rolls, before, seen, round, route[..route.size - 1])
+  }
+}
+
 // Each round rolls everywhere that it can, and only then tries one more note. So the first visit
 // to a position is the cheapest.
 fn search(house: House, from: Position, notes: [Move], is_goal: fn(Place) -> Bool) -> Search {
+  proved require notes.all(move => move is :play(_))
   claim if result is :found(route) {
-    end_of(house, from, route) is some(end)
-      and is_goal(end.place)
-      and route.all(move => move is :roll(_) or notes.has(move))
+    end_of(house, from, route) is some(end) and is_goal(end.place) and keeps_to(route, notes)
   }
 
-  claim if result is :exhausted(_) {
+  claim if result is :found(best) {
     every route: List<Move> {
-      if route.all(move => move is :roll(_) or notes.has(move))
-          and end_of(house, from, route) is some(end) {
-        not is_goal(end.place)
+      if keeps_to(route, notes) and end_of(house, from, route) is some(end) and is_goal(end.place) {
+        notes_in(route) >= notes_in(best)
       }
     }
   }
+
+  claim if result is :exhausted(visits) {
+    every route: List<Move> {
+      if keeps_to(route, notes) and end_of(house, from, route) is some(end) {
+        not is_goal(end.place) and visits.any(visit => visit.position == end)
+      }
+    }
+  }
+
+  claim if result is :exhausted(visits) { is_tree(house, from, notes, visits) }
 
   rolls = Direction.all.map(direction => Move.roll(direction))
   prove every way: Direction { rolls.has(Move.roll(way)) }
   var visits = List<Visit>(), seen = Set<Position>(), waiting = Heap<Visit>()
   var played = Set<Position>()
-  waiting.push(Visit { position: from, move_count: 0, arrival: none }, is_shorter)
+  spec var round = 0
+  waiting.push(Visit { position: from, note_count: 0, move_count: 0, arrival: none }, is_shorter)
   while waiting.size > 0 {
     invariant is_tree(house, from, notes, visits)
     invariant every next in waiting.items() { follows(house, from, notes, visits, next) }
@@ -200,8 +285,12 @@ fn search(house: House, from: Position, notes: [Move], is_goal: fn(Place) -> Boo
 
     invariant are_tried(house, visits, visits.size, rolls, seen, waiting.items())
     invariant are_tried(house, visits, visits.size, notes, seen, waiting.items())
+    invariant every position in played { is_tried(house, position, notes, seen, waiting.items()) }
+    invariant covers(house, from, notes, seen, round)
+    invariant every next in waiting.items() { next.note_count <= round }
 
     round_start = visits.size
+    spec before = seen
     while waiting.pop(is_shorter) is some(visit) {
       invariant is_tree(house, from, notes, visits)
       invariant every next in waiting.items() { follows(house, from, notes, visits, next) }
@@ -213,6 +302,10 @@ fn search(house: House, from: Position, notes: [Move], is_goal: fn(Place) -> Boo
 
       invariant are_tried(house, visits, visits.size, rolls, seen, waiting.items())
       invariant are_tried(house, visits, round_start, notes, seen, waiting.items())
+      invariant every position in played { is_tried(house, position, notes, seen, waiting.items()) }
+      invariant every position in before { is_tried(house, position, notes, seen, waiting.items()) }
+      invariant every next in waiting.items() { next.note_count <= round }
+      invariant every i in round_start..visits.size { visits[i].note_count <= round }
 
       if seen.has(visit.position) { continue }
       seen.add(visit.position)
@@ -222,15 +315,18 @@ fn search(house: House, from: Position, notes: [Move], is_goal: fn(Place) -> Boo
       try_moves(house, visits, visits.size - 1, rolls, seen, edit waiting)
     }
 
-    for index in round_start..visits.size {
-      invariant is_found(seen, waiting.items(), from)
-      invariant are_tried(house, visits, visits.size, rolls, seen, waiting.items())
-      invariant are_tried(house, visits, index, notes, seen, waiting.items())
-
-      if played.add(without_oldest(visits[index].position)) {
-        try_moves(house, visits, index, notes, seen, edit waiting)
+    prove every route: List<Move> {
+      if keeps_to(route, notes)
+          and notes_in(route) <= round
+          and end_of(house, from, route) is some(end) {
+        seen.has(end)
       }
+    } by {
+      a_round_covers_a_note(house, from, notes, rolls, before, seen, round, route)
     }
+
+    spec round += 1
+    try_notes(house, visits, round_start, notes, seen, edit played, edit waiting)
   }
 
   // Nothing is waiting, so every move from a position that was seen leads to another.
@@ -243,7 +339,50 @@ fn search(house: House, from: Position, notes: [Move], is_goal: fn(Place) -> Boo
     routes_stay_within(house, from, rolls + notes, seen, route)
   }
 
-  :exhausted(Set.of(visits.map(visit => visit.position.place)))
+  :exhausted(visits)
+}
+
+// Tries the notes from each visit of a round. `played` has the positions that needn't be tried
+// again.
+fn try_notes(
+  house: House,
+  visits: [Visit],
+  round_start: Int,
+  notes: [Move],
+  seen: Set<Position>,
+  edit played: Set<Position>,
+  edit waiting: Heap<Visit>,
+) {
+  proved require notes.all(move => move is :play(_)) and 0 <= round_start <= visits.size
+  proved require every position in played {
+    is_tried(house, position, notes, seen, waiting.items())
+  }
+
+  claim every position in played { is_tried(house, position, notes, seen, waiting.items()) }
+  claim every i in round_start..visits.size {
+    is_tried(house, visits[i].position, notes, seen, waiting.items())
+  }
+
+  claim every visit in (old waiting).items() { waiting.items().has(visit) }
+  claim every visit in waiting.items() {
+    (old waiting).items().has(visit)
+      or any i in round_start..visits.size { is_step(house, visits, i, notes, visit) }
+  }
+
+  for index in round_start..visits.size {
+    proof the_oldest_makes_no_difference(house, visits[index].position)
+    if played.add(without_oldest(visits[index].position)) {
+      try_moves(house, visits, index, notes, seen, edit waiting)
+    }
+  }
+}
+
+proof fn the_oldest_makes_no_difference(house: House, position: Position) {
+  claim every move: Move {
+    if move is :play(_) {
+      attempt(house, without_oldest(position), move) == attempt(house, position, move)
+    }
+  }
 }
 
 // A note pushes out the oldest, so of the positions that differ only in that, one has to be tried.
@@ -259,6 +398,7 @@ spec fn is_step(house: House, visits: [Visit], parent: Int, moves: [Move], visit
     and arrival.parent == parent
     and moves.has(arrival.move)
     and attempt(house, visits[parent].position, arrival.move) == :moved(visit.position)
+    and visit.note_count == visits[parent].note_count + notes_for(arrival.move)
 }
 
 fn try_moves(
@@ -280,7 +420,9 @@ fn try_moves(
   for move in moves {
     if attempt(house, visits[parent].position, move) is :moved(position)
         and not seen.has(position) {
-      waiting.push(Visit { position, move_count, arrival: Arrival { parent, move } }, is_shorter)
+      note_count = visits[parent].note_count + notes_for(move)
+      arrival = Arrival { parent, move }
+      waiting.push(Visit { position, note_count, move_count, arrival }, is_shorter)
     }
   }
 }
@@ -300,10 +442,27 @@ proof fn routes_arrive(house: House, from: Position, notes: [Move], visits: [Vis
   require is_tree(house, from, notes, visits), 0 <= index < visits.size
   decreases index
   claim end_of(house, from, route_to(visits, index)) == visits[index].position
+  claim route_to(visits, index).size <= index
+  claim notes_in(route_to(visits, index)) == visits[index].note_count
   claim route_to(visits, index).all(move => move is :roll(_) or notes.has(move))
 
   if visits[index].arrival is some(arrival) {
     routes_arrive(house, from, notes, visits, arrival.parent)
+  }
+}
+
+proof fn visited_places_can_be_reached(
+  house: House,
+  from: Position,
+  notes: [Move],
+  visits: [Visit],
+  place: Place,
+) {
+  require is_tree(house, from, notes, visits), visits.size <= Size.max_items()
+  claim if is_visited(visits, place) { can_reach(house, from, place) }
+
+  if visits.find_where(visit => visit.position.place == place) is some(index) {
+    routes_arrive(house, from, notes, visits, index)
   }
 }
 
