@@ -81,3 +81,78 @@ test "the largest house has no way out past a 6, and one of 3 notes past a 1" {
   expect survey(largest_design(6).house) == :no_way_out([at(4, 0)])
   expect survey(largest_design(1).house) == :way_out(3)
 }
+
+// The slow model is the rooms that are indoors, each where it was first put.
+type Rooms = Map<Place, Room>
+
+fn span(numbers: [Int]) -> Int { (numbers.max() else 0) - (numbers.min() else 0) + 1 }
+
+fn is_allowed(rooms: Rooms, start: Place) -> Bool {
+  floors = rooms.keys().map(place => place.floor)
+  rooms.has(start)
+    and floors.has(0)
+    and not floors.has(-2)
+    and span(floors) <= 3
+    and span(rooms.keys().map(place => place.column)) <= 4
+}
+
+fn garden_of(rooms: Rooms) -> Place {
+  at((rooms.keys().map(place => place.column).max() else 0) + 1, 0)
+}
+
+fn leads_right(rooms: Rooms, place: Place) -> Bool {
+  rooms.has(at(place.column + 1, place.floor))
+    or garden_of(rooms) == at(place.column + 1, place.floor)
+}
+
+test "rooms that are added and removed at random leave just what a plain model says" (
+  number: u8,
+  steps: List<(u8, u8)>,
+) {
+  var design = copy_of_house(Int(number) % 12 + 1)
+  start = copy design.house.start
+  var rooms =
+    Map.of(design.house.rooms.filter(room => room.kind != :garden), room => (room.place, room))
+  for (across, up) in steps {
+    first_column = rooms.keys().map(place => place.column).min() else 0
+    drawn = at(Int(across) % 6 - 1, Int(up) % 6 - 2)
+    place = at(drawn.column + first_column, drawn.floor)
+    var next = copy rooms
+    is_removal = next.swap_remove(place) is not none
+    if not is_removal {
+      next[place] = Room { place, kind: if place.floor < 0 { :cellar } else { :hall } }
+    }
+
+    outcome = changed(
+      design,
+      if is_removal { :remove_room(drawn) } else { :add_room(drawn) },
+    ) catch _ {
+      none
+    }
+
+    expect (outcome is not none) == is_allowed(next, start)
+    design = outcome else continue
+    rooms = Map.of(
+      next.values(),
+      room => (
+        room.place,
+        Room {
+          ..room,
+          door: if leads_right(next, room.place) { room.door } else { none },
+          stairs: if next.has(at(room.place.column, room.place.floor + 1)) {
+            room.stairs
+          } else {
+            none
+          },
+        },
+      ),
+    )
+
+    shift = design.house.start.column - start.column
+    expected = (rooms.values() + [Room { place: garden_of(rooms), kind: :garden }]).map(
+      room => Room { ..room, place: at(room.place.column + shift, room.place.floor) }
+    )
+    expect Set.of(design.house.rooms) == Set.of(expected)
+      and design.house.start.floor == start.floor
+  }
+}

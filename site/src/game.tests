@@ -1,7 +1,7 @@
 // The spec's four rules, judged from the page alone. None of this calls the code of the rules.
 import test_tabs { BrowserTab, css, open_tab, wait }
-import ./player { QuietSpeaker, all_saved, heard, held, lit, walk, whereabouts }
-import ./sample { solutions }
+import ./player { QuietSpeaker, all_saved, heard, held, lit, open_plan, walk, whereabouts }
+import ./sample { largest_design, solutions }
 import ./synth { Speaker }
 
 with test_tabs, Speaker = QuietSpeaker {}
@@ -67,6 +67,21 @@ test "every house keeps the rules all the way out, and as the route is played ba
   tab = open_tab("/?house={index + 1}")
   check_page(tab)
   for move in solutions[index].words() { check_move(tab, move) }
+  while tab.is_visible("Stop") {
+    wait(600ms)
+    check_page(tab)
+  }
+
+  expect tab.is_visible(css(".garden.here"))
+}
+
+test "a built house keeps the rules too, up and down its stacked stairs and as it's played back" {
+  set_time_limit(120s)
+  tab = open_plan(largest_design(1))
+  for move in "up up F♯4 right down down C4 E♭4 E4 right right right".words() {
+    check_move(tab, move)
+  }
+
   while tab.is_visible("Stop") {
     wait(600ms)
     check_page(tab)

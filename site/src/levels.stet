@@ -30,6 +30,12 @@ pub fn Level.built(design: Design, par: Int) -> Level {
 // What its score and its route are saved under.
 pub fn Level.saved_as(self) -> Text { @design.map(codes.house_key) else @name }
 
+// Even an exact copy of one of the twelve, with the same name, is saved apart from it.
+pub proof fn built_houses_share_nothing(built: Level) {
+  require built.design is not none
+  claim every level in levels { level.saved_as() != built.saved_as() }
+}
+
 // It counts from 1, and a built house has none, even if it's a copy with the same name.
 pub fn Level.number(self) -> Int? {
   if @design is not none { return none }

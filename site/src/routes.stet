@@ -1,6 +1,7 @@
 // Finding a route through a house: for hints, for a click on a room, and for a built house's par.
 import ./chord { Chord, highest_note, lowest_note }
 import ./house { Direction, House, Place }
+import ./journey { Journey }
 import ./moves { Move, Position, attempt, starting_position }
 
 // Where these moves take the piano, in this order. It's none if any of them is refused.
@@ -20,6 +21,27 @@ spec fn leads_out(house: House, route: [Move]) -> Bool {
 pub spec fn is_par(house: House, note_count: Int) -> Bool {
   (any route: List<Move> { leads_out(house, route) and notes_in(route) == note_count })
     and every route: List<Move> { not leads_out(house, route) or notes_in(route) >= note_count }
+}
+
+// However the player gets out, the count of notes that they're shown is never below par.
+pub proof fn nobody_beats_par(journey: Journey, par: Int) {
+  require journey.is_over(), is_par(journey.house, par)
+  claim journey.notes_played() >= par
+
+  journeys_are_routes(journey, journey.steps.size)
+}
+
+proof fn journeys_are_routes(journey: Journey, count: Int) {
+  require 0 <= count <= journey.steps.size
+  decreases count
+
+  spec route = journey.steps[..count].map(step => step.move)
+  claim end_of(journey.house, starting_position(journey.house), route) == journey.position_at(count)
+
+  if count > 0 {
+    journeys_are_routes(journey, count - 1)
+    prove route[..count - 1] == journey.steps[..count - 1].map(step => step.move)
+  }
 }
 
 spec fn can_reach(house: House, from: Position, place: Place) -> Bool {
