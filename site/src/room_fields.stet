@@ -23,9 +23,10 @@ pub view RoomFields(work: bench) {
         "Lost key"
         <select value={@room.loose_key} on.change={work.make(:loose_key(@room.place, value))}>
           <option value="">"none"</option>
-          for note in lowest_note..=highest_note {
-            <option value="{note}">{notes.name(note)}</option>
-          }
+          <LooseKeys work={work} is_free={true}/>
+          <optgroup label="On the piano, or in another room">
+            <LooseKeys work={work} is_free={false}/>
+          </optgroup>
         </select>
       </label>
       for direction in Direction.all {
@@ -48,6 +49,16 @@ pub view RoomFields(work: bench) {
 view Kinds(is_hushed: Bool) {
   for kind in RoomKind.all if kind != :garden and kind.is_hushed == is_hushed {
     <option value={kind.name}>{kind.label}</option>
+  }
+}
+
+// The keys that would be refused come last, or the arrows couldn't get past them to the others.
+view LooseKeys(work: bench, is_free: Bool) {
+  live house = work.design.house
+
+  for note in lowest_note..=highest_note {
+    is_taken = @house.keys.has(note) or (@house.has_loose_key(note) and work.room.loose_key != note)
+    if is_taken != is_free { <option value="{note}">{notes.name(note)}</option> }
   }
 }
 

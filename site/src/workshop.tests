@@ -113,6 +113,22 @@ test "a change that breaks a limit is refused with a sentence, and leaves nothin
   expect answer(tab) == "Best possible: 4 notes" and tab.is_disabled("Undo")
 }
 
+test "the keys that can be laid in a room are offered first, and one can be moved to another room" {
+  tab = open_tab("/?house=12")
+  copy_this_house(tab)
+  choose(tab, "1,0")
+  expect tab.value("Lost key") == "72" and tab.count(css("optgroup[label^='On the'] option")) == 6
+  tab.type("Lost key", "none")
+  choose(tab, "0,1")
+  tab.type("Lost key", "C5")
+  expect tab.texts(css(".loose-key")) == ["C5", "C4", "F4"] and tab.value("Lost key") == "72"
+  choose(tab, "2,2")
+  expect tab.value("Lost key") == "65"
+  choose(tab, "1,0")
+  tab.type("Lost key", "C3")
+  expect sentence(tab) == "At most three lost keys can lie about." and tab.value("Lost key") == ""
+}
+
 test "each of the twelve has the same best possible as its copy" {
   set_time_limit(120s)
   index = each(0..levels.size)
