@@ -33,8 +33,6 @@ pub proof fn every_design_reads_back(design: Design) {
   claim read_design(write_design(design)) == some(design)
 
   spec bytes = house_bytes(design) + design.name.bytes
-  codec.hex_round_trip(bytes)
-  prove bytes[..house_bytes(design).size] == house_bytes(design)
   prove bytes[house_bytes(design).size..] == design.name.bytes
 }
 
@@ -47,9 +45,6 @@ pub proof fn no_cut_code_is_read(design: Design, cut: Str) {
 // Two houses share a score and a route just when they differ in nothing but their names.
 pub proof fn keys_tell_houses_apart(a: Design, b: Design) {
   claim (house_key(a) == house_key(b)) == (a.house == b.house)
-
-  codec.hex_round_trip(house_bytes(a))
-  codec.hex_round_trip(house_bytes(b))
 }
 
 spec fn spells_room(bytes: [u8], at: Int, room: Room) -> Bool {

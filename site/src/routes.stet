@@ -38,10 +38,7 @@ proof fn journeys_are_routes(journey: Journey, count: Int) {
   spec route = journey.steps[..count].map(step => step.move)
   claim end_of(journey.house, starting_position(journey.house), route) == journey.position_at(count)
 
-  if count > 0 {
-    journeys_are_routes(journey, count - 1)
-    prove route[..count - 1] == journey.steps[..count - 1].map(step => step.move)
-  }
+  if count > 0 { journeys_are_routes(journey, count - 1) }
 }
 
 spec fn can_reach(house: House, from: Position, place: Place) -> Bool {
