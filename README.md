@@ -4,18 +4,22 @@ A puzzle in twelve houses. A piano holds three notes, and the doors answer to th
 them. Get it to the garden in as few notes as you can, and it plays your route back as a chord
 progression. The page synthesizes its own sound.
 
-- **Play a note** by clicking a key, or by typing: the Z row is the lower octave, and the Q row the upper.
+- **Play a note** by clicking a key, or by typing: the Z row is the lower octave, and the Q row the
+  upper.
 - **Roll** by clicking a room, or with the arrows. Rolling, undoing (Backspace) and hints (?) are free.
 - **Read the keyboard.** The held notes are gold, and the next to go is striped. Brackets give their
   distances, and the numbers on a key are doors that it would open.
 - The browser keeps your best scores, and your latest route in each house until you start it over,
   which Undo can take back. A finished route can be sent as a link.
+- **Build** a house of your own, or change a copy of one, and send it to a friend. Choose a room on the
+  picture to change it, or a + to add one. With a keyboard, the arrows choose a room, Enter goes to its
+  fields, and Escape comes back.
 
 It's written in Stet, whose pages are experimental. It has only been tried in Chromium.
 
     stet run --watch       # serves it at http://127.0.0.1:8080 (needs Node 22.15 or later)
     stet test              # runs the tests, some of them in Chromium
-    stet test --scripts    # also listens to the built page, looks at it and types in it
+    stet test --scripts    # also listens to the built page, looks at it, types and builds in it
     stet prove             # proves the claims
     stet release           # writes the site to site/dist
 
@@ -33,7 +37,8 @@ These must always hold too:
 - No chord is struck while a dialog is open.
 - "Start over" and then Undo leaves the player's route and scores exactly as they were.
 - A friend's route never becomes the player's own, or earns them a score.
-- Every house that can be played or sent has a way out, in exactly its "best possible" notes and no fewer.
+- Every house that can be played or sent has a way out, in exactly its "best possible" notes and no
+  fewer.
 - A link opens exactly the house that was sent.
 - Building, opening or keeping one house never changes another house, its score or its route.
 
@@ -81,7 +86,8 @@ Where the spec is silent, these were decided:
 - After each change the workshop gives the fewest notes that get out, or says that there's no way out
   and marks the rooms that can never be reached. Until it knows, it says so, and offers no older
   answer, no Play and no link. Neither that nor a hint freezes the page.
-- A built house plays under all the rules of the twelve. In its garden, "My houses" replaces "Next house".
+- A built house plays under all the rules of the twelve. In its garden, "My houses" replaces "Next
+  house".
 - Every house is saved at each change, even with no way out, and the page says if it can't be. Deleting
   one asks first. Two tabs that work on different houses lose neither.
 - A score and a route belong to a house's rooms, doors, stairs, start, chord and keys, and not its name.
@@ -91,10 +97,28 @@ Where the spec is silent, these were decided:
 - A link that's cut short within the house, breaks the limits, has no way out or names a missing house
   number says so, and opens the usual first screen.
 
+Where the ticket for these was silent, these were decided:
+
+- A new house is a parlor with a door 5 to the garden, C4 E4 G4 and every key. A room is added beside
+  another, on any side, and removing one may leave a gap. A door to the garden stays if the garden
+  moves up to it, or a room takes the garden's place.
+- A character is what a reader would count as one, so an accent or a joined emoji adds nothing. Spaces
+  round a name are dropped. One spell of typing it is one change, and rubbing it all out leaves the
+  old name.
+- Giving the piano a key that's lying about is refused, and so is starting in a room that has one.
+  The opening notes may repeat, and needn't be keys that the piano has.
+- "The same house" means the same name too, so a renamed one can be kept beside it. They share a score
+  and a route, which outlast deleting either.
+- The workshop is silent. Going there stops the game as a dialog does, and a reload stays there. The
+  game keeps the house as it was when it was opened, until Play is pressed on the changed one.
+- If two tabs change the same house, each shows the latest change, and Undo stops at the other's.
+- A best possible is never saved or sent, but worked out at each visit. That takes a few seconds in the
+  hardest houses. If the browser can't start the thread for it, the page says so.
+
 ## What's proved
 
 These hold for every house and chord. They say nothing about a call that never ends, or that panics,
-as one would for a room at the very end of the integers. No link or saved route can make such a room.
+as one would for a room at the very end of the integers. No link or saved house can make such a room.
 
 - Indoors, the piano passes a door exactly when two held notes are its mark apart. It never passes a
   wall, and can always roll straight back with the chord that it had, except from the garden.
@@ -114,23 +138,34 @@ as one would for a room at the very end of the integers. No link or saved route 
   on Stet's experimental model of a page. A note is sent with a slide only when one is asked for, and
   asking for the right one is only tested. Only synth.stet may use Web Audio, other files have only
   that one way into it, and what it does inside is only tested.
-- No chord is sent to the synthesizer while a dialog is counted as open, which is checked on every
-  call. Only modal.stet may draw one of Stet's dialogs. That it counts them rightly, and that the
-  playback and a rolling piano stop, are only tested.
+- No chord is sent to the synthesizer while a dialog is counted as open, or another screen is counted
+  as showing, which is checked on every call. Only modal.stet may draw one of Stet's dialogs. That it
+  counts them rightly, and that the playback and a rolling piano stop, are only tested.
 - The distances worked out for the brackets are those between the held notes, and include a door's
   number exactly when it's open. Those for a key never name a door that it wouldn't open, or leave
   out a shut one that it would.
 - Every route, finished or not and of any length, is written as letters that read back as that same
   route. A link whose letters aren't a way out of the house is refused.
-- A route that's found for a hint can be followed, and ends in the garden. One that's found for a
-  click can be followed, plays no note, and ends in the room that was clicked. Neither search gives
-  up unless there's no such route.
+- A route that's found for a hint can be followed, ends in the garden, and has the fewest notes that
+  do. One that's found for a click can be followed, plays no note, and ends in the room that was
+  clicked. Neither search gives up unless there's no such route.
 - Recording a score never loses one, makes one worse, or changes another house's. Only the code that
   makes a move can record one.
 - Starting over, once or twice, and then undoing gives back exactly the route that there was. A refused
   move keeps that chance, and a move that's made ends it. Saving the route again is only tested.
 - A route that's marked as a friend's is never changed, saved or scored, or put aside for Undo. Marking
   it as the page opens, and loading the player's own in its place, are only tested.
+- A built house keeps to the limits on rooms, doors, stairs, start and lost keys, even if it came from a
+  link or from storage, which is checked whenever one is made. Renaming it changes nothing else. That
+  other changes do what they say, and how a name's characters are counted, are only tested.
+- A built house that can be played or sent has a way out in exactly its best possible, and no finished
+  route has fewer notes. One is found to have no way out only if it has none, and the rooms that are
+  then listed are just those that no route reaches. Showing those answers is only tested.
+- Every built house is written as a code that reads back as that same house and name. No code that's
+  cut short is read at all. That the code gets through the address whole is only tested.
+- Two built houses are saved under the same key just when they differ in nothing but their names, and
+  never under that of one of the twelve. Only a move, an undo or starting over in the game can save a
+  route. That the right key is used, and that the list's other houses are left alone, are only tested.
 
 ## What's only tested
 
@@ -141,23 +176,28 @@ tested, and so is the page's side of the other three.
 - **The rules, as the page shows them** (game.tests). After each step of all twelve ways out, of their
   playback, and of generated play, the lit keys are the last chord struck, and each door's class and
   label fit the held notes.
-- **What really sounds** (test/listen.mjs). It records the built page and names the pitches: all 25 keys
-  to about ten cents, damping, the slide on the stairs, a note held twice, one playback, muting, and
-  silence behind each dialog. It can't tell a faint note an octave up from an overtone. Nobody has listened
-  to the page.
+- **What really sounds** (test/listen.mjs). It records the built page and names the pitches: all 25
+  keys to about ten cents, damping, the slide on the stairs, a note held twice, one playback, muting,
+  and silence behind each dialog. It can't tell a faint note an octave up from an overtone. Nobody has
+  listened to the page.
 - **What's really seen** (test/look.mjs). It reads pictures of the built page, at a desktop's size and
   a phone's both ways up: gold and striped keys, lost and dimmed keys, a hint's outline, open and shut
   doors, blue rooms, and that numbers stand out from their badges. It doesn't read the digits
   themselves. It also checks that keys, brackets and doors follow a move within half a second, a
   high-contrast theme, and that every chord's name fits its bar in this browser's font.
-- **What fits on a phone** (test/fit.mjs), at each step of every house, at all three sizes, with a
-  touch screen and without. That's in this browser's fonts, and no real phone has been tried.
+- **What fits on a phone** (test/fit.mjs), at each step of the twelve and of the largest built house,
+  at all three sizes, with a touch screen and without. That's in this browser's fonts, and no real
+  phone has been tried.
 - **Playing without a mouse** (test/type.mjs): other layouts, scrolling, and copying a link by hand.
 - **That a route is saved at each move and comes back,** after generated play and then a reload,
   another house, a friend's link or another tab. After generated play too, starting over and undoing
   leaves all that's saved as it was, and nothing follows the opening of a dialog.
-- **That the search finds the cheapest route,** against slow, plain searches on generated houses. One
-  of those confirms each house's "best possible" too, and another that every room can be reached.
+- **Building** (workshop.tests, bench.tests, my_houses.tests and reports.tests): the ticket's eight
+  cases, undo, two tabs at once, full storage and bad links. Adding and removing rooms is compared
+  with a plain model. test/build.mjs checks that the built page doesn't freeze on the hardest house,
+  and that a finger reaches every room and key on a phone.
+- **That the search takes the fewest moves,** against slow, plain searches on generated houses. One
+  of those confirms the twelve's "best possible" too, and another that their every room can be reached.
 - That the piano makes a click's rolls in order, and that a link gets through the address whole.
 - Which rooms are hushed, the paper roll's captions and the other labels, chord names, the timing of
   playback, saving scores, the stars, and that the keys are on the screen in eleven sizes of window.
@@ -172,12 +212,15 @@ what, or type in another layout.
 
 | | |
 |-|-|
-| The rules | chord, keys, house, moves, journey, visit |
-| Other plain functions | levels, routes, intervals, notes, voicing, playback, scores, links, words, plan, key_layout |
-| State | game, progress, sound, synth |
-| Views | app, scene, piano, furniture, outdoors, keyboard, controls, panel, paper_roll, picker, help, modal |
+| The rules | chord, keys, house, moves, journey, visit, design, changes |
+| Other plain functions | levels, routes, reports, intervals, notes, voicing, playback, scores, links, codes, words, plan, key_layout |
+| State | game, progress, sound, synth, shelf, surveyor, bench, sharing |
+| The game's views | app, scene, piano, furniture, outdoors, keyboard, controls, panel, paper_roll, picker, help, modal |
+| The workshop's views | my_houses, workshop, blueprint, room_fields, piano_fields, standing |
 
-The page uses Stet's look, icons, dialog, shortcuts, toasts and tooltips. It leaves extra/undo,
-because the route is already its own history and has to be kept for playback, and extra/zoomable,
-because each house fits its frame and the arrow keys roll the piano. The notes' keys bypass
-widgets/shortcuts, since they go by a key's position and not its letter.
+The page uses Stet's look, icons, dialog, shortcuts, toasts and tooltips, and the workshop uses
+extra/undo. The game leaves that, because the route is already its own history and has to be kept for
+playback. The page leaves extra/zoomable, because each house fits its frame and the arrow keys roll the
+piano or choose a room, and extra/data_table, because "My houses" is a gallery of pictures with nothing
+to sort or filter. Deleting asks in a Modal and not by `dialog.confirm`, so that every dialog is
+counted. The notes' keys bypass widgets/shortcuts, since they go by a key's position and not its letter.
