@@ -41,6 +41,8 @@ These must always hold too:
   fewer.
 - A link opens exactly the house that was sent.
 - Building, opening or keeping one house never changes another house, its score or its route.
+- Changing a tip never changes a best possible, a score or a route.
+- A tip is only ever shown as plain text.
 
 Where the spec is silent, these were decided:
 
@@ -81,6 +83,9 @@ Where the spec is silent, these were decided:
   room to the one above. A change that leaves either leading nowhere removes it.
 - The starting room can't be removed. Up to three different lost keys lie about, one to a room, and
   none in the starting room. A name has 1 to 30 characters.
+- A house may have a tip, which is one line of up to 120 characters. The game shows it in place of "Get
+  the piano to the garden." A new house has none, and neither has a copy of one of the twelve. A copy
+  of a built house starts with that house's tip.
 - A change that breaks these limits is refused, with a sentence. Undo takes back changes one at a
   time, until the house is left. Typing in the workshop makes no move in the game.
 - After each change the workshop gives the fewest notes that get out, or says that there's no way out
@@ -90,25 +95,26 @@ Where the spec is silent, these were decided:
   house".
 - Every house is saved at each change, even with no way out, and the page says if it can't be. Deleting
   one asks first. Two tabs that work on different houses lose neither.
-- A score and a route belong to a house's rooms, doors, stairs, start, chord and keys, and not its name.
-  A built house shares nothing with the twelve, and doesn't count toward their stars.
-- A link holds the whole house and its name, and a finished route's link does too. The house joins a
-  friend's list only by "Keep this house", which never replaces another or adds the same one twice.
+- A score and a route belong to a house's rooms, doors, stairs, start, chord and keys, and not its name
+  or its tip. A built house shares nothing with the twelve, and doesn't count toward their stars.
+- A link holds the whole house, its name and its tip, and a finished route's link does too. The house
+  joins a friend's list only by "Keep this house", which never replaces another or adds the same one
+  twice.
 - A link that's cut short within the house, breaks the limits, has no way out or names a missing house
   number says so, and opens the usual first screen.
 
-Where the ticket for these was silent, these were decided:
+Where the tickets for these were silent, these were decided:
 
 - A new house is a parlor with a door 5 to the garden, C4 E4 G4 and every key. A room is added beside
   another, on any side, and removing one may leave a gap. A door to the garden stays if the garden
   moves up to it, or a room takes the garden's place.
 - A character is what a reader would count as one, so an accent or a joined emoji adds nothing. Spaces
-  round a name are dropped. One spell of typing it is one change, and rubbing it all out leaves the
-  old name.
+  round a name or a tip are dropped, and one spell of typing either is one change. Rubbing out all of
+  a name leaves the old name, but rubbing out a tip leaves no tip.
 - Giving the piano a key that's lying about is refused, and so is starting in a room that has one.
   The opening notes may repeat, and needn't be keys that the piano has.
-- "The same house" means the same name too, so a renamed one can be kept beside it. They share a score
-  and a route, which outlast deleting either.
+- "The same house" means the same name and tip too, so one that differs only in those can be kept
+  beside it. They share a score and a route, which outlast deleting either.
 - The workshop is silent. Going there stops the game as a dialog does, and a reload stays there. The
   game keeps the house as it was when it was opened, until Play is pressed on the changed one.
 - If two tabs change the same house, each shows the latest change, and Undo stops at the other's.
