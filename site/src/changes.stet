@@ -1,6 +1,6 @@
 // What can be done to a design in the workshop.
 import ./chord { Chord, Mark, Note }
-import ./design { Design, Flaw, garden_at }
+import ./design { Design, Flaw, garden_at, is_tip }
 import ./house { House, Place, Rise, Room, RoomKind }
 import ./keys { Keys }
 import ./notes { chord_named }
@@ -8,6 +8,7 @@ import ./notes { chord_named }
 // A door or a staircase goes by the room to its left, or at its foot.
 pub type Change =
   | name(Text)
+  | tip(Text)
   | add_room(Place)
   | remove_room(Place)
   | kind(Place, RoomKind)
@@ -24,23 +25,30 @@ pub fn new_design() -> Design {
   copy_of("My house", House { rooms, start, chord: chord_named("C4 E4 G4"), keys: Keys.all() })
 }
 
-pub fn copy_of(name: Str, house: House) -> Design {
-  Design.of(name, tidied(house)) catch _ { panic("every house in the game keeps to the limits") }
+pub fn copy_of(name: Str, house: House, tip: Str = "") -> Design {
+  Design.of(name, tip, tidied(house)) catch _ {
+    panic("every house in the game keeps to the limits")
+  }
 }
 
 pub fn changed(design: Design, change: Change) -> Design fails Flaw {
-  // Renaming a house leaves it the same house, and nothing else renames it.
+  // A new name or tip changes nothing else, and nothing else changes either of them.
   claim if succeeds {
-    if change is :name(name) {
-      result.name == name and result.house == design.house
-    } else {
-      result.name == design.name
+    match change {
+      :name(name) =>
+        result.name == name and result.tip == design.tip and result.house == design.house
+      :tip(tip) => result.name == design.name and result.tip == tip and result.house == design.house
+      else => result.name == design.name and result.tip == design.tip
     }
   }
 
+  // No tip that keeps to the limits is refused.
+  claim if change is :tip(tip) { succeeds == is_tip(tip) }
+
   var house = design.house
   match change {
-    :name(name) => return Design.of(name, house)
+    :name(name) => return Design.of(name, design.tip, house)
+    :tip(tip) => return Design.of(design.name, tip, house)
     :add_room(place) => {
       house.rooms.push(Room { place, kind: if place.floor < 0 { :cellar } else { :hall } })
       house = tidied(house)
@@ -59,7 +67,7 @@ pub fn changed(design: Design, change: Change) -> Design fails Flaw {
     :keys(keys) => house.keys = keys
   }
 
-  Design.of(design.name, house)
+  Design.of(design.name, design.tip, house)
 }
 
 fn refit(edit house: House, place: Place, change: fn(edit Room)) {

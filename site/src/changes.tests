@@ -77,6 +77,20 @@ test "a name has 1 to 30 characters, as a reader of its language would count the
   expect changed(new_design(), :name(each("", " ", "\u{3000}"))) fails Flaw.bad_name
 }
 
+test "a tip has up to 120 characters, counted as a name's are" {
+  letter = each("W", "家", "e\u{308}", "कि", "👩‍👩‍👧")
+  tip = letter.repeat(each(0, 1, 120))
+  expect changed(new_design(), :tip(tip)).tip == tip
+  expect changed(new_design(), :tip(letter.repeat(121))) fails Flaw.bad_tip
+}
+
+test "a tip is one line, with no spaces round it" {
+  line_end = each("\n", "\r", "\u{b}", "\u{c}", "\u{85}", "\u{2028}", "\u{2029}")
+  expect changed(new_design(), :tip("Up{line_end}stairs")) fails Flaw.bad_tip
+  expect changed(new_design(), :tip(each(" ", " Up", "Up\u{3000}"))) fails Flaw.bad_tip
+  expect changed(new_design(), :tip("Go  up")).tip == "Go  up"
+}
+
 test "the largest house has no way out past a 6, and one of 3 notes past a 1" {
   expect survey(largest_design(6).house) == :no_way_out([at(4, 0)])
   expect survey(largest_design(1).house) == :way_out(3)

@@ -1,5 +1,6 @@
 // A design as letters and digits, which fit in a link or in the browser's storage. Links that have
-// been sent and scores that have been saved both depend on this, so it must never change.
+// been sent and scores that have been saved both depend on this, so a code must never change its
+// meaning.
 import codec
 import ./chord { Chord, Mark, Note }
 import ./design { Design }
@@ -10,25 +11,33 @@ import ./keys { KeyBits, Keys }
 const head_size = 10
 const room_size = 6
 
-// This is no hex digit, so a code that's cut short can be told from one with a shorter name.
+// This is no hex digit, so a code that's cut short can be told from one with a shorter name or tip.
 const ending = "z"
 
+// Nor is this. It comes between the name and the tip, and a house that has no tip goes without it.
+const tip_mark = "t"
+
 pub fn write_design(design: Design) -> Text {
-  codec.hex(house_bytes(design) + design.name.bytes) + ending
+  tip = if design.tip.is_empty() { "" } else { tip_mark + codec.hex(design.tip.bytes) }
+  codec.hex(house_bytes(design) + design.name.bytes) + tip + ending
 }
 
-// What a score and a route are saved under. It leaves out the name.
+// What a score and a route are saved under. It leaves out the name and the tip.
 pub fn house_key(design: Design) -> Text { "built " + codec.hex(house_bytes(design)) }
 
 // Anyone can edit a code, so it's none unless it's whole and keeps to the limits.
 pub fn read_design(code: Str) -> Design? {
-  bytes = try codec.from_hex(try code.strip_suffix(ending))
+  (digits, tip_digits) = (try code.strip_suffix(ending)).cut(tip_mark[0])
+  if tip_digits == "" { return none }
+  bytes = try codec.from_hex(digits)
+  tip = try codec.from_hex(tip_digits else "")
   name_at = head_size + room_size * Int(try bytes.get(head_size - 1))
   if name_at > bytes.size { return none }
-  Design.of(try bytes[name_at..].utf8(), try read_house(bytes[..name_at])) catch _ { none }
+  name = try bytes[name_at..].utf8()
+  Design.of(name, try tip.utf8(), try read_house(bytes[..name_at])) catch _ { none }
 }
 
-// A link opens exactly the house that was sent, under that very name.
+// A link opens exactly the house that was sent, with that very name and tip.
 pub proof fn every_design_reads_back(design: Design) {
   claim read_design(write_design(design)) == some(design)
 
@@ -42,7 +51,7 @@ pub proof fn no_cut_code_is_read(design: Design, cut: Str) {
   claim read_design(cut) is none
 }
 
-// Two houses share a score and a route just when they differ in nothing but their names.
+// Two houses share a score and a route just when they differ in nothing but their names and tips.
 pub proof fn keys_tell_houses_apart(a: Design, b: Design) {
   claim (house_key(a) == house_key(b)) == (a.house == b.house)
 }

@@ -1,6 +1,6 @@
 import ./changes { changed, copy_of, new_design }
 import ./levels { levels }
-import ./sample { largest_design, sleepers_code, sleepers_design }
+import ./sample { largest_design, odd_tip, sleepers_code, sleepers_design, tipped_code }
 
 // A link that was sent has to go on working, and a score to be found, so these are written out.
 test "a code is read and written as it always was" {
@@ -8,6 +8,13 @@ test "a code is read and written as it always was" {
   expect read_design(sleepers_code) == sleepers_design(1)
   expect house_key(copy_of("Any", levels[8].house))
     == "built 000141453e012002200700000708050000010006000001000704004001010a05000002000700040002010503000003010b000000"
+}
+
+test "a tip follows the name in a code, and is no part of a score's key" {
+  tipped = changed(sleepers_design(1), :tip(odd_tip))
+  expect write_design(tipped) == tipped_code and read_design(tipped_code) == tipped
+  expect house_key(tipped) == house_key(sleepers_design(1))
+  expect write_design(changed(tipped, :tip(""))) == sleepers_code
 }
 
 test "every kind of room keeps its number" {
@@ -22,7 +29,8 @@ test "each of the twelve reads back, and so does the largest house" {
 }
 
 test "a code that's cut short anywhere can't be read" {
-  for size in 0..sleepers_code.size { expect read_design(sleepers_code[..size]) is none }
+  code = each(sleepers_code, tipped_code)
+  for size in 0..code.size { expect read_design(code[..size]) is none }
 }
 
 // The house has C4 E4 G4 and every key, and starts at the left of the ground floor.
@@ -41,13 +49,22 @@ test "a code that breaks the limits can't be read" {
   expect by_hand([parlor]) is none and by_hand([garden]) is none and by_hand([]) is none
 }
 
+test "a code whose tip breaks the limits can't be read" {
+  rooms = ["000100050000", "01010b000000"]
+  expect by_hand(rooms, name: "41t{"78".repeat(120)}")?.tip == "x".repeat(120)
+  tip = each("", "7", "20", "2078", "780a78", "ff", "78t78", "78".repeat(121))
+  expect by_hand(rooms, name: "41t{tip}") is none
+  expect by_hand(rooms, name: "t78") is none
+}
+
 test "whatever is done to a code, it's refused or is the very code of what it opens" (
   number: u8,
   at: u8,
   byte: u8,
+  has_tip: Bool,
 ) {
   level = levels[Int(number) % levels.size]
-  code = write_design(copy_of(level.name, level.house))
+  code = write_design(copy_of(level.name, level.house, tip: if has_tip { odd_tip } else { "" }))
   cut = Int(at) % (code.size / 2) * 2
   damaged = code[..cut] + codec.hex([byte]) + code[cut + 2..]
   if read_design(damaged) is some(design) { expect write_design(design) == damaged }

@@ -6,13 +6,16 @@ pub const most_columns = 4
 pub const most_floors = 3
 pub const most_loose_keys = 3
 pub const longest_name = 30
+pub const longest_tip = 120
 
-// Other files can't write these, so a design keeps to the limits wherever it came from.
-pub type Design { pub readonly name: Text, pub readonly house: House }
-  claim is_name(@name) and is_within_limits(@house)
+// Other files can't write these, so a design keeps to the limits wherever it came from. Its tip is
+// empty if it has none.
+pub type Design { pub readonly name: Text, pub readonly tip: Text, pub readonly house: House }
+  claim is_name(@name) and is_tip(@tip) and is_within_limits(@house)
 
 pub type Flaw =
   | bad_name
+  | bad_tip
   | too_wide
   | too_high
   | too_deep
@@ -25,19 +28,29 @@ pub type Flaw =
   | key_at_the_start
   | misdrawn
 
-pub fn Design.of(take name: Text, take house: House) -> Design fails Flaw {
-  claim succeeds == (is_name(name) and is_within_limits(house))
-  claim if succeeds { result.name == name and result.house == house }
+pub fn Design.of(take name: Text, take tip: Text, take house: House) -> Design fails Flaw {
+  claim succeeds == (is_name(name) and is_tip(tip) and is_within_limits(house))
+  claim if succeeds { result.name == name and result.tip == tip and result.house == house }
 
   if not is_name(name) { fail Flaw.bad_name }
+  if not is_tip(tip) { fail Flaw.bad_tip }
   check_rooms(house)
   check_fittings(house)
-  Design { name, house }
+  Design { name, tip, house }
 }
 
 // A character is what a reader would count as one, however many code points it takes.
 pub fn is_name(text: Str) -> Bool {
   not unicode.trim(text).is_empty() and unicode.grapheme_count(text) <= longest_name
+}
+
+pub fn is_tip(text: Str) -> Bool {
+  unicode.trim(text) == text and is_one_line(text) and unicode.grapheme_count(text) <= longest_tip
+}
+
+// These are all the characters that Unicode says must end a line.
+fn is_one_line(text: Str) -> Bool {
+  not ["\n", "\u{b}", "\u{c}", "\r", "\u{85}", "\u{2028}", "\u{2029}"].any(end => text.contains(end))
 }
 
 pub spec fn is_within_limits(house: House) -> Bool {

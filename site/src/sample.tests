@@ -49,6 +49,11 @@ pub fn sleepers_design(garden_door: Mark) -> Design {
 // That house, with a 1 on its garden door.
 pub const sleepers_code = "00013c404301ffffff0400010003000001010804000002010a01000003010b0000005a6fc3ab2773203c623e202620e5aeb62023313fz"
 
+pub const odd_tip = "Zoë says: <b>5</b> & 家 #1? 100%"
+
+// That house again, with that tip.
+pub const tipped_code = "00013c404301ffffff0400010003000001010804000002010a01000003010b0000005a6fc3ab2773203c623e202620e5aeb62023313ft5a6fc3ab20736179733a203c623e353c2f623e202620e5aeb62023313f2031303025z"
+
 // Four rooms across on each of three floors, with every key, and two sleepers before the garden.
 pub fn largest_design(garden_door: Mark) -> Design {
   var changes: List<Change> = [:kind(at(0, 0), :hall)]

@@ -84,6 +84,7 @@ pub fn verdict(note_count: Int, par: Int) -> Text {
 
 pub table explain_flaw(flaw: Flaw) -> Str {
   :bad_name              => "A name has 1 to 30 characters."
+  :bad_tip               => "A tip is one line of up to 120 characters."
   :too_wide              => "A house is at most four rooms across."
   :too_high              => "A house is at most three floors high, counting its cellar."
   :too_deep              => "A house can go only one cellar deep."
