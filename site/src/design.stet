@@ -30,7 +30,9 @@ pub type Flaw =
 
 pub fn Design.of(take name: Text, take tip: Text, take house: House) -> Design fails Flaw {
   claim succeeds == (is_name(name) and is_tip(tip) and is_within_limits(house))
-  claim if succeeds { result.name == name and result.tip == tip and result.house == house }
+  claim if succeeds {
+    result.name == name and result.tip == tip and result.house == house
+  }
 
   if not is_name(name) { fail Flaw.bad_name }
   if not is_tip(tip) { fail Flaw.bad_tip }
@@ -50,7 +52,9 @@ pub fn is_tip(text: Str) -> Bool {
 
 // These are all the characters that Unicode says must end a line.
 fn is_one_line(text: Str) -> Bool {
-  not ["\n", "\u{b}", "\u{c}", "\r", "\u{85}", "\u{2028}", "\u{2029}"].any(end => text.contains(end))
+  not ["\n", "\u{b}", "\u{c}", "\r", "\u{85}", "\u{2028}", "\u{2029}"].any(
+    end => text.contains(end)
+  )
 }
 
 pub spec fn is_within_limits(house: House) -> Bool {

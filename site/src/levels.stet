@@ -17,13 +17,19 @@ pub type Level {
   pub readonly design: Design? = none,
 }
   claim if @design is some(design) {
-    @name == design.name and @house == design.house and is_par(@house, @par)
+    @name == design.name
+      and @house == design.house
+      and is_par(@house, @par)
+      and @tip == (if design.tip == "" { "Get the piano to the garden." } else { design.tip })
   }
+
+// What a built house says if it has no tip.
+pub const usual_tip = "Get the piano to the garden."
 
 pub fn Level.built(design: Design, par: Int) -> Level {
   proved require is_par(design.house, par)
 
-  tip = "Get the piano to the garden."
+  tip = if design.tip.is_empty() { usual_tip } else { design.tip }
   Level { name: design.name, tip, par, house: design.house, design }
 }
 

@@ -3,6 +3,7 @@ import icons { Icon }
 import ./changes { copy_of, new_design }
 import ./design { Design }
 import ./game
+import ./levels { Level }
 import ./modal { Modal }
 import ./moves { starting_position }
 import ./piano { Piano }
@@ -13,6 +14,11 @@ import ./standing { PlayButton, SendButton, Standing }
 import ./surveyor
 
 fn begin(design: Design) { game.show(:workshop(shelf.add(design))) }
+
+// The tip of one of the twelve would soon be untrue, so only a built house's is copied.
+fn begin_copy(level: Level) {
+  begin(copy_of(level.name, level.house, tip: level.design?.tip else ""))
+}
 
 pub view MyHouses() {
   var doomed: Entry? = none
@@ -36,7 +42,7 @@ pub view MyHouses() {
         <Icon name={icons.plus}/>"New house"
       </button>
       if not game.is_opening {
-        <button class="copy" on.click={begin(copy_of(game.level.name, game.level.house))}>
+        <button class="copy" on.click={begin_copy(game.level)}>
           <Icon name={icons.copy_plus}/><span>"Copy “" <bdi>{game.level.name}</bdi> "”"</span>
         </button>
       }

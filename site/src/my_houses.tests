@@ -1,6 +1,9 @@
 import test_tabs { becomes_true, css, in_row, open_tab, wait }
-import ./player { QuietSpeaker, heard, keep, listed, open_plan, sent, tally, walk, whereabouts }
-import ./sample { after, odd_name, sleepers_code, sleepers_design }
+import ./builder { copy_this_house }
+import ./player {
+  QuietSpeaker, heard, keep, listed, open_plan, sent, tally, tip, walk, whereabouts,
+}
+import ./sample { after, odd_name, odd_tip, sleepers_code, sleepers_design }
 import ./synth { Speaker }
 
 with test_tabs, Speaker = QuietSpeaker {}
@@ -31,6 +34,19 @@ test "keeping a house doesn't replace another that has its name, or its rooms" {
 
   expect listed(tab) == ["Twin", odd_name, odd_name]
   expect tab.texts(css(".answer b")) == ["1 note", "0 notes", "1 note"]
+}
+
+test "a copy has a built house's tip, but not that of one of the twelve" {
+  (tab, expected) = if each(true, false) {
+    (open_plan(after(sleepers_design(1), [:tip(odd_tip)])), odd_tip)
+  } else {
+    (open_tab("/?house=1"), "Get the piano to the garden.")
+  }
+
+  copy_this_house(tab)
+  wait(1s)
+  tab.click("Play")
+  expect tip(tab) == expected
 }
 
 test "a listed house is played or sent once its best possible is known, even after a reload" {

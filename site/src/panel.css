@@ -16,6 +16,7 @@ aside {
 hgroup p { color: var(--dim); font-size: 0.72rem; letter-spacing: 0.1em; text-transform: uppercase; }
 h2 { font: 1.65rem/1.15 var(--font-heading); letter-spacing: 0; overflow-wrap: anywhere; }
 .tip { color: #ddd5e8; line-height: 1.4; }
+.written { white-space: pre-wrap; overflow-wrap: anywhere; }
 
 .verdict { display: flex; align-items: center; gap: 0.7rem; font-size: 1.5rem; background: var(--panel); forced-color-adjust: none; }
 .verdict .tip { font-size: var(--font-size); }
@@ -46,6 +47,7 @@ h2 { font: 1.65rem/1.15 var(--font-heading); letter-spacing: 0; overflow-wrap: a
 
   /* Some characters are far wider or taller than a W. */
   .built { display: -webkit-box; -webkit-box-orient: vertical; -webkit-line-clamp: 2; max-height: 2.3em; overflow: hidden; }
+  .written { overflow: clip; }
   .tip, .verdict .tip { font-size: 0.88rem; }
   .verdict .tip { order: 0; margin: 0; }
   .tally { margin-top: 0.3rem; }
@@ -54,6 +56,12 @@ h2 { font: 1.65rem/1.15 var(--font-heading); letter-spacing: 0; overflow-wrap: a
   .two-rows { display: grid; grid-template-columns: 1fr 1fr; gap: 0.4rem; }
   .two-rows .buttons { display: contents; }
   .two-rows .primary { grid-area: 1 / 2; }
+}
+
+/* Upright, a long tip scrolls, or it would push the buttons off the screen. Half a line shows that there's more. */
+@media (width < 44rem) and (height >= 32rem) {
+  .written { max-height: 3.5lh; overflow: hidden auto; line-height: 1.25; }
+  .written:has(+ [role="alert"]) { max-height: 1.5lh; }
 }
 
 /* On its side, the buttons come before the tip. */

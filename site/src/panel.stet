@@ -40,7 +40,7 @@ pub view Panel() {
         </p>
       }
     } else {
-      <p class="tip">{game.level.tip}</p>
+      <p class="tip" dir="auto" class.written={game.level.design is not none}>{game.level.tip}</p>
     }
     if progress.is_route_unsaved {
       <p class="tip" role="alert">"This browser isn't saving your route."</p>

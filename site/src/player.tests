@@ -54,6 +54,8 @@ pub fn whereabouts(tab: BrowserTab) -> Text? { tab.attribute(css(".room.here"), 
 
 pub fn open_doors(tab: BrowserTab) -> List<Text> { tab.texts(css(".door.open text")) }
 
+pub fn tip(tab: BrowserTab) -> Text { tab.texts(css(".tip")).join(" ") }
+
 pub fn tally(tab: BrowserTab) -> Text { tab.texts(css(".tally strong")).join("") }
 
 // Makes moves from a list of notes and arrow keys, such as "right A4 right".

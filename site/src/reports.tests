@@ -3,8 +3,10 @@ import test_tabs { BrowserTab, css, open_blank_tab, open_tab, wait }
 import ./changes { copy_of }
 import ./codes { write_design }
 import ./levels { levels }
-import ./player { QuietSpeaker, all_saved, heard, notice, open_plan, tally, walk, whereabouts }
-import ./sample { largest_design, odd_name, sleepers_code, sleepers_design, solutions }
+import ./player { QuietSpeaker, all_saved, heard, notice, open_plan, tally, tip, walk, whereabouts }
+import ./sample {
+  largest_design, odd_name, odd_tip, sleepers_code, sleepers_design, solutions, tipped_code,
+}
 import ./synth { Speaker }
 
 with test_tabs, Speaker = QuietSpeaker {}
@@ -18,6 +20,13 @@ test "a link opens its house once the best possible is known, and keys do nothin
   expect tab.texts(css(".door text")) == ["3", "4", "1"]
     and tab.count(css("nav [aria-current]")) == 0
   expect tab.count(css(".best")) == 0 and all_saved(tab) == [] and heard() == []
+}
+
+test "a link's house shows its tip as plain text, or else the usual one" {
+  (code, expected) = each((tipped_code, odd_tip), (sleepers_code, "Get the piano to the garden."))
+  tab = open_tab("/?plan={code}")
+  wait(1s)
+  expect tip(tab) == expected and tab.count(css(".tip *")) == 0
 }
 
 test "a house that's chosen meanwhile isn't replaced by the link's" {

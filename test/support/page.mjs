@@ -119,7 +119,7 @@ export const keyNames =
   "C3 C♯3 D3 E♭3 E3 F3 F♯3 G3 A♭3 A3 B♭3 B3 C4 C♯4 D4 E♭4 E4 F4 F♯4 G4 A♭4 A4 B♭4 B4 C5".split(" ");
 
 // The link to a house of twelve rooms, whose best possible is 3.
-export const largestHouse = (name) =>
+export const largestHouse = (name, tip = "") =>
   "/?plan=00013c404301ffffff0d000101050200000201050200000301050000010101030200010201050200010301050000" +
   "02010804000002020105020002030105000003010a01000003020100020003030100000004010b000000" +
-  `${Buffer.from(name).toString("hex")}z`;
+  `${Buffer.from(name).toString("hex")}${tip && "t" + Buffer.from(tip).toString("hex")}z`;
