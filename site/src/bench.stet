@@ -8,6 +8,14 @@ import ./house { Place, Room }
 import ./shelf { Entry }
 import ./words
 
+type Field = name | tip
+
+table field_of(change: Change) -> Field? {
+  :name(_) => some(:name)
+  :tip(_)  => some(:tip)
+  else     => none
+}
+
 pub helper bench(entry: Entry) {
   pub live design: Design = entry.design
 
@@ -21,11 +29,14 @@ pub helper bench(entry: Entry) {
   // that.
   var left_as = entry.design
 
-  // What's in the name's field while it's being typed, which may not yet be a name.
-  pub var typed: Text? = none
+  // What's in each field while it's being typed, which may not yet be a name or a tip.
+  pub var typed_name: Text? = none
+  pub var typed_tip: Text? = none
 
-  // Whether the latest step is that typing, all of which is one change.
-  var is_renaming = false
+  // If the latest step is that typing, all of which is one change, this is its field.
+  var typing: Field? = none
+
+  var tip_before_step = ""
 
   pub live can_undo = @history.can_undo() and @design == @left_as
 
@@ -53,8 +64,12 @@ pub helper bench(entry: Entry) {
     @refusal = ""
     if next == before { return }
     if before != @left_as { @history.clear() }
-    if not (change is :name(_) and @is_renaming and @history.can_undo()) { @history.record(before) }
-    @is_renaming = change is :name(_)
+    if @typing is none or @typing != field_of(change) or not @history.can_undo() {
+      @history.record(before)
+      @tip_before_step = before.tip
+    }
+
+    @typing = field_of(change)
     save(next)
 
     // A room that's added on the left becomes column 0.
@@ -66,21 +81,31 @@ pub helper bench(entry: Entry) {
     name = unicode.trim(text)
 
     // Rubbing out the whole name leaves the old one, and not its first letter.
-    if name.is_empty() and @is_renaming { take_back() }
-    @typed = text
+    if name.is_empty() and @typing == Field.name { take_back() }
+    @typed_name = text
     make(:name(name))
   }
 
-  pub fn finish_name() {
-    @typed = none
-    @is_renaming = false
+  pub fn type_tip(text: Str) {
+    tip = unicode.trim(text)
+
+    // Typing that ends where it began leaves nothing to undo.
+    is_as_it_was = @typing == Field.tip and @can_undo and tip == @tip_before_step
+    if is_as_it_was { take_back() } else { make(:tip(tip)) }
+    @typed_tip = text
+  }
+
+  pub fn finish_typing() {
+    @typed_name = none
+    @typed_tip = none
+    @typing = none
   }
 
   pub fn take_back() {
     if not @can_undo { return }
     var earlier = copy @design
     @history.undo(edit earlier)
-    @is_renaming = false
+    finish_typing()
     @refusal = ""
     save(earlier)
   }

@@ -1,18 +1,13 @@
 // Naming a house and setting up its piano, and what follows it or doesn't.
 import test_tabs { BrowserTab, css, open_tab, role, wait }
 import ./builder {
-  add_room, answer, build_sleepers, choose, copy_this_house, open_workshop, sentence,
+  add_room, answer, build_sleepers, choose, copy_this_house, open_workshop, score, sentence,
 }
 import ./player { QuietSpeaker, all_saved, heard, held, listed, sent, tally, walk, whereabouts }
 import ./sample { odd_name, sleepers_code }
 import ./synth { Speaker }
 
 with test_tabs, Speaker = QuietSpeaker {}
-
-fn score(tab: BrowserTab) -> List<Text> {
-  wait(1s)
-  tab.texts(css(".score .earned:not(:empty), .best"))
-}
 
 // The house has been left in one note, and is then renamed.
 fn renamed_sleepers() -> BrowserTab {

@@ -36,6 +36,11 @@ pub fn answer(tab: BrowserTab) -> Text {
   tab.texts(css(".standing .answer")).join("")
 }
 
+pub fn score(tab: BrowserTab) -> List<Text> {
+  wait(1s)
+  tab.texts(css(".score .earned:not(:empty), .best"))
+}
+
 pub fn sentence(tab: BrowserTab) -> Text { tab.texts(css(".sentence")).join("") }
 
 // Which of these kinds of room are marked as out of reach.

@@ -9,6 +9,8 @@ main {
 .heading { grid-area: heading; display: grid; justify-items: start; gap: 0.2rem; padding: 0.4rem 1.25rem 0.7rem; }
 .heading button { margin-left: -0.5rem; padding-inline: 0.5rem; color: var(--dim); }
 input { width: 100%; min-width: 0; height: 2.6rem; border-color: #6f659e; background: var(--night); color: var(--cream); font: 1.4rem var(--font-heading); }
+label { display: flex; flex-direction: row; align-items: center; gap: 0.5rem; width: 100%; margin-top: 0.2rem; color: var(--dim); font-size: 0.78rem; }
+label input { height: auto; font: inherit; font-size: 1rem; }
 aside { grid-area: fields; padding-inline: 1.25rem; }
 
 .drawing-board { grid-area: board; display: flex; flex-direction: column; background: #231a24; }
@@ -26,8 +28,8 @@ aside { grid-area: fields; padding-inline: 1.25rem; }
 /* A narrow window stacks everything, and the picture stays in view while the fields scroll under it. */
 @media (width < 54rem) or (height < 32rem) {
   main { display: flex; flex-direction: column; }
-  .heading { display: flex; align-items: center; gap: 0.4rem; padding: 0.4rem 0.75rem; }
-  .heading button { flex: none; }
+  .heading { grid-template-columns: auto minmax(0, 1fr); align-items: center; gap: 0.2rem 0.4rem; padding: 0.4rem 0.75rem; }
+  label { grid-column: 1 / -1; }
   input { font-size: 1.15rem; }
   .picture { flex: none; height: min(60vw, 36dvh); min-height: 9rem; }
   .bar { display: block; padding: 0.1rem 0.75rem 0.3rem; }

@@ -3,6 +3,7 @@ import icons { Icon }
 import ./bench { bench }
 import ./blueprint { Blueprint }
 import ./game
+import ./levels { usual_tip }
 import ./outdoors { Sky }
 import ./piano_fields { PianoFields }
 import ./room_fields { RoomFields }
@@ -28,11 +29,23 @@ pub view Workshop(entry: Entry) {
         aria-label="Name"
         dir="auto"
         autocomplete="off"
-        value={@work.typed else @work.design.name}
+        value={@work.typed_name else @work.design.name}
         on.input={@work.type_name(value)}
-        on.blur={@work.finish_name()}
-        on.keydown.enter={@work.finish_name()}
+        on.blur={@work.finish_typing()}
+        on.keydown.enter={@work.finish_typing()}
       />
+      <label>
+        "Tip"
+        <input
+          dir="auto"
+          autocomplete="off"
+          placeholder={usual_tip}
+          value={@work.typed_tip else @work.design.tip}
+          on.input={@work.type_tip(value)}
+          on.blur={@work.finish_typing()}
+          on.keydown.enter={@work.finish_typing()}
+        />
+      </label>
     </div>
     <div class="drawing-board">
       <div class="picture"><Sky is_day={false}/><Blueprint work={@work}/></div>

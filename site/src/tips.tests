@@ -1,0 +1,197 @@
+// Writing a house's tip in the workshop, and where it goes from there.
+import test_tabs { BrowserTab, css, open_tab, wait }
+import ./builder { add_room, answer, choose, copy_this_house, open_workshop, score, sentence }
+import ./levels { levels }
+import ./player { QuietSpeaker, all_saved, heard, listed, sent, tally, tip, walk, whereabouts }
+import ./sample { odd_tip }
+import ./synth { Speaker }
+
+with test_tabs, Speaker = QuietSpeaker {}
+
+const usual = "Get the piano to the garden."
+const clue = "Four won't do. Try one more."
+const three_stars: List<Text> = ["★★★", "your best 1"]
+
+fn play_house(tab: BrowserTab) {
+  wait(1s)
+  tab.click("Play")
+}
+
+fn change_house(tab: BrowserTab) {
+  tab.click("Build")
+  tab.click("Change")
+}
+
+fn link_with_tip(tab: BrowserTab, text: Str) -> Text {
+  tab.type("Tip", text)
+  wait(1s)
+  tab.click("Copy link")
+  sent(tab)
+}
+
+fn open_link(link: Str, browser: Str) -> BrowserTab {
+  tab = open_tab(link, browser: browser)
+  wait(1s)
+  tab
+}
+
+// A new house that has the clue, has been left in one note, and is in the workshop again.
+fn finished_house() -> BrowserTab {
+  tab = open_workshop()
+  tab.type("Tip", clue)
+  play_house(tab)
+  walk(tab, "A4 right")
+  change_house(tab)
+  tab
+}
+
+test "a tip takes the place of the usual sentence, without the spaces round it" {
+  tab = open_workshop()
+  expect tab.value("Tip") == ""
+  play_house(tab)
+  expect tip(tab) == usual
+  change_house(tab)
+  tab.type("Tip", "  {clue}  ")
+  expect answer(tab) == "Best possible: 1 note"
+  tab.click("Play")
+  for _ in 0..2 {
+    expect tip(tab) == clue and not tab.is_visible(usual)
+    tab.reload()
+    wait(1s)
+  }
+}
+
+test "a word that's added to a tip is one change, and leaves the score and the route" {
+  tab = finished_house()
+  wait(1s)
+  saved = all_saved(tab)
+  tab.focus("Tip")
+  tab.press("end")
+  for key in ["space", "P", "l", "e", "a", "s", "e", "."] {
+    tab.press(key)
+    expect tab.is_enabled("Play")
+  }
+
+  expect tab.value("Tip") == "{clue} Please." and score(tab) == three_stars
+  tab.click("Undo")
+  expect tab.value("Tip") == clue and tab.is_disabled("Undo") and all_saved(tab) == saved
+  tab.click("Play")
+  expect whereabouts(tab) == "1,0" and tally(tab) == "1 note"
+}
+
+test "a friend sees those very characters, keeps them, and finds them behind a finished route" {
+  tab = finished_house()
+  friend = open_link(link_with_tip(tab, odd_tip), "friend")
+  expect tip(friend) == odd_tip and friend.count(css(".tip *")) == 0
+  friend.click("Keep this house")
+  change_house(friend)
+  expect friend.value("Tip") == odd_tip
+
+  tab.click("Play")
+  tab.click("Copy link")
+  other = open_link(sent(tab), "other")
+  other.click("Try it yourself")
+  expect tip(other) == odd_tip and other.count(css(".tip *")) == 0
+}
+
+test "a house that differs only in its tip is kept beside the other, with its score and route" {
+  tab = finished_house()
+  first_link = link_with_tip(tab, odd_tip)
+  friend = open_link(first_link, "friend")
+  friend.click("Keep this house")
+  walk(friend, "A4 right")
+  wait(1s)
+
+  second_link = link_with_tip(tab, "Happy birthday!")
+  friend.visit(second_link)
+  expect score(friend) == ["your best 1"] and whereabouts(friend) == "1,0"
+  friend.click("Keep this house")
+  for link in [first_link, second_link] {
+    wait(1s)
+    friend.visit(link)
+    wait(1s)
+    expect not friend.is_visible("Keep this house") and listed(friend) == ["My house", "My house"]
+  }
+
+  expect score(friend) == three_stars + three_stars
+  for i, expected in ["Happy birthday!", odd_tip] {
+    friend.click(css("li:nth-child({i + 1}) button", text: "Change"))
+    expect friend.value("Tip") == expected
+    friend.click("My houses")
+  }
+}
+
+test "a tip that's too long is refused, typing one makes no move, and it can be rubbed out" {
+  tab = open_workshop()
+  tab.type("Tip", "x".repeat(120))
+  expect tab.count(css(".refused")) == 0
+  tab.press("x")
+  expect sentence(tab) == "A tip is one line of up to 120 characters."
+  wait(1s)
+  tab.reload()
+  wait(1s)
+  expect tab.value("Tip") == "x".repeat(120)
+
+  add_room(tab, "0,1")
+  before = (heard(), all_saved(tab))
+  tab.type("Tip", "qwerty")
+  for key in ["backspace", "left", "right", "up", "down"] { tab.press(key) }
+  wait(5s)
+  expect tab.value("Tip") == "qwert" and tab.count(css(".room")) == 3
+  expect (heard(), all_saved(tab)) == before and whereabouts(tab) == "0,1"
+  for _ in 0..5 { tab.press("backspace") }
+  play_house(tab)
+  expect tip(tab) == usual and tally(tab) == "0 notes"
+}
+
+test "a copy of one of the twelve has no tip, and a copy of that copy has a tip of its own" {
+  tab = open_tab("/?house=7")
+  copy_this_house(tab)
+  expect tab.value("Tip") == ""
+  tab.type("Tip", "Look upstairs.")
+  play_house(tab)
+  copy_this_house(tab)
+  expect tab.value("Tip") == "Look upstairs."
+  tab.type("Tip", "Look again.")
+  for i, expected in ["Look again.", "Look upstairs."] {
+    tab.click("Build")
+    tab.click(css("li:nth-child({i + 1}) button", text: "Play"))
+    expect tip(tab) == expected and tab.is_visible("(best possible 4)")
+  }
+
+  tab.click("House 7, {levels[6].name}")
+  expect tip(tab) == levels[6].tip
+}
+
+test "each spell of typing is its own change, unless it ends where it began" {
+  tab = open_workshop()
+  tab.type("Tip", "One")
+  tab.type("Name", "Manor")
+  tab.type("Tip", "Two")
+  tab.press("enter")
+  for _ in 0..3 { tab.press("backspace") }
+  choose(tab, "0,0")
+  tab.type("Tip", "a")
+  tab.press("backspace")
+  for expected in [("Manor", ""), ("Manor", "Two"), ("Manor", "One"), ("My house", "One")] {
+    expect tab.value("Name") == expected.0 and tab.value("Tip") == expected.1
+    tab.click("Undo")
+  }
+
+  expect tab.value("Tip") == "" and tab.is_disabled("Undo")
+}
+
+test "a tip that's typed in one tab loses nothing that another has changed meanwhile" {
+  first = open_workshop()
+  first.type("Tip", "a")
+  wait(1s)
+  second = open_tab(first.address())
+  wait(1s)
+  add_room(second, "0,1")
+  wait(1s)
+  first.press("backspace")
+  wait(1s)
+  expect second.value("Tip") == "" and second.count(css(".room")) == 3
+  first.click("Undo")
+  expect first.value("Tip") == "a" and first.count(css(".room")) == 3 and first.is_disabled("Undo")
+}
