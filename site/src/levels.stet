@@ -1,5 +1,6 @@
 // The houses of the game, in the order in which they're played. A link names its house by number,
 // so a new house goes at the end.
+import ./changes { changed }
 import ./codes
 import ./design { Design }
 import ./house { House, Place, Room }
@@ -40,6 +41,16 @@ pub fn Level.saved_as(self) -> Text { @design.map(codes.house_key) else @name }
 pub proof fn built_houses_share_nothing(built: Level) {
   require built.design is not none
   claim every level in levels { level.saved_as() != built.saved_as() }
+}
+
+// With a new tip, a house has the same best possible, and finds the same score and route.
+pub proof fn a_tip_changes_no_result(before: Level, after: Level, tip: Text) {
+  require before.design is some(design)
+    and after.design == (changed(design, :tip(tip)) catch _ { none })
+    and after.design is not none
+  claim after.par == before.par
+    and after.house == before.house
+    and after.saved_as() == before.saved_as()
 }
 
 // It counts from 1, and a built house has none, even if it's a copy with the same name.
