@@ -42,11 +42,9 @@ pub proof fn every_design_reads_back(design: Design) {
   claim read_design(write_design(design)) == some(design)
 
   spec bytes = house_bytes(design) + design.name.bytes
-  prove bytes[house_bytes(design).size..] == design.name.bytes
   spec digits = codec.hex(bytes)
   spec tip_digits = codec.hex(design.tip.bytes)
   prove not digits.has(tip_mark[0])
-  prove digits.cut(tip_mark[0]) == (digits, none)
   prove (digits + (tip_mark + tip_digits)).cut(tip_mark[0]) == (digits, some(tip_digits))
 }
 
