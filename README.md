@@ -13,7 +13,7 @@ progression. The page synthesizes its own sound.
   which Undo can take back. A finished route can be sent as a link.
 - **Build** a house of your own, or change a copy of one, and send it to a friend. Choose a room on the
   picture to change it, or a + to add one. With a keyboard, the arrows choose a room, Enter goes to its
-  fields, and Escape comes back.
+  fields, and Escape comes back. Give it a tip, for a clue or a greeting.
 
 It's written in Stet, whose pages are experimental. It has only been tried in Chromium.
 
@@ -113,6 +113,12 @@ Where the tickets for these were silent, these were decided:
   a name leaves the old name, but rubbing out a tip leaves no tip.
 - Giving the piano a key that's lying about is refused, and so is starting in a room that has one.
   The opening notes may repeat, and needn't be keys that the piano has.
+- A tip that's too long leaves the last one that fitted. Typing a tip that ends as it began leaves
+  nothing to undo. Spaces inside a tip are shown as they were typed.
+- As in the twelve, a tip isn't shown in the garden or beside a friend's route. On an upright phone, one
+  of more than three lines scrolls in its place, or of more than one while the route can't be saved.
+- A house with no tip has the link that it always had. A link whose tip has a line break, or spaces round
+  it, breaks the limits.
 - "The same house" means the same name and tip too, so one that differs only in those can be kept
   beside it. They share a score and a route, which outlast deleting either.
 - The workshop is silent. Going there stops the game as a dialog does, and a reload stays there. The
@@ -162,16 +168,21 @@ as one would for a room at the very end of the integers. No link or saved house 
 - A route that's marked as a friend's is never changed, saved or scored, or put aside for Undo. Marking
   it as the page opens, and loading the player's own in its place, are only tested.
 - A built house keeps to the limits on rooms, doors, stairs, start and lost keys, even if it came from a
-  link or from storage, which is checked whenever one is made. Renaming it changes nothing else. That
-  other changes do what they say, and how a name's characters are counted, are only tested.
+  link or from storage, which is checked whenever one is made. A new name or tip changes nothing else,
+  and no other change alters either. That other changes do what they say, and which names and tips are
+  allowed, are only tested.
+- With a new tip, a house has the same best possible, and its score and route are saved under the same
+  key. The game is given a built house's own tip, or the usual sentence if it has none. Showing it, and
+  only as plain text, is only tested.
 - A built house that can be played or sent has a way out in exactly its best possible, and no finished
   route has fewer notes. One is found to have no way out only if it has none, and the rooms that are
   then listed are just those that no route reaches. Showing those answers is only tested.
-- Every built house is written as a code that reads back as that same house and name. No code that's
-  cut short is read at all. That the code gets through the address whole is only tested.
-- Two built houses are saved under the same key just when they differ in nothing but their names, and
-  never under that of one of the twelve. Only a move, an undo or starting over in the game can save a
-  route. That the right key is used, and that the list's other houses are left alone, are only tested.
+- Every built house is written as a code that reads back as that same house, name and tip. No code
+  that's cut short is read at all. That the code gets through the address whole is only tested.
+- Two built houses are saved under the same key just when they differ in nothing but their names and
+  tips, and never under that of one of the twelve. Only a move, an undo or starting over in the game can
+  save a route. That the right key is used, and that the list's other houses are left alone, are only
+  tested.
 
 ## What's only tested
 
@@ -202,6 +213,8 @@ tested, and so is the page's side of the other three.
   cases, undo, two tabs at once, full storage and bad links. Adding and removing rooms is compared
   with a plain model. test/build.mjs checks that the built page doesn't freeze on the hardest house,
   and that a finger reaches every room and key on a phone.
+- **Tips** (tips.tests): their ticket's six cases, undo, and two tabs at once. test/tips.mjs checks that
+  the longest can be read on a phone, and push nothing that's needed out of view.
 - **That the search takes the fewest moves,** against slow, plain searches on generated houses. One
   of those confirms the twelve's "best possible" too, and another that their every room can be reached.
 - That the piano makes a click's rolls in order, and that a link gets through the address whole.
