@@ -118,7 +118,8 @@ Where the tickets for these were silent, these were decided:
 - As in the twelve, a tip isn't shown in the garden or beside a friend's route. On an upright phone, one
   of more than three lines scrolls in its place, or of more than one while the route can't be saved.
 - A house with no tip has the link that it always had. A link whose tip has a line break, or spaces round
-  it, breaks the limits.
+  it, breaks the limits. A tip makes a link longer: by 241 characters for 120 English letters, but by
+  over 8,000 for 120 of the longest joined emoji, which some hosts may refuse.
 - "The same house" means the same name and tip too, so one that differs only in those can be kept
   beside it. They share a score and a route, which outlast deleting either.
 - The workshop is silent. Going there stops the game as a dialog does, and a reload stays there. The
