@@ -130,66 +130,73 @@ Where the tickets for these were silent, these were decided:
 
 ## What's proved
 
-These hold for every house and chord. They say nothing about a call that never ends, or that panics,
-as one would for a room at the very end of the integers. No link or saved house can make such a room.
+These hold for every house and chord, but they're about what the game works out. That the page draws
+those answers, makes the move that you asked for, and saves and loads the right things is only tested.
+Nor do the proofs rule out a hang or a crash.
 
-- Indoors, the piano passes a door exactly when two held notes are its mark apart. It never passes a
-  wall, and can always roll straight back with the chord that it had, except from the garden.
-- A key plays exactly when the piano has it and is in neither a hushed room nor the garden. It
-  replaces the oldest note and changes nothing else. Rolling gains a key only where one lies.
-- Stairs shift all three notes alike, up on the way up and down on the way down. They refuse only a
-  chord that would leave the keyboard, and never open or shut a door.
+**Moving**
+
+- Indoors, the piano passes a door exactly when two held notes are its number of semitones apart. It
+  never passes a wall. Except from the garden, it can always roll straight back, with the chord it had.
+- A key plays exactly when the piano has it, and is indoors in a room that isn't hushed. It replaces the
+  oldest note and changes nothing else. Rolling gains a key only where one lies.
+- Stairs shift all three notes by their number, up or down as the piano goes. They refuse only a chord
+  that would leave the keyboard, and never open or shut a door.
 - A route starts with its house's own room, chord and keys, and every step follows those rules, even
-  if it came from a link or from storage. A refused move changes nothing, only played notes are
-  counted, and undo removes just the last step.
-- The progression is the opening chord and then the route's own chord after each note and flight of
-  stairs, in order. A bar is recorded as a flight up or down just when it was one.
-- The frames worked out for playback have every step once and in order. They call for a chord to be
-  struck at the start and at each note and flight, so at every change of chord.
-- Only the chord that the keyboard is drawn from can be sent to the synthesizer: all three notes and
-  no others, or else silence. This covers every handler, including any that's added later, and relies
-  on Stet's experimental model of a page. A note is sent with a slide only when one is asked for, and
-  asking for the right one is only tested. Only synth.stet may use Web Audio, other files have only
-  that one way into it, and what it does inside is only tested.
-- No chord is sent to the synthesizer while a dialog is counted as open, or another screen is counted
-  as showing, which is checked on every call. Only modal.stet may draw one of Stet's dialogs. That it
-  counts them rightly, and that the playback and a rolling piano stop, are only tested.
-- The distances worked out for the brackets are those between the held notes, and include a door's
-  number exactly when it's open. Those for a key never name a door that it wouldn't open, or leave
-  out a shut one that it would.
-- Every route, finished or not and of any length, is written as letters that read back as that same
-  route. A link whose letters aren't a way out of the house is refused.
-- A route that's found for a hint can be followed, ends in the garden, and has the fewest notes that
-  do. One that's found for a click can be followed, plays no note, and ends in the room that was
-  clicked. Neither search gives up unless there's no such route.
-- Recording a score never loses one, makes one worse, or changes another house's. Only the code that
-  makes a move can record one.
+  if it came from a link or was saved. A refused move changes nothing, only played notes are counted,
+  and undoing a move removes just that one.
+- A hint is worked out from a route to the garden that has the fewest notes. A click on a room is worked
+  out as a route to that room that plays no note. Each is found whenever there is one.
+
+**Seeing and hearing**
+
+- The brackets' numbers are the distances between the held notes, so they include a door's number
+  exactly when it's open. A key's numbers never name a door that it wouldn't open, or leave out a shut
+  one that it would.
+- The progression is the opening chord, and then the chord after each note and flight of stairs, in
+  order. Each flight is rightly marked as up or down.
+- The plan for a playback has every step once and in order. It strikes a chord at the start and at each
+  note and flight, so at every change of chord.
+- The synthesizer is only ever sent silence, or the chord that the keyboard is drawn from: all three
+  notes and no others. Nothing else in the page can make a sound. This relies on Stet's experimental
+  model of a page. What then comes out, including the slide on the stairs, is only tested.
+- No chord is sent while the game knows that a dialog or another screen is showing, which is checked on
+  every call. That it always knows, and that the playback and a rolling piano stop, are only tested.
+
+**Scores and routes**
+
+- Recording a score never loses one, makes one worse, or changes another house's. Only making a move
+  can record one. That it's recorded just in the garden, with the route's count of notes, is only tested.
+- Only a move, an undo or starting over in the game can save a route.
 - Starting over, once or twice, and then undoing gives back exactly the route that there was. A refused
-  move keeps that chance, and a move that's made ends it. Saving the route again is only tested.
-- A route that's marked as a friend's is never changed, saved or scored, or put aside for Undo. Marking
-  it as the page opens, and loading the player's own in its place, are only tested.
+  move keeps that chance, and a move that's made ends it. That nothing else ends it early isn't proved.
+- Once a route is marked as a friend's, it's never changed, saved, scored or brought back by Undo.
+  Marking it when the link opens is only tested.
+- Any route, finished or not, is written as letters that read back as that same route. A link's route is
+  refused unless it's a way out of the house.
+
+**Built houses**
+
 - A built house keeps to the limits on rooms, doors, stairs, start and lost keys, even if it came from a
-  link or from storage, which is checked whenever one is made. A new name or tip changes nothing else,
-  and no other change alters either. That other changes do what they say, and which names and tips are
-  allowed, are only tested.
-- With a new tip, a house has the same best possible, and its score and route are saved under the same
-  key. The game is given a built house's own tip, or the usual sentence if it has none. Showing it, and
-  only as plain text, is only tested.
-- A built house that can be played or sent has a way out in exactly its best possible, and no finished
-  route has fewer notes. One is found to have no way out only if it has none, and the rooms that are
-  then listed are just those that no route reaches. Showing those answers is only tested.
-- Every built house is written as a code that reads back as that same house, name and tip. No code
-  that's cut short is read at all. That the code gets through the address whole is only tested.
-- Two built houses are saved under the same key just when they differ in nothing but their names and
-  tips, and never under that of one of the twelve. Only a move, an undo or starting over in the game can
-  save a route. That the right key is used, and that the list's other houses are left alone, are only
-  tested.
+  link or was saved. That's checked whenever one is made. Which names and tips are allowed is only tested.
+- One that can be played or sent has a way out in exactly its best possible, and none in fewer notes.
+  For the twelve, that's only tested.
+- One is said to have no way out only if it has none. The rooms that are then listed are just those
+  that the piano can't reach.
+- A new name or tip changes nothing else, and no other change alters either. That the other changes do
+  what they say is only tested.
+- With a new tip, a house has the same best possible, score and route. The game gets the tip that the
+  house had when it was opened, or the usual sentence if it had none.
+- Every built house is written as a code, for links and for saving, that reads back as that same house,
+  name and tip. A code that's cut short is never read.
+- A built house's score and route are filed under a label that none of the twelve has. Two built houses
+  get the same label just when they differ in nothing but their names and tips. That the game files them
+  by that label, and that changing one house leaves the others alone, are only tested.
 
 ## What's only tested
 
-The proofs stop at values. They don't say what a view draws or what the synthesizer makes of a
-chord, or that a handler makes the right move, or sounds anything at all. So rule 4 as a whole is
-tested, and so is the page's side of the other three.
+Rule 4 as a whole is only tested, including that the page sounds anything at all. So is the page's
+side of the other three rules, and that a tip is shown only as plain text.
 
 - **The rules, as the page shows them** (game.tests). After each step of all twelve ways out, of their
   playback, and of generated play, the lit keys are the last chord struck, and each door's class and
