@@ -60,3 +60,48 @@ Each of these was seen too. README.md allows them, but they could hurt a user.
   quick changes.
 
 Nobody listened to the sound, and no other browser or real phone was tried.
+
+## 2027-01-09, a second look, at d4faafb
+
+No new bug was found. The code hasn't changed since the review above, and both of its bugs were seen
+again. All of this was in the built page, in Chromium.
+
+### For the owner to decide
+
+README.md allows each of these, but they could hurt a user.
+
+- **Looking at another tab changes what's being typed.** Type the tip "Happy birthday, ", go to another
+  tab to copy a name, come back and put in "Zoë". The tip is saved as "Happy birthday,Zoë". Do the same
+  after rubbing out the name, and the old one is back in the field, so "Villa Zoë" gives "My houseVilla
+  Zoë".
+- **A small house waits behind every newer, hard one.** Make a new house, and then six different hard
+  ones: twelve rooms, every inside door and staircase, 22 keys, three more lying about and no door to
+  the garden. Open "My houses" in a new tab. The small house's Play and Copy link are disabled for 42
+  seconds, and the tab grows from about 180 MB to 1 GB, which a phone may not allow. Nothing is saved,
+  so it's the same at each visit. Going by Change gets that house's answer in half a second. One such
+  house alone took 7 to 12 seconds here, which is more than the review above found:
+  `?plan=01023c4043017fdffd0d00010104010000020103010000030105003101010104020001020103020001030105000002010104010002020103010002030105000003010100024703020100020003030100003d04010b00000054z`
+- **Holding Backspace erases a finished route.** It works in the garden, which shows no Undo button,
+  and it repeats while it's held. Nothing brings the moves back. If it's held to undo "Start over", it
+  brings the route back and then erases it a move at a time. The score stays.
+
+### What was tried, and held
+
+- The workshop, against a separate model: 660 random steps at a desktop's size and a phone's both ways
+  up. Rooms were added, chosen and removed by mouse and by finger, among changes to doors, stairs, keys
+  and the start, and Undo. The saved house was right after every step.
+- The playback of 16 generated routes with stairs, half of them with reduced motion. For all 138 chords,
+  the oscillators' pitches and the lit keys were the model's. So was each paper roll, and no friend's
+  route was saved or scored.
+- A browser that blocks all site data, which the page warns of. Building, saving and copying a link over
+  plain HTTP. A workshop that comes back from the browser's page cache after its house has been changed.
+- 20 odd addresses, such as broken escapes, repeated parts, huge numbers and a tracker's additions.
+- Typing after the focused button has gone or been disabled, typing behind the rules, holding Enter on a
+  key, and quick repeated taps. A second click that lands on the next screen does nothing there.
+- 23 sizes of window, from 320×256 to 2560×1300, with the largest house. Every control in the game, the
+  list and the workshop can be reached, and the game's keys stay on the screen. At README's three phone
+  sizes, a tall house, one with gaps, a friend's route and each bad link's sentence all fit.
+- The first hint in each of the twelve took under 0.4 seconds, on a processor slowed six times.
+
+Nobody listened to the sound, and no other browser or real phone was tried. Running out of room for
+houses wasn't tried either, since Chromium went on saving when its quota was lowered.
