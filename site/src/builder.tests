@@ -14,6 +14,16 @@ pub fn copy_this_house(tab: BrowserTab) {
   tab.click(css("button.copy"))
 }
 
+pub fn play_house(tab: BrowserTab) {
+  wait(1s)
+  tab.click("Play")
+}
+
+pub fn change_house(tab: BrowserTab) {
+  tab.click("Build")
+  tab.click("Change")
+}
+
 pub fn choose(tab: BrowserTab, place: Str) { tab.click(css(".room[data-place='{place}']")) }
 
 // The new room is then the chosen one.

@@ -1,6 +1,6 @@
 // Writing a house's tip in the workshop, and where it goes from there.
 import test_tabs { BrowserTab, css, open_tab, wait }
-import ./builder { add_room, answer, choose, copy_this_house, open_workshop, score, sentence }
+import ./builder { add_room, answer, change_house, choose, copy_this_house, open_workshop, play_house, score, sentence }
 import ./levels { levels }
 import ./player { QuietSpeaker, all_saved, heard, listed, sent, tally, tip, walk, whereabouts }
 import ./sample { odd_tip }
@@ -11,16 +11,6 @@ with test_tabs, Speaker = QuietSpeaker {}
 const usual = "Get the piano to the garden."
 const clue = "Four won't do. Try one more."
 const three_stars: List<Text> = ["★★★", "your best 1"]
-
-fn play_house(tab: BrowserTab) {
-  wait(1s)
-  tab.click("Play")
-}
-
-fn change_house(tab: BrowserTab) {
-  tab.click("Build")
-  tab.click("Change")
-}
 
 fn link_with_tip(tab: BrowserTab, text: Str) -> Text {
   tab.type("Tip", text)

@@ -1,5 +1,6 @@
 import test_tabs { BrowserTab, css, open_tab, wait }
-import ./player { QuietSpeaker, heard, held, notice, play, tally, walk, whereabouts }
+import ./builder { change_house, copy_this_house, open_workshop, play_house }
+import ./player { QuietSpeaker, heard, held, notice, play, tally, tip, walk, whereabouts }
 import ./synth { Speaker }
 
 with test_tabs, Speaker = QuietSpeaker {}
@@ -78,6 +79,59 @@ test "whatever isn't a move leaves the chance to undo starting over" {
   for button in ["House 2, The Long Gallery", "Rules", "Back to the house"] { tab.click(button) }
   tab.click("Undo")
   expect whereabouts(tab) == "1,0" and held(tab) == "C4 F4 A4"
+}
+
+test "the chance to undo starting over outlasts coming back by the house's number" {
+  tab = open_tab("/?house=2")
+  walk(tab, "A4 right")
+  for button in ["Start over", "Build", "House 2, The Long Gallery", "Undo"] { tab.click(button) }
+  for _ in 0..2 {
+    expect tab.is_visible(css(".gallery.here")) and held(tab) == "C4 F4 A4"
+    expect tally(tab) == "1 note"
+    tab.reload()
+  }
+
+  for button in ["Start over", "Build", "House 3, Nursery Cottage", "House 2, The Long Gallery"] {
+    tab.click(button)
+  }
+
+  expect whereabouts(tab) == "0,0" and tally(tab) == "0 notes" and tab.is_disabled("Undo")
+}
+
+test "it outlasts Play on a house with a new name and tip, but not on one with a new door" {
+  tab = open_workshop()
+  play_house(tab)
+  walk(tab, "A4 right")
+  tab.click("Start over")
+  change_house(tab)
+  tab.type("Name", "Gift")
+  tab.type("Tip", "Happy birthday!")
+  play_house(tab)
+  expect tab.texts(css("h2")) == ["Gift"] and tip(tab) == "Happy birthday!"
+  expect tally(tab) == "0 notes"
+
+  tab.click("Undo")
+  already_heard = heard().size
+  wait(10s)
+  expect tab.is_visible(css(".garden.here")) and tally(tab) == "1 note"
+  expect tab.texts(css(".verdict .earned")) == ["★★★"] and heard().size == already_heard
+
+  tab.click("Start over")
+  change_house(tab)
+  tab.type("Door to the garden", "2")
+  play_house(tab)
+  expect tab.is_disabled("Undo")
+}
+
+test "an exact copy of one of the twelve is a different house, so playing it ends that chance" {
+  tab = open_tab("/?house=1")
+  walk(tab, "right A4")
+  tab.click("Start over")
+  copy_this_house(tab)
+  play_house(tab)
+  expect tab.is_disabled("Undo")
+  tab.click("House 1, The Gatehouse")
+  expect tab.is_disabled("Undo")
 }
 
 test "a friend's route never comes back by Undo" {
