@@ -35,7 +35,8 @@ From [SPEC.md](SPEC.md):
 These must always hold too:
 
 - No chord is struck while a dialog is open.
-- "Start over" and then Undo leaves the player's route and scores exactly as they were.
+- "Start over" and then Undo leaves the player's saved route and scores exactly as they were, even with
+  a visit to the workshop between them.
 - A friend's route never becomes the player's own, or earns them a score.
 - Every house that can be played or sent has a way out, in exactly its "best possible" notes and no
   fewer.
@@ -62,9 +63,12 @@ Where the spec is silent, these were decided:
 - The twelve houses keep their numbers, and a link that works today goes on working. Any new house
   comes after them.
 - After "Start over", Undo brings the whole route back and saves it again. A finished one comes back
-  in the garden, with no playback. The chance lasts until a move is made, the house is changed or the
-  page is reloaded, so a hint, a refused move or starting over again doesn't end it. "Try it yourself"
-  isn't starting over.
+  in the garden, with no playback. The chance lasts until a move is made, a different house is played or
+  the page is reloaded, so a hint, a refused move or starting over again doesn't end it. "Try it
+  yourself" isn't starting over.
+- That chance outlasts any way of coming back to the same house, even with a new name or tip, which the
+  game then shows. But if the saved route has moves by then, from another tab, Play or the house's
+  number opens that route instead.
 - A house opens where it was left, even in the garden. A friend's link never replaces that route. If
   two tabs play the same house, the route of the last to move is kept.
 - The keys stay on the screen in any window, and keep their colors in a high-contrast theme.

@@ -132,8 +132,15 @@ pub fn show(screen: Screen) {
 pub fn enter(level: Level) {
   @screen = :house
   @opening = none
+
+  // It's the same house even with a new name or tip.
+  if level.saved_as() == @level.saved_as() {
+    @visit.come_back(progress.kept_route(level))
+  } else {
+    @visit = own_visit(level)
+  }
+
   @level = level
-  @visit = own_visit(level)
   show_afresh()
 }
 

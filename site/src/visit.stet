@@ -74,15 +74,29 @@ pub fn Visit.undo(edit self) {
   }
 }
 
-// However often the player starts over, one undo leaves the route exactly as it was.
-pub proof fn starting_over_loses_nothing(before: Visit, is_repeated: Bool) {
-  require not before.journey.steps.is_empty()
-  claim after_starting_over_and_undo(before, is_repeated) == before
+// Coming back to the same house opens its saved route. After starting over that has no moves,
+// unless another tab has saved some, and until then Undo keeps its chance.
+pub fn Visit.come_back(edit self, take saved: Journey) {
+  claim if old @cleared is not none and saved.steps.is_empty() {
+    identical(self, old self)
+  } else {
+    self == Visit.own(saved)
+  }
+
+  if @cleared is none or not saved.steps.is_empty() { self = Visit.own(saved) }
 }
 
-spec fn after_starting_over_and_undo(before: Visit, is_repeated: Bool) -> Visit {
+// Even if the player leaves and comes back, or starts over again, one undo leaves the route exactly
+// as it was.
+pub proof fn starting_over_loses_nothing(before: Visit, leaves: Bool, is_repeated: Bool) {
+  require not before.journey.steps.is_empty() and not (leaves and before.is_from_link)
+  claim after_starting_over_and_undo(before, leaves, is_repeated) == before
+}
+
+spec fn after_starting_over_and_undo(before: Visit, leaves: Bool, is_repeated: Bool) -> Visit {
   var visit = before
   visit.start_over()
+  if leaves { visit.come_back(Journey(before.journey.house)) }
   if is_repeated { visit.start_over() }
   visit.undo()
   visit

@@ -123,6 +123,17 @@ test "it outlasts Play on a house with a new name and tip, but not on one with a
   expect tab.is_disabled("Undo")
 }
 
+test "coming back opens the moves that another tab has saved since starting over" {
+  first = open_tab("/?house=1")
+  walk(first, "right")
+  for button in ["Start over", "Build"] { first.click(button) }
+  walk(open_tab("/?house=1"), "C3 D3")
+  first.click("House 1, The Gatehouse")
+  expect held(first) == "G4 C3 D3"
+  first.click("Undo")
+  expect whereabouts(first) == "0,0" and held(first) == "E4 G4 C3"
+}
+
 test "an exact copy of one of the twelve is a different house, so playing it ends that chance" {
   tab = open_tab("/?house=1")
   walk(tab, "right A4")
