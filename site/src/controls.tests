@@ -1,5 +1,5 @@
-import test_tabs { css, open_tab, wait }
-import ./player { QuietSpeaker, notice, open_plan, tally, walk }
+import test_tabs { BrowserTab, css, open_tab, wait }
+import ./player { QuietSpeaker, held, notice, open_plan, tally, walk, whereabouts }
 import ./sample { largest_design, sleepers_design }
 import ./synth { Speaker }
 
@@ -88,4 +88,27 @@ test "a hint can be for a house that takes no notes" {
   wait(1s)
   expect notice(tab)
     == "Roll right. That gets you out in 1 note in all, but for 0 you'd have to undo."
+}
+
+test "a held Backspace is one undo, in the garden and after starting over" {
+  tab = open_tab("/?house=1")
+  walk(tab, "right A4 right")
+  hold(tab, "backspace", 30)
+  expect whereabouts(tab) == "1,0" and held(tab) == "E4 G4 A4" and tally(tab) == "1 note"
+  tab.press("backspace")
+  expect whereabouts(tab) == "1,0" and held(tab) == "C4 E4 G4" and tally(tab) == "0 notes"
+
+  walk(tab, "A4 right")
+  tab.click("Start over")
+  hold(tab, "backspace", 30)
+  for _ in 0..2 {
+    expect whereabouts(tab) == "2,0" and tally(tab) == "1 note"
+    tab.reload()
+  }
+}
+
+fn hold(tab: BrowserTab, key: Str, repeats: Int) {
+  tab.key_down(key)
+  for _ in 0..repeats { tab.key_repeat(key) }
+  tab.key_up(key)
 }
