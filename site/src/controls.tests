@@ -1,5 +1,5 @@
 import test_tabs { BrowserTab, css, open_tab, wait }
-import ./player { QuietSpeaker, held, notice, open_plan, tally, walk, whereabouts }
+import ./player { QuietSpeaker, all_saved, held, notice, open_plan, tally, walk, whereabouts }
 import ./sample { largest_design, sleepers_design }
 import ./synth { Speaker }
 
@@ -111,4 +111,42 @@ fn hold(tab: BrowserTab, key: Str, repeats: Int) {
   tab.key_down(key)
   for _ in 0..repeats { tab.key_repeat(key) }
   tab.key_up(key)
+}
+
+// The piano has open doors on both sides, unless its route has been started over.
+fn open_midway(browser: Str, has_started_over: Bool) -> BrowserTab {
+  tab = open_tab("/?house=2", browser: browser)
+  walk(tab, "A4 right right left")
+  if has_started_over { tab.click("Start over") }
+  tab
+}
+
+fn outcome(tab: BrowserTab) -> (Text, List<Text?>) { (tab.screen(), all_saved(tab)) }
+
+test "a held shortcut acts once, whatever Shift does meanwhile, but a held arrow goes on rolling" {
+  command = commands[each(0..commands.size)]
+  has_started_over = each(false, true)
+  holder = open_midway("holder", has_started_over)
+  presser = open_midway("presser", has_started_over)
+  key = command.keys.strip_prefix("shift+") else command.keys
+  if key != command.keys { holder.key_down("shift") }
+  holder.key_down(key)
+  presser.press(command.keys)
+  for _ in 0..2 {
+    holder.key_repeat(key)
+    if command.id is :roll(_) { presser.press(key) }
+  }
+
+  expect outcome(holder) == outcome(presser)
+  if key != command.keys { holder.key_up("shift") } else { holder.key_down("shift") }
+  holder.key_repeat(key)
+  expect outcome(holder) == outcome(presser)
+}
+
+test "Enter or Space that's held on the Undo button is one undo too" {
+  tab = open_tab("/")
+  walk(tab, "C3 D3 E3")
+  tab.focus("Undo")
+  hold(tab, each("enter", "space"), 5)
+  expect tally(tab) == "2 notes"
 }
