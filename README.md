@@ -76,6 +76,8 @@ Where the spec is silent, these were decided:
   and their brackets, the sentence about the last move, the count of notes, and Hint and Undo, or in
   the garden the playback button and "Next house". A door's badge is at least 15 pixels across. The
   rest may take a scroll, and each house opens at the top of the page.
+- One press is one Undo, however long it's held, as one press is one note. Backspace undoes the last
+  roll in the garden too. A held arrow goes on rolling.
 - While the paper roll has the focus, left and right scroll it and don't roll the piano.
 - If the browser refuses sound, the game goes on in silence.
 

@@ -43,7 +43,7 @@ var has_typed = false
 fn press(event: KeyEvent) {
   if not game.is_in_view { return }
   if @listener.press(event, commands) is some(command) {
-    controls.run(command)
+    if not event.repeat or controls.repeats(command) { controls.run(command) }
   } else {
     play_key(event)
   }

@@ -20,6 +20,12 @@ pub const commands: List<shortcuts.Command<Command>> = [
   shortcuts.Command { id: :start_over, label: "Start over", keys: "shift+backspace" },
 ]
 
+// Whether it runs again while its key is held down. A held Backspace mustn't erase a route.
+pub table repeats(command: Command) -> Bool {
+  :roll(_) or :hint    => true
+  :undo or :start_over => false
+}
+
 pub fn run(command: Command) {
   match command {
     :roll(direction) => game.make(:roll(direction))
