@@ -121,6 +121,76 @@ test "an undo with nothing to undo doesn't erase another tab's route" {
   expect tally(first) == "1 note"
 }
 
+// The room and the count of notes at which a fresh tab opens the first house.
+fn saved_route() -> (Text?, Text) {
+  tab = open_tab("/?house=1")
+  route = (whereabouts(tab), tally(tab))
+  tab.close()
+  route
+}
+
+test "an old tab's starting over and undoing change only what it shows, until it makes a move" {
+  first = open_tab("/?house=1")
+  walk(first, "right")
+  walk(open_tab("/?house=1"), "A4 right")
+  for (button, place) in [("Start over", "0,0"), ("Undo", "1,0"), ("Undo", "0,0")] {
+    first.click(button)
+    expect whereabouts(first) == place and tally(first) == "0 notes"
+    expect saved_route() == ("2,0", "1 note")
+  }
+
+  // A move that's refused is no move.
+  walk(first, "left")
+  expect saved_route() == ("2,0", "1 note")
+  walk(first, "right")
+  expect saved_route() == ("1,0", "0 notes") and first.texts(css(".best")) == ["your best 1"]
+  first.click("Undo")
+  expect saved_route() == ("0,0", "0 notes")
+}
+
+test "undoing a start over doesn't replace a route that another tab has saved since" {
+  first = open_tab("/?house=1")
+  walk(first, "right")
+  first.click("Start over")
+  walk(open_tab("/?house=1"), "right A4 right")
+  first.click("Undo")
+  expect whereabouts(first) == "1,0" and tally(first) == "0 notes"
+  first.reload()
+  expect whereabouts(first) == "2,0" and tally(first) == "1 note"
+}
+
+test "nor does a tab that was frozen, and never heard of the other's route" {
+  tab = open_tab("/?house=1")
+  walk(tab, "right")
+  if each(true, false) { tab.click("Start over") }
+  tab.store(:local, "piano-routes", `{"letters":{"The Gatehouse":"RvR"}}`, is_heard: false)
+  tab.press(each("backspace", "shift+backspace"))
+  expect saved_route() == ("2,0", "1 note")
+}
+
+test "a tab stays old even if the other goes on to make the very same route" {
+  first = open_tab("/?house=1")
+  walk(first, "right A4")
+  first.hide()
+  second = open_tab("/?house=1")
+  second.click("Start over")
+  walk(second, "right A4")
+  first.show()
+  first.click(each("Start over", "Undo"))
+  expect saved_route() == ("1,0", "1 note")
+}
+
+test "a tab isn't made old by play in another house, or by a save of its own that failed" {
+  tab = open_tab("/?house=1")
+  walk(tab, "right")
+  walk(open_tab("/?house=2"), "A4")
+  tab.set_storage_full(true)
+  walk(tab, "C3 D3")
+  tab.set_storage_full(false)
+  tab.click("Undo")
+  expect saved_route() == ("1,0", "1 note")
+}
+
 test "when a route can't be saved, the page says so and the game goes on" {
   tab = open_tab("/")
   tab.set_storage_full(true)
