@@ -11,16 +11,21 @@ const opening_chord: List<Text> = ["C4", "E4", "G4"]
 
 type Detour = back_button | list | workshop | other_house | reload
 type Act = low_note | high_note | start_over | undo | leave(Detour)
-type Acts = List<Act> where it.size <= 12
 
-// A route here is a list of notes.
-data Model { shown: List<Text> = [], put_aside: List<Text> = [] }
+// Each act is in the first tab or the second.
+type TabIndex = Int where 0 <= it <= 1
+type Turns = List<(TabIndex, Act)> where it.size <= 12
+
+// One tab. A route here is a list of notes, and a tab is old once the other has changed what's
+// saved.
+data Model { shown: List<Text> = [], put_aside: List<Text> = [], is_old: Bool = false }
 
 fn Model.take_turn(edit self, act: Act, edit saved: List<Text>) {
   match act {
     :low_note | :high_note => {
       @shown.push(note_of(act))
       @put_aside = []
+      @is_old = false
     }
     :start_over => if not @shown.is_empty() { @put_aside = replace(edit @shown, []) }
     :undo => if @put_aside.is_empty() {
@@ -28,11 +33,12 @@ fn Model.take_turn(edit self, act: Act, edit saved: List<Text>) {
     } else {
       @shown = replace(edit @put_aside, [])
     }
-    :leave(:back_button | :list | :workshop) => return
-    :leave(:other_house | :reload) => self = Model { shown: saved }
+    :leave(:back_button) => return
+    :leave(:list | :workshop) if saved.is_empty() and not @put_aside.is_empty() => return
+    :leave(_) => self = Model { shown: saved }
   }
 
-  saved = copy @shown
+  if not @is_old { saved = copy @shown }
 }
 
 fn note_of(act: Act) -> Text {
@@ -74,21 +80,30 @@ fn check_shows(tab: BrowserTab, model: Model) {
   expect tab.is_disabled("Undo") == (model.shown.is_empty() and model.put_aside.is_empty())
 }
 
-test "however a player comes and goes, they find the route and the Undo that they should" (
+fn check_saved(tab: BrowserTab, route: [Text]) {
+  letters = route.map(note => if note == "C3" { "a" } else { "y" }).join("")
+  expect (tab.stored(:local, "piano-routes") else "").ends_with(`:"` + letters + `"}}`)
+}
+
+test "whatever two tabs do in one house, each has its route and its Undo, and the right one is saved" (
   is_built: Bool,
-  acts: Acts,
+  turns: Turns,
 ) {
   set_time_limit(120s)
-  tab = open_workshop()
-  choose_house(tab, is_built)
-  var model = Model {}, saved = List<Text>()
-  for act in [Act.low_note, :start_over] + acts {
-    take_turn(tab, act, is_built)
-    model.take_turn(act, edit saved)
-    check_shows(tab, model)
+  tabs = [open_workshop(), open_tab("/")]
+  for tab in tabs { choose_house(tab, is_built) }
+  var models = [Model {}, Model {}], saved = List<Text>()
+  opening: Turns = [(0, :low_note), (0, :start_over)]
+  for (i, act) in opening + turns {
+    take_turn(tabs[i], act, is_built)
+    saved_before = copy saved
+    models[i].take_turn(act, edit saved)
+    if saved != saved_before { models[1 - i].is_old = true }
+    check_shows(tabs[i], models[i])
+    check_saved(tabs[i], saved)
   }
 
-  tab.reload()
-  wait(1s)
-  check_shows(tab, Model { shown: saved })
+  check_shows(tabs[1], models[1])
+  take_turn(tabs[0], :leave(:reload), is_built)
+  check_shows(tabs[0], Model { shown: saved })
 }
