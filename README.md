@@ -35,8 +35,9 @@ From [SPEC.md](SPEC.md):
 These must always hold too:
 
 - No chord is struck while a dialog is open.
-- "Start over" and then Undo leaves the player's saved route and scores exactly as they were, even with
-  a visit to the workshop between them.
+- "Start over" and then Undo leaves the player's saved route and scores exactly as they were, in any
+  tab, and even with a visit to the workshop between them.
+- A tab never replaces a newer route from another tab, except by a move.
 - A friend's route never becomes the player's own, or earns them a score.
 - Every house that can be played or sent has a way out, in exactly its "best possible" notes and no
   fewer.
@@ -67,10 +68,13 @@ Where the spec is silent, these were decided:
   the page is reloaded, so a hint, a refused move or starting over again doesn't end it. "Try it
   yourself" isn't starting over.
 - That chance outlasts any way of coming back to the same house, even with a new name or tip, which the
-  game then shows. But if the saved route has moves by then, from another tab, Play or the house's
-  number opens that route instead.
+  game then shows. But if another tab has saved moves there since starting over, and hasn't taken them
+  back, Play or the house's number opens that route instead.
 - A house opens where it was left, even in the garden. A friend's link never replaces that route. If
   two tabs play the same house, the route of the last to move is kept.
+- Once another tab has changed a house's saved route, "Start over" and Undo change only what the old tab
+  shows. That lasts until the old tab makes a move, or opens the saved route by a reload, Play or the
+  house's number. A tab that was frozen while a route was changed and changed back doesn't count as old.
 - The keys stay on the screen in any window, and keep their colors in a high-contrast theme.
 - On a phone (844×390, 740×360 or 360×740), these are in view together: every room and door, the keys
   and their brackets, the sentence about the last move, the count of notes, and Hint and Undo, or in

@@ -115,6 +115,18 @@ task open_built_house {
   }
 }
 
+// It has to be noticed at once, since the other tab may go on to make this very route again.
+task watch_other_tabs {
+  restart on progress.kept_route(@level)
+
+  check_saved_route()
+}
+
+fn check_saved_route() {
+  progress.read_routes_again()
+  @visit.compare_with(progress.kept_route(@level))
+}
+
 pub fn show(screen: Screen) {
   fall_silent()
   @screen = screen
@@ -146,11 +158,10 @@ pub fn enter(level: Level) {
 
 pub fn start_over() {
   if @is_from_link { return enter(@level) }
-
-  // With nothing to clear, a save could only erase another tab's route for good.
+  check_saved_route()
   if @visit.can_start_over() {
     @visit.start_over()
-    progress.keep_route(@level, @visit)
+    if not @visit.is_overtaken() { progress.keep_route(@level, @visit) }
   }
 
   show_afresh()
@@ -165,10 +176,11 @@ fn show_afresh() {
 }
 
 pub fn undo() {
+  check_saved_route()
   if not @visit.can_undo() { return }
   before = @shown.chord
   @visit.undo()
-  progress.keep_route(@level, @visit)
+  if not @visit.is_overtaken() { progress.keep_route(@level, @visit) }
   interrupt()
   @notice = ""
   act_out(:rest)

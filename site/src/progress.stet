@@ -36,9 +36,15 @@ pub fn kept_route(level: Level) -> Journey {
   links.read_moves(level.house, letters) else Journey(level.house)
 }
 
+// A tab that was frozen may not have heard of another's save.
+pub fn read_routes_again() { @routes.read_again() }
+
 pub fn keep_route(level: Level, visit: Visit) {
   // A friend's route never takes the place of the player's own.
   proved require not visit.is_from_link
+
+  // Nor does an old tab's route take the place of a newer one.
+  proved require not visit.is_overtaken()
 
   letters = links.write_route(visit.journey)
   @routes.change(it => it.letters[level.saved_as()] = copy letters)

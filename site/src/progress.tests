@@ -159,13 +159,26 @@ test "undoing a start over doesn't replace a route that another tab has saved si
   expect whereabouts(first) == "2,0" and tally(first) == "1 note"
 }
 
-test "nor does a tab that was frozen, and never heard of the other's route" {
+test "a tab that was frozen, and never heard of the other's route, doesn't replace it" {
   tab = open_tab("/?house=1")
   walk(tab, "right")
   if each(true, false) { tab.click("Start over") }
   tab.store(:local, "piano-routes", `{"letters":{"The Gatehouse":"RvR"}}`, is_heard: false)
   tab.press(each("backspace", "shift+backspace"))
   expect saved_route() == ("2,0", "1 note")
+}
+
+test "an old tab that starts over can still undo that after the workshop, and saves nothing" {
+  first = open_tab("/?house=1")
+  walk(first, "right")
+  walk(open_tab("/?house=1"), "C3 D3")
+  for button in ["Start over", "Build", "House 1, The Gatehouse", "Undo"] { first.click(button) }
+  expect whereabouts(first) == "1,0" and held(first) == "C4 E4 G4"
+  expect saved_route() == ("1,0", "2 notes")
+
+  // Once it has opened the newer route, it's no longer old.
+  for button in ["Build", "House 1, The Gatehouse", "Undo"] { first.click(button) }
+  expect held(first) == "E4 G4 C3" and saved_route() == ("1,0", "1 note")
 }
 
 test "a tab stays old even if the other goes on to make the very same route" {

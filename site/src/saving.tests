@@ -18,23 +18,32 @@ type Turns = List<(TabIndex, Act)> where it.size <= 12
 
 // One tab. A route here is a list of notes, and a tab is old once the other has changed what's
 // saved.
-data Model { shown: List<Text> = [], put_aside: List<Text> = [], is_old: Bool = false }
+data Model {
+  shown: List<Text> = [],
+  put_aside: List<Text> = [],
+  saved_on_starting_over: List<Text> = [],
+  is_old: Bool = false,
+}
 
 fn Model.take_turn(edit self, act: Act, edit saved: List<Text>) {
+  has_new_moves = not saved.is_empty() and saved != @saved_on_starting_over
   match act {
     :low_note | :high_note => {
       @shown.push(note_of(act))
       @put_aside = []
       @is_old = false
     }
-    :start_over => if not @shown.is_empty() { @put_aside = replace(edit @shown, []) }
+    :start_over => if not @shown.is_empty() {
+      @put_aside = replace(edit @shown, [])
+      @saved_on_starting_over = if @is_old { saved } else { [] }
+    }
     :undo => if @put_aside.is_empty() {
       _ = @shown.pop()
     } else {
       @shown = replace(edit @put_aside, [])
     }
     :leave(:back_button) => return
-    :leave(:list | :workshop) if saved.is_empty() and not @put_aside.is_empty() => return
+    :leave(:list | :workshop) if not @put_aside.is_empty() and not has_new_moves => return
     :leave(_) => self = Model { shown: saved }
   }
 
