@@ -1,5 +1,5 @@
-import test_tabs { becomes_true, css, in_row, open_tab, wait }
-import ./builder { copy_this_house }
+import test_tabs { BrowserTab, becomes_true, css, in_row, open_tab, wait }
+import ./builder { answer, change_house, copy_this_house, open_workshop, play_house }
 import ./player {
   QuietSpeaker, heard, keep, listed, open_plan, sent, tally, tip, walk, whereabouts,
 }
@@ -47,6 +47,59 @@ test "a copy has a built house's tip, but not that of one of the twelve" {
   wait(1s)
   tab.click("Play")
   expect tip(tab) == expected
+}
+
+// The newest house is first.
+fn click_in_card(tab: BrowserTab, number: Int, button: Str) {
+  tab.click(css("li:nth-child({number}) button", text: button))
+}
+
+fn in_workshop(tab: BrowserTab) -> (Text, Text, Text, Text) {
+  (tab.value("Name"), tab.value("Tip"), tab.value("Door to the garden"), answer(tab))
+}
+
+test "a listed house is copied as it's listed, and the game's as it was last played" {
+  tab = open_workshop()
+  play_house(tab)
+  tab.click("Build")
+  expect tab.texts(css("button.copy")) == ["Copy “My house”"]
+  tab.click("Change")
+  tab.type("Tip", "Look upstairs.")
+  tab.type("Door to the garden", "7")
+  tab.click("My houses")
+  for _ in 0..2 {
+    expect tab.texts(css("button.copy")) == ["Copy “My house” as last played"]
+    wait(1s)
+    tab.reload()
+    wait(1s)
+  }
+
+  as_listed = ("My house", "Look upstairs.", "7", "Best possible: 0 notes")
+  tab.click("Make a copy")
+  expect in_workshop(tab) == as_listed
+  copy_this_house(tab)
+  expect in_workshop(tab) == ("My house", "", "5", "Best possible: 1 note")
+  expect listed(tab).size == 3
+  click_in_card(tab, 3, "Change")
+  expect in_workshop(tab) == as_listed
+}
+
+test "a house can be copied with no way out, even before that's known, and the copy is its own" {
+  tab = open_workshop()
+  tab.type("Door to the garden", "none")
+  expect answer(tab) == "There's no way out."
+  tab.click("My houses")
+  if each(true, false) {
+    tab.reload()
+    expect becomes_true(1s, () => tab.is_visible("Working out the best possible…"))
+  }
+
+  tab.click("Make a copy")
+  expect answer(tab) == "There's no way out."
+  tab.type("Door to the garden", "2")
+  expect answer(tab) == "Best possible: 1 note"
+  expect listed(tab).size == 2
+    and tab.texts(css("li .answer")) == ["Best possible: 1 note", "There's no way out."]
 }
 
 test "a listed house is played or sent once its best possible is known, even after a reload" {
