@@ -1,9 +1,12 @@
 import test_tabs { BrowserTab, becomes_true, css, in_row, open_tab, wait }
 import ./builder { answer, change_house, copy_this_house, open_workshop, play_house }
+import ./changes { Change }
+import ./codes
+import ./design { Design }
 import ./player {
-  QuietSpeaker, heard, keep, listed, open_plan, sent, tally, tip, walk, whereabouts,
+  QuietSpeaker, all_saved, heard, keep, listed, open_plan, sent, tally, tip, walk, whereabouts,
 }
-import ./sample { after, odd_name, odd_tip, sleepers_code, sleepers_design }
+import ./sample { after, at, odd_name, odd_tip, sleepers_code, sleepers_design }
 import ./synth { Speaker }
 
 with test_tabs, Speaker = QuietSpeaker {}
@@ -100,6 +103,51 @@ test "a house can be copied with no way out, even before that's known, and the c
   expect answer(tab) == "Best possible: 1 note"
   expect listed(tab).size == 2
     and tab.texts(css("li .answer")) == ["Best possible: 1 note", "There's no way out."]
+}
+
+// A link holds all that there is to a house.
+fn link_to(design: Design) -> Text { "/?plan={codes.write_design(design)}" }
+
+fn listed_links(tab: BrowserTab) -> List<Text> {
+  var links = List<Text>()
+  for i in 0..listed(tab).size {
+    click_in_card(tab, i + 1, "Copy link")
+    links.push(sent(tab))
+  }
+
+  links
+}
+
+test "whatever the list holds, a copy is just the house that its button says, and changes no other" {
+  set_time_limit(120s)
+  played = after(sleepers_design(1), [:tip(odd_tip)])
+  changes: List<Change> = [:name("Twin"), :tip(""), :door(at(2, 0), 7), :kind(at(0, 0), :attic)]
+  near_twin = after(played, [changes[each(0..changes.size)]])
+  is_listed = each(true, false)
+
+  tab = open_tab("/")
+  keep(tab, near_twin)
+  keep(tab, played)
+  walk(tab, "E♭4 right right right")
+  tab.click("My houses")
+  if not is_listed {
+    click_in_card(tab, 1, "Delete")
+    tab.click("Delete it")
+  }
+
+  (links, saved) = (listed_links(tab), all_saved(tab))
+  tab.click(if is_listed { "Copy “{odd_name}”" } else { "Copy “{odd_name}” as last played" })
+  expect listed_links(tab) == [link_to(played)] + links
+  click_in_card(tab, links.size + 1, "Make a copy")
+  expect listed_links(tab) == [link_to(near_twin), link_to(played)] + links
+  expect all_saved(tab) == saved
+}
+
+test "a friend's house that was never kept is copied as last played, and one of the twelve plainly" {
+  tab = open_plan(sleepers_design(1))
+  expect listed(tab) == [] and tab.is_visible("Copy “{odd_name}” as last played")
+  tab.click("House 1, The Gatehouse")
+  expect listed(tab) == [] and tab.texts(css("button.copy")) == ["Copy “The Gatehouse”"]
 }
 
 test "a listed house is played or sent once its best possible is known, even after a reload" {
