@@ -43,6 +43,7 @@ These must always hold too:
   fewer.
 - A link opens exactly the house that was sent.
 - Building, opening or keeping one house never changes another house, its score or its route.
+- A copy is exactly the house that its button says, and making it changes no other house, score or route.
 - Changing a tip never changes a best possible, a score or a route.
 - A tip is only ever shown as plain text.
 
@@ -96,6 +97,9 @@ Where the spec is silent, these were decided:
 - A house may have a tip, which is one line of up to 120 characters. The game shows it in place of "Get
   the piano to the garden." A new house has none, and neither has a copy of one of the twelve. A copy
   of a built house starts with that house's tip.
+- Each listed house has "Make a copy", which opens a copy of it in the workshop just as it's listed, even
+  with no way out. The button above the list copies the game's house. If that's a built house that isn't
+  listed exactly as it is, the button ends "as last played", and a long name wraps and never hides that.
 - A change that breaks these limits is refused, with a sentence. Undo takes back changes one at a
   time, until the house is left. Typing in the workshop makes no move in the game.
 - After each change the workshop gives the fewest notes that get out, or says that there's no way out

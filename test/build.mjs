@@ -33,7 +33,7 @@ const room = (place) => `.room[data-place='${place}'] .paper`;
 
 async function openWorkshop(test, options) {
   const page = await openPage(test, largestHouse("W".repeat(30)), options);
-  await page.click("Build", `Copy “${"W".repeat(30)}”`);
+  await page.click("Build", `Copy “${"W".repeat(30)}” as last played`);
   return page;
 }
 

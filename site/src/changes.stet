@@ -25,8 +25,8 @@ pub fn new_design() -> Design {
   copy_of("My house", House { rooms, start, chord: chord_named("C4 E4 G4"), keys: Keys.all() })
 }
 
-pub fn copy_of(name: Str, house: House, tip: Str = "") -> Design {
-  Design.of(name, tip, tidied(house)) catch _ {
+pub fn copy_of(name: Str, house: House) -> Design {
+  Design.of(name, "", tidied(house)) catch _ {
     panic("every house in the game keeps to the limits")
   }
 }

@@ -64,7 +64,9 @@ test "whatever is done to a code, it's refused or is the very code of what it op
   has_tip: Bool,
 ) {
   level = levels[Int(number) % levels.size]
-  code = write_design(copy_of(level.name, level.house, tip: if has_tip { odd_tip } else { "" }))
+  code = write_design(
+    changed(copy_of(level.name, level.house), :tip(if has_tip { odd_tip } else { "" }))
+  )
   cut = Int(at) % (code.size / 2) * 2
   damaged = code[..cut] + codec.hex([byte]) + code[cut + 2..]
   if read_design(damaged) is some(design) { expect write_design(design) == damaged }

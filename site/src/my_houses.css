@@ -2,9 +2,9 @@ main { display: grid; align-content: start; gap: 1rem; width: min(100%, 70rem); 
 h2 { font: 1.65rem/1.15 var(--font-heading); letter-spacing: 0; outline: 0; overflow-wrap: anywhere; }
 .heading { display: flex; flex-wrap: wrap; align-items: center; justify-content: space-between; }
 .beginnings { display: flex; flex-wrap: wrap; gap: 0.5rem; min-width: 0; }
-.copy { max-width: 100%; background: #352d5e; }
+.copy { max-width: 100%; height: auto; padding-block: 0.35rem; background: #352d5e; }
 .copy:hover { background: #463c7a; }
-.copy span { overflow: hidden; text-overflow: ellipsis; white-space: nowrap; }
+.copy span { overflow: hidden; overflow-wrap: anywhere; white-space: normal; text-align: start; }
 .nothing { padding: 2rem 0; color: var(--dim); font: italic 1.15rem var(--font-heading); text-align: center; }
 
 ul { display: grid; grid-template-columns: repeat(auto-fill, minmax(min(100%, 18rem), 1fr)); gap: 1rem; margin: 0; padding: 0; list-style: none; }
@@ -22,6 +22,7 @@ h3 { margin-top: 0.3rem; overflow: hidden; font: 1.3rem/1.25 var(--font-heading)
 .portrait :global(*) { animation: none; }
 
 .actions { display: grid; grid-template-columns: 1fr 1fr; gap: 0.4rem; margin-top: auto; }
+.actions > :global(:first-child) { grid-column: 1 / -1; }
 .actions :global(button) { background: #352d5e; }
 .actions :global(button:enabled:hover) { background: #463c7a; }
 

@@ -15,11 +15,6 @@ import ./surveyor
 
 fn begin(design: Design) { game.show(:workshop(shelf.add(design))) }
 
-// The tip of one of the twelve would soon be untrue, so only a built house's is copied.
-fn begin_copy(level: Level) {
-  begin(copy_of(level.name, level.house, tip: level.design?.tip else ""))
-}
-
 pub view MyHouses() {
   var doomed: Entry? = none
 
@@ -41,11 +36,7 @@ pub view MyHouses() {
       <button class="primary" on.click={begin(new_design())}>
         <Icon name={icons.plus}/>"New house"
       </button>
-      if not game.is_opening {
-        <button class="copy" on.click={begin_copy(game.level)}>
-          <Icon name={icons.copy_plus}/><span>"Copy “" <bdi>{game.level.name}</bdi> "”"</span>
-        </button>
-      }
+      if not game.is_opening { <CopyButton level={game.level}/> }
     </div>
     <SaveWarning/>
     if shelf.entries.is_empty() and not shelf.is_loading {
@@ -75,6 +66,18 @@ pub view MyHouses() {
   }
 }
 
+// The game keeps a house as it was when it was opened, which may not be how it's listed.
+view CopyButton(level: Level) {
+  // The tip of one of the twelve would soon be untrue, so only a built house's is copied.
+  <button class="copy" on.click={begin(level.design else copy_of(level.name, level.house))}>
+    <Icon name={icons.copy_plus}/>
+    <span>
+      "Copy “" <bdi>{level.name}</bdi> "”"
+      if level.design is some(design) and not shelf.has(design) { " as last played" }
+    </span>
+  </button>
+}
+
 view Card(entry: Entry, on.delete) {
   live design = entry.design
   live house = entry.design.house
@@ -96,6 +99,7 @@ view Card(entry: Entry, on.delete) {
       <PlayButton design={@design}/>
       <button on.click={game.show(:workshop(entry.id))}><Icon name={icons.pencil}/>"Change"</button>
       <SendButton design={@design}/>
+      <button on.click={begin(@design)}><Icon name={icons.copy_plus}/>"Make a copy"</button>
       <button on.click={on.delete()}><Icon name={icons.trash}/>"Delete"</button>
     </div>
   </li>

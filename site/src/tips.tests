@@ -1,6 +1,9 @@
 // Writing a house's tip in the workshop, and where it goes from there.
 import test_tabs { BrowserTab, css, open_tab, wait }
-import ./builder { add_room, answer, change_house, choose, copy_this_house, open_workshop, play_house, score, sentence }
+import ./builder {
+  add_room, answer, change_house, choose, copy_this_house, open_workshop, play_house, score,
+  sentence,
+}
 import ./levels { levels }
 import ./player { QuietSpeaker, all_saved, heard, listed, sent, tally, tip, walk, whereabouts }
 import ./sample { odd_tip }
