@@ -185,6 +185,26 @@ test "deleting a house asks first, and leaves the others and its link" {
   expect open_plan(sleepers_design(1)).texts(css("h2")) == [odd_name]
 }
 
+test "two houses that differ only in their tips show them, in the list and before deleting" {
+  (first, second) = ("Happy birthday!", "<b>Get well</b> & 家")
+  tab = open_tab("/")
+  tab.click("Build")
+  for text in [first, second] {
+    tab.click("New house")
+    tab.type("Name", "Gift")
+    tab.type("Tip", text)
+    wait(1s)
+    tab.click("My houses")
+  }
+
+  expect tab.texts(css("li .tip")) == [second, first] and tab.count(css(".tip *")) == 0
+  tab.click(in_row(second, "Delete"))
+  expect tab.texts(css("dialog .tip")) == [second] and not tab.has_text(css("dialog"), first)
+  expect tab.count(css(".tip *")) == 0
+  tab.click("Delete it")
+  expect listed(tab) == ["Gift"] and tab.texts(css(".tip")) == [first]
+}
+
 test "a house that can't be saved is still listed, and the page says so" {
   tab = open_plan(sleepers_design(1))
   tab.set_storage_full(true)
