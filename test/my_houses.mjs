@@ -1,6 +1,6 @@
 #!/usr/bin/env node
-// Checks that "My houses" can be read and used on a phone, with the longest names. A Stet page test
-// can't tell what's covering a box or cutting it off.
+// Checks that "My houses" can be read and used on a phone, with the longest names and tips. A Stet
+// page test can't tell what's covering a box or cutting it off.
 import assert from "node:assert/strict";
 import { test } from "node:test";
 import { largestHouse, openPage } from "./support/page.mjs";
@@ -44,7 +44,7 @@ function findFaults(selector) {
 for (const device of phones) {
   const phone = `${device.size.join(" by ")} with ${device.hasTouch ? "a finger" : "a mouse"}`;
 
-  for (const letter of ["W", "﷽"]) {
+  for (const letter of ["W", "家", "﷽"]) {
     const name = letter.repeat(30);
 
     test(`at ${phone}, a name of 30 ${letter} doesn't hide "as last played"`, async (test) => {
@@ -52,6 +52,22 @@ for (const device of phones) {
       await page.click("Build");
       assert.equal(await page.run(readText, ".copy"), `Copy “${name}” as last played`);
       assert.deepEqual(await page.run(findFaults, "main"), []);
+    });
+
+    test(`at ${phone}, a tip of 120 ${letter} can be read in the list and before deleting`, async (test) => {
+      const tip = letter.repeat(120);
+      const page = await openPage(test, largestHouse(name, tip), device);
+      await page.waitFor(".keeping button");
+      await page.click("Keep this house", "Build");
+      await page.run(() => document.querySelector(".toast button").click());
+      await page.waitFor("body:not(:has(.toast))");
+      assert.equal(await page.run(readText, "li .tip"), tip);
+      assert.deepEqual(await page.run(findFaults, "main"), []);
+
+      await page.click("Delete");
+      await page.run(() => document.querySelector("dialog").getAnimations().forEach((opening) => opening.finish()));
+      assert.equal(await page.run(readText, "dialog .tip"), tip);
+      assert.deepEqual(await page.run(findFaults, "dialog"), []);
     });
   }
 }

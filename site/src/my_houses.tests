@@ -205,6 +205,37 @@ test "two houses that differ only in their tips show them, in the list and befor
   expect listed(tab) == ["Gift"] and tab.texts(css(".tip")) == [first]
 }
 
+test "the tip that's shown is that of the house that's sent or deleted, and no tip shows none" {
+  tips: List<Text> = ["", odd_tip, "W".repeat(120)]
+  designs = tips.map(text => after(sleepers_design(1), [:tip(text)]))
+  tab = open_tab("/")
+  for design in designs.reversed() { keep(tab, design) }
+  expect listed_links(tab) == designs.map(link_to)
+
+  i = each(0..tips.size)
+  shown = [tips[i]].filter(text => text != "")
+  expect tab.texts(css("li:nth-child({i + 1}) .tip")) == shown
+  click_in_card(tab, i + 1, "Delete")
+  expect tab.texts(css("dialog .tip")) == shown
+  tab.click("Delete it")
+  expect listed_links(tab) == designs.filter(design => design != designs[i]).map(link_to)
+}
+
+test "the question before deleting follows what another tab does to that house" {
+  first = open_workshop()
+  wait(1s)
+  second = open_tab("/?workshop=list")
+  wait(1s)
+  second.click("Delete")
+  first.type("Name", "Gift")
+  first.type("Tip", odd_tip)
+  wait(1s)
+  expect second.texts(css("dialog h2, dialog .tip")) == ["Delete “Gift”?", odd_tip]
+  for button in ["My houses", "Delete", "Delete it"] { first.click(button) }
+  wait(1s)
+  expect second.count(css("dialog")) == 0
+}
+
 test "a house that can't be saved is still listed, and the page says so" {
   tab = open_plan(sleepers_design(1))
   tab.set_storage_full(true)
