@@ -109,6 +109,8 @@ Where the spec is silent, these were decided:
   house".
 - Every house is saved at each change, even with no way out, and the page says if it can't be. Deleting
   one asks first. Two tabs that work on different houses lose neither.
+- "My houses" and the question before deleting both show a house's whole tip, on a phone too, or none if
+  it has none. The question follows another tab's changes to that house, and closes if it's deleted there.
 - A score and a route belong to a house's rooms, doors, stairs, start, chord and keys, and not its name
   or its tip. A built house shares nothing with the twelve, and doesn't count toward their stars.
 - A link holds the whole house, its name and its tip, and a finished route's link does too. The house

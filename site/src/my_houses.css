@@ -10,6 +10,7 @@ h2 { font: 1.65rem/1.15 var(--font-heading); letter-spacing: 0; outline: 0; over
 ul { display: grid; grid-template-columns: repeat(auto-fill, minmax(min(100%, 18rem), 1fr)); gap: 1rem; margin: 0; padding: 0; list-style: none; }
 li { display: flex; flex-direction: column; gap: 0.4rem; margin: 0; padding: 0 0.9rem 0.9rem; overflow: hidden; border-radius: 0.7rem; background: #1d1835; }
 h3 { margin-top: 0.3rem; overflow: hidden; font: 1.3rem/1.25 var(--font-heading); letter-spacing: 0; overflow-wrap: anywhere; }
+.tip { overflow: clip; color: #ddd5e8; line-height: 1.4; white-space: pre-wrap; overflow-wrap: anywhere; }
 
 .portrait {
   position: relative;
@@ -28,8 +29,14 @@ h3 { margin-top: 0.3rem; overflow: hidden; font: 1.3rem/1.25 var(--font-heading)
 
 .question { width: min(26rem, 100vw - 1.5rem); }
 .question p { margin-block: 0.75rem 1rem; }
+.question .tip { padding-inline-start: 0.7rem; border-inline-start: 3px solid var(--ringing); }
 .answers { display: flex; justify-content: flex-end; gap: 0.5rem; }
 
 @media (width < 54rem) {
   main { padding-inline: 0.75rem; }
+}
+
+/* On a phone on its side, this keeps a long name and tip in view with the buttons. */
+@media (height < 32rem) {
+  .question { width: min(42rem, 100vw - 1.5rem); }
 }

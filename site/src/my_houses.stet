@@ -16,7 +16,8 @@ import ./surveyor
 fn begin(design: Design) { game.show(:workshop(shelf.add(design))) }
 
 pub view MyHouses() {
-  var doomed: Entry? = none
+  // This is an id, since another tab may change or delete the house while the question is open.
+  var doomed: Text? = none
 
   // They go one at a time, since a large house takes a lot of memory.
   task survey_each_house {
@@ -43,12 +44,13 @@ pub view MyHouses() {
       <p class="nothing">"There's nothing here yet. Build a house, and send it to a friend."</p>
     }
     <ul aria-label="My houses">
-      for entry in shelf.entries { <Card entry={entry} on.delete={@doomed = entry}/> }
+      for entry in shelf.entries { <Card entry={entry} on.delete={@doomed = entry.id}/> }
     </ul>
   </main>
-  if @doomed is some(entry) {
+  if @doomed is some(id) and shelf.entry(id) is some(entry) {
     <Modal class="question" aria-label="Delete this house?" on.close={@doomed = none}>
       <h2>"Delete “" <bdi>{entry.design.name}</bdi> "”?"</h2>
+      <Tip design={entry.design}/>
       <p>"That can't be undone. Any link that you've sent will go on working."</p>
       <div class="answers">
         <button autofocus on.click={@doomed = none}>"Cancel"</button>
@@ -94,6 +96,7 @@ view Card(entry: Entry, on.delete) {
       </Picture>
     </div>
     <h3 dir="auto">{@design.name}</h3>
+    <Tip design={@design}/>
     <Standing design={@design}/>
     <div class="actions" role="group" aria-label={@design.name}>
       <PlayButton design={@design}/>
@@ -103,4 +106,8 @@ view Card(entry: Entry, on.delete) {
       <button on.click={on.delete()}><Icon name={icons.trash}/>"Delete"</button>
     </div>
   </li>
+}
+
+view Tip(design: Design) {
+  if not design.tip.is_empty() { <p class="tip" dir="auto">{design.tip}</p> }
 }
