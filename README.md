@@ -101,7 +101,7 @@ Where the spec is silent, these were decided:
   with no way out. The button above the list copies the game's house. If that's a built house that isn't
   listed exactly as it is, the button ends "as last played", and a long name wraps and never hides that.
 - A change that breaks these limits is refused, with a sentence. Undo takes back changes one at a
-  time, until the house is left. Typing in the workshop makes no move in the game.
+  time, until the house is left, so Play ends it. Typing in the workshop makes no move in the game.
 - After each change the workshop gives the fewest notes that get out, or says that there's no way out
   and marks the rooms that can never be reached. Until it knows, it says so, and offers no older
   answer, no Play and no link. Neither that nor a hint freezes the page.
@@ -125,8 +125,9 @@ Where the tickets for these were silent, these were decided:
   another, on any side, and removing one may leave a gap. A door to the garden stays if the garden
   moves up to it, or a room takes the garden's place.
 - A character is what a reader would count as one, so an accent or a joined emoji adds nothing. Spaces
-  round a name or a tip are dropped, and one spell of typing either is one change. Rubbing out all of
-  a name leaves the old name, but rubbing out a tip leaves no tip.
+  round a name or a tip are dropped, and one spell of typing either is one change. Going to another tab
+  ends a spell, as leaving the field does. Rubbing out all of a name leaves the old name, but rubbing out
+  a tip leaves no tip.
 - Giving the piano a key that's lying about is refused, and so is starting in a room that has one.
   The opening notes may repeat, and needn't be keys that the piano has.
 - A tip that's too long leaves the last one that fitted. Typing a tip that ends as it began leaves
@@ -135,14 +136,16 @@ Where the tickets for these were silent, these were decided:
   of more than three lines scrolls in its place, or of more than one while the route can't be saved.
 - A house with no tip has the link that it always had. A link whose tip has a line break, or spaces round
   it, breaks the limits. A tip makes a link longer: by 241 characters for 120 English letters, but by
-  over 8,000 for 120 of the longest joined emoji, which some hosts may refuse.
+  over 8,000 for 120 of the longest joined emoji, which some hosts may refuse. With a name of them too,
+  the longest link is about 10,500 characters.
 - "The same house" means the same name and tip too, so one that differs only in those can be kept
   beside it. They share a score and a route, which outlast deleting either.
 - The workshop is silent. Going there stops the game as a dialog does, and a reload stays there. The
   game keeps the house as it was when it was opened, until Play is pressed on the changed one.
 - If two tabs change the same house, each shows the latest change, and Undo stops at the other's.
 - A best possible is never saved or sent, but worked out at each visit. That takes a few seconds in the
-  hardest houses. If the browser can't start the thread for it, the page says so.
+  hardest houses. "My houses" works them out one at a time, so one can wait behind several hard ones. If
+  the browser can't start the thread for it, the page says so.
 
 ## What's proved
 
