@@ -187,8 +187,12 @@ Nor do the proofs rule out a hang or a crash.
 - Recording a score never loses one, makes one worse, or changes another house's. Only making a move
   can record one. That it's recorded just in the garden, with the route's count of notes, is only tested.
 - Only a move, an undo or starting over in the game can save a route.
-- Starting over, once or twice, and then undoing gives back exactly the route that there was. A refused
-  move keeps that chance, and a move that's made ends it. That nothing else ends it early isn't proved.
+- Starting over, once or twice, and then undoing gives back exactly the route that there was, even after
+  coming back to the house, if no other tab has saved since. A refused move keeps that chance, and a move
+  that's made ends it. That the game knows it's the same house, and that nothing else ends the chance
+  early, are only tested.
+- A tab that has noticed another tab's change to the saved route saves no route until it makes a move or
+  opens a house afresh. That it always notices is only tested.
 - Once a route is marked as a friend's, it's never changed, saved, scored or brought back by Undo.
   Marking it when the link opens is only tested.
 - Any route, finished or not, is written as letters that read back as that same route. A link's route is
@@ -236,6 +240,13 @@ side of the other three rules, and that a tip is shown only as plain text.
 - **That a route is saved at each move and comes back,** after generated play and then a reload,
   another house, a friend's link or another tab. After generated play too, starting over and undoing
   leaves all that's saved as it was, and nothing follows the opening of a dialog.
+- **Two tabs in one house** (saving.tests), against a plain model: generated notes, undos, starting over
+  and ways of leaving and coming back. progress.tests adds finished routes and a tab that was frozen. A
+  browser has no lock on its storage, so if two tabs save within a few milliseconds, one may be lost.
+- **That a held shortcut acts once,** apart from the arrows (controls.tests).
+- **That a copy is the house that its button says,** and that the tip in the list or the question is that
+  of the house that's sent or deleted (my_houses.tests). test/my_houses.mjs reads the longest tips and
+  "as last played" on a phone, and reaches every button.
 - **Building** (workshop.tests, bench.tests, my_houses.tests and reports.tests): the ticket's eight
   cases, undo, two tabs at once, full storage and bad links. Adding and removing rooms is compared
   with a plain model. test/build.mjs checks that the built page doesn't freeze on the hardest house,

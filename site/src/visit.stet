@@ -37,12 +37,13 @@ pub fn Visit.linked(take journey: Journey) -> Visit {
   Visit { journey, is_from_link: true }
 }
 
-// If so, this route mustn't be saved. Only a move ends that.
+// If so, this visit's route mustn't be saved until it has made a move.
 pub fn Visit.is_overtaken(self) -> Bool { @newer is not none }
 
 // A tab saves its route at every change, so a saved one that differs came from another tab.
 pub fn Visit.compare_with(edit self, take saved: Journey) {
   claim @is_overtaken() == (old @is_overtaken() or saved != @journey)
+  claim if @is_overtaken() { @newer == saved }
   claim self == Visit { ..old self, newer: @newer }
 
   if @is_overtaken() or saved != @journey { @newer = saved }
