@@ -95,6 +95,19 @@ test "a name that's empty or too long is refused, and all of one name's typing i
   expect listed(tab) == ["My house"]
 }
 
+test "a letter that's typed and rubbed out leaves nothing to undo in the tip, but does in the name" {
+  tab = open_workshop()
+  tab.focus("Tip")
+  for key in ["x", "backspace"] { tab.press(key) }
+  expect tab.is_disabled("Undo")
+
+  tab.focus("Name")
+  for key in ["end", "x", "backspace"] { tab.press(key) }
+  expect tab.value("Name") == "My house" and tab.is_enabled("Undo")
+  tab.click("Undo")
+  expect tab.value("Name") == "My house" and tab.is_disabled("Undo")
+}
+
 test "the opening notes are chosen in order, and the keys one by one or all at once" {
   tab = open_workshop()
   for (field, note) in [("First note", "C5"), ("Second note", "C3"), ("Third note", "C5")] {

@@ -55,6 +55,18 @@ test "a hint says when there's no way out" {
   expect notice(tab) == "There's no way out from here. Undo a few moves, or start over."
 }
 
+test "in the garden there's no hint, and a click on another floor says that the piano is out" {
+  tab = open_tab("/?house=5")
+  walk(tab, "right A3 right C5 down B4 right")
+  tab.click("Stop")
+  tab.press("?")
+  expect tab.count(css(".hinted")) == 0 and notice(tab) == ""
+  tab.click(css(".room.gallery"))
+  wait(3s)
+  expect notice(tab) == "The piano is already in the garden."
+  expect tab.is_visible(css(".garden.here")) and held(tab) == "E3 G4 B4" and tally(tab) == "3 notes"
+}
+
 test "in a built house a hint takes a moment, and following the hints gets out at par" {
   set_time_limit(120s)
   tab = open_plan(largest_design(1))

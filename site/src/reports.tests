@@ -98,6 +98,29 @@ test "a link with no way out, a broken limit or a missing number says so, and it
   expect notice(tab) == sentence and shows_first_screen(tab)
 }
 
+test "a built house outranks a number, even when it can't be read, and the sentence then stays" {
+  tab = open_tab("/?plan={sleepers_code}&house=3")
+  wait(1s)
+  expect tab.texts(css("h2")) == [odd_name] and notice(tab) == ""
+
+  sentence = "That link's house can't be read. It may have been cut short."
+  tab.visit("/?plan={sleepers_code[..sleepers_code.size - 1]}&house=3")
+  expect tab.texts(css("h2")) == ["The Gatehouse"] and notice(tab) == sentence
+  for button in ["Build", "Back to the game"] { tab.click(button) }
+  expect notice(tab) == sentence and tab.address() == "/?house=1"
+}
+
+test "a route that names no house is taken for one through the first unfinished house" {
+  tab = open_tab("/?route=RvR")
+  expect tab.texts(css("h2")) == ["The Gatehouse"] and tab.is_visible(css(".garden.here"))
+  expect tally(tab) == "1 note" and tab.count(css(".best")) == 0
+  tab.click("Try it yourself")
+  walk(tab, "right A4 right")
+  tab.visit("/?route=RvR")
+  expect shows_first_screen(tab) and tally(tab) == "0 notes"
+  expect notice(tab) == "That link's route can't be followed. It may have been cut short."
+}
+
 test "a link that's cut short in its route still opens the house" {
   tab = open_tab("/?plan={sleepers_code}&route=pRR")
   wait(1s)

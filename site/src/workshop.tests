@@ -113,6 +113,25 @@ test "a change that breaks a limit is refused with a sentence, and leaves nothin
   expect answer(tab) == "Best possible: 4 notes" and tab.is_disabled("Undo")
 }
 
+test "the garden can't be chosen, and the sentence that says so lasts until the next change" {
+  tab = open_workshop()
+  tab.click(css(".room.garden"))
+  expect sentence(tab) == "The garden is always on the ground, right of the last column."
+  expect tab.is_visible(css(".parlor.here")) and tab.is_disabled("Undo")
+  tab.type("Door to the garden", "none")
+  wait(1s)
+  expect sentence(tab) == "The piano can never reach what's crossed out."
+}
+
+test "a key that's lying in one room can't be laid in another too" {
+  tab = open_tab("/?house=7")
+  copy_this_house(tab)
+  tab.click(css(".room.kitchen"))
+  tab.type("Lost key", "C5")
+  expect sentence(tab) == "That key is already lying in another room."
+  expect answer(tab) == "Best possible: 4 notes" and tab.is_disabled("Undo")
+}
+
 test "the keys that can be laid in a room are offered first, and one can be moved to another room" {
   tab = open_tab("/?house=12")
   copy_this_house(tab)

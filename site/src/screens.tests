@@ -1,0 +1,25 @@
+// Going between the game, "My houses" and the workshop, and what the address then says.
+import test_tabs { css, open_tab, wait }
+import ./player { QuietSpeaker, held, tally, walk }
+import ./synth { Speaker }
+
+with test_tabs, Speaker = QuietSpeaker {}
+
+test "an address that names no house in the workshop shows the list, with the game behind it" {
+  tab = open_tab("/?house=3&workshop=nonsense")
+  wait(1s)
+  expect tab.texts(css("h2")) == ["My houses"]
+  tab.click("Back to the game")
+  expect tab.texts(css("h2")) == ["Nursery Cottage"] and tab.address() == "/?house=3"
+}
+
+test "going back to the game keeps a friend's route, but the house's number opens the player's own" {
+  tab = open_tab("/?house=1")
+  walk(tab, "right")
+  tab.visit("/?house=1&route=RvR")
+  for button in ["Build", "Back to the game"] { tab.click(button) }
+  expect tab.is_visible(css(".garden.here")) and tab.is_visible("Try it yourself")
+  for button in ["Build", "House 1, The Gatehouse"] { tab.click(button) }
+  expect tab.is_visible(css(".hall.here")) and held(tab) == "C4 E4 G4" and tally(tab) == "0 notes"
+  expect tab.is_enabled("Undo") and tab.address() == "/?house=1"
+}
