@@ -1,7 +1,7 @@
 // The game in progress, and everything that the player can do to it.
-import router
 import worker
-import ./codes
+import ./address
+import ./design { Design }
 import ./house { Direction, Place }
 import ./journey { Journey }
 import ./levels { Level, levels }
@@ -22,16 +22,12 @@ pub type Gesture = rest | sing | trundle | climb | balk
 // The game waits behind the other two screens.
 pub type Screen = house | my_houses | workshop(id: Text)
 
-pub var screen: Screen = match router.query("workshop") {
-  none | some("") => :house
-  some("list") => :my_houses
-  some(id) => :workshop(id)
-}
+pub var screen = address.named_screen()
 
 pub var level = numbered_level() else progress.first_unfinished() else levels[0]
 
 // A built house that's in the address, until its best possible has been worked out.
-var opening = codes.read_design(router.query("plan") else "")
+var opening: Design? = if address.named_house() is :built(design) { design } else { none }
 
 pub live is_opening = @opening is not none
 
@@ -47,16 +43,11 @@ pub var gesture = Gesture.rest
 pub var gesture_count = 0
 
 // A sentence about what just happened, or nothing.
-pub var notice: Text = if router.query("plan") is not none {
-  if @opening is none {
-    "That link's house can't be read. It may have been cut short."
-  } else {
-    ""
-  }
-} else if names_another_house() {
-  "There's no such house. They're numbered from 1 to {levels.size}."
-} else {
-  route_notice(@visit)
+pub var notice: Text = match address.named_house() {
+  :built(_) => ""
+  :unreadable => "That link's house can't be read. It may have been cut short."
+  :no_such_number => "There's no such house. They're numbered from 1 to {levels.size}."
+  :unnamed | :numbered(_) => route_notice(@visit)
 }
 
 // The move that the last hint suggested, until the player does something.
@@ -73,28 +64,23 @@ pub live shown = @journey.position_at(@shown_step_count)
 // There can be two, since the clipboard may refuse a link after the rules have been opened.
 var open_dialogs = 0
 
-// The address names the house, so a reload or a bookmark comes back to it.
 fn numbered_level() -> Level? {
-  if router.query("plan") is not none { return none }
-  number = try router.query("house")?.to_int()
-  if 1 <= number <= levels.size { levels[number - 1] } else { none }
+  if address.named_house() is :numbered(level) { level } else { none }
 }
 
 // The usual first house then stands in, and the address's route isn't meant for it.
-fn names_another_house() -> Bool {
-  numbered_level() is none and (router.query("house") else router.query("plan")) is not none
-}
+fn names_another_house() -> Bool { address.named_house() is not :unnamed | :numbered(_) }
 
 fn first_visit(level: Level) -> Visit { linked_visit(level) else own_visit(level) }
 
 fn linked_visit(level: Level) -> Visit? {
-  Visit.linked(try links.read_route(level.house, try router.query("route")))
+  Visit.linked(try links.read_route(level.house, try address.route_letters()))
 }
 
 fn own_visit(level: Level) -> Visit { Visit.own(progress.kept_route(level)) }
 
 fn route_notice(visit: Visit) -> Text {
-  if router.query("route") is none or visit.is_from_link { return "" }
+  if address.route_letters() is none or visit.is_from_link { return "" }
   "That link's route can't be followed. It may have been cut short."
 }
 
@@ -132,12 +118,10 @@ pub fn show(screen: Screen) {
   @screen = screen
 
   // The address goes on naming the house that was being played, and any route that came with it.
-  is_as_sent = @is_from_link or @is_opening
-  if not is_as_sent { router.replace(@level.query()) }
-  match screen {
-    :house => if is_as_sent { router.replace(router.with_current_query("?workshop=")) }
-    :my_houses => router.replace(router.with_current_query("?workshop=list"))
-    :workshop(id) => router.replace(router.with_current_query("?workshop={id}"))
+  if @is_from_link or @is_opening {
+    address.write_screen(screen)
+  } else {
+    address.write(screen, @level)
   }
 }
 
@@ -172,7 +156,7 @@ fn show_afresh() {
   @notice = ""
   act_out(:rest)
   ring(:gentle)
-  router.replace(@level.query())
+  address.write(:house, @level)
 }
 
 pub fn undo() {

@@ -59,12 +59,6 @@ pub fn Level.number(self) -> Int? {
   levels.find_where(level => level.name == @name).map(index => index + 1)
 }
 
-// The part of an address that names this house.
-pub fn Level.query(self) -> Href {
-  if @design is some(design) { return "?plan={codes.write_design(design)}" }
-  "?house={@number() else panic("a house that wasn't built is one of the twelve")}"
-}
-
 fn at(column: Int, floor: Int) -> Place { Place { column, floor } }
 
 // The piano starts in the first room.

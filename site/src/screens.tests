@@ -13,6 +13,21 @@ test "an address that names no house in the workshop shows the list, with the ga
   expect tab.texts(css("h2")) == ["Nursery Cottage"] and tab.address() == "/?house=3"
 }
 
+test "the address names the screen and the house, and keeps the rest only with a friend's route" {
+  (link, in_list, in_game) = each(
+    ("house=1&route=RR&from=mail", "workshop=list&house=1", "house=1"),
+    ("house=1&route=RvR", "workshop=list&house=1&route=RvR", "workshop=&house=1&route=RvR"),
+  )
+
+  tab = open_tab("/?{link}")
+  tab.click("Build")
+  expect tab.address() == "/?{in_list}"
+  tab.click("Back to the game")
+  expect tab.address() == "/?{in_game}"
+  tab.press("shift+backspace")
+  expect tab.address() == "/?house=1"
+}
+
 test "going back to the game keeps a friend's route, but the house's number opens the player's own" {
   tab = open_tab("/?house=1")
   walk(tab, "right")

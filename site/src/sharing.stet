@@ -1,9 +1,9 @@
 // Copying the link to a house, or to a route through one.
 import browser
 import widgets/toasts
+import ./address
 import ./journey { Journey }
 import ./levels { Level }
-import ./links
 import ./modal { Modal }
 
 data Link { address: Text, title: Text }
@@ -15,11 +15,9 @@ var uncopied: Link? = none
 pub action copy_link(level: Level, route: Journey? = none) {
   skip if running
 
-  house = "{window.location.origin}{window.location.pathname}{level.query()}"
-  link = if route is some(journey) {
-    Link { address: "{house}&route={links.write_route(journey)}", title: "The link to this route" }
-  } else {
-    Link { address: house, title: "The link to this house" }
+  link = Link {
+    address: address.link_to(level, route),
+    title: if route is none { "The link to this house" } else { "The link to this route" },
   }
 
   if await Clipboard.write(link.address) {
