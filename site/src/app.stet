@@ -8,12 +8,14 @@ import ./game
 import ./help { Help }
 import ./key_layout
 import ./keyboard { HeldNotes, Keyboard }
+import ./landing
 import ./my_houses { MyHouses }
 import ./outdoors { Sky }
 import ./panel { Panel }
 import ./picker { Picker }
 import ./progress
 import ./scene { Scene }
+import ./session
 import ./sharing { CopyByHand }
 import ./shelf
 import ./sound { SoundSwitch }
@@ -62,7 +64,7 @@ fn play_key(event: KeyEvent) {
 view Page() {
   // On a phone, the player may have scrolled down to the paper roll.
   task open_house_in_view {
-    restart on game.level.saved_as(), game.screen
+    restart on session.level.saved_as(), game.screen
 
     Window.scroll("html", 0, 0)
   }
@@ -82,7 +84,7 @@ view Page() {
       </div>
     </header>
     match game.screen {
-      :house => if game.is_opening { <Opening/> } else { <Game/> }
+      :house => if landing.is_opening { <Opening/> } else { <Game/> }
       :my_houses => <MyHouses/>
       // Another tab may have deleted it.
       :workshop(id) => if shelf.entry(id) is some(entry) {
@@ -100,7 +102,7 @@ view Page() {
 
 view Game() {
   <main class="game">
-    <div class="stage"><Scene key={game.level.saved_as()}/></div>
+    <div class="stage"><Scene key={session.level.saved_as()}/></div>
     <section class="instrument" aria-label="The piano">
       <div class="desk">
         <HeldNotes/>

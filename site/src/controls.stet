@@ -4,6 +4,7 @@ import widgets/shortcuts
 import ./game
 import ./house { Direction }
 import ./moves { Move, attempt }
+import ./session
 import ./words { roll_label }
 
 pub type Command = roll(Direction) | hint | undo | start_over
@@ -31,7 +32,7 @@ pub fn run(command: Command) {
     :roll(direction) => game.make(:roll(direction))
     :hint => game.hint()
     :undo => game.undo()
-    :start_over => game.start_over()
+    :start_over => if session.is_from_link { game.try_it_yourself() } else { game.start_over() }
   }
 }
 
@@ -47,7 +48,7 @@ pub view Pad() {
 // An arrow is lit when the way is clear. Otherwise it can still be pressed, to learn why not.
 view Arrow(direction: Direction, children: view()) {
   live is_clear =
-    attempt(game.journey.house, game.journey.position(), :roll(direction)) is :moved(_)
+    attempt(session.journey.house, session.journey.position(), :roll(direction)) is :moved(_)
 
   <button
     class="icon"

@@ -1,18 +1,14 @@
 // The game in progress, and everything that the player can do to it.
 import worker
 import ./address
-import ./design { Design }
 import ./house { Direction, Place }
-import ./journey { Journey }
-import ./levels { Level, levels }
-import ./links
+import ./landing
+import ./levels { Level }
 import ./moves { Move }
 import ./playback
-import ./progress
 import ./routes
+import ./session
 import ./sound
-import ./surveyor
-import ./visit { Visit }
 import ./voicing { Touch }
 import ./words
 
@@ -24,31 +20,14 @@ pub type Screen = house | my_houses | workshop(id: Text)
 
 pub var screen = address.named_screen()
 
-pub var level = numbered_level() else progress.first_unfinished() else levels[0]
-
-// A built house that's in the address, until its best possible has been worked out.
-var opening: Design? = if address.named_house() is :built(design) { design } else { none }
-
-pub live is_opening = @opening is not none
-
 // Whether the house and the keyboard are on the screen.
-pub live is_in_view = @screen == :house and not @is_opening
-
-var visit = if names_another_house() { own_visit(@level) } else { first_visit(@level) }
-pub live journey = @visit.journey
-pub live is_from_link = @visit.is_from_link
-pub live can_undo = @visit.can_undo()
+pub live is_in_view = @screen == :house and not landing.is_opening
 
 pub var gesture = Gesture.rest
 pub var gesture_count = 0
 
 // A sentence about what just happened, or nothing.
-pub var notice: Text = match address.named_house() {
-  :built(_) => ""
-  :unreadable => "That link's house can't be read. It may have been cut short."
-  :no_such_number => "There's no such house. They're numbered from 1 to {levels.size}."
-  :unnamed | :numbered(_) => route_notice(@visit)
-}
+pub var notice = ""
 
 // The move that the last hint suggested, until the player does something.
 pub var hinted: Move? = none
@@ -56,119 +35,58 @@ pub var hinted: Move? = none
 // While the route is being played back, this is how many of its steps have been shown.
 var replayed: Int? = none
 
-pub live shown_step_count = @replayed else @journey.steps.size
+pub live shown_step_count = @replayed else session.journey.steps.size
 
 // The house and the keyboard are both drawn from this.
-pub live shown = @journey.position_at(@shown_step_count)
+pub live shown = session.journey.position_at(@shown_step_count)
 
 // There can be two, since the clipboard may refuse a link after the rules have been opened.
 var open_dialogs = 0
-
-fn numbered_level() -> Level? {
-  if address.named_house() is :numbered(level) { level } else { none }
-}
-
-// The usual first house then stands in, and the address's route isn't meant for it.
-fn names_another_house() -> Bool { address.named_house() is not :unnamed | :numbered(_) }
-
-fn first_visit(level: Level) -> Visit { linked_visit(level) else own_visit(level) }
-
-fn linked_visit(level: Level) -> Visit? {
-  Visit.linked(try links.read_route(level.house, try address.route_letters()))
-}
-
-fn own_visit(level: Level) -> Visit { Visit.own(progress.kept_route(level)) }
-
-fn route_notice(visit: Visit) -> Text {
-  if address.route_letters() is none or visit.is_from_link { return "" }
-  "That link's route can't be followed. It may have been cut short."
-}
-
-task open_built_house {
-  run while @is_opening
-
-  design = @opening else return
-  await surveyor.work_out(design.house)
-  @opening = none
-  if surveyor.level_of(design) is some(built) {
-    @level = built
-    @visit = first_visit(built)
-    @notice = route_notice(@visit)
-  } else if surveyor.survey_of(design) is none {
-    @notice = "That link's house couldn't be worked out. Reload to try again."
-  } else {
-    @notice = "That link's house has no way out."
-  }
-}
-
-// It has to be noticed at once, since the other tab may go on to make this very route again.
-task watch_other_tabs {
-  restart on progress.kept_route(@level)
-
-  check_saved_route()
-}
-
-fn check_saved_route() {
-  progress.read_routes_again()
-  @visit.compare_with(progress.kept_route(@level))
-}
 
 pub fn show(screen: Screen) {
   fall_silent()
   @screen = screen
 
   // The address goes on naming the house that was being played, and any route that came with it.
-  if @is_from_link or @is_opening {
+  if session.is_from_link or landing.is_opening {
     address.write_screen(screen)
   } else {
-    address.write(screen, @level)
+    address.write(screen, session.level)
   }
 }
 
 pub fn enter(level: Level) {
   @screen = :house
-  @opening = none
-
-  // It's the same house even with a new name or tip.
-  if level.saved_as() == @level.saved_as() {
-    @visit.come_back(progress.kept_route(level))
-  } else {
-    @visit = own_visit(level)
-  }
-
-  @level = level
+  landing.open_built_house.stop()
+  session.open(level)
   show_afresh()
 }
 
-pub fn start_over() {
-  if @is_from_link { return enter(@level) }
-  check_saved_route()
-  if @visit.can_start_over() {
-    @visit.start_over()
-    if not @visit.is_overtaken() { progress.keep_route(@level, @visit) }
-  }
+// Leaves a friend's route for the player's own.
+pub fn try_it_yourself() { enter(session.level) }
 
+pub fn start_over() {
+  session.rewind(:start_over)
   show_afresh()
 }
 
 fn show_afresh() {
-  interrupt()
-  @notice = ""
-  act_out(:rest)
+  come_to_rest()
   ring(:gentle)
-  address.write(:house, @level)
+  address.write(:house, session.level)
 }
 
 pub fn undo() {
-  check_saved_route()
-  if not @visit.can_undo() { return }
   before = @shown.chord
-  @visit.undo()
-  if not @visit.is_overtaken() { progress.keep_route(@level, @visit) }
+  if not session.rewind(:undo) { return }
+  come_to_rest()
+  if @shown.chord != before { ring(:gentle) }
+}
+
+fn come_to_rest() {
   interrupt()
   @notice = ""
   act_out(:rest)
-  if @shown.chord != before { ring(:gentle) }
 }
 
 pub fn make(move: Move) {
@@ -181,23 +99,23 @@ pub fn make(move: Move) {
 pub fn roll_to(place: Place) {
   if play_back.running { return }
   interrupt()
-  from = @journey.position()
-  if routes.rolls_to(@journey.house, from, place) is some(route) {
+  from = session.journey.position()
+  if routes.rolls_to(session.journey.house, from, place) is some(route) {
     follow(route)
   } else if place.floor == from.place.floor {
     // The piano goes as far as it can, and then says what stopped it.
     direction = if place.column < from.place.column { Direction.left } else { Direction.right }
     follow(List.filled((place.column - from.place.column).abs(), Move.roll(direction)))
   } else {
-    balk(words.no_way_to(@journey.house, from, place))
+    balk(words.no_way_to(session.journey.house, from, place))
   }
 }
 
 pub fn hint() {
-  if @journey.is_over() or think.running { return }
+  if session.journey.is_over() or think.running { return }
   interrupt()
-  if @level.design is none {
-    advise(routes.best_route(@journey.house, @journey.position()))
+  if session.level.design is none {
+    advise(routes.best_route(session.journey.house, session.journey.position()))
   } else {
     think()
   }
@@ -207,7 +125,7 @@ pub fn hint() {
 action think() {
   skip if running
 
-  (house, from) = (@journey.house, @journey.position())
+  (house, from) = (session.journey.house, session.journey.position())
   @notice = "Working out a hint…"
   if await worker.run(() => routes.best_route(house, from)) is some(found) {
     advise(found)
@@ -223,7 +141,7 @@ fn advise(found: List<Move>?) {
   }
 
   @hinted = route[0]
-  @notice = words.advise(route, @journey.notes_played(), @level.par)
+  @notice = words.advise(route, session.journey.notes_played(), session.level.par)
 }
 
 // Whatever the player does next takes over from anything that's still playing out.
@@ -259,10 +177,10 @@ pub action play_back(after: Duration = 0s) {
 
   await sleep(after)
   @notice = "The piano plays back its way out."
-  for frame in playback.frames(@journey) {
+  for frame in playback.frames(session.journey) {
     @replayed = frame.step_count
     act_out(
-      if @journey.steps.get(frame.step_count - 1) is some(taken) {
+      if session.journey.steps.get(frame.step_count - 1) is some(taken) {
         gesture_for(taken.move)
       } else {
         :rest
@@ -297,24 +215,17 @@ action follow(route: List<Move>) {
 
 // Returns false if the move was refused.
 fn step(move: Move) -> ignorable Bool {
-  before = @journey.position()
-  if @visit.make(move) is some(refusal) {
+  before = session.journey.position()
+  if session.make(move) is some(refusal) {
     balk(words.explain(refusal))
     return false
   }
 
-  // The prover knows that this isn't a friend's route, but would lose track of the var at a save.
-  moved = @visit
-  progress.keep_route(@level, moved)
-  @notice = words.describe(@journey.house, before, @journey.position())
+  @notice = words.describe(session.journey.house, before, session.journey.position())
   act_out(gesture_for(move))
   if @gesture == :sing { ring(:newest_first) }
   if @gesture == :climb { ring(:sliding(@shown.chord.newest - before.chord.newest)) }
-  if @journey.is_over() {
-    progress.record(@level, moved)
-    play_back(after: 1400ms)
-  }
-
+  if session.journey.is_over() { play_back(after: 1400ms) }
   true
 }
 
@@ -324,6 +235,8 @@ fn ring(touch: Touch) {
 
   if @open_dialogs == 0 and @is_in_view { sound.ring(@shown.chord, touch) }
 }
+
+pub fn say(sentence: Str) { @notice = sentence }
 
 fn balk(reason: Str) {
   @notice = reason

@@ -5,10 +5,11 @@ import ./intervals { hue_of, intervals_of, marks_made_by }
 import ./key_layout { center, computer_key, width }
 import ./moves { Move }
 import ./notes
+import ./session
 
 pub view Keyboard(shows_computer_keys: Bool) {
-  live house = game.journey.house
-  live is_silenced = @house.is_hushed(game.shown.place) or game.journey.is_over()
+  live house = session.journey.house
+  live is_silenced = @house.is_hushed(game.shown.place) or session.journey.is_over()
 
   <div class="keyboard" class.typed={shows_computer_keys} class.silenced={@is_silenced}>
     <Brackets chord={game.shown.chord}/>
@@ -23,7 +24,7 @@ view Brackets(chord: Chord) {
     for i, pair in intervals_of(chord) key i {
       <li
         class.outer={i == 2}
-        class.marked={game.journey.house.rooms.any(room => room.door == pair.semitones())}
+        class.marked={session.journey.house.rooms.any(room => room.door == pair.semitones())}
         style.--hue={hue_of(pair.semitones())}
         style.left="{center(pair.low)}%"
         style.width="{center(pair.high) - center(pair.low)}%"
@@ -41,7 +42,7 @@ view Key(note: Note, is_silenced: Bool) {
   live marks = if @is_missing or is_silenced {
     []
   } else {
-    marks_made_by(note, @chord, game.journey.house)
+    marks_made_by(note, @chord, session.journey.house)
   }
 
   <button

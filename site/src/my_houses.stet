@@ -3,12 +3,14 @@ import icons { Icon }
 import ./changes { copy_of, new_design }
 import ./design { Design }
 import ./game
+import ./landing
 import ./levels { Level }
 import ./modal { Modal }
 import ./moves { starting_position }
 import ./piano { Piano }
 import ./plan
 import ./scene { Picture }
+import ./session
 import ./shelf { Entry, SaveWarning }
 import ./standing { PlayButton, SendButton, Standing }
 import ./surveyor
@@ -37,7 +39,7 @@ pub view MyHouses() {
       <button class="primary" on.click={begin(new_design())}>
         <Icon name={icons.plus}/>"New house"
       </button>
-      if not game.is_opening { <CopyButton level={game.level}/> }
+      if not landing.is_opening { <CopyButton level={session.level}/> }
     </div>
     <SaveWarning/>
     if shelf.entries.is_empty() and not shelf.is_loading {

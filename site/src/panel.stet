@@ -7,40 +7,43 @@ import ./levels { levels }
 import ./paper_roll { PaperRoll }
 import ./progress { Stars }
 import ./scores
+import ./session
 import ./sharing
 import ./shelf { SaveWarning }
 import ./words
 
 pub view Panel() {
-  live note_count = game.journey.notes_played()
+  live note_count = session.journey.notes_played()
 
   <aside aria-label="This house">
     <hgroup>
       <p>
-        if game.level.number() is some(number) {
+        if session.level.number() is some(number) {
           "House {number} of {levels.size}"
         } else {
           "A built house"
         }
       </p>
-      <h2 dir="auto" class.built={game.level.design is not none}>{game.level.name}</h2>
+      <h2 dir="auto" class.built={session.level.design is not none}>{session.level.name}</h2>
     </hgroup>
-    if game.is_from_link {
+    if session.is_from_link {
       <p class="tip">
         "Somebody has sent you their way out. Hear it played, or try the house yourself."
       </p>
-    } else if game.journey.is_over() {
+    } else if session.journey.is_over() {
       <div class="verdict">
-        <Stars count={scores.stars(@note_count, game.level.par)}/>
-        <p class="tip">{words.verdict(@note_count, game.level.par)}</p>
+        <Stars count={scores.stars(@note_count, session.level.par)}/>
+        <p class="tip">{words.verdict(@note_count, session.level.par)}</p>
       </div>
-      if game.level.design is none and progress.first_unfinished() is none {
+      if session.level.design is none and progress.first_unfinished() is none {
         <p class="tip">
           "The piano has left every house, with {levels.sum(progress.stars)} of {levels.size * scores.most_stars} stars."
         </p>
       }
     } else {
-      <p class="tip" dir="auto" class.written={game.level.design is not none}>{game.level.tip}</p>
+      <p class="tip" dir="auto" class.written={session.level.design is not none}>
+        {session.level.tip}
+      </p>
     }
     if progress.is_route_unsaved {
       <p class="tip" role="alert">"This browser isn't saving your route."</p>
@@ -48,17 +51,17 @@ pub view Panel() {
     <PaperRoll/>
     <p class="tally">
       <strong>{@note_count.with_noun("note", "notes")}</strong>
-      <span>"(best possible {game.level.par})"</span>
-      if progress.best(game.level) is some(best) { <span class="best">"your best {best}"</span> }
+      <span>"(best possible {session.level.par})"</span>
+      if progress.best(session.level) is some(best) { <span class="best">"your best {best}"</span> }
     </p>
-    if game.is_from_link {
+    if session.is_from_link {
       <LinkButtons/>
-    } else if game.journey.is_over() {
+    } else if session.journey.is_over() {
       <GardenButtons/>
     } else {
       <IndoorButtons/>
     }
-    if game.level.design is some(design) { <KeepButton design={design}/> }
+    if session.level.design is some(design) { <KeepButton design={design}/> }
   </aside>
 }
 
@@ -80,10 +83,10 @@ view KeepButton(design: Design) {
 view IndoorButtons() {
   <div class="buttons">
     <button on.click={game.hint()}><Icon name={icons.lightbulb}/>"Hint"</button>
-    <button disabled={not game.can_undo} on.click={game.undo()}>
+    <button disabled={not session.can_undo} on.click={game.undo()}>
       <Icon name={icons.undo_2}/>"Undo"
     </button>
-    <button disabled={game.journey.steps.is_empty()} on.click={game.start_over()}>
+    <button disabled={session.journey.steps.is_empty()} on.click={game.start_over()}>
       <Icon name={icons.rotate_ccw}/>"Start over"
     </button>
   </div>
@@ -91,18 +94,18 @@ view IndoorButtons() {
 
 view GardenButtons() {
   // After the last house, the next is any that was skipped.
-  live next = levels.get(game.level.number() else levels.size) else progress.first_unfinished()
+  live next = levels.get(session.level.number() else levels.size) else progress.first_unfinished()
 
   <div class="two-rows">
     <div class="buttons">
       <PlaybackButton/>
-      <button on.click={sharing.copy_link(game.level, route: game.journey)}>
+      <button on.click={sharing.copy_link(session.level, route: session.journey)}>
         <Icon name={icons.link}/>"Copy link"
       </button>
     </div>
     <div class="buttons">
       <button on.click={game.start_over()}><Icon name={icons.rotate_ccw}/>"Start over"</button>
-      if game.level.design is not none {
+      if session.level.design is not none {
         <button class="primary" on.click={game.show(:my_houses)}>
           "My houses"<Icon name={icons.arrow_right}/>
         </button>
@@ -118,7 +121,7 @@ view GardenButtons() {
 view LinkButtons() {
   <div class="buttons">
     <PlaybackButton class="primary"/>
-    <button on.click={game.start_over()}>"Try it yourself"</button>
+    <button on.click={game.try_it_yourself()}>"Try it yourself"</button>
   </div>
 }
 

@@ -3,6 +3,7 @@ import ./chord { Note, highest_note, lowest_note }
 import ./game
 import ./journey { Bar }
 import ./notes
+import ./session
 
 const bar_width = 64
 
@@ -16,7 +17,7 @@ fn caption(bar: Bar) -> Text {
 }
 
 pub view PaperRoll() {
-  live bars = game.journey.progression()
+  live bars = session.journey.progression()
   live current = @bars.count(bar => bar.step_count <= game.shown_step_count) - 1
 
   task keep_current_in_view {

@@ -2,11 +2,12 @@
 import ./game
 import ./levels { levels }
 import ./progress { Stars }
+import ./session
 
 pub view Picker() {
   <nav aria-label="Houses">
     for index, level in levels {
-      is_current = game.is_in_view and game.level.number() == index + 1
+      is_current = game.is_in_view and session.level.number() == index + 1
       <button
         class="plain"
         aria-label="House {index + 1}, {level.name}"

@@ -9,16 +9,17 @@ import ./notes
 import ./outdoors { Garden, Sky }
 import ./piano { Piano }
 import ./plan { move_to, room_height, room_width }
+import ./session
 
 pub view Scene() {
-  live house = game.journey.house
+  live house = session.journey.house
 
-  <Sky is_day={game.journey.is_over()}/>
+  <Sky is_day={session.journey.is_over()}/>
   <Picture
     house={@house}
     shown={game.shown}
     lit={game.shown.place}
-    is_day={game.journey.is_over()}
+    is_day={session.journey.is_over()}
     viewBox={plan.view_box(@house)}
     on.choose={game.roll_to(value)}
   >
