@@ -9,10 +9,10 @@ import browser
 import router
 import ./codes
 import ./design { Design }
-import ./game { Screen }
 import ./journey { Journey }
 import ./levels { Level, levels }
 import ./links
+import ./screens { Screen }
 
 pub type NamedHouse = unnamed | numbered(Level) | no_such_number | built(Design) | unreadable
 

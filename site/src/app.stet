@@ -15,6 +15,7 @@ import ./panel { Panel }
 import ./picker { Picker }
 import ./progress
 import ./scene { Scene }
+import ./screens
 import ./session
 import ./sharing { CopyByHand }
 import ./shelf
@@ -43,7 +44,7 @@ var is_help_open = false
 var has_typed = false
 
 fn press(event: KeyEvent) {
-  if not game.is_in_view { return }
+  if not screens.is_game_in_view { return }
   if @listener.press(event, commands) is some(command) {
     if not event.repeat or controls.repeats(command) { controls.run(command) }
   } else {
@@ -64,7 +65,7 @@ fn play_key(event: KeyEvent) {
 view Page() {
   // On a phone, the player may have scrolled down to the paper roll.
   task open_house_in_view {
-    restart on session.level.saved_as(), game.screen
+    restart on session.level.saved_as(), screens.current
 
     Window.scroll("html", 0, 0)
   }
@@ -75,7 +76,7 @@ view Page() {
       <Picker/>
       <div class="switches">
         <SoundSwitch/>
-        <button class="ghost" on.click={game.show(:my_houses)}>
+        <button class="ghost" on.click={screens.show(:my_houses)}>
           <Icon name={icons.hammer}/>"Build"
         </button>
         <button class="ghost" on.click={@is_help_open = true}>
@@ -83,7 +84,7 @@ view Page() {
         </button>
       </div>
     </header>
-    match game.screen {
+    match screens.current {
       :house => if landing.is_opening { <Opening/> } else { <Game/> }
       :my_houses => <MyHouses/>
       // Another tab may have deleted it.

@@ -90,6 +90,15 @@ test "a hint that's still being worked out is dropped when the player does somet
   expect notice(tab) == "" and tab.count(css(".hinted")) == 0
 }
 
+test "a hint that's still being worked out arrives behind the rules" {
+  tab = open_plan(sleepers_design(1))
+  for button in ["Hint", "Rules"] { tab.click(button) }
+  wait(1s)
+  tab.click("Back to the house")
+  expect notice(tab).ends_with("You can still get out in 1 note in all.")
+  expect tab.count(css(".hinted")) == 1
+}
+
 test "a hint can be for a house that takes no notes" {
   tab = open_plan(sleepers_design(7))
   tab.click("Hint")

@@ -1,12 +1,12 @@
-// The game in progress, and everything that the player can do to it.
+// Everything that the player can do in a house, and how the piano acts it out and sounds it.
 import worker
 import ./address
 import ./house { Direction, Place }
-import ./landing
 import ./levels { Level }
 import ./moves { Move }
 import ./playback
 import ./routes
+import ./screens
 import ./session
 import ./sound
 import ./voicing { Touch }
@@ -14,14 +14,6 @@ import ./words
 
 // How the drawn piano acts out what it last did.
 pub type Gesture = rest | sing | trundle | climb | balk
-
-// The game waits behind the other two screens.
-pub type Screen = house | my_houses | workshop(id: Text)
-
-pub var screen = address.named_screen()
-
-// Whether the house and the keyboard are on the screen.
-pub live is_in_view = @screen == :house and not landing.is_opening
 
 pub var gesture = Gesture.rest
 pub var gesture_count = 0
@@ -43,27 +35,13 @@ pub live shown = session.journey.position_at(@shown_step_count)
 // There can be two, since the clipboard may refuse a link after the rules have been opened.
 var open_dialogs = 0
 
-pub fn show(screen: Screen) {
-  fall_silent()
-  @screen = screen
-
-  // The address goes on naming the house that was being played, and any route that came with it.
-  if session.is_from_link or landing.is_opening {
-    address.write_screen(screen)
-  } else {
-    address.write(screen, session.level)
-  }
-}
-
-pub fn enter(level: Level) {
-  @screen = :house
-  landing.open_built_house.stop()
+pub fn open(level: Level) {
   session.open(level)
   show_afresh()
 }
 
 // Leaves a friend's route for the player's own.
-pub fn try_it_yourself() { enter(session.level) }
+pub fn try_it_yourself() { open(session.level) }
 
 pub fn start_over() {
   session.rewind(:start_over)
@@ -144,14 +122,26 @@ fn advise(found: List<Move>?) {
   @notice = words.advise(route, session.journey.notes_played(), session.level.par)
 }
 
-// Whatever the player does next takes over from anything that's still playing out.
-fn interrupt() {
-  if think.running { @notice = "" }
-  think.stop()
+// A rolling piano stops where it is, and a playback stops for good.
+fn halt() {
   follow.stop()
   play_back.stop()
+  if @replayed is not none { @notice = "" }
   @replayed = none
+}
+
+// Whatever the player does next takes over from anything that's playing out, and from a hint.
+fn interrupt() {
+  halt()
+  if think.running { @notice = "" }
+  think.stop()
   @hinted = none
+}
+
+// This is for when the game is covered. A hint stays, since the player hasn't moved.
+pub fn fall_silent() {
+  halt()
+  sound.silence()
 }
 
 pub fn dialog_opened() {
@@ -159,15 +149,6 @@ pub fn dialog_opened() {
 
   @open_dialogs += 1
   fall_silent()
-}
-
-// Whatever is playing out stops for good. A hint stays, since the player hasn't moved.
-fn fall_silent() {
-  follow.stop()
-  play_back.stop()
-  if @replayed is not none { @notice = "" }
-  @replayed = none
-  sound.silence()
 }
 
 pub fn dialog_closed() { @open_dialogs -= 1 }
@@ -231,9 +212,11 @@ fn step(move: Move) -> ignorable Bool {
 
 // A claim in app.stet makes this the only way to sound a chord.
 fn ring(touch: Touch) {
-  claim before sound.ring(chord, _) { chord == @shown.chord and @open_dialogs == 0 and @is_in_view }
+  claim before sound.ring(chord, _) {
+    chord == @shown.chord and @open_dialogs == 0 and screens.is_game_in_view
+  }
 
-  if @open_dialogs == 0 and @is_in_view { sound.ring(@shown.chord, touch) }
+  if @open_dialogs == 0 and screens.is_game_in_view { sound.ring(@shown.chord, touch) }
 }
 
 pub fn say(sentence: Str) { @notice = sentence }

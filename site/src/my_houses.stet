@@ -2,7 +2,6 @@
 import icons { Icon }
 import ./changes { copy_of, new_design }
 import ./design { Design }
-import ./game
 import ./landing
 import ./levels { Level }
 import ./modal { Modal }
@@ -10,12 +9,13 @@ import ./moves { starting_position }
 import ./piano { Piano }
 import ./plan
 import ./scene { Picture }
+import ./screens
 import ./session
 import ./shelf { Entry, SaveWarning }
 import ./standing { PlayButton, SendButton, Standing }
 import ./surveyor
 
-fn begin(design: Design) { game.show(:workshop(shelf.add(design))) }
+fn begin(design: Design) { screens.show(:workshop(shelf.add(design))) }
 
 pub view MyHouses() {
   // This is an id, since another tab may change or delete the house while the question is open.
@@ -31,7 +31,7 @@ pub view MyHouses() {
   <main tabindex="-1">
     <div class="heading">
       <h2 tabindex="-1" autofocus>"My houses"</h2>
-      <button class="ghost" on.click={game.show(:house)}>
+      <button class="ghost" on.click={screens.show(:house)}>
         <Icon name={icons.arrow_left}/>"Back to the game"
       </button>
     </div>
@@ -102,7 +102,9 @@ view Card(entry: Entry, on.delete) {
     <Standing design={@design}/>
     <div class="actions" role="group" aria-label={@design.name}>
       <PlayButton design={@design}/>
-      <button on.click={game.show(:workshop(entry.id))}><Icon name={icons.pencil}/>"Change"</button>
+      <button on.click={screens.show(:workshop(entry.id))}>
+        <Icon name={icons.pencil}/>"Change"
+      </button>
       <SendButton design={@design}/>
       <button on.click={begin(@design)}><Icon name={icons.copy_plus}/>"Make a copy"</button>
       <button on.click={on.delete()}><Icon name={icons.trash}/>"Delete"</button>

@@ -7,6 +7,7 @@ import ./levels { levels }
 import ./paper_roll { PaperRoll }
 import ./progress { Stars }
 import ./scores
+import ./screens
 import ./session
 import ./sharing
 import ./shelf { SaveWarning }
@@ -106,11 +107,11 @@ view GardenButtons() {
     <div class="buttons">
       <button on.click={game.start_over()}><Icon name={icons.rotate_ccw}/>"Start over"</button>
       if session.level.design is not none {
-        <button class="primary" on.click={game.show(:my_houses)}>
+        <button class="primary" on.click={screens.show(:my_houses)}>
           "My houses"<Icon name={icons.arrow_right}/>
         </button>
       } else if @next is some(next) {
-        <button class="primary" on.click={game.enter(next)}>
+        <button class="primary" on.click={screens.enter(next)}>
           "Next house"<Icon name={icons.arrow_right}/>
         </button>
       }

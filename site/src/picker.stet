@@ -1,20 +1,20 @@
 // The row of houses to choose from.
-import ./game
 import ./levels { levels }
 import ./progress { Stars }
+import ./screens
 import ./session
 
 pub view Picker() {
   <nav aria-label="Houses">
     for index, level in levels {
-      is_current = game.is_in_view and session.level.number() == index + 1
+      is_current = screens.is_game_in_view and session.level.number() == index + 1
       <button
         class="plain"
         aria-label="House {index + 1}, {level.name}"
         data-tip={level.name}
         aria-description="{progress.stars(level)} of 3 stars"
         aria-current={if is_current { "step" }}
-        on.click={if not is_current { game.enter(level) }}
+        on.click={if not is_current { screens.enter(level) }}
       >
         "{index + 1}"
         <small><Stars count={progress.stars(level)}/></small>

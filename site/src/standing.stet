@@ -1,8 +1,8 @@
 // Whether a built house has a way out, and the buttons that need it to.
 import icons { Icon }
 import ./design { Design }
-import ./game
 import ./progress { Stars }
+import ./screens
 import ./sharing
 import ./surveyor
 
@@ -28,7 +28,7 @@ pub view PlayButton(design: Design, ...button) {
   <button
     ...
     disabled={surveyor.level_of(design) is none}
-    on.click={game.enter(surveyor.level_of(design) else return)}
+    on.click={screens.enter(surveyor.level_of(design) else return)}
   >
     <Icon name={icons.play}/>"Play"
   </button>

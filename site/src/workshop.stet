@@ -2,11 +2,11 @@
 import icons { Icon }
 import ./bench { bench }
 import ./blueprint { Blueprint }
-import ./game
 import ./levels { usual_tip }
 import ./outdoors { Sky }
 import ./piano_fields { PianoFields }
 import ./room_fields { RoomFields }
+import ./screens
 import ./shelf { Entry, SaveWarning }
 import ./standing { PlayButton, SendButton, Standing }
 import ./surveyor
@@ -22,7 +22,7 @@ pub view Workshop(entry: Entry) {
 
   <main aria-label="The workshop" tabindex="-1" autofocus>
     <div class="heading">
-      <button class="ghost" on.click={game.show(:my_houses)}>
+      <button class="ghost" on.click={screens.show(:my_houses)}>
         <Icon name={icons.arrow_left}/>"My houses"
       </button>
       <input
