@@ -6,14 +6,18 @@ import ./changes { Change, changed }
 import ./design { Design }
 import ./house { Place, Room }
 import ./shelf { Entry }
+import ./typing { Field }
 import ./words
 
-type Field = name | tip
+// A spell of typing in one field, all of which is one step for Undo.
+data Spell {
+  field: Field,
 
-table field_of(change: Change) -> Field? {
-  :name(_) => some(:name)
-  :tip(_)  => some(:tip)
-  else     => none
+  // What's in the field, which may not yet be a name or a tip.
+  text: Text,
+
+  // If the latest step is this spell's, the name or the tip before that step.
+  began_as: Text?,
 }
 
 pub helper bench(entry: Entry) {
@@ -29,14 +33,7 @@ pub helper bench(entry: Entry) {
   // that.
   var left_as = entry.design
 
-  // What's in each field while it's being typed, which may not yet be a name or a tip.
-  pub var typed_name: Text? = none
-  pub var typed_tip: Text? = none
-
-  // If the latest step is that typing, all of which is one change, this is its field.
-  var typing: Field? = none
-
-  var tip_before_step = ""
+  var spell: Spell? = none
 
   pub live can_undo = @history.can_undo() and @design == @left_as
 
@@ -55,58 +52,72 @@ pub helper bench(entry: Entry) {
   }
 
   pub fn make(change: Change) {
-    before = @design
-    next = changed(before, change) catch flaw {
-      @refusal = words.explain_flaw(flaw)
-      return
-    }
-
-    @refusal = ""
-    if next == before { return }
-    if before != @left_as { @history.clear() }
-    if @typing is none or @typing != field_of(change) or not @history.can_undo() {
-      @history.record(before)
-      @tip_before_step = before.tip
-    }
-
-    @typing = field_of(change)
+    next = try_out(change) else return
+    begin_step()
     save(next)
+
+    // Any further typing is a step of its own.
+    if edit @spell is some(spell) { spell.began_as = none }
 
     // A room that's added on the left becomes column 0.
     if change is :add_room(place) { @chosen = Place { ..place, column: max(place.column, 0) } }
     if change is :remove_room(_) { @chosen = next.house.start }
   }
 
-  pub fn type_name(text: Str) {
-    name = unicode.trim(text)
+  pub fn text_in(field: Field) -> Text { spell_in(field)?.text else field.text_in(@design) }
 
-    // Rubbing out the whole name leaves the old one, and not its first letter.
-    if name.is_empty() and @typing == Field.name { take_back() }
-    @typed_name = text
-    make(:name(name))
+  pub fn type_in(field: Field, text: Str) {
+    trimmed = unicode.trim(text)
+    outcome = try_out(field.change_to(trimmed))
+    var began_as = spell_in(field)?.began_as
+    if @can_undo and began_as is some(first) and field.is_called_off(trimmed, first) {
+      step_back()
+      began_as = none
+    } else if outcome is some(next) {
+      if began_as is none or not @can_undo {
+        begin_step()
+        began_as = field.text_in(@design)
+      }
+
+      save(next)
+    }
+
+    @spell = Spell { field, text, began_as }
   }
 
-  pub fn type_tip(text: Str) {
-    tip = unicode.trim(text)
+  pub fn finish_typing() { @spell = none }
 
-    // Typing that ends where it began leaves nothing to undo.
-    is_as_it_was = @typing == Field.tip and @can_undo and tip == @tip_before_step
-    if is_as_it_was { take_back() } else { make(:tip(tip)) }
-    @typed_tip = text
-  }
-
-  pub fn finish_typing() {
-    @typed_name = none
-    @typed_tip = none
-    @typing = none
+  fn spell_in(field: Field) -> Spell? {
+    if @spell?.field == field { @spell } else { none }
   }
 
   pub fn take_back() {
     if not @can_undo { return }
-    var earlier = copy @design
-    @history.undo(edit earlier)
     finish_typing()
     @refusal = ""
+    step_back()
+  }
+
+  // The house as this change would leave it. It's none if that's no different, or if the change is
+  // refused, and then `refusal` says why.
+  fn try_out(change: Change) -> Design? {
+    next = changed(@design, change) catch flaw {
+      @refusal = words.explain_flaw(flaw)
+      return none
+    }
+
+    @refusal = ""
+    if next == @design { none } else { next }
+  }
+
+  fn begin_step() {
+    if @design != @left_as { @history.clear() }
+    @history.record(@design)
+  }
+
+  fn step_back() {
+    var earlier = copy @design
+    @history.undo(edit earlier)
     save(earlier)
   }
 

@@ -10,6 +10,7 @@ import ./screens
 import ./shelf { Entry, SaveWarning }
 import ./standing { PlayButton, SendButton, Standing }
 import ./surveyor
+import ./typing { Field }
 
 pub view Workshop(entry: Entry) {
   live work = bench(entry)
@@ -25,27 +26,8 @@ pub view Workshop(entry: Entry) {
       <button class="ghost" on.click={screens.show(:my_houses)}>
         <Icon name={icons.arrow_left}/>"My houses"
       </button>
-      <input
-        aria-label="Name"
-        dir="auto"
-        autocomplete="off"
-        value={@work.typed_name else @work.design.name}
-        on.input={@work.type_name(value)}
-        on.blur={@work.finish_typing()}
-        on.keydown.enter={@work.finish_typing()}
-      />
-      <label>
-        "Tip"
-        <input
-          dir="auto"
-          autocomplete="off"
-          placeholder={usual_tip}
-          value={@work.typed_tip else @work.design.tip}
-          on.input={@work.type_tip(value)}
-          on.blur={@work.finish_typing()}
-          on.keydown.enter={@work.finish_typing()}
-        />
-      </label>
+      <TextField work={@work} field={:name} aria-label="Name"/>
+      <label>"Tip" <TextField work={@work} field={:tip} placeholder={usual_tip}/></label>
     </div>
     <div class="drawing-board">
       <div class="picture"><Sky is_day={false}/><Blueprint work={@work}/></div>
@@ -73,4 +55,16 @@ pub view Workshop(entry: Entry) {
       <PlayButton class="primary" design={@work.design}/>
     </div>
   </main>
+}
+
+view TextField(work: bench, field: Field, ...input) {
+  <input
+    ...
+    dir="auto"
+    autocomplete="off"
+    value={work.text_in(field)}
+    on.input={work.type_in(field, value)}
+    on.blur={work.finish_typing()}
+    on.keydown.enter={work.finish_typing()}
+  />
 }
