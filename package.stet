@@ -9,5 +9,7 @@ limits site
   only site/src/synth may use site/src/synth.stet except site/src/synth.Speaker, site/src/synth.WebSpeaker
   // Every dialog is a Modal, which silences the piano.
   only site/src/modal may use dialog.Dialog, dialog.AlertDialog, dialog.Sheet, dialog.ConfirmDialog
+  // Nothing proves a numbered house's best possible, so only the twelve, which are tested, may be one.
+  only site/src/twelve may use site/src/level.Level.numbered
 
 ui site/

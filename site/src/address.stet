@@ -10,9 +10,10 @@ import router
 import ./codes
 import ./design { Design }
 import ./journey { Journey }
-import ./levels { Level, levels }
+import ./level { Level }
 import ./links
 import ./screens { Screen }
+import ./twelve
 
 pub type NamedHouse = unnamed | numbered(Level) | no_such_number | built(Design) | unreadable
 
@@ -23,7 +24,7 @@ pub fn named_house() -> NamedHouse {
 
   digits = router.query("house") else return :unnamed
   number = digits.to_int() else return :no_such_number
-  if 1 <= number <= levels.size { :numbered(levels[number - 1]) } else { :no_such_number }
+  :numbered(twelve.numbered(number) else return :no_such_number)
 }
 
 pub fn route_letters() -> Text? { router.query("route") }
@@ -48,12 +49,11 @@ fn screen_part(screen: Screen) -> Text {
 // This names the screen and the game's house, and nothing else.
 fn query_for(screen: Screen, level: Level) -> Href {
   workshop = screen_part(screen)
-  if level.design is some(design) {
-    code = codes.write_design(design)
-    if screen == :house { "?plan={code}" } else { "?workshop={workshop}&plan={code}" }
-  } else {
-    number = level.number() else panic("a house that wasn't built is one of the twelve")
-    if screen == :house { "?house={number}" } else { "?workshop={workshop}&house={number}" }
+  match (screen, level.origin) {
+    (:house, :numbered(number)) => "?house={number}"
+    (:house, :built(design)) => "?plan={codes.write_design(design)}"
+    (_, :numbered(number)) => "?workshop={workshop}&house={number}"
+    (_, :built(design)) => "?workshop={workshop}&plan={codes.write_design(design)}"
   }
 }
 

@@ -1,7 +1,7 @@
-import ./levels { levels }
 import ./notes { note_named, notes_named }
 import ./routes { Survey, survey }
 import ./sample { after, at, largest_design }
+import ./twelve { levels }
 
 fn copy_of_house(number: Int) -> Design { copy_of("Copy", levels[number - 1].house) }
 

@@ -1,6 +1,6 @@
 import ./changes { changed, copy_of, new_design }
-import ./levels { levels }
 import ./sample { largest_design, odd_tip, sleepers_code, sleepers_design, tipped_code }
+import ./twelve { levels }
 
 // A link that was sent has to go on working, and a score to be found, so these are written out.
 test "a code is read and written as it always was" {

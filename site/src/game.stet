@@ -2,7 +2,7 @@
 import worker
 import ./address
 import ./house { Direction, Place }
-import ./levels { Level }
+import ./level { Level }
 import ./moves { Move }
 import ./playback
 import ./routes
@@ -92,7 +92,7 @@ pub fn roll_to(place: Place) {
 pub fn hint() {
   if session.journey.is_over() or think.running { return }
   interrupt()
-  if session.level.design is none {
+  if session.level.origin is :numbered(_) {
     advise(routes.best_route(session.journey.house, session.journey.position()))
   } else {
     think()

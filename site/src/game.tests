@@ -1,9 +1,9 @@
 // The spec's four rules, judged from the page alone. None of this calls the code of the rules.
 import test_tabs { BrowserTab, css, open_tab, wait }
-import ./levels { levels }
 import ./player { QuietSpeaker, all_saved, heard, held, lit, open_plan, walk, whereabouts }
 import ./sample { largest_design, solutions }
 import ./synth { Speaker }
+import ./twelve { levels }
 
 with test_tabs, Speaker = QuietSpeaker {}
 

@@ -3,9 +3,10 @@
 import ./address
 import ./design { Design }
 import ./game
-import ./levels { Level, levels }
+import ./level { Level }
 import ./session
 import ./surveyor
+import ./twelve { levels }
 
 // This runs once, before the page is first drawn.
 task follow_link {

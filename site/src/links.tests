@@ -1,4 +1,4 @@
-import ./levels { levels }
+import ./twelve { levels }
 
 test "a route reads back as it was written" {
   journey = read_route(levels[4].house, "RjRyDxR") else panic("that's a way out")

@@ -3,7 +3,7 @@ import icons { Icon }
 import ./changes { copy_of, new_design }
 import ./design { Design }
 import ./landing
-import ./levels { Level }
+import ./level { Level }
 import ./modal { Modal }
 import ./moves { starting_position }
 import ./piano { Piano }
@@ -72,14 +72,21 @@ pub view MyHouses() {
 
 // The game keeps a house as it was when it was opened, which may not be how it's listed.
 view CopyButton(level: Level) {
-  // The tip of one of the twelve would soon be untrue, so only a built house's is copied.
-  <button class="copy" on.click={begin(level.design else copy_of(level.name, level.house))}>
+  <button class="copy" on.click={begin(design_to_copy(level))}>
     <Icon name={icons.copy_plus}/>
     <span>
       "Copy “" <bdi>{level.name}</bdi> "”"
-      if level.design is some(design) and not shelf.has(design) { " as last played" }
+      if level.origin is :built(design) and not shelf.has(design) { " as last played" }
     </span>
   </button>
+}
+
+// The tip of one of the twelve would soon be untrue, so only a built house's is copied.
+fn design_to_copy(level: Level) -> Design {
+  match level.origin {
+    :numbered(_) => copy_of(level.name, level.house)
+    :built(design) => design
+  }
 }
 
 view Card(entry: Entry, on.delete) {

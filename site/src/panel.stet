@@ -3,7 +3,7 @@ import icons { Icon }
 import widgets/toasts
 import ./design { Design }
 import ./game
-import ./levels { levels }
+import ./level { Level }
 import ./paper_roll { PaperRoll }
 import ./progress { Stars }
 import ./scores
@@ -11,21 +11,59 @@ import ./screens
 import ./session
 import ./sharing
 import ./shelf { SaveWarning }
+import ./twelve { levels }
 import ./words
 
+// Where the garden's main button leads.
+type Onward = next_house(Level) | my_houses
+
+// All that differs here between one of the twelve and a built house.
+data Particulars {
+  caption: Text,
+
+  // A name or a tip that a player has typed may be far wider or taller than those of the twelve.
+  is_typed: Bool = false,
+
+  // What's said in the garden after the verdict.
+  finale: Text? = none,
+  onward: Onward?,
+  to_keep: Design? = none,
+}
+
+fn particulars_of(level: Level) -> Particulars {
+  match level.origin {
+    :numbered(number) => Particulars {
+      caption: "House {number} of {levels.size}",
+      finale: finale(),
+      onward: house_after(number).map(next => Onward.next_house(next)),
+    }
+    :built(design) => Particulars {
+      caption: "A built house",
+      is_typed: true,
+      onward: :my_houses,
+      to_keep: design,
+    }
+  }
+}
+
+fn finale() -> Text? {
+  if progress.first_unfinished() is not none { return none }
+  "The piano has left every house, with {levels.sum(progress.stars)} of {levels.size * scores.most_stars} stars."
+}
+
+// After the last house, the next is any that was skipped.
+fn house_after(number: Int) -> Level? {
+  twelve.numbered(number + 1) else progress.first_unfinished()
+}
+
 pub view Panel() {
+  live particulars = particulars_of(session.level)
   live note_count = session.journey.notes_played()
 
   <aside aria-label="This house">
     <hgroup>
-      <p>
-        if session.level.number() is some(number) {
-          "House {number} of {levels.size}"
-        } else {
-          "A built house"
-        }
-      </p>
-      <h2 dir="auto" class.built={session.level.design is not none}>{session.level.name}</h2>
+      <p>{@particulars.caption}</p>
+      <h2 dir="auto" class.built={@particulars.is_typed}>{session.level.name}</h2>
     </hgroup>
     if session.is_from_link {
       <p class="tip">
@@ -36,15 +74,9 @@ pub view Panel() {
         <Stars count={scores.stars(@note_count, session.level.par)}/>
         <p class="tip">{words.verdict(@note_count, session.level.par)}</p>
       </div>
-      if session.level.design is none and progress.first_unfinished() is none {
-        <p class="tip">
-          "The piano has left every house, with {levels.sum(progress.stars)} of {levels.size * scores.most_stars} stars."
-        </p>
-      }
+      if @particulars.finale is some(sentence) { <p class="tip">{sentence}</p> }
     } else {
-      <p class="tip" dir="auto" class.written={session.level.design is not none}>
-        {session.level.tip}
-      </p>
+      <p class="tip" dir="auto" class.written={@particulars.is_typed}>{session.level.tip}</p>
     }
     if progress.is_route_unsaved {
       <p class="tip" role="alert">"This browser isn't saving your route."</p>
@@ -58,11 +90,11 @@ pub view Panel() {
     if session.is_from_link {
       <LinkButtons/>
     } else if session.journey.is_over() {
-      <GardenButtons/>
+      <GardenButtons onward={@particulars.onward}/>
     } else {
       <IndoorButtons/>
     }
-    if session.level.design is some(design) { <KeepButton design={design}/> }
+    if @particulars.to_keep is some(design) { <KeepButton design={design}/> }
   </aside>
 }
 
@@ -93,10 +125,7 @@ view IndoorButtons() {
   </div>
 }
 
-view GardenButtons() {
-  // After the last house, the next is any that was skipped.
-  live next = levels.get(session.level.number() else levels.size) else progress.first_unfinished()
-
+view GardenButtons(onward: Onward?) {
   <div class="two-rows">
     <div class="buttons">
       <PlaybackButton/>
@@ -106,11 +135,11 @@ view GardenButtons() {
     </div>
     <div class="buttons">
       <button on.click={game.start_over()}><Icon name={icons.rotate_ccw}/>"Start over"</button>
-      if session.level.design is not none {
+      if onward is some(:my_houses) {
         <button class="primary" on.click={screens.show(:my_houses)}>
           "My houses"<Icon name={icons.arrow_right}/>
         </button>
-      } else if @next is some(next) {
+      } else if onward is some(:next_house(next)) {
         <button class="primary" on.click={screens.enter(next)}>
           "Next house"<Icon name={icons.arrow_right}/>
         </button>

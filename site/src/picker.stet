@@ -1,13 +1,13 @@
 // The row of houses to choose from.
-import ./levels { levels }
 import ./progress { Stars }
 import ./screens
 import ./session
+import ./twelve { levels }
 
 pub view Picker() {
   <nav aria-label="Houses">
     for index, level in levels {
-      is_current = screens.is_game_in_view and session.level.number() == index + 1
+      is_current = screens.is_game_in_view and session.level.origin == level.origin
       <button
         class="plain"
         aria-label="House {index + 1}, {level.name}"

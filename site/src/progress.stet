@@ -2,9 +2,10 @@
 import json { Json }
 import storage
 import ./journey { Journey }
-import ./levels { Level, levels }
+import ./level { Level }
 import ./links
 import ./scores { Scores }
+import ./twelve { levels }
 import ./visit { Visit }
 
 live saved = storage.slot("piano-scores", Scores())

@@ -2,12 +2,12 @@
 import test_tabs { BrowserTab, css, open_blank_tab, open_tab, wait }
 import ./changes { copy_of }
 import ./codes { write_design }
-import ./levels { levels }
 import ./player { QuietSpeaker, all_saved, heard, notice, open_plan, tally, tip, walk, whereabouts }
 import ./sample {
   largest_design, odd_name, odd_tip, sleepers_code, sleepers_design, solutions, tipped_code,
 }
 import ./synth { Speaker }
+import ./twelve { levels }
 
 with test_tabs, Speaker = QuietSpeaker {}
 

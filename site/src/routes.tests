@@ -2,9 +2,9 @@ import ./chord { Chord, Mark, Note }
 import ./house { Rise, Room }
 import ./journey { Journey }
 import ./keys { Keys }
-import ./levels { levels }
 import ./moves { starting_position }
 import ./sample { at, sample_house }
+import ./twelve { levels }
 
 test "a click finds the rolls to a room, but never plays a note to get there" {
   house = sample_house()

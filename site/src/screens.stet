@@ -2,7 +2,7 @@
 import ./address
 import ./game
 import ./landing
-import ./levels { Level }
+import ./level { Level }
 import ./session
 
 // The game waits behind the other two screens.

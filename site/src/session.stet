@@ -1,9 +1,10 @@
 // The house that's being played and the route through it. This keeps them in step with what's
 // saved, which another tab may change at any time.
-import ./levels { Level, levels }
+import ./level { Level }
 import ./links
 import ./moves { Move, Refusal }
 import ./progress
+import ./twelve { levels }
 import ./visit { Visit }
 
 // This is the usual first house, which a link may replace before anything is drawn (landing.stet).

@@ -3,7 +3,7 @@ import browser
 import widgets/toasts
 import ./address
 import ./journey { Journey }
-import ./levels { Level }
+import ./level { Level }
 import ./modal { Modal }
 
 data Link { address: Text, title: Text }

@@ -3,7 +3,7 @@
 import worker
 import ./design { Design }
 import ./house { House }
-import ./levels { Level }
+import ./level { Level }
 import ./reports { Report }
 import ./routes { Survey }
 

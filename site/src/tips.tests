@@ -4,10 +4,10 @@ import ./builder {
   add_room, answer, change_house, choose, copy_this_house, open_workshop, play_house, score,
   sentence,
 }
-import ./levels { levels }
 import ./player { QuietSpeaker, all_saved, heard, listed, sent, tally, tip, walk, whereabouts }
 import ./sample { odd_tip }
 import ./synth { Speaker }
+import ./twelve { levels }
 
 with test_tabs, Speaker = QuietSpeaker {}
 

@@ -2,7 +2,7 @@
 import icons { Icon }
 import ./bench { bench }
 import ./blueprint { Blueprint }
-import ./levels { usual_tip }
+import ./level { usual_tip }
 import ./outdoors { Sky }
 import ./piano_fields { PianoFields }
 import ./room_fields { RoomFields }

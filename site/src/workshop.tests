@@ -3,10 +3,10 @@ import ./builder {
   add_room, answer, build_sleepers, choose, copy_this_house, marked, offers_nothing, open_workshop,
   sentence,
 }
-import ./levels { levels }
 import ./player { QuietSpeaker, heard, keep, listed, sent, tally, walk, whereabouts }
 import ./sample { largest_design }
 import ./synth { Speaker }
+import ./twelve { levels }
 
 with test_tabs, Speaker = QuietSpeaker {}
 

@@ -1,63 +1,26 @@
-// The houses of the game, in the order in which they're played. A link names its house by number,
-// so a new house goes at the end.
-import ./changes { changed }
-import ./codes
-import ./design { Design }
+// The game's own twelve houses, in the order in which they're played. A link names its house by
+// number, so a new house goes at the end.
 import ./house { House, Place, Room }
 import ./keys { Keys }
+import ./level { Level }
 import ./notes { chord_named, note_named, notes_named }
-import ./routes { is_par }
 
-// `par` is the fewest notes that reach the garden, which for the twelve a test confirms by
-// searching. Only a built house has a design.
-pub type Level {
-  pub readonly key name: Text,
-  pub readonly tip: Text,
-  pub readonly par: Int,
-  pub readonly house: House,
-  pub readonly design: Design? = none,
+pub const levels: List<Level> = List.filled_by(puzzles.size, index => {
+  puzzle = puzzles[index]
+  Level.numbered(index + 1, puzzle.name, puzzle.tip, puzzle.par, puzzle.house)
+})
+
+pub fn numbered(number: Int) -> Level? {
+  if 1 <= number <= levels.size { levels[number - 1] } else { none }
 }
-  claim if @design is some(design) {
-    @name == design.name
-      and @house == design.house
-      and is_par(@house, @par)
-      and @tip == (if design.tip == "" { "Get the piano to the garden." } else { design.tip })
-  }
-
-// What a built house says if it has no tip.
-pub const usual_tip = "Get the piano to the garden."
-
-pub fn Level.built(design: Design, par: Int) -> Level {
-  proved require is_par(design.house, par)
-
-  tip = if design.tip.is_empty() { usual_tip } else { design.tip }
-  Level { name: design.name, tip, par, house: design.house, design }
-}
-
-// What its score and its route are saved under.
-pub fn Level.saved_as(self) -> Text { @design.map(codes.house_key) else @name }
 
 // Even an exact copy of one of the twelve, with the same name, is saved apart from it.
 pub proof fn built_houses_share_nothing(built: Level) {
-  require built.design is not none
+  require built.origin is :built(_)
   claim every level in levels { level.saved_as() != built.saved_as() }
 }
 
-// With a new tip, a house has the same best possible, and finds the same score and route.
-pub proof fn a_tip_changes_no_result(before: Level, after: Level, tip: Text) {
-  require before.design is some(design)
-    and after.design == (changed(design, :tip(tip)) catch _ { none })
-    and after.design is not none
-  claim after.par == before.par
-    and after.house == before.house
-    and after.saved_as() == before.saved_as()
-}
-
-// It counts from 1, and a built house has none, even if it's a copy with the same name.
-pub fn Level.number(self) -> Int? {
-  if @design is not none { return none }
-  levels.find_where(level => level.name == @name).map(index => index + 1)
-}
+data Puzzle { name: Text, tip: Text, par: Int, house: House }
 
 fn at(column: Int, floor: Int) -> Place { Place { column, floor } }
 
@@ -68,8 +31,8 @@ fn house_of(chord: Str, keys: Keys, take rooms: List<Room>) -> House {
 
 fn only(names: Str) -> Keys { Keys.of(notes_named(names)) }
 
-pub const levels: List<Level> = [
-  Level {
+const puzzles: List<Puzzle> = [
+  Puzzle {
     name: "The Gatehouse",
     tip: "Get the piano to the garden. A door is open while two held notes are its number of semitones apart. Click the next room to roll in, then play a key marked 5.",
     par: 1,
@@ -79,7 +42,7 @@ pub const levels: List<Level> = [
       Room { place: at(2, 0), kind: :garden },
     ]),
   },
-  Level {
+  Puzzle {
     name: "The Long Gallery",
     tip: "A new note pushes out the oldest, and is measured against both that stay. So one key can open two doors.",
     par: 2,
@@ -91,7 +54,7 @@ pub const levels: List<Level> = [
       Room { place: at(4, 0), kind: :garden },
     ]),
   },
-  Level {
+  Puzzle {
     name: "Nursery Cottage",
     tip: "No key may be played where somebody is asleep. Go in with a chord that will also get you out.",
     par: 2,
@@ -102,7 +65,7 @@ pub const levels: List<Level> = [
       Room { place: at(3, 0), kind: :garden },
     ]),
   },
-  Level {
+  Puzzle {
     name: "Two Sleepers",
     tip: "Three doors must be open at once. In any chord, the two smaller distances add up to the largest.",
     par: 3,
@@ -114,7 +77,7 @@ pub const levels: List<Level> = [
       Room { place: at(4, 0), kind: :garden },
     ]),
   },
-  Level {
+  Puzzle {
     name: "The Back Stairs",
     tip: "The piano has lost all but four of its keys. Stairs shift the whole chord, and can carry it to notes that you can't play.",
     par: 3,
@@ -126,7 +89,7 @@ pub const levels: List<Level> = [
       Room { place: at(3, 0), kind: :garden },
     ]),
   },
-  Level {
+  Puzzle {
     name: "One Good Key",
     tip: "Only A4 is left. Play it upstairs, and it's a different note by the time that you come down.",
     par: 3,
@@ -138,7 +101,7 @@ pub const levels: List<Level> = [
       Room { place: at(2, 0), kind: :garden },
     ]),
   },
-  Level {
+  Puzzle {
     name: "Lost Property",
     tip: "One of the lost keys is lying upstairs. Roll in to pick it up, and it's yours to play.",
     par: 4,
@@ -151,7 +114,7 @@ pub const levels: List<Level> = [
       Room { place: at(3, 0), kind: :garden },
     ]),
   },
-  Level {
+  Puzzle {
     name: "Over the Top",
     tip: "The only way is up and across. Not every key that's lying about is worth the notes that it takes to fetch.",
     par: 5,
@@ -167,7 +130,7 @@ pub const levels: List<Level> = [
       Room { place: at(4, 0), kind: :garden },
     ]),
   },
-  Level {
+  Puzzle {
     name: "The Cellar Steps",
     tip: "There are two ways across: past the cat, or underneath her.",
     par: 5,
@@ -181,7 +144,7 @@ pub const levels: List<Level> = [
       Room { place: at(3, 0), kind: :garden },
     ]),
   },
-  Level {
+  Puzzle {
     name: "Penrose Lodge",
     tip: "Keys play only in the first room, and the two staircases don't match. Go round in a circle, and you come back in another key.",
     par: 4,
@@ -194,7 +157,7 @@ pub const levels: List<Level> = [
       Room { place: at(3, 0), kind: :garden },
     ]),
   },
-  Level {
+  Puzzle {
     name: "The Tall House",
     tip: "It's a long way down. Work backward from the chord that you'll need to pass the cat.",
     par: 7,
@@ -210,7 +173,7 @@ pub const levels: List<Level> = [
       Room { place: at(3, 0), kind: :garden },
     ]),
   },
-  Level {
+  Puzzle {
     name: "Cadence Manor",
     tip: "The last house has a little of everything. Take your time: the garden will keep.",
     par: 9,
