@@ -26,8 +26,8 @@ h1 { margin-right: auto; font-size: 1.5rem; font-style: italic; font-weight: 500
 .desk { display: flex; align-items: center; gap: 0.5rem 1rem; width: min(100%, 68rem); margin-inline: auto; }
 .desk p { flex: 1; overflow-wrap: anywhere; line-height: 1.25; text-align: center; }
 
-.opening { flex: 1; position: relative; display: grid; place-items: center; overflow: hidden; }
-.opening p { position: relative; display: flex; align-items: center; gap: 0.6rem; padding: 1rem; font: italic 1.2rem var(--font-heading); }
+.working-out { flex: 1; position: relative; display: grid; place-items: center; overflow: hidden; }
+.working-out p { position: relative; display: flex; align-items: center; gap: 0.6rem; padding: 1rem; font: italic 1.2rem var(--font-heading); }
 
 /* A narrow or short window stacks everything and scrolls, apart from the keys (keyboard.css). */
 @media (width < 54rem) or (height < 32rem) {

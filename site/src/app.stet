@@ -85,7 +85,7 @@ view Page() {
       </div>
     </header>
     match screens.current {
-      :house => if landing.is_opening { <Opening/> } else { <Game/> }
+      :house => if landing.is_opening { <WorkingOut/> } else { <Game/> }
       :my_houses => <MyHouses/>
       // Another tab may have deleted it.
       :workshop(id) => if shelf.entry(id) is some(entry) {
@@ -116,8 +116,9 @@ view Game() {
   </main>
 }
 
-view Opening() {
-  <main class="opening">
+// This stands in for the game while a link's built house is opening.
+view WorkingOut() {
+  <main class="working-out">
     <Sky is_day={false}/>
     <p role="status"><span class="spinner"></span>"Working out this house's best possible…"</p>
   </main>

@@ -4,7 +4,7 @@ import ./changes { Change, changed }
 import ./house { Direction, House, Place, Room }
 import ./moves { starting_position }
 import ./piano { Piano }
-import ./plan { move_to }
+import ./geometry { move_to }
 import ./scene { Picture }
 import ./surveyor
 
@@ -39,7 +39,7 @@ pub view Blueprint(work: bench) {
     house={@house}
     shown={starting_position(@house)}
     lit={work.room.place}
-    viewBox={plan.view_box(@house, has_plots: true)}
+    viewBox={geometry.view_box(@house, has_plots: true)}
     on.choose={work.choose(value)}
     on.keydown={press(event)}
   >
@@ -48,7 +48,7 @@ pub view Blueprint(work: bench) {
       for room in @house.rooms if unreached.has(room.place) key room.place { <Cross room={room}/> }
     }
     for room in @house.rooms key room.place { <Passages work={work} room={room}/> }
-    for plot in plan.plots(@house) key plot.place { <Plot work={work} plot={plot}/> }
+    for plot in geometry.plots(@house) key plot.place { <Plot work={work} plot={plot}/> }
   </Picture>
 }
 
@@ -120,7 +120,7 @@ view Passages(work: bench, room: Room) {
 }
 
 // One that would break the limits is faint, but can still be pressed, to learn why.
-view Plot(work: bench, plot: plan.Plot) {
+view Plot(work: bench, plot: geometry.Plot) {
   live is_allowed = (changed(work.design, :add_room(plot.place)) catch _ { none }) is not none
 
   <g

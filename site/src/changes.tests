@@ -1,6 +1,6 @@
 import ./notes { note_named, notes_named }
 import ./routes { Survey, survey }
-import ./sample { after, at, largest_design }
+import ./sample { at, largest_design, with_changes }
 import ./twelve { levels }
 
 fn copy_of_house(number: Int) -> Design { copy_of("Copy", levels[number - 1].house) }
@@ -42,14 +42,14 @@ test "a room on the left moves the rest along, start and all, and removing it mo
 
 test "the order in which rooms were added makes no difference" {
   (up, down) = (Change.add_room(at(0, 1)), Change.add_room(at(0, -1)))
-  expect after(new_design(), [up, down]) == after(new_design(), [down, up])
+  expect with_changes(new_design(), [up, down]) == with_changes(new_design(), [down, up])
 }
 
 test "a house is at most four across and three high, with one cellar and a room on the ground" {
   expect changed(largest_design(6), :add_room(at(each(-1, 4), 1))) fails Flaw.too_wide
   expect changed(largest_design(6), :add_room(at(0, each(-1, 3)))) fails Flaw.too_high
   expect changed(copy_of_house(9), :add_room(at(0, -2))) fails Flaw.too_deep
-  upstairs = after(new_design(), [:add_room(at(0, 1)), :start(at(0, 1))])
+  upstairs = with_changes(new_design(), [:add_room(at(0, 1)), :start(at(0, 1))])
   expect changed(upstairs, :remove_room(at(0, 0))) fails Flaw.nothing_on_the_ground
   expect changed(upstairs, :remove_room(at(0, 1))) fails Flaw.no_starting_room
   expect changed(upstairs, :door(at(0, 1), 4)) fails Flaw.leads_nowhere
@@ -65,7 +65,7 @@ test "up to three different lost keys lie about, and none where the piano starts
   expect changed(design, :loose_key(at(1, 0), note_named("D4"))) fails Flaw.key_at_the_start
   expect changed(design, :start(at(0, 1))) fails Flaw.key_at_the_start
 
-  three = after(design, [:loose_key(at(0, 0), 48), :loose_key(at(1, 1), 49)])
+  three = with_changes(design, [:loose_key(at(0, 0), 48), :loose_key(at(1, 1), 49)])
   expect changed(three, :loose_key(at(2, 0), 50)) fails Flaw.too_many_loose_keys
   expect changed(three, :loose_key(at(1, 1), 50)).house.room_at(at(1, 1))?.loose_key == 50
 }

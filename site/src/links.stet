@@ -46,7 +46,7 @@ spec fn is_spelling_of(journey: Journey, house: House, letters: Str) -> Bool {
 }
 
 // Anyone can edit the letters, so their moves are made by the rules. The route may end anywhere.
-pub fn read_moves(house: House, letters: Str) -> Journey? {
+pub fn read_route(house: House, letters: Str) -> Journey? {
   claim if result is some(journey) { is_spelling_of(journey, house, letters) }
 
   // No route is ever refused.
@@ -69,7 +69,7 @@ pub fn read_moves(house: House, letters: Str) -> Journey? {
 
 // A route that's kept for later comes back as it was, however far it had got.
 pub proof fn every_route_reads_back(journey: Journey) {
-  claim read_moves(journey.house, write_route(journey)) == some(journey)
+  claim read_route(journey.house, write_route(journey)) == some(journey)
 }
 
 spec fn is_link_to(journey: Journey, house: House, letters: Str) -> Bool {
@@ -77,7 +77,7 @@ spec fn is_link_to(journey: Journey, house: House, letters: Str) -> Bool {
 }
 
 // A link's route has to end in the garden.
-pub fn read_route(house: House, letters: Str) -> Journey? {
+pub fn read_way_out(house: House, letters: Str) -> Journey? {
   claim if result is some(journey) { is_link_to(journey, house, letters) }
 
   // No way out is ever refused.
@@ -85,7 +85,7 @@ pub fn read_route(house: House, letters: Str) -> Journey? {
     if is_link_to(sent, house, letters) { result == some(sent) }
   }
 
-  journey = try read_moves(house, letters)
+  journey = try read_route(house, letters)
   if journey.is_over() { journey } else { none }
 }
 
@@ -93,5 +93,5 @@ pub fn read_route(house: House, letters: Str) -> Journey? {
 pub proof fn every_way_out_reads_back(journey: Journey) {
   require journey.is_over()
 
-  claim read_route(journey.house, write_route(journey)) == some(journey)
+  claim read_way_out(journey.house, write_route(journey)) == some(journey)
 }

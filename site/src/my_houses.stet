@@ -7,7 +7,7 @@ import ./level { Level }
 import ./modal { Modal }
 import ./moves { starting_position }
 import ./piano { Piano }
-import ./plan
+import ./geometry
 import ./scene { Picture }
 import ./screens
 import ./session
@@ -99,7 +99,7 @@ view Card(entry: Entry, on.delete) {
         house={@house}
         shown={starting_position(@house)}
         lit={@house.start}
-        viewBox={plan.view_box(@house)}
+        viewBox={geometry.view_box(@house)}
       >
         <Piano place={@house.start}/>
       </Picture>

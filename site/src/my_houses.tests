@@ -6,7 +6,7 @@ import ./design { Design }
 import ./player {
   QuietSpeaker, all_saved, heard, keep, listed, open_plan, sent, tally, tip, walk, whereabouts,
 }
-import ./sample { after, at, odd_name, odd_tip, sleepers_code, sleepers_design }
+import ./sample { at, odd_name, odd_tip, sleepers_code, sleepers_design, with_changes }
 import ./synth { Speaker }
 
 with test_tabs, Speaker = QuietSpeaker {}
@@ -30,7 +30,7 @@ test "keeping a house doesn't replace another that has its name, or its rooms" {
   for design in [
     sleepers_design(1),
     sleepers_design(7),
-    after(sleepers_design(1), [:name("Twin")]),
+    with_changes(sleepers_design(1), [:name("Twin")]),
   ] {
     keep(tab, design)
   }
@@ -41,7 +41,7 @@ test "keeping a house doesn't replace another that has its name, or its rooms" {
 
 test "a copy has a built house's tip, but not that of one of the twelve" {
   (tab, expected) = if each(true, false) {
-    (open_plan(after(sleepers_design(1), [:tip(odd_tip)])), odd_tip)
+    (open_plan(with_changes(sleepers_design(1), [:tip(odd_tip)])), odd_tip)
   } else {
     (open_tab("/?house=1"), "Get the piano to the garden.")
   }
@@ -120,9 +120,9 @@ fn listed_links(tab: BrowserTab) -> List<Text> {
 
 test "whatever the list holds, a copy is just the house that its button says, and changes no other" {
   set_time_limit(120s)
-  played = after(sleepers_design(1), [:tip(odd_tip)])
+  played = with_changes(sleepers_design(1), [:tip(odd_tip)])
   changes: List<Change> = [:name("Twin"), :tip(""), :door(at(2, 0), 7), :kind(at(0, 0), :attic)]
-  near_twin = after(played, [changes[each(0..changes.size)]])
+  near_twin = with_changes(played, [changes[each(0..changes.size)]])
   is_listed = each(true, false)
 
   tab = open_tab("/")
@@ -170,7 +170,7 @@ test "a listed house is played or sent once its best possible is known, even aft
 test "deleting a house asks first, and leaves the others and its link" {
   tab = open_tab("/")
   keep(tab, sleepers_design(1))
-  keep(tab, after(sleepers_design(1), [:name("Twin")]))
+  keep(tab, with_changes(sleepers_design(1), [:name("Twin")]))
   walk(tab, "E♭4 right right right")
   tab.click("My houses")
   tab.click(in_row(odd_name, "Delete"))
@@ -207,7 +207,7 @@ test "two houses that differ only in their tips show them, in the list and befor
 
 test "the tip that's shown is that of the house that's sent or deleted, and no tip shows none" {
   tips: List<Text> = ["", odd_tip, "W".repeat(120)]
-  designs = tips.map(text => after(sleepers_design(1), [:tip(text)]))
+  designs = tips.map(text => with_changes(sleepers_design(1), [:tip(text)]))
   tab = open_tab("/")
   for design in designs.reversed() { keep(tab, design) }
   expect listed_links(tab) == designs.map(link_to)

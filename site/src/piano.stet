@@ -1,13 +1,13 @@
 // The piano as it appears in the house. It's drawn with its casters at the origin.
 import ./game { Gesture }
 import ./house { Place }
-import ./plan
+import ./geometry
 
 pub view Piano(place: Place, gesture: Gesture = :rest, gesture_count: Int = 0) {
   <g
     class="piano"
-    style.--x="{plan.left(place) + 122}px"
-    style.--y="{plan.top(place) + 132}px"
+    style.--x="{geometry.left(place) + 122}px"
+    style.--y="{geometry.top(place) + 132}px"
     role="img"
     aria-label="The piano"
   >

@@ -14,17 +14,17 @@ pub view PianoFields(work: bench) {
   <section aria-label="The piano">
     <div class="desk">
       <div class="opening" role="group" aria-label="Opening notes">
-        <Opening
+        <OpeningNote
           label="First note"
           note={@chord.oldest}
           on.pick={work.make(:chord(Chord { ..@chord, oldest: value }))}
         />
-        <Opening
+        <OpeningNote
           label="Second note"
           note={@chord.middle}
           on.pick={work.make(:chord(Chord { ..@chord, middle: value }))}
         />
-        <Opening
+        <OpeningNote
           label="Third note"
           note={@chord.newest}
           on.pick={work.make(:chord(Chord { ..@chord, newest: value }))}
@@ -45,7 +45,7 @@ pub view PianoFields(work: bench) {
   </section>
 }
 
-view Opening(label: Str, note: Note, on.pick: Note) {
+view OpeningNote(label: Str, note: Note, on.pick: Note) {
   <label>
     {label}
     <select value={note} on.change={on.pick(value)}>

@@ -8,18 +8,18 @@ import ./scores { Scores }
 import ./twelve { levels }
 import ./visit { Visit }
 
-live saved = storage.slot("piano-scores", Scores())
+live saved_scores = storage.slot("piano-scores", Scores())
 
 // The letters of the latest route in each house, by `Level.saved_as`.
 data Routes { letters: Map<Text, Text> = Map() }
 Routes is Json
 
 // This is saved at every move, so a failure is shown in the panel and not as a notice each time.
-live routes = storage.slot("piano-routes", Routes {}, shows_notice: false)
+live saved_routes = storage.slot("piano-routes", Routes {}, shows_notice: false)
 
-pub live is_route_unsaved = @routes.has_failed
+pub live is_route_unsaved = @saved_routes.has_failed
 
-pub fn best(level: Level) -> Size? { @saved.value.best(level.saved_as()) }
+pub fn best(level: Level) -> Size? { @saved_scores.value.best(level.saved_as()) }
 
 pub fn stars(level: Level) -> Int { scores.stars(best(level) else return 0, level.par) }
 
@@ -28,17 +28,17 @@ pub fn record(level: Level, visit: Visit) {
   proved require not visit.is_from_link
 
   note_count = visit.journey.notes_played()
-  @saved.change(it => it.record(level.saved_as(), note_count))
+  @saved_scores.change(it => it.record(level.saved_as(), note_count))
 }
 
 // If what was kept can't be read, or breaks the rules, the house starts afresh.
 pub fn kept_route(level: Level) -> Journey {
-  letters = @routes.value.letters.get(level.saved_as()) else ""
-  links.read_moves(level.house, letters) else Journey(level.house)
+  letters = @saved_routes.value.letters.get(level.saved_as()) else ""
+  links.read_route(level.house, letters) else Journey(level.house)
 }
 
 // A tab that was frozen may not have heard of another's save.
-pub fn read_routes_again() { @routes.read_again() }
+pub fn read_routes_again() { @saved_routes.read_again() }
 
 pub fn keep_route(level: Level, visit: Visit) {
   // A friend's route never takes the place of the player's own.
@@ -48,7 +48,7 @@ pub fn keep_route(level: Level, visit: Visit) {
   proved require not visit.is_overtaken()
 
   letters = links.write_route(visit.journey)
-  @routes.change(it => it.letters[level.saved_as()] = copy letters)
+  @saved_routes.change(it => it.letters[level.saved_as()] = copy letters)
 }
 
 // The first of the twelve houses that the piano has never left.

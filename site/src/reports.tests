@@ -1,5 +1,5 @@
 // Playing a built house that came in a link.
-import test_tabs { BrowserTab, css, open_blank_tab, open_tab, wait }
+import test_tabs { BrowserTab, css, open_tab, wait }
 import ./changes { copy_of }
 import ./codes { write_design }
 import ./player { QuietSpeaker, all_saved, heard, notice, open_plan, tally, tip, walk, whereabouts }

@@ -64,22 +64,22 @@ pub fn survey(house: House) -> Survey {
   (start, notes) = (starting_position(house), every_note())
   match search(house, start, notes, place => house.is_garden(place)) {
     :found(route) => :way_out(route.count(move => move is :play(_)))
-    :exhausted(visits) => {
+    :exhausted(nodes) => {
       prove every room in house.rooms {
-        not is_visited(visits, room.place) or can_reach(house, start, room.place)
+        not has_node_at(nodes, room.place) or can_reach(house, start, room.place)
       } by {
-        visited_places_can_be_reached(house, start, notes, visits, room.place)
+        nodes_can_be_reached(house, start, notes, nodes, room.place)
       }
 
       :no_way_out(
-        house.rooms.map(room => room.place).filter(place => not is_visited(visits, place))
+        house.rooms.map(room => room.place).filter(place => not has_node_at(nodes, place))
       )
     }
   }
 }
 
-fn is_visited(visits: [Visit], place: Place) -> Bool {
-  visits.any(visit => visit.position.place == place)
+fn has_node_at(nodes: [Node], place: Place) -> Bool {
+  nodes.any(node => node.position.place == place)
 }
 
 fn every_note() -> List<Move> {
@@ -130,43 +130,37 @@ pub fn rolls_to(house: House, from: Position, goal: Place) -> List<Move>? {
 }
 
 // A search that doesn't find its goal has been everywhere that the piano can go.
-type Search = found(route: List<Move>) | exhausted(visits: List<Visit>)
+type Search = found(route: List<Move>) | exhausted(nodes: List<Node>)
 
 fn Search.route(self) -> List<Move>? {
   if self is :found(route) { route } else { none }
 }
 
-// A position that the search has reached, and how. `parent` is an index among the visits.
-data Visit { position: Position, note_count: Int, move_count: Int, arrival: Arrival? }
+// A position that the search has reached, and how. `parent` is an index among the nodes.
+data Node { position: Position, note_count: Int, move_count: Int, arrival: Arrival? }
 data Arrival { parent: Int, move: Move }
 
 fn notes_for(move: Move) -> Int {
   if move is :play(_) { 1 } else { 0 }
 }
 
-// The visit is the start, or is one of these notes or a roll on from an earlier visit.
-spec fn follows(
-  house: House,
-  from: Position,
-  notes: [Move],
-  earlier: [Visit],
-  visit: Visit,
-) -> Bool {
-  arrival = visit.arrival else return visit.position == from and visit.note_count == 0
+// The node is the start, or is one of these notes or a roll on from an earlier node.
+spec fn follows(house: House, from: Position, notes: [Move], earlier: [Node], node: Node) -> Bool {
+  arrival = node.arrival else return node.position == from and node.note_count == 0
   earlier.get(arrival.parent) is some(parent)
     and (arrival.move is :roll(_) or notes.has(arrival.move))
-    and attempt(house, parent.position, arrival.move) == :moved(visit.position)
-    and visit.note_count == parent.note_count + notes_for(arrival.move)
+    and attempt(house, parent.position, arrival.move) == :moved(node.position)
+    and node.note_count == parent.note_count + notes_for(arrival.move)
 }
 
-// Every visit was reached by the rules, so the route that led to it can be followed.
-spec fn is_tree(house: House, from: Position, notes: [Move], visits: [Visit]) -> Bool {
-  every i, visit in visits { follows(house, from, notes, visits[..i], visit) }
+// Every node was reached by the rules, so the route that led to it can be followed.
+spec fn is_tree(house: House, from: Position, notes: [Move], nodes: [Node]) -> Bool {
+  every i, node in nodes { follows(house, from, notes, nodes[..i], node) }
 }
 
-// The position has been visited, or is waiting its turn.
-spec fn is_found(seen: Set<Position>, waiting: [Visit], position: Position) -> Bool {
-  seen.has(position) or waiting.any(visit => visit.position == position)
+// The position has been seen, or is waiting its turn.
+spec fn is_found(seen: Set<Position>, waiting: [Node], position: Position) -> Bool {
+  seen.has(position) or waiting.any(node => node.position == position)
 }
 
 // Wherever one of these moves leads from the position has been found.
@@ -175,23 +169,23 @@ spec fn is_tried(
   position: Position,
   moves: [Move],
   seen: Set<Position>,
-  waiting: [Visit],
+  waiting: [Node],
 ) -> Bool {
   every move in moves {
     if attempt(house, position, move) is :moved(to) { is_found(seen, waiting, to) }
   }
 }
 
-// The same goes for the first `count` visits.
+// The same goes for the first `count` nodes.
 spec fn are_tried(
   house: House,
-  visits: [Visit],
+  nodes: [Node],
   count: Int,
   moves: [Move],
   seen: Set<Position>,
-  waiting: [Visit],
+  waiting: [Node],
 ) -> Bool {
-  every i in 0..count { is_tried(house, visits[i].position, moves, seen, waiting) }
+  every i in 0..count { is_tried(house, nodes[i].position, moves, seen, waiting) }
 }
 
 // If no move leads out of a set of positions, no route does.
@@ -262,8 +256,8 @@ proof fn a_round_covers_a_note(
   }
 }
 
-// Each round rolls everywhere that it can, and only then tries one more note. So the first visit
-// to a position is the cheapest.
+// Each round rolls everywhere that it can, and only then tries one more note. So the first node
+// at a position is the cheapest.
 fn search(house: House, from: Position, notes: [Move], is_goal: fn(Place) -> Bool) -> Search {
   proved require notes.all(move => move is :play(_))
   claim if result is :found(route) {
@@ -278,60 +272,60 @@ fn search(house: House, from: Position, notes: [Move], is_goal: fn(Place) -> Boo
     }
   }
 
-  claim if result is :exhausted(visits) {
+  claim if result is :exhausted(nodes) {
     every route: List<Move> {
       if keeps_to(route, notes) and end_of(house, from, route) is some(end) {
-        not is_goal(end.place) and visits.any(visit => visit.position == end)
+        not is_goal(end.place) and nodes.any(node => node.position == end)
       }
     }
   }
 
-  claim if result is :exhausted(visits) { is_tree(house, from, notes, visits) }
+  claim if result is :exhausted(nodes) { is_tree(house, from, notes, nodes) }
 
   rolls = Direction.all.map(direction => Move.roll(direction))
   prove every way: Direction { rolls.has(Move.roll(way)) }
-  var visits = List<Visit>(), seen = Set<Position>(), waiting = Heap<Visit>()
+  var nodes = List<Node>(), seen = Set<Position>(), waiting = Heap<Node>()
   var played = Set<Position>()
   spec var round = 0
-  waiting.push(Visit { position: from, note_count: 0, move_count: 0, arrival: none }, is_shorter)
+  waiting.push(Node { position: from, note_count: 0, move_count: 0, arrival: none }, is_shorter)
   while waiting.size > 0 {
-    invariant is_tree(house, from, notes, visits)
-    invariant every next in waiting.items() { follows(house, from, notes, visits, next) }
+    invariant is_tree(house, from, notes, nodes)
+    invariant every next in waiting.items() { follows(house, from, notes, nodes, next) }
     invariant is_found(seen, waiting.items(), from)
     invariant every position in seen {
-      not is_goal(position.place) and visits.any(visit => visit.position == position)
+      not is_goal(position.place) and nodes.any(node => node.position == position)
     }
 
-    invariant are_tried(house, visits, visits.size, rolls, seen, waiting.items())
-    invariant are_tried(house, visits, visits.size, notes, seen, waiting.items())
+    invariant are_tried(house, nodes, nodes.size, rolls, seen, waiting.items())
+    invariant are_tried(house, nodes, nodes.size, notes, seen, waiting.items())
     invariant every position in played { is_tried(house, position, notes, seen, waiting.items()) }
     invariant covers(house, from, notes, seen, round)
     invariant every next in waiting.items() { next.note_count <= round }
 
-    round_start = visits.size
+    round_start = nodes.size
     spec before = seen
-    while waiting.pop(is_shorter) is some(visit) {
-      invariant is_tree(house, from, notes, visits)
-      invariant every next in waiting.items() { follows(house, from, notes, visits, next) }
-      invariant round_start <= visits.size
+    while waiting.pop(is_shorter) is some(node) {
+      invariant is_tree(house, from, notes, nodes)
+      invariant every next in waiting.items() { follows(house, from, notes, nodes, next) }
+      invariant round_start <= nodes.size
       invariant is_found(seen, waiting.items(), from)
       invariant every position in seen {
-        not is_goal(position.place) and visits.any(visit => visit.position == position)
+        not is_goal(position.place) and nodes.any(node => node.position == position)
       }
 
-      invariant are_tried(house, visits, visits.size, rolls, seen, waiting.items())
-      invariant are_tried(house, visits, round_start, notes, seen, waiting.items())
+      invariant are_tried(house, nodes, nodes.size, rolls, seen, waiting.items())
+      invariant are_tried(house, nodes, round_start, notes, seen, waiting.items())
       invariant every position in played { is_tried(house, position, notes, seen, waiting.items()) }
       invariant every position in before { is_tried(house, position, notes, seen, waiting.items()) }
       invariant every next in waiting.items() { next.note_count <= round }
-      invariant every i in round_start..visits.size { visits[i].note_count <= round }
+      invariant every i in round_start..nodes.size { nodes[i].note_count <= round }
 
-      if seen.has(visit.position) { continue }
-      seen.add(visit.position)
-      visits.push(visit)
-      proof routes_arrive(house, from, notes, visits, visits.size - 1)
-      if is_goal(visit.position.place) { return :found(route_to_last(visits)) }
-      try_moves(house, visits, visits.size - 1, rolls, seen, edit waiting)
+      if seen.has(node.position) { continue }
+      seen.add(node.position)
+      nodes.push(node)
+      proof routes_arrive(house, from, notes, nodes, nodes.size - 1)
+      if is_goal(node.position.place) { return :found(route_to_last(nodes)) }
+      try_moves(house, nodes, nodes.size - 1, rolls, seen, edit waiting)
     }
 
     prove every route: List<Move> {
@@ -345,7 +339,7 @@ fn search(house: House, from: Position, notes: [Move], is_goal: fn(Place) -> Boo
     }
 
     spec round += 1
-    try_notes(house, visits, round_start, notes, seen, edit played, edit waiting)
+    try_notes(house, nodes, round_start, notes, seen, edit played, edit waiting)
   }
 
   // Nothing is waiting, so every move from a position that was seen leads to another.
@@ -358,40 +352,40 @@ fn search(house: House, from: Position, notes: [Move], is_goal: fn(Place) -> Boo
     routes_stay_within(house, from, rolls + notes, seen, route)
   }
 
-  :exhausted(visits)
+  :exhausted(nodes)
 }
 
-// Tries the notes from each visit of a round. `played` has the positions that needn't be tried
+// Tries the notes from each node of a round. `played` has the positions that needn't be tried
 // again.
 fn try_notes(
   house: House,
-  visits: [Visit],
+  nodes: [Node],
   round_start: Int,
   notes: [Move],
   seen: Set<Position>,
   edit played: Set<Position>,
-  edit waiting: Heap<Visit>,
+  edit waiting: Heap<Node>,
 ) {
-  proved require notes.all(move => move is :play(_)) and 0 <= round_start <= visits.size
+  proved require notes.all(move => move is :play(_)) and 0 <= round_start <= nodes.size
   proved require every position in played {
     is_tried(house, position, notes, seen, waiting.items())
   }
 
   claim every position in played { is_tried(house, position, notes, seen, waiting.items()) }
-  claim every i in round_start..visits.size {
-    is_tried(house, visits[i].position, notes, seen, waiting.items())
+  claim every i in round_start..nodes.size {
+    is_tried(house, nodes[i].position, notes, seen, waiting.items())
   }
 
-  claim every visit in (old waiting).items() { waiting.items().has(visit) }
-  claim every visit in waiting.items() {
-    (old waiting).items().has(visit)
-      or any i in round_start..visits.size { is_step(house, visits, i, notes, visit) }
+  claim every node in (old waiting).items() { waiting.items().has(node) }
+  claim every node in waiting.items() {
+    (old waiting).items().has(node)
+      or any i in round_start..nodes.size { is_step(house, nodes, i, notes, node) }
   }
 
-  for index in round_start..visits.size {
-    proof the_oldest_makes_no_difference(house, visits[index].position)
-    if played.add(without_oldest(visits[index].position)) {
-      try_moves(house, visits, index, notes, seen, edit waiting)
+  for index in round_start..nodes.size {
+    proof the_oldest_makes_no_difference(house, nodes[index].position)
+    if played.add(without_oldest(nodes[index].position)) {
+      try_moves(house, nodes, index, notes, seen, edit waiting)
     }
   }
 }
@@ -409,92 +403,91 @@ fn without_oldest(position: Position) -> Position {
   Position { ..position, chord: Chord { ..position.chord, oldest: lowest_note } }
 }
 
-fn is_shorter(a: Visit, b: Visit) -> Bool { a.move_count < b.move_count }
+fn is_shorter(a: Node, b: Node) -> Bool { a.move_count < b.move_count }
 
-// The visit is one of these moves on from the parent.
-spec fn is_step(house: House, visits: [Visit], parent: Int, moves: [Move], visit: Visit) -> Bool {
-  visit.arrival is some(arrival)
+// The node is one of these moves on from the parent.
+spec fn is_step(house: House, nodes: [Node], parent: Int, moves: [Move], node: Node) -> Bool {
+  node.arrival is some(arrival)
     and arrival.parent == parent
     and moves.has(arrival.move)
-    and attempt(house, visits[parent].position, arrival.move) == :moved(visit.position)
-    and visit.note_count == visits[parent].note_count + notes_for(arrival.move)
+    and attempt(house, nodes[parent].position, arrival.move) == :moved(node.position)
+    and node.note_count == nodes[parent].note_count + notes_for(arrival.move)
 }
 
 fn try_moves(
   house: House,
-  visits: [Visit],
+  nodes: [Node],
   parent: Int,
   moves: [Move],
   seen: Set<Position>,
-  edit waiting: Heap<Visit>,
+  edit waiting: Heap<Node>,
 ) {
-  claim every visit in waiting.items() {
-    (old waiting).items().has(visit) or is_step(house, visits, parent, moves, visit)
+  claim every node in waiting.items() {
+    (old waiting).items().has(node) or is_step(house, nodes, parent, moves, node)
   }
 
-  claim every visit in (old waiting).items() { waiting.items().has(visit) }
-  claim is_tried(house, visits[parent].position, moves, seen, waiting.items())
+  claim every node in (old waiting).items() { waiting.items().has(node) }
+  claim is_tried(house, nodes[parent].position, moves, seen, waiting.items())
 
-  move_count = visits[parent].move_count + 1
+  move_count = nodes[parent].move_count + 1
   for move in moves {
-    if attempt(house, visits[parent].position, move) is :moved(position)
-        and not seen.has(position) {
-      note_count = visits[parent].note_count + notes_for(move)
+    if attempt(house, nodes[parent].position, move) is :moved(position) and not seen.has(position) {
+      note_count = nodes[parent].note_count + notes_for(move)
       arrival = Arrival { parent, move }
-      waiting.push(Visit { position, note_count, move_count, arrival }, is_shorter)
+      waiting.push(Node { position, note_count, move_count, arrival }, is_shorter)
     }
   }
 }
 
-// The moves that led to a visit, from first to last.
-spec fn route_to(visits: [Visit], index: Int) -> [Move] {
+// The moves that led to a node, from first to last.
+spec fn route_to(nodes: [Node], index: Int) -> [Move] {
   decreases index
 
-  if visits.get(index)?.arrival is some(arrival) and 0 <= arrival.parent < index {
-    route_to(visits, arrival.parent) + [arrival.move]
+  if nodes.get(index)?.arrival is some(arrival) and 0 <= arrival.parent < index {
+    route_to(nodes, arrival.parent) + [arrival.move]
   } else {
     []
   }
 }
 
-proof fn routes_arrive(house: House, from: Position, notes: [Move], visits: [Visit], index: Int) {
-  require is_tree(house, from, notes, visits), 0 <= index < visits.size
+proof fn routes_arrive(house: House, from: Position, notes: [Move], nodes: [Node], index: Int) {
+  require is_tree(house, from, notes, nodes), 0 <= index < nodes.size
   decreases index
-  claim end_of(house, from, route_to(visits, index)) == visits[index].position
-  claim route_to(visits, index).size <= index
-  claim notes_in(route_to(visits, index)) == visits[index].note_count
-  claim route_to(visits, index).all(move => move is :roll(_) or notes.has(move))
+  claim end_of(house, from, route_to(nodes, index)) == nodes[index].position
+  claim route_to(nodes, index).size <= index
+  claim notes_in(route_to(nodes, index)) == nodes[index].note_count
+  claim route_to(nodes, index).all(move => move is :roll(_) or notes.has(move))
 
-  if visits[index].arrival is some(arrival) {
-    routes_arrive(house, from, notes, visits, arrival.parent)
+  if nodes[index].arrival is some(arrival) {
+    routes_arrive(house, from, notes, nodes, arrival.parent)
   }
 }
 
-proof fn visited_places_can_be_reached(
+proof fn nodes_can_be_reached(
   house: House,
   from: Position,
   notes: [Move],
-  visits: [Visit],
+  nodes: [Node],
   place: Place,
 ) {
-  require is_tree(house, from, notes, visits), visits.size <= Size.max_items()
-  claim if is_visited(visits, place) { can_reach(house, from, place) }
+  require is_tree(house, from, notes, nodes), nodes.size <= Size.max_items()
+  claim if has_node_at(nodes, place) { can_reach(house, from, place) }
 
-  if visits.find_where(visit => visit.position.place == place) is some(index) {
-    routes_arrive(house, from, notes, visits, index)
+  if nodes.find_where(node => node.position.place == place) is some(index) {
+    routes_arrive(house, from, notes, nodes, index)
   }
 }
 
-fn route_to_last(visits: [Visit]) -> List<Move> {
-  proved require every i, visit in visits {
-    if visit.arrival is some(arrival) { 0 <= arrival.parent < i }
+fn route_to_last(nodes: [Node]) -> List<Move> {
+  proved require every i, node in nodes {
+    if node.arrival is some(arrival) { 0 <= arrival.parent < i }
   }
 
-  claim result == route_to(visits, visits.size - 1)
+  claim result == route_to(nodes, nodes.size - 1)
 
-  var route = List<Move>(), index = visits.size - 1
-  while visits[index].arrival is some(arrival) {
-    invariant route_to(visits, index) + route.reversed() == route_to(visits, visits.size - 1)
+  var route = List<Move>(), index = nodes.size - 1
+  while nodes[index].arrival is some(arrival) {
+    invariant route_to(nodes, index) + route.reversed() == route_to(nodes, nodes.size - 1)
 
     route.push(arrival.move)
     index = arrival.parent

@@ -27,7 +27,7 @@ pub fn sample_house() -> House {
   }
 }
 
-pub fn after(design: Design, changes: [Change]) -> Design {
+pub fn with_changes(design: Design, changes: [Change]) -> Design {
   var now = design
   for change in changes {
     now = changed(now, change) catch _ { panic("a change was refused") }
@@ -43,7 +43,7 @@ pub fn sleepers_design(garden_door: Mark) -> Design {
   var changes: List<Change> = [:add_room(at(1, 0)), :add_room(at(2, 0)), :name(odd_name)]
   changes += [:kind(at(1, 0), :nursery), :kind(at(2, 0), :snug)]
   changes += [:door(at(0, 0), 3), :door(at(1, 0), 4), :door(at(2, 0), garden_door)]
-  after(new_design(), changes)
+  with_changes(new_design(), changes)
 }
 
 // That house, with a 1 on its garden door.
@@ -62,7 +62,7 @@ pub fn largest_design(garden_door: Mark) -> Design {
   for i in [0, 1, 4, 5, 6, 7] { changes.push(:stairs(at(i % 4, i / 4), 2)) }
   changes += [:door(at(1, 0), 3), :door(at(2, 0), 4), :door(at(3, 0), garden_door)]
   changes += [:kind(at(2, 0), :nursery), :kind(at(3, 0), :snug), :name("W".repeat(30))]
-  after(new_design(), changes)
+  with_changes(new_design(), changes)
 }
 
 // A way out of each of the game's houses, at par. These were found by a separate solver, and not by

@@ -8,7 +8,7 @@ import ./moves { Position }
 import ./notes
 import ./outdoors { Garden, Sky }
 import ./piano { Piano }
-import ./plan { move_to, room_height, room_width }
+import ./geometry { move_to, room_height, room_width }
 import ./session
 
 pub view Scene() {
@@ -20,7 +20,7 @@ pub view Scene() {
     shown={game.shown}
     lit={game.shown.place}
     is_day={session.journey.is_over()}
-    viewBox={plan.view_box(@house)}
+    viewBox={geometry.view_box(@house)}
     on.choose={game.roll_to(value)}
   >
     <Piano place={game.shown.place} gesture={game.gesture} gesture_count={game.gesture_count}/>
@@ -77,7 +77,7 @@ pub view Picture(
 view Shell(house: House) {
   <rect class="earth" x="-3000" width="7000" height="1000"/>
   <rect class="grass" x="-3000" y="-7" width="7000" height="16"/>
-  for roof in plan.roofs(house) key roof.place {
+  for roof in geometry.roofs(house) key roof.place {
     <g transform={move_to(roof.place)}>
       <path class="chimney" d="M {roof.width - 74} -30 v -36 h -4 v -7 h 30 v 7 h -4 v 36 Z"/>
       <path class="roof" d="M -18 0 L 34 -54 H {roof.width - 34} L {roof.width + 18} 0 Z"/>
@@ -85,7 +85,7 @@ view Shell(house: House) {
       <circle class="dormer" cx={roof.width / 2} cy="-27" r="11"/>
     </g>
   }
-  for place in plan.arches(house) key place {
+  for place in geometry.arches(house) key place {
     <path
       class="wall"
       transform={move_to(place)}

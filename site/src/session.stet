@@ -27,7 +27,7 @@ pub fn open(level: Level) {
 
 // Shows a friend's way out of this house. Returns false if the letters aren't one.
 pub fn show_linked_route(letters: Str) -> Bool {
-  @visit = Visit.linked(links.read_route(@level.house, letters) else return false)
+  @visit = Visit.linked(links.read_way_out(@level.house, letters) else return false)
   true
 }
 
@@ -67,5 +67,5 @@ task watch_other_tabs {
 
 fn check_saved_route() {
   progress.read_routes_again()
-  @visit.compare_with(@saved_route)
+  @visit.mark_if_overtaken(@saved_route)
 }

@@ -50,7 +50,8 @@ test "the garden is at ground level and to the right of every room, where it's d
   expect house.rooms.all(room => room == garden or room.place.column < garden.place.column)
 }
 
-test "no staircase stands on another, where their signs would overlap" {
+// A built house may have them, and the page then makes room for both signs.
+test "none of the twelve has a staircase that stands on another" {
   house = levels[each(0..levels.size)].house
   for room in house.rooms {
     expect room.stairs is none or house.passage(room.place, :down) is none

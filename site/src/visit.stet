@@ -41,7 +41,7 @@ pub fn Visit.linked(take journey: Journey) -> Visit {
 pub fn Visit.is_overtaken(self) -> Bool { @newer is not none }
 
 // A tab saves its route at every change, so a saved one that differs came from another tab.
-pub fn Visit.compare_with(edit self, take saved: Journey) {
+pub fn Visit.mark_if_overtaken(edit self, take saved: Journey) {
   claim @is_overtaken() == (old @is_overtaken() or saved != @journey)
   claim if @is_overtaken() { @newer == saved }
   claim self == Visit { ..old self, newer: @newer }
