@@ -3,7 +3,10 @@ import test_tabs { BrowserTab, css, open_tab, role, wait }
 import ./builder {
   add_room, answer, build_sleepers, choose, copy_this_house, open_workshop, score, sentence,
 }
-import ./player { QuietSpeaker, all_saved, heard, held, listed, sent, tally, walk, whereabouts }
+import ./player {
+  QuietSpeaker, all_saved, heard, held, listed, open_link, sent, tally, visit_link, walk,
+  whereabouts,
+}
 import ./sample { odd_name, sleepers_code }
 import ./synth { Speaker }
 
@@ -67,13 +70,11 @@ test "a link outlasts its house, and a friend gets that very name, and keeps it 
   expect link == "/?plan={sleepers_code}"
   for button in ["My houses", "Delete", "Delete it"] { tab.click(button) }
 
-  friend = open_tab(link, browser: "friend")
-  wait(1s)
+  friend = open_link(link, browser: "friend")
   expect friend.texts(css("h2")) == [odd_name] and friend.is_visible("(best possible 1)")
   expect score(friend) == [] and listed(friend) == []
   for _ in 0..2 {
-    friend.visit(link)
-    wait(1s)
+    visit_link(friend, link)
     if friend.is_visible("Keep this house") { friend.click("Keep this house") }
     expect listed(friend) == [odd_name]
   }

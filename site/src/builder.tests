@@ -24,6 +24,11 @@ pub fn change_house(tab: BrowserTab) {
   tab.click("Change")
 }
 
+// The cards in "My houses" count from 1, and the newest is first.
+pub fn click_in_card(tab: BrowserTab, number: Int, button: Str) {
+  tab.click(css("li:nth-child({number}) button", text: button))
+}
+
 pub fn choose(tab: BrowserTab, place: Str) { tab.click(css(".room[data-place='{place}']")) }
 
 // The new room is then the chosen one.

@@ -1,5 +1,7 @@
 import test_tabs { BrowserTab, css, open_tab, wait }
-import ./player { QuietSpeaker, all_saved, held, notice, open_plan, tally, walk, whereabouts }
+import ./player {
+  QuietSpeaker, all_saved, held, link_to, notice, open_link, tally, walk, whereabouts,
+}
 import ./sample { largest_design, sleepers_design }
 import ./synth { Speaker }
 
@@ -69,7 +71,7 @@ test "in the garden there's no hint, and a click on another floor says that the 
 
 test "in a built house a hint takes a moment, and following the hints gets out at par" {
   set_time_limit(120s)
-  tab = open_plan(largest_design(1))
+  tab = open_link(link_to(largest_design(1)))
   for _ in 0..20 {
     if tab.is_visible("Stop") { break }
     tab.click("Hint")
@@ -82,7 +84,7 @@ test "in a built house a hint takes a moment, and following the hints gets out a
 }
 
 test "a hint that's still being worked out is dropped when the player does something else" {
-  tab = open_plan(sleepers_design(1))
+  tab = open_link(link_to(sleepers_design(1)))
   walk(tab, "right")
   tab.click("Hint")
   tab.click(each("Roll left", "Undo", "Start over", "House 1, The Gatehouse", css(".room.here")))
@@ -91,7 +93,7 @@ test "a hint that's still being worked out is dropped when the player does somet
 }
 
 test "a hint that's still being worked out arrives behind the rules" {
-  tab = open_plan(sleepers_design(1))
+  tab = open_link(link_to(sleepers_design(1)))
   for button in ["Hint", "Rules"] { tab.click(button) }
   wait(1s)
   tab.click("Back to the house")
@@ -100,7 +102,7 @@ test "a hint that's still being worked out arrives behind the rules" {
 }
 
 test "a hint can be for a house that takes no notes" {
-  tab = open_plan(sleepers_design(7))
+  tab = open_link(link_to(sleepers_design(7)))
   tab.click("Hint")
   wait(1s)
   expect notice(tab) == "Roll right. You can still get out in 0 notes in all."

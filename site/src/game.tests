@@ -1,6 +1,6 @@
 // The spec's four rules, judged from the page alone. None of this calls the code of the rules.
 import test_tabs { BrowserTab, css, open_tab, wait }
-import ./player { QuietSpeaker, all_saved, heard, held, lit, open_plan, walk, whereabouts }
+import ./player { QuietSpeaker, all_saved, heard, held, link_to, lit, open_link, walk, whereabouts }
 import ./sample { largest_design, solutions }
 import ./synth { Speaker }
 import ./twelve { levels }
@@ -78,7 +78,7 @@ test "every house keeps the rules all the way out, and as the route is played ba
 
 test "a built house keeps the rules too, up and down its stacked stairs and as it's played back" {
   set_time_limit(120s)
-  tab = open_plan(largest_design(1))
+  tab = open_link(link_to(largest_design(1)))
   for move in "up up F♯4 right down down C4 E♭4 E4 right right right".words() {
     check_move(tab, move)
   }

@@ -1,10 +1,9 @@
 import test_tabs { BrowserTab, becomes_true, css, in_row, open_tab, wait }
-import ./builder { answer, change_house, copy_this_house, open_workshop, play_house }
+import ./builder { answer, click_in_card, copy_this_house, open_workshop, play_house }
 import ./changes { Change }
-import ./codes
-import ./design { Design }
 import ./player {
-  QuietSpeaker, all_saved, heard, keep, listed, open_plan, sent, tally, tip, walk, whereabouts,
+  QuietSpeaker, all_saved, heard, keep, link_to, listed, open_link, sent, tally, tip, walk,
+  whereabouts,
 }
 import ./sample { at, odd_name, odd_tip, sleepers_code, sleepers_design, with_changes }
 import ./synth { Speaker }
@@ -12,8 +11,8 @@ import ./synth { Speaker }
 with test_tabs, Speaker = QuietSpeaker {}
 
 test "a friend's house joins the list only when it's kept, and only once" {
-  first = open_plan(sleepers_design(1))
-  second = open_plan(sleepers_design(1))
+  first = open_link(link_to(sleepers_design(1)))
+  second = open_link(link_to(sleepers_design(1)))
   walk(first, "E♭4 right right right")
   first.click("My houses")
   expect listed(first) == [] and first.has_text(css("main"), "There's nothing here yet.")
@@ -41,7 +40,7 @@ test "keeping a house doesn't replace another that has its name, or its rooms" {
 
 test "a copy has a built house's tip, but not that of one of the twelve" {
   (tab, expected) = if each(true, false) {
-    (open_plan(with_changes(sleepers_design(1), [:tip(odd_tip)])), odd_tip)
+    (open_link(link_to(with_changes(sleepers_design(1), [:tip(odd_tip)]))), odd_tip)
   } else {
     (open_tab("/?house=1"), "Get the piano to the garden.")
   }
@@ -50,11 +49,6 @@ test "a copy has a built house's tip, but not that of one of the twelve" {
   wait(1s)
   tab.click("Play")
   expect tip(tab) == expected
-}
-
-// The newest house is first.
-fn click_in_card(tab: BrowserTab, number: Int, button: Str) {
-  tab.click(css("li:nth-child({number}) button", text: button))
 }
 
 fn in_workshop(tab: BrowserTab) -> (Text, Text, Text, Text) {
@@ -105,9 +99,6 @@ test "a house can be copied with no way out, even before that's known, and the c
     and tab.texts(css("li .answer")) == ["Best possible: 1 note", "There's no way out."]
 }
 
-// A link holds all that there is to a house.
-fn link_to(design: Design) -> Text { "/?plan={codes.write_design(design)}" }
-
 fn listed_links(tab: BrowserTab) -> List<Text> {
   var links = List<Text>()
   for i in 0..listed(tab).size {
@@ -144,7 +135,7 @@ test "whatever the list holds, a copy is just the house that its button says, an
 }
 
 test "a friend's house that was never kept is copied as last played, and one of the twelve plainly" {
-  tab = open_plan(sleepers_design(1))
+  tab = open_link(link_to(sleepers_design(1)))
   expect listed(tab) == [] and tab.is_visible("Copy “{odd_name}” as last played")
   tab.click("House 1, The Gatehouse")
   expect listed(tab) == [] and tab.texts(css("button.copy")) == ["Copy “The Gatehouse”"]
@@ -182,7 +173,7 @@ test "deleting a house asks first, and leaves the others and its link" {
   wait(1s)
   tab.reload()
   expect listed(tab) == ["Twin"] and tab.texts(css(".best")) == ["your best 1"]
-  expect open_plan(sleepers_design(1)).texts(css("h2")) == [odd_name]
+  expect open_link(link_to(sleepers_design(1))).texts(css("h2")) == [odd_name]
 }
 
 test "two houses that differ only in their tips show them, in the list and before deleting" {
@@ -237,7 +228,7 @@ test "the question before deleting follows what another tab does to that house" 
 }
 
 test "a house that can't be saved is still listed, and the page says so" {
-  tab = open_plan(sleepers_design(1))
+  tab = open_link(link_to(sleepers_design(1)))
   tab.set_storage_full(true)
   tab.click("Keep this house")
   wait(1s)

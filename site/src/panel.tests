@@ -1,5 +1,5 @@
 import test_tabs { css, open_tab, wait }
-import ./player { QuietSpeaker, heard, notice, tally, walk, whereabouts }
+import ./player { QuietSpeaker, heard, notice, sent, tally, walk, whereabouts }
 import ./sample { solutions }
 import ./synth { Speaker }
 
@@ -11,10 +11,9 @@ test "a copied link plays the same progression for a friend" {
   tab.click("Stop")
   tab.click("Copy link")
   expect tab.is_visible("The link to this route has been copied.")
-  (_, query) = (tab.copied() else "").cut('?')
-  expect query == "house=5&route=RjRyDxR"
+  expect sent(tab) == "/?house=5&route=RjRyDxR"
 
-  friend = open_tab("/?{query else ""}", browser: "friend")
+  friend = open_tab(sent(tab), browser: "friend")
   already_heard = heard().size
   friend.click("Play it back")
   wait(7s)
@@ -28,8 +27,7 @@ test "the link from every house shows a friend the same route" {
   tab = open_tab("/?house={index + 1}")
   walk(tab, solutions[index])
   tab.click("Copy link")
-  (_, query) = (tab.copied() else "").cut('?')
-  friend = open_tab("/?{query else ""}", browser: "friend")
+  friend = open_tab(sent(tab), browser: "friend")
   expect friend.is_visible("Try it yourself") and friend.is_visible(css(".garden.here"))
   expect friend.texts(css("#roll li")) == tab.texts(css("#roll li"))
 }

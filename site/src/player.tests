@@ -6,16 +6,24 @@ import ./notes
 import ./synth { Speaker }
 import ./voicing { Tone }
 
-// Follows a link to a built house, and waits for it to open.
-pub fn open_plan(design: Design) -> BrowserTab {
-  tab = open_tab("/?plan={codes.write_design(design)}")
+// A link holds all that there is to a built house.
+pub fn link_to(design: Design) -> Text { "/?plan={codes.write_design(design)}" }
+
+// Opens a link to a built house in a new tab, and waits for the house to open.
+pub fn open_link(link: Str, browser: Str = "tab") -> BrowserTab {
+  tab = open_tab(link, browser: browser)
   wait(1s)
   tab
 }
 
-pub fn keep(tab: BrowserTab, design: Design) {
-  tab.visit("/?plan={codes.write_design(design)}")
+// The same, in a tab that's already open.
+pub fn visit_link(tab: BrowserTab, link: Str) {
+  tab.visit(link)
   wait(1s)
+}
+
+pub fn keep(tab: BrowserTab, design: Design) {
+  visit_link(tab, link_to(design))
   tab.click("Keep this house")
   wait(1s)
 }

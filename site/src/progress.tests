@@ -1,5 +1,5 @@
 import test_tabs { BrowserTab, css, open_tab }
-import ./player { QuietSpeaker, held, tally, walk, whereabouts }
+import ./player { QuietSpeaker, held, sent, tally, walk, whereabouts }
 import ./sample { solutions }
 import ./synth { Speaker }
 
@@ -82,7 +82,7 @@ test "a way out can still be played back and sent after going on to the next hou
   tab.click("House 1, The Gatehouse")
   expect tab.is_visible("Play it back")
   tab.click("Copy link")
-  expect (tab.copied() else "").ends_with("?house=1&route=RvR")
+  expect sent(tab) == "/?house=1&route=RvR"
 }
 
 test "a kept route that can't be read, or goes through a shut door, starts the house afresh" {

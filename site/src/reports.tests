@@ -1,8 +1,10 @@
 // Playing a built house that came in a link.
 import test_tabs { BrowserTab, css, open_tab, wait }
 import ./changes { copy_of }
-import ./codes { write_design }
-import ./player { QuietSpeaker, all_saved, heard, notice, open_plan, tally, tip, walk, whereabouts }
+import ./player {
+  QuietSpeaker, all_saved, heard, link_to, notice, open_link, tally, tip, visit_link, walk,
+  whereabouts,
+}
 import ./sample {
   largest_design, odd_name, odd_tip, sleepers_code, sleepers_design, solutions, tipped_code,
 }
@@ -24,8 +26,7 @@ test "a link opens its house once the best possible is known, and keys do nothin
 
 test "a link's house shows its tip as plain text, or else the usual one" {
   (code, expected) = each((tipped_code, odd_tip), (sleepers_code, "Get the piano to the garden."))
-  tab = open_tab("/?plan={code}")
-  wait(1s)
+  tab = open_link("/?plan={code}")
   expect tip(tab) == expected and tab.count(css(".tip *")) == 0
 }
 
@@ -37,7 +38,7 @@ test "a house that's chosen meanwhile isn't replaced by the link's" {
 }
 
 test "a friend's own route and score are kept" {
-  tab = open_plan(sleepers_design(1))
+  tab = open_link(link_to(sleepers_design(1)))
   walk(tab, "E♭4 right")
   tab.reload()
   wait(1s)
@@ -48,7 +49,7 @@ test "a friend's own route and score are kept" {
 }
 
 test "an exact copy shares no score or route with its house, and adds nothing to the stars" {
-  tab = open_plan(copy_of(levels[0].name, levels[0].house))
+  tab = open_link(link_to(copy_of(levels[0].name, levels[0].house)))
   walk(tab, solutions[0])
   expect tab.count(css("nav .earned:not(:empty)")) == 0
   tab.visit("/")
@@ -82,25 +83,23 @@ test "a link that's cut short within the house says so, and changes nothing" {
 
 // The route is a way out of the house that opens in its place.
 test "a link with no way out, a broken limit or a missing number says so, and its route is dropped" {
-  (query, sentence) = each(
-    ("plan={write_design(sleepers_design(6))}", "That link's house has no way out."),
+  (link, sentence) = each(
+    (link_to(sleepers_design(6)), "That link's house has no way out."),
     (
-      "plan={sleepers_code.replace("000100030000", "0001000d0000")}",
+      "/?plan={sleepers_code.replace("000100030000", "0001000d0000")}",
       "That link's house can't be read. It may have been cut short.",
     ),
-    ("house=13", "There's no such house. They're numbered from 1 to 12."),
-    ("house=0", "There's no such house. They're numbered from 1 to 12."),
+    ("/?house=13", "There's no such house. They're numbered from 1 to 12."),
+    ("/?house=0", "There's no such house. They're numbered from 1 to 12."),
   )
 
   tab = played_tab()
-  tab.visit("/?{query}{each("", "&route=vRRoRR")}")
-  wait(1s)
+  visit_link(tab, "{link}{each("", "&route=vRRoRR")}")
   expect notice(tab) == sentence and shows_first_screen(tab)
 }
 
 test "a built house outranks a number, even when it can't be read, and the sentence then stays" {
-  tab = open_tab("/?plan={sleepers_code}&house=3")
-  wait(1s)
+  tab = open_link("/?plan={sleepers_code}&house=3")
   expect tab.texts(css("h2")) == [odd_name] and notice(tab) == ""
 
   sentence = "That link's house can't be read. It may have been cut short."
@@ -122,15 +121,14 @@ test "a route that names no house is taken for one through the first unfinished 
 }
 
 test "a link that's cut short in its route still opens the house" {
-  tab = open_tab("/?plan={sleepers_code}&route=pRR")
-  wait(1s)
+  tab = open_link("/?plan={sleepers_code}&route=pRR")
   expect notice(tab) == "That link's route can't be followed. It may have been cut short."
   expect tab.texts(css("h2")) == [odd_name] and whereabouts(tab) == "0,0"
 }
 
 test "where stairs stand on stairs, no sign covers another" {
   set_time_limit(120s)
-  tab = open_plan(largest_design(1))
+  tab = open_link(link_to(largest_design(1)))
   for (width, height) in [(1280, 800), (360, 740)] {
     tab.resize(width, height)
     signs = tab.bounding_boxes(css(".sign"))

@@ -1,10 +1,13 @@
 // Writing a house's tip in the workshop, and where it goes from there.
 import test_tabs { BrowserTab, css, open_tab, wait }
 import ./builder {
-  add_room, answer, change_house, choose, copy_this_house, open_workshop, play_house, score,
-  sentence,
+  add_room, answer, change_house, choose, click_in_card, copy_this_house, open_workshop, play_house,
+  score, sentence,
 }
-import ./player { QuietSpeaker, all_saved, heard, listed, sent, tally, tip, walk, whereabouts }
+import ./player {
+  QuietSpeaker, all_saved, heard, listed, open_link, sent, tally, tip, visit_link, walk,
+  whereabouts,
+}
 import ./sample { odd_tip }
 import ./synth { Speaker }
 import ./twelve { levels }
@@ -20,12 +23,6 @@ fn link_with_tip(tab: BrowserTab, text: Str) -> Text {
   wait(1s)
   tab.click("Copy link")
   sent(tab)
-}
-
-fn open_link(link: Str, browser: Str) -> BrowserTab {
-  tab = open_tab(link, browser: browser)
-  wait(1s)
-  tab
 }
 
 // A new house that has the clue, has been left in one note, and is in the workshop again.
@@ -74,7 +71,7 @@ test "a word that's added to a tip is one change, and leaves the score and the r
 
 test "a friend sees those very characters, keeps them, and finds them behind a finished route" {
   tab = finished_house()
-  friend = open_link(link_with_tip(tab, odd_tip), "friend")
+  friend = open_link(link_with_tip(tab, odd_tip), browser: "friend")
   expect tip(friend) == odd_tip and friend.count(css(".tip *")) == 0
   friend.click("Keep this house")
   change_house(friend)
@@ -82,7 +79,7 @@ test "a friend sees those very characters, keeps them, and finds them behind a f
 
   tab.click("Play")
   tab.click("Copy link")
-  other = open_link(sent(tab), "other")
+  other = open_link(sent(tab), browser: "other")
   other.click("Try it yourself")
   expect tip(other) == odd_tip and other.count(css(".tip *")) == 0
 }
@@ -90,7 +87,7 @@ test "a friend sees those very characters, keeps them, and finds them behind a f
 test "a house that differs only in its tip is kept beside the other, with its score and route" {
   tab = finished_house()
   first_link = link_with_tip(tab, odd_tip)
-  friend = open_link(first_link, "friend")
+  friend = open_link(first_link, browser: "friend")
   friend.click("Keep this house")
   walk(friend, "A4 right")
   wait(1s)
@@ -101,14 +98,13 @@ test "a house that differs only in its tip is kept beside the other, with its sc
   friend.click("Keep this house")
   for link in [first_link, second_link] {
     wait(1s)
-    friend.visit(link)
-    wait(1s)
+    visit_link(friend, link)
     expect not friend.is_visible("Keep this house") and listed(friend) == ["My house", "My house"]
   }
 
   expect score(friend) == three_stars + three_stars
   for i, expected in ["Happy birthday!", odd_tip] {
-    friend.click(css("li:nth-child({i + 1}) button", text: "Change"))
+    click_in_card(friend, i + 1, "Change")
     expect friend.value("Tip") == expected
     friend.click("My houses")
   }
@@ -148,7 +144,7 @@ test "a copy of one of the twelve has no tip, and a copy of that copy has a tip 
   tab.type("Tip", "Look again.")
   for i, expected in ["Look again.", "Look upstairs."] {
     tab.click("Build")
-    tab.click(css("li:nth-child({i + 1}) button", text: "Play"))
+    click_in_card(tab, i + 1, "Play")
     expect tip(tab) == expected and tab.is_visible("(best possible 4)")
   }
 

@@ -3,7 +3,7 @@ import ./builder {
   add_room, answer, build_sleepers, choose, copy_this_house, marked, offers_nothing, open_workshop,
   sentence,
 }
-import ./player { QuietSpeaker, heard, keep, listed, sent, tally, walk, whereabouts }
+import ./player { QuietSpeaker, heard, keep, listed, open_link, sent, tally, walk, whereabouts }
 import ./sample { largest_design }
 import ./synth { Speaker }
 import ./twelve { levels }
@@ -65,9 +65,8 @@ test "a copy can be changed and played, and its house keeps its stairs, its scor
 test "a finished route's link carries its house, which a friend can then try" {
   tab = finish_changed_copy()
   tab.click("Copy link")
-  friend = open_tab(sent(tab), browser: "friend")
+  friend = open_link(sent(tab), browser: "friend")
   tab.close()
-  wait(1s)
   expect friend.texts(css(".sign")) == ["↑ +7", "↓ −7", "↑ +7", "↓ −7"]
   already_heard = heard().size
   friend.click("Play it back")
