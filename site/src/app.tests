@@ -1,5 +1,6 @@
 import test_tabs { css, open_tab, wait }
 import ./player { QuietSpeaker, go, held, lit, notice, open_doors, play, tally, walk, whereabouts }
+import ./waits { wait_for_animation }
 
 with test_tabs, Speaker = QuietSpeaker {}
 
@@ -146,7 +147,7 @@ test "on a phone on its side, the next house opens with its piano and doors abov
   tab.resize(844, 390)
   walk(tab, "right A4 right")
   tab.click("Next house")
-  wait(1s)
+  wait_for_animation()
   keys = tab.bounding_box(css(".keys"))
   parts = tab.bounding_boxes(css(".piano, .door"))
   expect parts.size == 5 and parts.all(part => 0.0 <= part.y and part.y + part.height <= keys.y)

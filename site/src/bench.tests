@@ -1,7 +1,8 @@
 // Naming a house and setting up its piano, and what follows it or doesn't.
 import test_tabs { BrowserTab, css, open_tab, role, wait }
 import ./builder {
-  add_room, answer, build_sleepers, choose, copy_this_house, open_workshop, score, sentence,
+  add_room, answer, build_sleepers, choose, copy_this_house, open_workshop, play_house, score,
+  sentence,
 }
 import ./player {
   QuietSpeaker, all_saved, heard, held, listed, open_link, sent, tally, visit_link, walk,
@@ -9,6 +10,7 @@ import ./player {
 }
 import ./sample { odd_name, sleepers_code }
 import ./synth { Speaker }
+import ./waits { wait_for_save, wait_for_search }
 
 with test_tabs, Speaker = QuietSpeaker {}
 
@@ -17,8 +19,7 @@ fn renamed_sleepers() -> BrowserTab {
   tab = open_workshop()
   build_sleepers(tab)
   tab.type("Door to the garden", "1")
-  wait(1s)
-  tab.click("Play")
+  play_house(tab)
   walk(tab, "E♭4 right right right")
   tab.click("My houses")
   tab.click("Change")
@@ -125,7 +126,7 @@ test "the opening notes are chosen in order, and the keys one by one or all at o
   expect sentence(tab) == "A key can't both be on the piano and lie in a room."
   tab.click("All keys")
   tab.click(role(:checkbox, "G4"))
-  wait(1s)
+  wait_for_search()
   expect heard() == ["", ""]
   tab.click("Play")
   expect held(tab) == "C5 C3 C5" and tab.texts(css(".key.missing .name")) == ["D3", "G4"]
@@ -140,7 +141,7 @@ test "two tabs that take turns on different houses lose neither" {
   for i, tab in tabs { tab.type("Name", ["One", "Two"][i]) }
   for i, tab in tabs { tab.type("Door to the garden", ["4", "6"][i]) }
   for i, tab in tabs { add_room(tab, ["0,1", "0,-1"][i]) }
-  wait(1s)
+  wait_for_save()
   for tab in tabs {
     expect tab.is_enabled("Undo")
     tab.reload()
@@ -171,6 +172,6 @@ test "random building never breaks the page" {
   set_time_limit(120s)
   tab = open_tab("/?house={each(7, 9)}")
   copy_this_house(tab)
-  wait(1s)
+  wait_for_search()
   tab.run_random_steps(60)
 }

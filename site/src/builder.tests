@@ -1,5 +1,6 @@
 // What the page tests do in the workshop, and read back from it.
-import test_tabs { BrowserTab, css, open_tab, wait }
+import test_tabs { BrowserTab, css, open_tab }
+import ./waits { wait_for_search }
 
 // Opens the workshop on a new house.
 pub fn open_workshop() -> BrowserTab {
@@ -15,7 +16,7 @@ pub fn copy_this_house(tab: BrowserTab) {
 }
 
 pub fn play_house(tab: BrowserTab) {
-  wait(1s)
+  wait_for_search()
   tab.click("Play")
 }
 
@@ -47,12 +48,12 @@ pub fn build_sleepers(tab: BrowserTab) {
 
 // What the workshop says about the way out, once it has had time to work it out.
 pub fn answer(tab: BrowserTab) -> Text {
-  wait(1s)
+  wait_for_search()
   tab.texts(css(".standing .answer")).join("")
 }
 
 pub fn score(tab: BrowserTab) -> List<Text> {
-  wait(1s)
+  wait_for_search()
   tab.texts(css(".score .earned:not(:empty), .best"))
 }
 

@@ -4,6 +4,7 @@ import ./player {
 }
 import ./sample { largest_design, sleepers_design }
 import ./synth { Speaker }
+import ./waits { wait_for_search }
 
 with test_tabs, Speaker = QuietSpeaker {}
 
@@ -76,7 +77,7 @@ test "in a built house a hint takes a moment, and following the hints gets out a
     if tab.is_visible("Stop") { break }
     tab.click("Hint")
     expect notice(tab) == "Working out a hint…" and tab.count(css(".hinted")) == 0
-    wait(1s)
+    wait_for_search()
     tab.click(css(".hinted"))
   }
 
@@ -88,14 +89,14 @@ test "a hint that's still being worked out is dropped when the player does somet
   walk(tab, "right")
   tab.click("Hint")
   tab.click(each("Roll left", "Undo", "Start over", "House 1, The Gatehouse", css(".room.here")))
-  wait(1s)
+  wait_for_search()
   expect notice(tab) == "" and tab.count(css(".hinted")) == 0
 }
 
 test "a hint that's still being worked out arrives behind the rules" {
   tab = open_link(link_to(sleepers_design(1)))
   for button in ["Hint", "Rules"] { tab.click(button) }
-  wait(1s)
+  wait_for_search()
   tab.click("Back to the house")
   expect notice(tab).ends_with("You can still get out in 1 note in all.")
   expect tab.count(css(".hinted")) == 1
@@ -104,11 +105,11 @@ test "a hint that's still being worked out arrives behind the rules" {
 test "a hint can be for a house that takes no notes" {
   tab = open_link(link_to(sleepers_design(7)))
   tab.click("Hint")
-  wait(1s)
+  wait_for_search()
   expect notice(tab) == "Roll right. You can still get out in 0 notes in all."
   walk(tab, "C4")
   tab.click("Hint")
-  wait(1s)
+  wait_for_search()
   expect notice(tab)
     == "Roll right. That gets you out in 1 note in all, but for 0 you'd have to undo."
 }

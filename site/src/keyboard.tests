@@ -1,6 +1,7 @@
-import test_tabs { BrowserTab, css, open_tab, wait }
+import test_tabs { BrowserTab, css, open_tab }
 import ./player { QuietSpeaker, held, lit, play }
 import ./synth { Speaker }
+import ./waits { wait_for_animation }
 
 with test_tabs, Speaker = QuietSpeaker {}
 
@@ -87,7 +88,7 @@ test "the Z row plays the lower octave and the Q row the upper, with the black k
 test "a bracket reaches from the middle of one held key to the middle of the other" {
   tab = open_tab("/")
   play(tab, "B♭3")
-  wait(1s)
+  wait_for_animation()
   bracket = tab.bounding_box(css(".brackets .outer"))
   low = tab.bounding_box(css(".key[data-note='B♭3']"))
   high = tab.bounding_box(css(".key[data-note='G4']"))

@@ -7,6 +7,7 @@ import ./player {
 }
 import ./sample { at, odd_name, odd_tip, sleepers_code, sleepers_design, with_changes }
 import ./synth { Speaker }
+import ./waits { wait_for_save, wait_for_search, wait_for_shelf }
 
 with test_tabs, Speaker = QuietSpeaker {}
 
@@ -18,7 +19,7 @@ test "a friend's house joins the list only when it's kept, and only once" {
   expect listed(first) == [] and first.has_text(css("main"), "There's nothing here yet.")
 
   second.click("Keep this house")
-  wait(1s)
+  wait_for_save()
   first.click("Back to the game")
   expect not first.is_visible("Keep this house") and not second.is_visible("Keep this house")
   expect listed(first) == [odd_name] and first.texts(css("li .earned")) == ["★★★"]
@@ -46,8 +47,7 @@ test "a copy has a built house's tip, but not that of one of the twelve" {
   }
 
   copy_this_house(tab)
-  wait(1s)
-  tab.click("Play")
+  play_house(tab)
   expect tip(tab) == expected
 }
 
@@ -66,9 +66,9 @@ test "a listed house is copied as it's listed, and the game's as it was last pla
   tab.click("My houses")
   for _ in 0..2 {
     expect tab.texts(css("button.copy")) == ["Copy “My house” as last played"]
-    wait(1s)
+    wait_for_save()
     tab.reload()
-    wait(1s)
+    wait_for_search()
   }
 
   as_listed = ("My house", "Look upstairs.", "7", "Best possible: 0 notes")
@@ -149,7 +149,7 @@ test "a listed house is played or sent once its best possible is known, even aft
   tab.reload()
   expect becomes_true(1s, () => tab.is_visible("Working out the best possible…"))
   expect tab.is_disabled("Play") and tab.is_disabled("Copy link")
-  wait(1s)
+  wait_for_search()
   tab.click("Copy link")
   expect sent(tab) == "/?plan={sleepers_code}"
     and tab.is_visible("The link to this house has been copied.")
@@ -170,7 +170,7 @@ test "deleting a house asks first, and leaves the others and its link" {
   tab.click(in_row(odd_name, "Delete"))
   expect tab.texts(css("dialog h2")) == ["Delete “{odd_name}”?"]
   tab.click("Delete it")
-  wait(1s)
+  wait_for_save()
   tab.reload()
   expect listed(tab) == ["Twin"] and tab.texts(css(".best")) == ["your best 1"]
   expect open_link(link_to(sleepers_design(1))).texts(css("h2")) == [odd_name]
@@ -184,7 +184,7 @@ test "two houses that differ only in their tips show them, in the list and befor
     tab.click("New house")
     tab.type("Name", "Gift")
     tab.type("Tip", text)
-    wait(1s)
+    wait_for_save()
     tab.click("My houses")
   }
 
@@ -214,16 +214,16 @@ test "the tip that's shown is that of the house that's sent or deleted, and no t
 
 test "the question before deleting follows what another tab does to that house" {
   first = open_workshop()
-  wait(1s)
+  wait_for_save()
   second = open_tab("/?workshop=list")
-  wait(1s)
+  wait_for_shelf()
   second.click("Delete")
   first.type("Name", "Gift")
   first.type("Tip", odd_tip)
-  wait(1s)
+  wait_for_save()
   expect second.texts(css("dialog h2, dialog .tip")) == ["Delete “Gift”?", odd_tip]
   for button in ["My houses", "Delete", "Delete it"] { first.click(button) }
-  wait(1s)
+  wait_for_save()
   expect second.count(css("dialog")) == 0
 }
 
@@ -231,7 +231,7 @@ test "a house that can't be saved is still listed, and the page says so" {
   tab = open_link(link_to(sleepers_design(1)))
   tab.set_storage_full(true)
   tab.click("Keep this house")
-  wait(1s)
+  wait_for_save()
   expect tab.is_visible("This browser isn't saving your houses.")
   expect listed(tab) == [odd_name] and tab.is_visible("This browser isn't saving your houses.")
 }
@@ -250,11 +250,11 @@ test "the game stops behind the list, takes no keys, and is as it was on coming 
 
 test "a friend's route is still there after a look at the list" {
   tab = open_tab("/?plan={sleepers_code}&route=pRRR")
-  if each(true, false) { wait(1s) }
+  if each(true, false) { wait_for_search() }
   tab.click("Build")
   tab.reload()
   tab.click("Back to the game")
   tab.reload()
-  wait(1s)
+  wait_for_search()
   expect tab.is_visible("Try it yourself") and whereabouts(tab) == "3,0"
 }

@@ -5,33 +5,34 @@ import ./design { Design }
 import ./notes
 import ./synth { Speaker }
 import ./voicing { Tone }
+import ./waits { wait_for_save, wait_for_search, wait_for_shelf }
 
 // A link holds all that there is to a built house.
 pub fn link_to(design: Design) -> Text { "/?plan={codes.write_design(design)}" }
 
-// Opens a link to a built house in a new tab, and waits for the house to open.
+// Opens a link to a built house in a new tab.
 pub fn open_link(link: Str, browser: Str = "tab") -> BrowserTab {
   tab = open_tab(link, browser: browser)
-  wait(1s)
+  wait_for_search()
   tab
 }
 
 // The same, in a tab that's already open.
 pub fn visit_link(tab: BrowserTab, link: Str) {
   tab.visit(link)
-  wait(1s)
+  wait_for_search()
 }
 
 pub fn keep(tab: BrowserTab, design: Design) {
   visit_link(tab, link_to(design))
   tab.click("Keep this house")
-  wait(1s)
+  wait_for_save()
 }
 
 // Goes to "My houses", and reads the names there.
 pub fn listed(tab: BrowserTab) -> List<Text> {
   tab.click("Build")
-  wait(1s)
+  wait_for_shelf()
   tab.texts(css("li h3"))
 }
 

@@ -10,6 +10,7 @@ import ./sample {
 }
 import ./synth { Speaker }
 import ./twelve { levels }
+import ./waits { wait_for_search }
 
 with test_tabs, Speaker = QuietSpeaker {}
 
@@ -17,7 +18,7 @@ test "a link opens its house once the best possible is known, and keys do nothin
   tab = open_tab("/?plan={sleepers_code}")
   expect tab.is_visible("Working out this house's best possible…")
   tab.press("q")
-  wait(1s)
+  wait_for_search()
   expect tab.texts(css("h2")) == [odd_name] and tab.is_visible("(best possible 1)")
   expect tab.texts(css(".door text")) == ["3", "4", "1"]
     and tab.count(css("nav [aria-current]")) == 0
@@ -33,7 +34,7 @@ test "a link's house shows its tip as plain text, or else the usual one" {
 test "a house that's chosen meanwhile isn't replaced by the link's" {
   tab = open_tab("/?plan={sleepers_code}")
   tab.click("House 1, The Gatehouse")
-  wait(1s)
+  wait_for_search()
   expect tab.texts(css("h2")) == ["The Gatehouse"] and tab.address() == "/?house=1"
 }
 
@@ -41,7 +42,7 @@ test "a friend's own route and score are kept" {
   tab = open_link(link_to(sleepers_design(1)))
   walk(tab, "E♭4 right")
   tab.reload()
-  wait(1s)
+  wait_for_search()
   expect whereabouts(tab) == "1,0"
   walk(tab, "right right")
   expect tab.texts(css(".verdict .earned")) == ["★★★"] and not tab.is_visible("Next house")

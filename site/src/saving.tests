@@ -1,8 +1,9 @@
 // Which route is shown, which is saved and what Undo brings back, against a plain model.
-import test_tabs { BrowserTab, css, open_tab, wait }
+import test_tabs { BrowserTab, open_tab }
 import ./builder { change_house, open_workshop, play_house }
 import ./player { QuietSpeaker, held, play, tally }
 import ./synth { Speaker }
+import ./waits { wait_for_search }
 
 with test_tabs, Speaker = QuietSpeaker {}
 
@@ -73,7 +74,7 @@ fn take_turn(tab: BrowserTab, act: Act, is_built: Bool) {
     }
     :leave(:reload) => {
       tab.reload()
-      wait(1s)
+      wait_for_search()
     }
   }
 }

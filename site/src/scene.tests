@@ -1,6 +1,7 @@
 import test_tabs { css, open_tab, role, wait }
 import ./player { QuietSpeaker, go, held, notice, open_doors, play, tally, walk, whereabouts }
 import ./synth { Speaker }
+import ./waits { wait_for_animation }
 
 with test_tabs, Speaker = QuietSpeaker {}
 
@@ -96,7 +97,7 @@ test "a room can be chosen without a pointer" {
 test "the piano is drawn inside the room that it's in" {
   tab = open_tab("/?house=9")
   tab.press("down")
-  wait(1s)
+  wait_for_animation()
   room = tab.bounding_box(css(".room[data-place='0,-1'] .paper"))
   above = tab.bounding_box(css(".room[data-place='0,0'] .paper"))
   piano = tab.bounding_box(css(".piano"))

@@ -1,13 +1,14 @@
 // Going between the game, "My houses" and the workshop, and what the address then says.
-import test_tabs { css, open_tab, wait }
+import test_tabs { css, open_tab }
 import ./player { QuietSpeaker, held, tally, walk }
 import ./synth { Speaker }
+import ./waits { wait_for_shelf }
 
 with test_tabs, Speaker = QuietSpeaker {}
 
 test "an address that names no house in the workshop shows the list, with the game behind it" {
   tab = open_tab("/?house=3&workshop=nonsense")
-  wait(1s)
+  wait_for_shelf()
   expect tab.texts(css("h2")) == ["My houses"]
   tab.click("Back to the game")
   expect tab.texts(css("h2")) == ["Nursery Cottage"] and tab.address() == "/?house=3"

@@ -94,6 +94,6 @@ test "the real synthesizer plays without a complaint from the browser" with test
   tab = open_tab("/?house=6")
   walk(tab, "A4 up down")
   tab.click("Turn sound off")
-  wait(1s)
+  wait(1s)  // The browser may not complain at once.
   expect held(tab) == "C4 A3 A4" and tab.browser_messages().is_empty()
 }

@@ -11,6 +11,7 @@ import ./player {
 import ./sample { odd_tip }
 import ./synth { Speaker }
 import ./twelve { levels }
+import ./waits { wait_for_save, wait_for_search, wait_for_shelf }
 
 with test_tabs, Speaker = QuietSpeaker {}
 
@@ -20,7 +21,7 @@ const three_stars: List<Text> = ["★★★", "your best 1"]
 
 fn link_with_tip(tab: BrowserTab, text: Str) -> Text {
   tab.type("Tip", text)
-  wait(1s)
+  wait_for_search()
   tab.click("Copy link")
   sent(tab)
 }
@@ -47,13 +48,13 @@ test "a tip takes the place of the usual sentence, without the spaces round it" 
   for _ in 0..2 {
     expect tip(tab) == clue and not tab.is_visible(usual)
     tab.reload()
-    wait(1s)
+    wait_for_search()
   }
 }
 
 test "a word that's added to a tip is one change, and leaves the score and the route" {
   tab = finished_house()
-  wait(1s)
+  wait_for_save()
   saved = all_saved(tab)
   tab.focus("Tip")
   tab.press("end")
@@ -90,14 +91,14 @@ test "a house that differs only in its tip is kept beside the other, with its sc
   friend = open_link(first_link, browser: "friend")
   friend.click("Keep this house")
   walk(friend, "A4 right")
-  wait(1s)
+  wait_for_save()
 
   second_link = link_with_tip(tab, "Happy birthday!")
   friend.visit(second_link)
   expect score(friend) == ["your best 1"] and whereabouts(friend) == "1,0"
   friend.click("Keep this house")
   for link in [first_link, second_link] {
-    wait(1s)
+    wait_for_save()
     visit_link(friend, link)
     expect not friend.is_visible("Keep this house") and listed(friend) == ["My house", "My house"]
   }
@@ -116,9 +117,9 @@ test "a tip that's too long is refused, typing one makes no move, and it can be 
   expect tab.count(css(".refused")) == 0
   tab.press("x")
   expect sentence(tab) == "A tip is one line of up to 120 characters."
-  wait(1s)
+  wait_for_save()
   tab.reload()
-  wait(1s)
+  wait_for_shelf()
   expect tab.value("Tip") == "x".repeat(120)
 
   add_room(tab, "0,1")
@@ -173,13 +174,13 @@ test "each spell of typing is its own change, unless it ends where it began" {
 test "a tip that's typed in one tab loses nothing that another has changed meanwhile" {
   first = open_workshop()
   first.type("Tip", "a")
-  wait(1s)
+  wait_for_save()
   second = open_tab(first.address())
-  wait(1s)
+  wait_for_shelf()
   add_room(second, "0,1")
-  wait(1s)
+  wait_for_save()
   first.press("backspace")
-  wait(1s)
+  wait_for_save()
   expect second.value("Tip") == "" and second.count(css(".room")) == 3
   first.click("Undo")
   expect first.value("Tip") == "a" and first.count(css(".room")) == 3 and first.is_disabled("Undo")

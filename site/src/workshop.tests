@@ -7,6 +7,7 @@ import ./player { QuietSpeaker, heard, keep, listed, open_link, sent, tally, wal
 import ./sample { largest_design }
 import ./synth { Speaker }
 import ./twelve { levels }
+import ./waits { wait_for_save, wait_for_search, wait_for_shelf }
 
 with test_tabs, Speaker = QuietSpeaker {}
 
@@ -80,7 +81,7 @@ test "a finished route's link carries its house, which a friend can then try" {
     expect friend.is_visible("(best possible 2)") and tally(friend) == "0 notes"
     expect friend.count(css(".best")) == 0 and friend.is_visible("Hint")
     friend.reload()
-    wait(1s)
+    wait_for_search()
   }
 }
 
@@ -118,7 +119,7 @@ test "the garden can't be chosen, and the sentence that says so lasts until the 
   expect sentence(tab) == "The garden is always on the ground, right of the last column."
   expect tab.is_visible(css(".parlor.here")) and tab.is_disabled("Undo")
   tab.type("Door to the garden", "none")
-  wait(1s)
+  wait_for_search()
   expect sentence(tab) == "The piano can never reach what's crossed out."
 }
 
@@ -227,18 +228,18 @@ test "undo goes back a change at a time, until the house is left" {
 test "of two tabs on one house, neither undoes the other's change, or brings it back once deleted" {
   first = open_workshop()
   add_room(first, "0,1")
-  wait(1s)
+  wait_for_save()
   second = open_tab(first.address())
-  wait(1s)
+  wait_for_shelf()
   add_room(second, "0,2")
-  wait(1s)
+  wait_for_save()
   expect first.count(css(".room")) == 4 and first.is_disabled("Undo")
   first.type("Room", "attic")
   first.click("Undo")
   expect first.count(css(".room")) == 4 and first.is_disabled("Undo")
 
   for button in ["My houses", "Delete", "Delete it"] { second.click(button) }
-  wait(1s)
+  wait_for_save()
   expect first.texts(css("h2")) == ["My houses"] and listed(first) == []
 }
 
@@ -250,6 +251,6 @@ test "when a change can't be saved, the workshop says so and goes on" {
     and tab.is_visible("This browser isn't saving your houses.")
   tab.set_storage_full(false)
   add_room(tab, "0,1")
-  wait(1s)
+  wait_for_save()
   expect not tab.is_visible("This browser isn't saving your houses.")
 }
