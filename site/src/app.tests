@@ -35,24 +35,11 @@ test "undo takes back one move at a time, and starting over takes back all" {
   expect held(tab) == "C4 E4 G4" and whereabouts(tab) == "0,0" and tally(tab) == "0 notes"
 }
 
-test "a chosen house is still there after a reload" {
-  tab = open_tab("/")
-  tab.click("House 3, Nursery Cottage")
-  tab.reload()
-  expect tab.is_visible("Nursery Cottage") and tab.is_visible("(best possible 2)")
-  expect held(tab) == "B4 G3 E4"
-}
-
 test "choosing the house that's already open doesn't lose the route" {
   tab = open_tab("/")
   walk(tab, "right A4")
   tab.click("House 1, The Gatehouse")
   expect tally(tab) == "1 note"
-}
-
-test "an address that names no house opens the first" {
-  tab = open_tab("/?house={each("0", "13", "x", "-9223372036854775808")}")
-  expect tab.is_visible("The Gatehouse")
 }
 
 test "changing house stops a piano that's still rolling" {

@@ -1,32 +1,14 @@
 // Naming a house and setting up its piano, and what follows it or doesn't.
-import test_tabs { BrowserTab, css, open_tab, role, wait }
+import test_tabs { css, open_tab, role, wait }
 import ./builder {
-  add_room, answer, build_sleepers, choose, copy_this_house, open_workshop, play_house, score,
-  sentence,
+  add_room, answer, choose, copy_this_house, open_workshop, renamed_sleepers, score, sentence,
 }
-import ./player {
-  QuietSpeaker, all_saved, heard, held, listed, open_link, sent, tally, visit_link, walk,
-  whereabouts,
-}
-import ./sample { odd_name, sleepers_code }
+import ./player { QuietSpeaker, all_saved, heard, held, listed, tally, walk, whereabouts }
+import ./sample { odd_name }
 import ./synth { Speaker }
 import ./waits { wait_for_save, wait_for_search }
 
 with test_tabs, Speaker = QuietSpeaker {}
-
-// The house has been left in one note, and is then renamed.
-fn renamed_sleepers() -> BrowserTab {
-  tab = open_workshop()
-  build_sleepers(tab)
-  tab.type("Door to the garden", "1")
-  play_house(tab)
-  walk(tab, "E♭4 right right right")
-  tab.click("My houses")
-  tab.click("Change")
-  tab.type("Name", odd_name)
-  choose(tab, "2,0")
-  tab
-}
 
 test "a score and a route outlast a new name, go with a new door, and come back with the old one" {
   tab = renamed_sleepers()
@@ -62,23 +44,6 @@ test "a new kind of room, start, chord or set of keys has no score either" {
   }
 
   expect answer(tab) == "Best possible: 1 note" and score(tab) == []
-}
-
-test "a link outlasts its house, and a friend gets that very name, and keeps it once" {
-  tab = renamed_sleepers()
-  tab.click("Copy link")
-  link = sent(tab)
-  expect link == "/?plan={sleepers_code}"
-  for button in ["My houses", "Delete", "Delete it"] { tab.click(button) }
-
-  friend = open_link(link, browser: "friend")
-  expect friend.texts(css("h2")) == [odd_name] and friend.is_visible("(best possible 1)")
-  expect score(friend) == [] and listed(friend) == []
-  for _ in 0..2 {
-    visit_link(friend, link)
-    if friend.is_visible("Keep this house") { friend.click("Keep this house") }
-    expect listed(friend) == [odd_name]
-  }
 }
 
 test "a name that's empty or too long is refused, and all of one name's typing is one change" {

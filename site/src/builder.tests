@@ -1,5 +1,7 @@
 // What the page tests do in the workshop, and read back from it.
 import test_tabs { BrowserTab, css, open_tab }
+import ./player { walk }
+import ./sample { odd_name }
 import ./waits { wait_for_search }
 
 // Opens the workshop on a new house.
@@ -71,4 +73,35 @@ pub fn marked(tab: BrowserTab) -> Text {
 
 pub fn offers_nothing(tab: BrowserTab) -> Bool {
   tab.is_disabled("Play") and tab.is_disabled("Copy link") and tab.count(css(".standing b")) == 0
+}
+
+// The house has been left in one note, and is then renamed.
+pub fn renamed_sleepers() -> BrowserTab {
+  tab = open_workshop()
+  build_sleepers(tab)
+  tab.type("Door to the garden", "1")
+  play_house(tab)
+  walk(tab, "E♭4 right right right")
+  tab.click("My houses")
+  tab.click("Change")
+  tab.type("Name", odd_name)
+  choose(tab, "2,0")
+  tab
+}
+
+// Finishes house 6, copies it, and finishes the copy with stairs of 7.
+pub fn finish_changed_copy() -> BrowserTab {
+  tab = open_tab("/?house=6")
+  walk(tab, "up A4 down right up A4 down A4 right")
+  copy_this_house(tab)
+  expect answer(tab) == "Best possible: 3 notes" and tab.count(css(".best")) == 0
+  tab.type("Stairs up", "3")
+  expect answer(tab) == "There's no way out." and marked(tab) == "hall library garden"
+  tab.type("Stairs up", "9")
+  expect answer(tab) == "There's no way out." and marked(tab) == "hall library attic garden"
+  tab.type("Stairs up", "7")
+  expect answer(tab) == "Best possible: 2 notes"
+  tab.click("Play")
+  walk(tab, "up A4 down right A4 right")
+  tab
 }

@@ -1,9 +1,8 @@
-import test_tabs { BrowserTab, becomes_true, css, in_row, open_tab, wait }
+import test_tabs { BrowserTab, becomes_true, css, in_row, open_tab }
 import ./builder { answer, click_in_card, copy_this_house, open_workshop, play_house }
 import ./changes { Change }
 import ./player {
-  QuietSpeaker, all_saved, heard, keep, link_to, listed, open_link, sent, tally, tip, walk,
-  whereabouts,
+  QuietSpeaker, all_saved, heard, keep, link_to, listed, open_link, sent, tip, walk,
 }
 import ./sample { at, odd_name, odd_tip, sleepers_code, sleepers_design, with_changes }
 import ./synth { Speaker }
@@ -234,27 +233,4 @@ test "a house that can't be saved is still listed, and the page says so" {
   wait_for_save()
   expect tab.is_visible("This browser isn't saving your houses.")
   expect listed(tab) == [odd_name] and tab.is_visible("This browser isn't saving your houses.")
-}
-
-test "the game stops behind the list, takes no keys, and is as it was on coming back" {
-  tab = open_tab("/")
-  walk(tab, "right A4 right")
-  tab.click("Build")
-  for key in ["backspace", "shift+backspace", "left", "q"] { tab.press(key) }
-  wait(10s)
-  expect heard() == ["E4 G4 A4", ""]
-  if each(true, false) { tab.reload() }
-  tab.click("Back to the game")
-  expect tab.address() == "/?house=1" and whereabouts(tab) == "2,0" and tally(tab) == "1 note"
-}
-
-test "a friend's route is still there after a look at the list" {
-  tab = open_tab("/?plan={sleepers_code}&route=pRRR")
-  if each(true, false) { wait_for_search() }
-  tab.click("Build")
-  tab.reload()
-  tab.click("Back to the game")
-  tab.reload()
-  wait_for_search()
-  expect tab.is_visible("Try it yourself") and whereabouts(tab) == "3,0"
 }

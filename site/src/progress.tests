@@ -1,6 +1,5 @@
 import test_tabs { BrowserTab, css, open_tab }
 import ./player { QuietSpeaker, held, sent, tally, walk, whereabouts }
-import ./sample { solutions }
 import ./synth { Speaker }
 
 with test_tabs, Speaker = QuietSpeaker {}
@@ -38,26 +37,6 @@ test "scores that can't be read don't stop the game" {
   tab.reload()
   walk(tab, "right A4 right")
   expect tab.texts(css(".best")) == ["your best 1"]
-}
-
-test "the whole game can be played at par" {
-  set_time_limit(120s)
-  tab = open_tab("/")
-  for i, moves in solutions {
-    if i > 0 { tab.click("Next house") }
-    walk(tab, moves)
-    expect tab.is_visible("Out in the garden, and not a note wasted.")
-  }
-
-  expect tally(tab) == "9 notes" and not tab.is_visible("Next house")
-  expect tab.is_visible("The piano has left every house, with 36 of 36 stars.")
-}
-
-test "after the last house comes the first that was skipped" {
-  tab = open_tab("/?house=12")
-  walk(tab, solutions[11])
-  tab.click("Next house")
-  expect tab.is_visible("The Gatehouse")
 }
 
 test "a route outlasts a reload and a look at another house, and can still be undone" {

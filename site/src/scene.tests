@@ -1,5 +1,8 @@
 import test_tabs { css, open_tab, role, wait }
-import ./player { QuietSpeaker, go, held, notice, open_doors, play, tally, walk, whereabouts }
+import ./player {
+  QuietSpeaker, go, held, link_to, notice, open_doors, open_link, play, tally, walk, whereabouts,
+}
+import ./sample { largest_design }
 import ./synth { Speaker }
 import ./waits { wait_for_animation }
 
@@ -118,4 +121,14 @@ test "the sign for going up is at the foot of the stairs, and the one for going 
   head = tab.bounding_box(css(".parlor .paper"))
   expect tab.bounding_box(css(".sign", text: "↑ +5")).overlaps(foot)
   expect tab.bounding_box(css(".sign", text: "↓ −5")).overlaps(head)
+}
+
+test "where stairs stand on stairs, no sign covers another" {
+  set_time_limit(120s)
+  tab = open_link(link_to(largest_design(1)))
+  for (width, height) in [(1280, 800), (360, 740)] {
+    tab.resize(width, height)
+    signs = tab.bounding_boxes(css(".sign"))
+    expect signs.size == 12 and signs.all(sign => signs.count(other => other.overlaps(sign)) == 1)
+  }
 }

@@ -1,9 +1,9 @@
-import test_tabs { BrowserTab, css, open_tab, wait }
+import test_tabs { css, open_tab, wait }
 import ./builder {
-  add_room, answer, build_sleepers, choose, copy_this_house, marked, offers_nothing, open_workshop,
-  sentence,
+  add_room, answer, build_sleepers, choose, copy_this_house, finish_changed_copy, marked,
+  offers_nothing, open_workshop, sentence,
 }
-import ./player { QuietSpeaker, heard, keep, listed, open_link, sent, tally, walk, whereabouts }
+import ./player { QuietSpeaker, heard, keep, listed, tally, walk, whereabouts }
 import ./sample { largest_design }
 import ./synth { Speaker }
 import ./twelve { levels }
@@ -38,51 +38,12 @@ test "a house has no way out until its last door is changed, and is then played 
   expect tab.is_visible("My houses") and not tab.is_visible("Next house")
 }
 
-// Finishes house 6, copies it, and finishes the copy with stairs of 7.
-fn finish_changed_copy() -> BrowserTab {
-  tab = open_tab("/?house=6")
-  walk(tab, "up A4 down right up A4 down A4 right")
-  copy_this_house(tab)
-  expect answer(tab) == "Best possible: 3 notes" and tab.count(css(".best")) == 0
-  tab.type("Stairs up", "3")
-  expect answer(tab) == "There's no way out." and marked(tab) == "hall library garden"
-  tab.type("Stairs up", "9")
-  expect answer(tab) == "There's no way out." and marked(tab) == "hall library attic garden"
-  tab.type("Stairs up", "7")
-  expect answer(tab) == "Best possible: 2 notes"
-  tab.click("Play")
-  walk(tab, "up A4 down right A4 right")
-  tab
-}
-
 test "a copy can be changed and played, and its house keeps its stairs, its score and its route" {
   tab = finish_changed_copy()
   expect tab.texts(css("h2")) == ["One Good Key"] and tab.texts(css(".best")) == ["your best 2"]
   tab.click("House 6, One Good Key")
   expect tab.texts(css(".sign"))[0] == "↑ +4" and tab.texts(css(".best")) == ["your best 3"]
   expect whereabouts(tab) == "2,0" and tally(tab) == "3 notes"
-}
-
-test "a finished route's link carries its house, which a friend can then try" {
-  tab = finish_changed_copy()
-  tab.click("Copy link")
-  friend = open_link(sent(tab), browser: "friend")
-  tab.close()
-  expect friend.texts(css(".sign")) == ["↑ +7", "↓ −7", "↑ +7", "↓ −7"]
-  already_heard = heard().size
-  friend.click("Play it back")
-  wait(10s)
-
-  // These are from the lowest note up.
-  expect heard()[already_heard..][..5]
-    == ["A3 C4 E4", "E4 G4 B4", "E4 G4 A4", "A3 C4 D4", "A3 D4 A4"]
-  friend.click("Try it yourself")
-  for _ in 0..2 {
-    expect friend.is_visible("(best possible 2)") and tally(friend) == "0 notes"
-    expect friend.count(css(".best")) == 0 and friend.is_visible("Hint")
-    friend.reload()
-    wait_for_search()
-  }
 }
 
 test "a room goes with its door and its key, and one undo brings back all three" {

@@ -1,13 +1,11 @@
-// Playing a built house that came in a link.
+// What each kind of link opens, and what the page says about one that it can't follow.
 import test_tabs { BrowserTab, css, open_tab, wait }
 import ./changes { copy_of }
 import ./player {
   QuietSpeaker, all_saved, heard, link_to, notice, open_link, tally, tip, visit_link, walk,
   whereabouts,
 }
-import ./sample {
-  largest_design, odd_name, odd_tip, sleepers_code, sleepers_design, solutions, tipped_code,
-}
+import ./sample { odd_name, odd_tip, sleepers_code, sleepers_design, solutions, tipped_code }
 import ./synth { Speaker }
 import ./twelve { levels }
 import ./waits { wait_for_search }
@@ -127,12 +125,58 @@ test "a link that's cut short in its route still opens the house" {
   expect tab.texts(css("h2")) == [odd_name] and whereabouts(tab) == "0,0"
 }
 
-test "where stairs stand on stairs, no sign covers another" {
-  set_time_limit(120s)
-  tab = open_link(link_to(largest_design(1)))
-  for (width, height) in [(1280, 800), (360, 740)] {
-    tab.resize(width, height)
-    signs = tab.bounding_boxes(css(".sign"))
-    expect signs.size == 12 and signs.all(sign => signs.count(other => other.overlaps(sign)) == 1)
-  }
+test "an address that names no house opens the first" {
+  tab = open_tab("/?house={each("0", "13", "x", "-9223372036854775808")}")
+  expect tab.is_visible("The Gatehouse")
+}
+
+// A link that was sent has to go on working, so its letters are written out here.
+test "a long link that rolls in all four directions is read as it always was" {
+  tab = open_tab("/?house=12&route=RLooUyfoRtURLoDrRRoDR")
+  expect whereabouts(tab) == "4,0" and tally(tab) == "9 notes"
+}
+
+const sent_links = [
+  ("house=1&route=RvR", "The Gatehouse"),
+  ("house=2&route=vRRoRR", "The Long Gallery"),
+  ("house=3&route=RmtRR", "Nursery Cottage"),
+  ("house=4&route=loRhRRR", "Two Sleepers"),
+  ("house=5&route=RjRyDxR", "The Back Stairs"),
+  ("house=6&route=UvDRUvDvR", "One Good Key"),
+  ("house=7&route=mjUvLRDyRR", "Lost Property"),
+  ("house=8&route=hlUqRRvRDxR", "Over the Top"),
+  ("house=9&route=DyRfjqRUqR", "The Cellar Steps"),
+  ("house=10&route=fmURDLfmURDRR", "Penrose Lodge"),
+  ("house=11&route=LlRDqRLhLyqmDRRhR", "The Tall House"),
+  ("house=12&route=RLooUyfoRtURLoDrRRoDR", "Cadence Manor"),
+]
+
+test "each of the twelve houses keeps its number, so a link to it goes on working" {
+  (query, name) = sent_links[each(0..sent_links.size)]
+  tab = open_tab("/?{query}")
+  expect tab.is_visible(name) and tab.is_visible(css(".garden.here"))
+}
+
+test "a link can hold a route that wandered for hundreds of moves" {
+  tab = open_tab("/?house=1&route={"RL".repeat(200)}R{"ay".repeat(50)}mrR")
+  expect whereabouts(tab) == "2,0" and tally(tab) == "102 notes"
+}
+
+test "a friend's route earns no score, and the house can then be tried afresh" {
+  tab = open_tab("/?house=1&route=RvR")
+  tab.press("backspace")
+  expect notice(tab) == ""
+  walk(tab, "right")
+  expect tally(tab) == "1 note" and tab.count(css(".best")) == 0
+  tab.click("Try it yourself")
+  tab.reload()
+  expect whereabouts(tab) == "0,0"
+  walk(tab, "right A4 right")
+  expect tab.texts(css(".best")) == ["your best 1"]
+}
+
+test "a link whose route goes through a shut door opens the house at its start" {
+  tab = open_tab("/?house=1&route=RR")
+  expect whereabouts(tab) == "0,0" and tab.is_visible("Hint")
+  expect notice(tab) == "That link's route can't be followed. It may have been cut short."
 }
