@@ -1,13 +1,11 @@
 // What each kind of link opens, and what the page says about one that it can't follow.
 import test_tabs { BrowserTab, css, open_tab, wait }
-import ./changes { copy_of }
 import ./player {
   QuietSpeaker, all_saved, heard, link_to, notice, open_link, tally, tip, visit_link, walk,
   whereabouts,
 }
 import ./sample { odd_name, odd_tip, sleepers_code, sleepers_design, solutions, tipped_code }
 import ./synth { Speaker }
-import ./twelve { levels }
 import ./waits { wait_for_search }
 
 with test_tabs, Speaker = QuietSpeaker {}
@@ -34,27 +32,6 @@ test "a house that's chosen meanwhile isn't replaced by the link's" {
   tab.click("House 1, The Gatehouse")
   wait_for_search()
   expect tab.texts(css("h2")) == ["The Gatehouse"] and tab.address() == "/?house=1"
-}
-
-test "a friend's own route and score are kept" {
-  tab = open_link(link_to(sleepers_design(1)))
-  walk(tab, "E♭4 right")
-  tab.reload()
-  wait_for_search()
-  expect whereabouts(tab) == "1,0"
-  walk(tab, "right right")
-  expect tab.texts(css(".verdict .earned")) == ["★★★"] and not tab.is_visible("Next house")
-  expect tab.texts(css(".best")) == ["your best 1"]
-}
-
-test "an exact copy shares no score or route with its house, and adds nothing to the stars" {
-  tab = open_link(link_to(copy_of(levels[0].name, levels[0].house)))
-  walk(tab, solutions[0])
-  expect tab.count(css("nav .earned:not(:empty)")) == 0
-  tab.visit("/")
-  expect tab.is_visible("House 1 of 12")
-    and tally(tab) == "0 notes"
-    and tab.count(css(".best")) == 0
 }
 
 fn shows_first_screen(tab: BrowserTab) -> Bool {

@@ -1,3 +1,4 @@
+// What the garden offers next.
 import test_tabs { open_tab }
 import ./player { QuietSpeaker, tally, walk }
 import ./sample { solutions }

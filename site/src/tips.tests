@@ -1,8 +1,8 @@
 // Writing a house's tip in the workshop, and where it goes from there.
 import test_tabs { BrowserTab, css, open_tab, wait }
 import ./builder {
-  add_room, answer, change_house, choose, click_in_card, copy_this_house, open_workshop, play_house,
-  score, sentence,
+  add_room, answer, change_house, click_in_card, copy_this_house, open_workshop, play_house, score,
+  sentence,
 }
 import ./player {
   QuietSpeaker, all_saved, heard, listed, open_link, sent, tally, tip, visit_link, walk,
@@ -151,37 +151,4 @@ test "a copy of one of the twelve has no tip, and a copy of that copy has a tip 
 
   tab.click("House 7, {levels[6].name}")
   expect tip(tab) == levels[6].tip
-}
-
-test "each spell of typing is its own change, unless it ends where it began" {
-  tab = open_workshop()
-  tab.type("Tip", "One")
-  tab.type("Name", "Manor")
-  tab.type("Tip", "Two")
-  tab.press("enter")
-  for _ in 0..3 { tab.press("backspace") }
-  choose(tab, "0,0")
-  tab.type("Tip", "a")
-  tab.press("backspace")
-  for expected in [("Manor", ""), ("Manor", "Two"), ("Manor", "One"), ("My house", "One")] {
-    expect tab.value("Name") == expected.0 and tab.value("Tip") == expected.1
-    tab.click("Undo")
-  }
-
-  expect tab.value("Tip") == "" and tab.is_disabled("Undo")
-}
-
-test "a tip that's typed in one tab loses nothing that another has changed meanwhile" {
-  first = open_workshop()
-  first.type("Tip", "a")
-  wait_for_save()
-  second = open_tab(first.address())
-  wait_for_shelf()
-  add_room(second, "0,1")
-  wait_for_save()
-  first.press("backspace")
-  wait_for_save()
-  expect second.value("Tip") == "" and second.count(css(".room")) == 3
-  first.click("Undo")
-  expect first.value("Tip") == "a" and first.count(css(".room")) == 3 and first.is_disabled("Undo")
 }

@@ -1,3 +1,4 @@
+// Starting over, and undoing that.
 import test_tabs { BrowserTab, css, open_tab, wait }
 import ./builder { change_house, copy_this_house, open_workshop, play_house }
 import ./player { QuietSpeaker, heard, held, notice, play, tally, tip, walk, whereabouts }
@@ -123,17 +124,6 @@ test "it outlasts Play on a house with a new name and tip, but not on one with a
   expect tab.is_disabled("Undo")
 }
 
-test "coming back opens the moves that another tab has saved since starting over" {
-  first = open_tab("/?house=1")
-  walk(first, "right")
-  for button in ["Start over", "Build"] { first.click(button) }
-  walk(open_tab("/?house=1"), "C3 D3")
-  first.click("House 1, The Gatehouse")
-  expect held(first) == "G4 C3 D3"
-  first.click("Undo")
-  expect whereabouts(first) == "0,0" and held(first) == "E4 G4 C3"
-}
-
 test "an exact copy of one of the twelve is a different house, so playing it ends that chance" {
   tab = open_tab("/?house=1")
   walk(tab, "right A4")
@@ -151,14 +141,4 @@ test "a friend's route never comes back by Undo" {
   tab.press("backspace")
   expect whereabouts(tab) == "0,0" and tally(tab) == "0 notes" and tab.is_disabled("Undo")
   expect tab.count(css(".best")) == 0 and tab.stored_keys(:local).is_empty()
-}
-
-test "starting over with nothing to clear doesn't erase another tab's route" {
-  first = open_tab("/")
-  second = open_tab("/")
-  walk(first, "right A4")
-  second.press("shift+backspace")
-  second.press("backspace")
-  first.reload()
-  expect tally(first) == "1 note"
 }

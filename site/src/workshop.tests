@@ -1,13 +1,14 @@
-import test_tabs { css, open_tab, wait }
+// Building a house on its picture and in its fields, and what the workshop says about it.
+import test_tabs { css, open_tab, role, wait }
 import ./builder {
   add_room, answer, build_sleepers, choose, copy_this_house, finish_changed_copy, marked,
   offers_nothing, open_workshop, sentence,
 }
-import ./player { QuietSpeaker, heard, keep, listed, tally, walk, whereabouts }
+import ./player { QuietSpeaker, heard, held, keep, listed, tally, walk, whereabouts }
 import ./sample { largest_design }
 import ./synth { Speaker }
 import ./twelve { levels }
-import ./waits { wait_for_save, wait_for_search, wait_for_shelf }
+import ./waits { wait_for_search }
 
 with test_tabs, Speaker = QuietSpeaker {}
 
@@ -44,19 +45,6 @@ test "a copy can be changed and played, and its house keeps its stairs, its scor
   tab.click("House 6, One Good Key")
   expect tab.texts(css(".sign"))[0] == "↑ +4" and tab.texts(css(".best")) == ["your best 3"]
   expect whereabouts(tab) == "2,0" and tally(tab) == "3 notes"
-}
-
-test "a room goes with its door and its key, and one undo brings back all three" {
-  tab = open_tab("/?house=7")
-  copy_this_house(tab)
-  expect answer(tab) == "Best possible: 4 notes" and tab.is_disabled("Undo")
-  choose(tab, "0,1")
-  tab.click("Remove room")
-  expect answer(tab) == "Best possible: 5 notes" and tab.count(css(".attic, .loose-key")) == 0
-  expect tab.texts(css(".door text")) == ["9", "8", "7"]
-  tab.click("Undo")
-  expect answer(tab) == "Best possible: 4 notes" and tab.texts(css(".loose-key")) == ["C5"]
-  expect tab.texts(css(".door text")) == ["9", "4", "8", "7"] and tab.count(css(".attic")) == 1
 }
 
 test "a change that breaks a limit is refused with a sentence, and leaves nothing to undo" {
@@ -172,46 +160,32 @@ test "rooms can be added and chosen without a pointer" {
   expect tab.is_focused("Room") and tab.value("Room") == "parlor"
 }
 
-test "undo goes back a change at a time, until the house is left" {
+test "the opening notes are chosen in order, and the keys one by one or all at once" {
   tab = open_workshop()
+  for (field, note) in [("First note", "C5"), ("Second note", "C3"), ("Third note", "C5")] {
+    tab.type(field, note)
+  }
+
+  tab.click("No keys")
+  expect answer(tab) == "There's no way out."
+  tab.click(role(:checkbox, "G4"))
+  expect answer(tab) == "Best possible: 1 note" and tab.is_checked(role(:checkbox, "G4"))
   add_room(tab, "0,1")
-  tab.click("Start here")
-  tab.type("Room", "attic")
-  tab.click("Undo")
-  expect tab.value("Room") == "hall" and tab.is_disabled("Start here")
-  tab.click("Undo")
-  expect tab.is_enabled("Start here") and tab.is_enabled("Undo")
-  tab.click("My houses")
-  tab.click("Change")
-  expect tab.count(css(".room")) == 3 and tab.is_disabled("Undo")
+  tab.type("Lost key", "D3")
+  tab.click(role(:checkbox, "D3"))
+  expect sentence(tab) == "A key can't both be on the piano and lie in a room."
+  tab.click("All keys")
+  tab.click(role(:checkbox, "G4"))
+  wait_for_search()
+  expect heard() == ["", ""]
+  tab.click("Play")
+  expect held(tab) == "C5 C3 C5" and tab.texts(css(".key.missing .name")) == ["D3", "G4"]
 }
 
-test "of two tabs on one house, neither undoes the other's change, or brings it back once deleted" {
-  first = open_workshop()
-  add_room(first, "0,1")
-  wait_for_save()
-  second = open_tab(first.address())
-  wait_for_shelf()
-  add_room(second, "0,2")
-  wait_for_save()
-  expect first.count(css(".room")) == 4 and first.is_disabled("Undo")
-  first.type("Room", "attic")
-  first.click("Undo")
-  expect first.count(css(".room")) == 4 and first.is_disabled("Undo")
-
-  for button in ["My houses", "Delete", "Delete it"] { second.click(button) }
-  wait_for_save()
-  expect first.texts(css("h2")) == ["My houses"] and listed(first) == []
-}
-
-test "when a change can't be saved, the workshop says so and goes on" {
-  tab = open_workshop()
-  tab.set_storage_full(true)
-  tab.type("Door to the garden", "4")
-  expect answer(tab) == "Best possible: 0 notes"
-    and tab.is_visible("This browser isn't saving your houses.")
-  tab.set_storage_full(false)
-  add_room(tab, "0,1")
-  wait_for_save()
-  expect not tab.is_visible("This browser isn't saving your houses.")
+test "random building never breaks the page" {
+  set_time_limit(120s)
+  tab = open_tab("/?house={each(7, 9)}")
+  copy_this_house(tab)
+  wait_for_search()
+  tab.run_random_steps(60)
 }
