@@ -4,6 +4,7 @@
 import assert from "node:assert/strict";
 import { test } from "node:test";
 import { largestHouse, openPage } from "./support/page.mjs";
+import { phones } from "./support/phone.mjs";
 
 const textOf = (page, selector) => page.run((selector) => document.querySelector(selector).textContent, selector);
 
@@ -100,9 +101,9 @@ test("if that thread can't start, the page says so and offers nothing", async (t
   assert.ok(await page.run(() => document.querySelector("main .primary").disabled));
 });
 
-for (const size of [[844, 390], [740, 360], [360, 740]]) {
-  test(`at ${size.join(" by ")}, a finger reaches every room and key, and a refusal is seen`, async (test) => {
-    const page = await openWorkshop(test, { size, hasTouch: true });
+for (const phone of phones.filter(({ hasTouch }) => hasTouch)) {
+  test(`at ${phone.label}, every room and key can be reached, and a refusal is seen`, async (test) => {
+    const page = await openWorkshop(test, phone);
     for (let i = 0; i < 12; i++) {
       const place = `${i % 4},${Math.floor(i / 4)}`;
       await tap(page, room(place));

@@ -11,12 +11,10 @@ const inGarden = (house) => ["Stop|Play it back", ...(house < 12 ? ["Next house"
 
 const labelOf = (page, selector) => page.run((selector) => document.querySelector(selector)?.ariaLabel, selector);
 
-for (const device of phones) {
-  const phone = `${device.size.join(" by ")} with ${device.hasTouch ? "a finger" : "a mouse"}`;
-
-  test(`at ${phone}, all that's needed is in view at every step of every house`, async (test) => {
-    const page = await openPage(test, "/?house=1", device);
-    assert.equal(await page.run(() => matchMedia("(pointer: coarse)").matches), device.hasTouch);
+for (const phone of phones) {
+  test(`at ${phone.label}, all that's needed is in view at every step of every house`, async (test) => {
+    const page = await openPage(test, "/?house=1", phone);
+    assert.equal(await page.run(() => matchMedia("(pointer: coarse)").matches), phone.hasTouch);
     for (let house = 1; house <= 12; house++) {
       if (house > 1) {
         await page.run(() => document.querySelector("#roll").scrollIntoView());
@@ -41,8 +39,8 @@ for (const device of phones) {
     await checkInView(page, inGarden(1), "with the longest verdict");
   });
 
-  test(`at ${phone}, it's still in view with the longest tip, the longest hint and a warning`, async (test) => {
-    const page = await openPage(test, "/?house=1", { ...device, script: fullStorage });
+  test(`at ${phone.label}, it's still in view with the longest tip, the longest hint and a warning`, async (test) => {
+    const page = await openPage(test, "/?house=1", { ...phone, script: fullStorage });
     await page.click("Roll right", "C3", "C3", "C3", "Hint");
     assert.match(await page.run(() => document.body.innerText), /isn't saving/);
     assert.match(await page.run(() => document.body.innerText), /you'd have to undo/);
@@ -51,8 +49,8 @@ for (const device of phones) {
     await checkInView(page, inGarden(1), "in the garden");
   });
 
-  test(`at ${phone}, it's in view all through the largest built house, with the longest names`, async (test) => {
-    const page = await openPage(test, largestHouse("W".repeat(30)), { ...device, script: fullStorage });
+  test(`at ${phone.label}, it's in view all through the largest built house, with the longest names`, async (test) => {
+    const page = await openPage(test, largestHouse("W".repeat(30)), { ...phone, script: fullStorage });
     while (!(await labelOf(page, ".verdict .stars"))) {
       await checkInView(page, indoors, "indoors");
       await page.click("Hint");
@@ -63,16 +61,16 @@ for (const device of phones) {
     await checkInView(page, ["Stop|Play it back", "My houses"], "in the garden");
     assert.ok(await page.run(() => [...document.querySelectorAll("h2")].every((name) => name.scrollHeight <= name.clientHeight + 1)));
 
-    await checkInView(await openPage(test, largestHouse("﷽".repeat(30)), device), indoors, "with the widest character");
+    await checkInView(await openPage(test, largestHouse("﷽".repeat(30)), phone), indoors, "with the widest character");
   });
 
-  test(`at ${phone}, it's still in view once a link is copied, and for the friend who opens it`, async (test) => {
-    const page = await openPage(test, "/?house=1", { ...device, script: "navigator.clipboard.writeText = async () => {}" });
+  test(`at ${phone.label}, it's still in view once a link is copied, and for the friend who opens it`, async (test) => {
+    const page = await openPage(test, "/?house=1", { ...phone, script: "navigator.clipboard.writeText = async () => {}" });
     await page.click("Roll right", "A4", "Roll right", "Copy link");
     assert.match(await page.run(() => document.body.innerText), /has been copied/);
     await checkInView(page, inGarden(1), "with a toast");
 
-    const friend = await openPage(test, "/?house=12&route=RLooUyfoRtURLoDrRRoDR", device);
+    const friend = await openPage(test, "/?house=12&route=RLooUyfoRtURLoDrRRoDR", phone);
     await checkInView(friend, ["Play it back", "Try it yourself"], "from a link");
   });
 }

@@ -41,22 +41,20 @@ function findFaults(selector) {
   return faults;
 }
 
-for (const device of phones) {
-  const phone = `${device.size.join(" by ")} with ${device.hasTouch ? "a finger" : "a mouse"}`;
-
+for (const phone of phones) {
   for (const letter of ["W", "家", "﷽"]) {
     const name = letter.repeat(30);
 
-    test(`at ${phone}, a name of 30 ${letter} doesn't hide "as last played"`, async (test) => {
-      const page = await openPage(test, largestHouse(name), device);
+    test(`at ${phone.label}, a name of 30 ${letter} doesn't hide "as last played"`, async (test) => {
+      const page = await openPage(test, largestHouse(name), phone);
       await page.click("Build");
       assert.equal(await page.run(readText, ".copy"), `Copy “${name}” as last played`);
       assert.deepEqual(await page.run(findFaults, "main"), []);
     });
 
-    test(`at ${phone}, a tip of 120 ${letter} can be read in the list and before deleting`, async (test) => {
+    test(`at ${phone.label}, a tip of 120 ${letter} can be read in the list and before deleting`, async (test) => {
       const tip = letter.repeat(120);
-      const page = await openPage(test, largestHouse(name, tip), device);
+      const page = await openPage(test, largestHouse(name, tip), phone);
       await page.waitFor(".keeping button");
       await page.click("Keep this house", "Build");
       await page.run(() => document.querySelector(".toast button").click());

@@ -24,13 +24,11 @@ function canReadBothEnds() {
 // The last takes the most bytes of any emoji, and so makes the longest link.
 const letters = ["W", "家", "﷽", "👩🏻‍❤️‍💋‍👨🏿"];
 
-for (const device of phones) {
-  const phone = `${device.size.join(" by ")} with ${device.hasTouch ? "a finger" : "a mouse"}`;
-
+for (const phone of phones) {
   for (const letter of letters) {
-    test(`at ${phone}, a tip of 120 ${letter} can be read, and all that's needed is in view`, async (test) => {
+    test(`at ${phone.label}, a tip of 120 ${letter} can be read, and all that's needed is in view`, async (test) => {
       const tip = letter.repeat(120);
-      const page = await openPage(test, largestHouse("W".repeat(30), tip), { ...device, script: fullStorage });
+      const page = await openPage(test, largestHouse("W".repeat(30), tip), { ...phone, script: fullStorage });
       assert.equal(await page.run(() => document.querySelector(".tip").textContent), tip);
       await checkInView(page, ["Hint", "Undo"], "at the start");
 

@@ -58,4 +58,5 @@ export async function checkInView(page, labels, when) {
 export const fullStorage = `Storage.prototype.setItem = () => { throw new DOMException("", "QuotaExceededError"); }`;
 
 // Stet's look makes text and buttons larger on a touch screen.
-export const phones = [[844, 390], [740, 360], [360, 740]].flatMap((size) => [{ size, hasTouch: true }, { size, hasTouch: false }]);
+export const phones = [[844, 390], [740, 360], [360, 740]].flatMap((size) =>
+  [true, false].map((hasTouch) => ({ size, hasTouch, label: `${size.join(" by ")} with ${hasTouch ? "a finger" : "a mouse"}` })));
