@@ -1,4 +1,5 @@
 @import "stet/look";
+@import "./piano_keys.css";
 
 @palette { color: #f2b544 }
 
@@ -9,6 +10,10 @@
   --night: #15122b;
   --cream: #f7ecd4;
   --dim: #b7aec9;
+
+  /* The piano's case, round the keys. */
+  --case: linear-gradient(#2a1b27, #1a111c);
+  --case-edge: 3px solid #4a2f35;
 
   /* A held note is gold, and the one that will be pushed out next is striped. */
   --ringing: #ffc552;
@@ -23,6 +28,10 @@ html, body { background: var(--night); color: var(--cream); }
 }
 
 h1, h2, h3, p { margin: 0; }
+
+/* In a group of buttons, all but the main one are purple. */
+.buttons button:not(.primary) { background: #352d5e; }
+.buttons button:not(.primary):enabled:hover { background: #463c7a; }
 
 dialog { width: min(48rem, 100vw - 1.5rem); max-width: none; }
 dialog, .toast { background: #241e42; }

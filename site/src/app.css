@@ -15,8 +15,8 @@ h1 { margin-right: auto; font-size: 1.5rem; font-style: italic; font-weight: 500
 .instrument {
   grid-area: instrument;
   padding: 0.6rem 1.25rem 0.9rem;
-  border-top: 3px solid #4a2f35;
-  background: linear-gradient(#2a1b27, #1a111c);
+  border-top: var(--case-edge);
+  background: var(--case);
   color: var(--cream);
 
   /* A high-contrast theme would take away what's said in color, here and in the roll and the stars. */
@@ -36,7 +36,7 @@ h1 { margin-right: auto; font-size: 1.5rem; font-style: italic; font-weight: 500
   .stage { height: 54vw; min-height: 9rem; max-height: min(60dvh, 100dvh - 9.5rem); }
   .instrument { display: contents; }
   .desk { flex-wrap: wrap; justify-content: space-between; gap: 0.3rem; }
-  .desk { width: 100%; padding: 0.3rem 0.6rem 0; border-top: 3px solid #4a2f35; background: #241823; }
+  .desk { width: 100%; padding: 0.3rem 0.6rem 0; border-top: var(--case-edge); background: #241823; }
   .desk p { order: -1; flex-basis: 100%; min-height: 2.5em; align-content: center; font-size: 0.9rem; }
 }
 

@@ -38,51 +38,11 @@
 .brackets .mark { position: absolute; top: -1px; left: 50%; translate: -50% -50%; }
 .brackets li:not(.marked) .mark { background: #3d3550; color: #ddd5e8; }
 
-.keys {
-  position: relative;
-  height: clamp(7.5rem, 18vh, 11rem);
-  border-top: 5px solid #9c2b3a;
-  background: #0d0912;
-}
-
-.key {
-  position: absolute;
-  top: 0;
-  display: flex;
-  flex-direction: column;
-  align-items: center;
-  justify-content: flex-end;
-  gap: 2px;
-  height: 100%;
-  min-width: 0;
-  min-height: 0;
-  padding: 0 0 0.4rem;
-  border: 1px solid #0d0912;
-  border-top: 0;
-  border-radius: 0 0 0.4rem 0.4rem;
-  background: #f7f1e3;
-  box-shadow: inset 0 -5px #0002;
-  color: #5b5060;
-  font-size: 0.8rem;
-  line-height: 1.1;
-  touch-action: manipulation;
-  transition: background-color 0.15s;
-}
-
-.key.black {
-  --mark-size: 1.25rem;
-  z-index: 1;
-  height: 58%;
-  background: #221b2b;
-  box-shadow: inset 0 -5px #fff2, 0 2px 4px #0007;
-  color: #c6bdd2;
-  font-size: 0.68rem;
-}
-
-.key:focus-visible { outline: 3px solid #3b82f6; outline-offset: -4px; }
-.key.missing { background: #3a3146; box-shadow: inset 0 10px 14px #0008; color: #a79db5; cursor: not-allowed; }
-.key.missing.black { background: #1a1421; box-shadow: none; }
-.silenced .key { cursor: not-allowed; }
+/* What the keys share with the workshop's is in piano_keys.css. */
+.keys { height: clamp(7.5rem, 18vh, 11rem); }
+.key { flex-direction: column; align-items: center; justify-content: flex-end; gap: 2px; transition: background-color 0.15s; }
+.key.black { --mark-size: 1.25rem; }
+.key.missing, .silenced .key { cursor: not-allowed; }
 .silenced .key:not([aria-pressed="true"]) { filter: brightness(0.7); }
 
 .key[aria-pressed="true"] { background: var(--ringing); color: var(--ink); font-weight: 700; }

@@ -13,7 +13,7 @@ pub view Keyboard(shows_computer_keys: Bool) {
 
   <div class="keyboard" class.typed={shows_computer_keys} class.silenced={@is_silenced}>
     <Brackets chord={game.shown.chord}/>
-    <div class="keys" role="group" aria-label="Keyboard">
+    <div class="keybed keys" role="group" aria-label="Keyboard">
       for note in lowest_note..=highest_note { <Key note={note} is_silenced={@is_silenced}/> }
     </div>
   </div>

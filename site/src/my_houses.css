@@ -2,8 +2,7 @@ main { display: grid; align-content: start; gap: 1rem; width: min(100%, 70rem); 
 h2 { font: 1.65rem/1.15 var(--font-heading); letter-spacing: 0; outline: 0; overflow-wrap: anywhere; }
 .heading { display: flex; flex-wrap: wrap; align-items: center; justify-content: space-between; }
 .beginnings { display: flex; flex-wrap: wrap; gap: 0.5rem; min-width: 0; }
-.copy { max-width: 100%; height: auto; padding-block: 0.35rem; background: #352d5e; }
-.copy:hover { background: #463c7a; }
+.copy { max-width: 100%; height: auto; padding-block: 0.35rem; }
 .copy span { overflow: hidden; overflow-wrap: anywhere; white-space: normal; text-align: start; }
 .nothing { padding: 2rem 0; color: var(--dim); font: italic 1.15rem var(--font-heading); text-align: center; }
 
@@ -24,8 +23,6 @@ h3 { margin-top: 0.3rem; overflow: hidden; font: 1.3rem/1.25 var(--font-heading)
 
 .actions { display: grid; grid-template-columns: 1fr 1fr; gap: 0.4rem; margin-top: auto; }
 .actions > :global(:first-child) { grid-column: 1 / -1; }
-.actions :global(button) { background: #352d5e; }
-.actions :global(button:enabled:hover) { background: #463c7a; }
 
 .question { width: min(26rem, 100vw - 1.5rem); }
 .question p { margin-block: 0.75rem 1rem; }

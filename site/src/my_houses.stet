@@ -35,7 +35,7 @@ pub view MyHouses() {
         <Icon name={icons.arrow_left}/>"Back to the game"
       </button>
     </div>
-    <div class="beginnings">
+    <div class="buttons beginnings">
       <button class="primary" on.click={begin(new_design())}>
         <Icon name={icons.plus}/>"New house"
       </button>
@@ -107,7 +107,7 @@ view Card(entry: Entry, on.delete) {
     <h3 dir="auto">{@design.name}</h3>
     <Tip design={@design}/>
     <Standing design={@design}/>
-    <div class="actions" role="group" aria-label={@design.name}>
+    <div class="buttons actions" role="group" aria-label={@design.name}>
       <PlayButton design={@design}/>
       <button on.click={screens.show(:workshop(entry.id))}>
         <Icon name={icons.pencil}/>"Change"

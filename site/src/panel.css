@@ -29,8 +29,6 @@ h2 { font: 1.65rem/1.15 var(--font-heading); letter-spacing: 0; overflow-wrap: a
 .buttons { display: flex; gap: 0.4rem; }
 .keeping:empty { display: none; }
 .buttons button { flex: auto; padding-inline: 0.5rem; white-space: nowrap; }
-.buttons button:not(.primary) { background: #352d5e; }
-.buttons button:not(.primary):enabled:hover { background: #463c7a; }
 
 @media (height < 44rem) {
   aside { gap: 0.35rem; padding-block: 0.5rem; }

@@ -62,11 +62,13 @@ view Octave(work: bench, first: Note, last: Note) {
   live start = center(first) - width(first) / 2.0
   live span = center(last) + width(last) / 2.0 - @start
 
-  <div class="octave" style.flex-grow={@span}>
+  <div class="keybed octave" style.flex-grow={@span}>
     for note in first..=last {
       is_present = @house.keys.has(note)
       <button
+        class="key"
         class.black={notes.is_black(note)}
+        class.missing={not is_present}
         role="checkbox"
         aria-checked={is_present}
         aria-label={notes.name(note)}

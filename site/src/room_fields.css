@@ -4,5 +4,4 @@ label { gap: 0.15rem; min-width: 0; color: var(--dim); font-size: 0.78rem; }
 select { width: 100%; min-width: 0; border-color: #6f659e; background-color: #2c2650; color: var(--cream); font-size: 1rem; }
 
 .buttons { display: grid; grid-template-columns: 1fr 1fr; gap: 0.5rem; }
-button { padding-inline: 0.4rem; background: #352d5e; white-space: nowrap; }
-button:enabled:hover { background: #463c7a; }
+button { padding-inline: 0.4rem; white-space: nowrap; }

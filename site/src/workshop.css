@@ -22,8 +22,6 @@ aside { grid-area: fields; padding-inline: 1.25rem; }
 
 .buttons { grid-area: buttons; display: flex; gap: 0.4rem; padding: 0.7rem 1.25rem; }
 .buttons :global(button) { flex: auto; padding-inline: 0.5rem; white-space: nowrap; }
-.buttons :global(button:not(.primary)) { background: #352d5e; }
-.buttons :global(button:not(.primary):enabled:hover) { background: #463c7a; }
 
 /* A narrow window stacks everything, and the picture stays in view while the fields scroll under it. */
 @media (width < 54rem) or (height < 32rem) {
