@@ -30,7 +30,7 @@ h1 { margin-right: auto; font-size: 1.5rem; font-style: italic; font-weight: 500
 .working-out p { position: relative; display: flex; align-items: center; gap: 0.6rem; padding: 1rem; font: italic 1.2rem var(--font-heading); }
 
 /* A narrow or short window stacks everything and scrolls, apart from the keys (keyboard.css). */
-@media (width < 54rem) or (height < 32rem) {
+@media (width < 54rem) or (height < 32rem) { /* stacked */
   header { flex-wrap: wrap; padding-inline: 0.75rem; }
   .game { display: flex; flex-direction: column; }
   .stage { height: 54vw; min-height: 9rem; max-height: min(60dvh, 100dvh - 9.5rem); }
@@ -41,26 +41,26 @@ h1 { margin-right: auto; font-size: 1.5rem; font-style: italic; font-weight: 500
 }
 
 /* Three buttons and the title have to share a line. */
-@media (width < 62rem) or (height < 32rem) {
+@media (width < 62rem) or (height < 32rem) { /* tight header */
   h1 { font-size: 1.25rem; }
   .switches > button { padding-inline: 0.45rem; }
   .switches > button > :global(svg) { display: none; }
 }
 
-@media (width < 44rem) or (height < 32rem) {
+@media (width < 44rem) or (height < 32rem) { /* phone */
   header { column-gap: 0; }
   h1 { flex: 1; line-height: 1; }
   .page:has(:global(.drawing-board)) :global(nav) { display: none; }
 }
 
 /* On an upright phone, the house gets what's left once the buttons under the keys are on the screen. */
-@media (width < 44rem) {
+@media (width < 44rem) { /* slim phone */
   header { row-gap: 0; padding-block: 0.2rem; }
   .stage { max-height: max(10rem, 100dvh - 36.25rem); }
 }
 
 /* On a phone on its side, the house and the keys stay put, and the rest is a column beside them. */
-@media (height < 32rem) and (width >= 40rem) {
+@media (height < 32rem) and (width >= 40rem) { /* phone on its side */
   .page { --column: 20rem; --keyboard-height: 11.25rem; }
   .page:has(.stage, :global(.drawing-board)) { padding-left: calc(100% - var(--column)); }
   header { gap: 0; padding-block: 0.2rem; }

@@ -16,6 +16,6 @@
 .unreached circle { fill: #c73a3a; stroke: #fff; }
 .unreached path { stroke: #fff; }
 
-@media (width < 44rem) or (height < 36rem) {
+@media (width < 44rem) or (height < 36rem) { /* small picture */
   .disc { scale: 1.5; }
 }

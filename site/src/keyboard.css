@@ -94,7 +94,7 @@ kbd {
   .keyboard:not(.silenced) .key:not(.missing):hover { filter: brightness(1.08); padding-bottom: 0.25rem; }
 }
 
-@media (width < 54rem) or (height < 32rem) {
+@media (width < 54rem) or (height < 32rem) { /* stacked */
   /* Every chord has to be seen as it sounds, so the keys stay on the screen as the page scrolls. */
   .keyboard { --mark-size: 1.3rem; display: contents; }
   .keys { position: sticky; inset-block: 0; z-index: 1; height: 9.5rem; }
@@ -107,13 +107,13 @@ kbd {
   .marks { flex-direction: column; }
 }
 
-@media (width < 44rem) {
+@media (width < 44rem) { /* slim phone */
   .held { gap: 0.2rem; }
   .held li { width: 3.5rem; }
   .held small { font-size: 0.62rem; }
 }
 
-@media (height < 32rem) and (width >= 40rem) {
+@media (height < 32rem) and (width >= 40rem) { /* phone on its side */
   .keyboard { --mark-size: 1.15rem; position: fixed; inset: auto var(--column) 0 0; display: block; width: auto; }
   .keys { height: calc(var(--keyboard-height) - 3rem); }
   .held { gap: 0.2rem; }

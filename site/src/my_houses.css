@@ -29,11 +29,11 @@ h3 { margin-top: 0.3rem; overflow: hidden; font: 1.3rem/1.25 var(--font-heading)
 .question .tip { padding-inline-start: 0.7rem; border-inline-start: 3px solid var(--ringing); }
 .answers { display: flex; justify-content: flex-end; gap: 0.5rem; }
 
-@media (width < 54rem) {
+@media (width < 54rem) { /* narrow */
   main { padding-inline: 0.75rem; }
 }
 
 /* On a phone on its side, this keeps a long name and tip in view with the buttons. */
-@media (height < 32rem) {
+@media (height < 32rem) { /* short */
   .question { width: min(42rem, 100vw - 1.5rem); }
 }

@@ -30,13 +30,13 @@ h2 { font: 1.65rem/1.15 var(--font-heading); letter-spacing: 0; overflow-wrap: a
 .keeping:empty { display: none; }
 .buttons button { flex: auto; padding-inline: 0.5rem; white-space: nowrap; }
 
-@media (height < 44rem) {
+@media (height < 44rem) { /* tight panel */
   aside { gap: 0.35rem; padding-block: 0.5rem; }
   hgroup p { display: none; }
 }
 
 /* On a phone the tip goes above the house, and the rest goes under the keyboard. */
-@media (width < 54rem) or (height < 32rem) {
+@media (width < 54rem) or (height < 32rem) { /* stacked */
   aside { --panel: var(--night); display: contents; }
   hgroup, .tip, .verdict, .tally, .buttons, .two-rows { margin: 0 0.75rem 0.3rem; }
   hgroup, .tip, .verdict { order: -1; }
@@ -57,12 +57,12 @@ h2 { font: 1.65rem/1.15 var(--font-heading); letter-spacing: 0; overflow-wrap: a
 }
 
 /* Upright, a long tip scrolls, or it would push the buttons off the screen. Half a line shows that there's more. */
-@media (width < 44rem) and (height >= 32rem) {
+@media (width < 44rem) and (height >= 32rem) { /* upright phone */
   .written { max-height: 3.5lh; overflow: hidden auto; line-height: 1.25; }
   .written:has(+ [role="alert"]) { max-height: 1.5lh; }
 }
 
 /* On its side, the buttons come before the tip. */
-@media (height < 32rem) and (width >= 40rem) {
+@media (height < 32rem) and (width >= 40rem) { /* phone on its side */
   .tip:not([role="alert"]), .verdict { order: 1; }
 }

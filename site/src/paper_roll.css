@@ -48,6 +48,6 @@ li:only-child::after {
 i { position: absolute; right: 0; left: 0; height: 5px; background: #33222b; }
 i.struck { left: 7px; border-radius: 3px 0 0 3px; }
 
-@media (width < 54rem) or (height < 32rem) {
+@media (width < 54rem) or (height < 32rem) { /* stacked */
   ol { order: 1; flex: none; height: 8rem; margin: 0.2rem 0.75rem 0.75rem; }
 }

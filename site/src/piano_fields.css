@@ -27,12 +27,12 @@ select { width: 100%; border-color: var(--ringing); background-color: #3b2a2a; c
 span { flex-basis: 100%; }
 b { width: 1.05rem; border-radius: 50%; background: var(--ringing); color: var(--ink); font-size: 0.72rem; line-height: 1.05rem; }
 
-@media (width < 54rem) or (height < 32rem) {
+@media (width < 54rem) or (height < 32rem) { /* stacked */
   section { flex: 1; order: 2; align-content: start; padding-inline: 0.75rem; }
   .opening, .all { flex: auto; }
 }
 
-@media (width < 44rem) or (height < 32rem) {
+@media (width < 44rem) or (height < 32rem) { /* phone */
   .opening, .all { flex-basis: 100%; }
   .desk p { padding: 0; text-align: left; }
   .octaves { flex-direction: column; gap: 0.4rem; }

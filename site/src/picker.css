@@ -31,7 +31,7 @@ button[aria-current] { --earned: var(--ink); --unearned: #0003; color: var(--ink
 button[aria-current]::before { background: var(--ringing); }
 small { display: block; margin-top: 2px; font-size: 0.56rem; }
 
-@media (width < 54rem) or (height < 32rem) {
+@media (width < 54rem) or (height < 32rem) { /* stacked */
   nav { order: 1; flex-basis: 100%; min-width: 0; gap: 2px; }
   button { flex: 1; width: 0; }
 }

@@ -65,7 +65,7 @@ text { font-weight: 700; text-anchor: middle; }
 }
 
 /* The picture is small on a phone or in a short window, so whatever has to be read is enlarged. */
-@media (width < 44rem) or (height < 36rem) {
+@media (width < 44rem) or (height < 36rem) { /* small picture */
   .room-name { display: none; }
   .plaque { scale: 1.55; }
   .sign, .loose-key { scale: 1.45; }

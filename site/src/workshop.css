@@ -24,7 +24,7 @@ aside { grid-area: fields; padding-inline: 1.25rem; }
 .buttons :global(button) { flex: auto; padding-inline: 0.5rem; white-space: nowrap; }
 
 /* A narrow window stacks everything, and the picture stays in view while the fields scroll under it. */
-@media (width < 54rem) or (height < 32rem) {
+@media (width < 54rem) or (height < 32rem) { /* stacked */
   main { display: flex; flex-direction: column; }
   .heading { grid-template-columns: auto minmax(0, 1fr); align-items: center; gap: 0.2rem 0.4rem; padding: 0.4rem 0.75rem; }
   label { grid-column: 1 / -1; }
@@ -36,13 +36,13 @@ aside { grid-area: fields; padding-inline: 1.25rem; }
   aside { order: 1; padding-top: 0; }
 }
 
-@media (width < 54rem) and (height >= 32rem) {
+@media (width < 54rem) and (height >= 32rem) { /* narrow and tall */
   .drawing-board { position: sticky; top: 0; z-index: 2; }
   main :global(:is(select, button)) { scroll-margin-top: calc(min(60vw, 36dvh) + 5.5rem); }
 }
 
 /* On a phone on its side, the picture stays put, and the rest is a column beside it. */
-@media (height < 32rem) and (width >= 40rem) {
+@media (height < 32rem) and (width >= 40rem) { /* phone on its side */
   .drawing-board { position: fixed; inset: 0 var(--column) 0 0; }
   .picture { flex: 1; height: auto; }
 }
